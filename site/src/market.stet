@@ -1,0 +1,221 @@
+// Deferred acceptance, one offer at a time and in any order.
+import ./tastes { Farm, Mill, MillId, mill_count, rank_at }
+
+pub type Standing = applying(MillId) | held(MillId) | unplaced
+pub data Grower { farm: Farm, standing: Standing }
+
+// The mill that holds a grower, or that has yet to answer its offer.
+pub fn Standing.mill(self) -> MillId? {
+  match self {
+    :applying(mill) | :held(mill) => mill
+    :unplaced => none
+  }
+}
+
+// How far down its own list a grower has come.
+fn Grower.rank(self) -> Int {
+  @farm.rank_of(@standing.mill() else return tastes.rank_of_no_mill)
+}
+
+// A grower is on the waiting list of each mill that it would rather have than where it stands.
+pub fn Grower.waits_for(self, mill: MillId) -> Bool { @farm.rank_of(mill) < @rank() }
+
+fn apply_to(choice: MillId?) -> Standing { :applying(choice else return :unplaced) }
+
+fn held_count(growers: [Grower], mill: MillId) -> Int {
+  growers.count(grower => grower.standing == :held(mill))
+}
+
+pub type Market { pub readonly mills: [Mill; mill_count], pub readonly growers: List<Grower> }
+  // No mill ever holds more carts than it has places.
+  claim every mill in 0..mill_count { held_count(@growers, mill) <= @mills[mill].places }
+  // Nobody deals with a mill that no road leads to.
+  claim every grower in @growers {
+    if grower.standing.mill() is some(mill) { grower.farm.reaches(mill) }
+  }
+  // No mill holds a cart that it likes less than one on its waiting list.
+  claim every waiter in @growers {
+    every holder in @growers {
+      if holder.standing is :held(mill) and waiter.waits_for(mill) {
+        rank_at(@mills, mill, holder.farm) <= rank_at(@mills, mill, waiter.farm)
+      }
+    }
+  }
+
+// Every grower begins by applying to its nearest mill.
+pub fn Market.new(mills: [Mill; mill_count], farms: [Farm]) -> Market {
+  claim result.mills == mills and result.growers.map(grower => grower.farm) == farms
+  claim not result.has_calls_to_make()
+
+  growers = farms.map(farm => Grower { farm, standing: apply_to(farm.first_choice()) })
+  Market { mills, growers }
+}
+
+pub fn Market.held_at(self, mill: MillId) -> Int { held_count(@growers, mill) }
+
+pub fn Market.room_at(self, mill: MillId) -> Int { @mills[mill].places - @held_at(mill) }
+
+fn Market.has_call_to_make(self, mill: MillId) -> Bool {
+  @room_at(mill) > 0 and @growers.any(grower => grower.waits_for(mill))
+}
+
+// Whether some mill has both a free place and a waiting list.
+pub fn Market.has_calls_to_make(self) -> Bool {
+  for mill in 0..mill_count {
+    if @has_call_to_make(mill) { return true }
+  }
+
+  false
+}
+
+pub fn Market.is_settled(self) -> Bool {
+  not @growers.any(grower => grower.standing is :applying(_)) and not @has_calls_to_make()
+}
+
+// The grower that a mill likes least of those that it holds.
+fn least_wanted(mills: [Mill; mill_count], growers: [Grower], mill: MillId) -> Size? {
+  claim if result is some(id) { id < growers.size and growers[id].standing == :held(mill) }
+  claim every other in growers {
+    if other.standing == :held(mill) {
+      result is some(id)
+        and rank_at(mills, mill, other.farm) <= rank_at(mills, mill, growers[id].farm)
+    }
+  }
+
+  var least: Size? = none
+  for id, grower in growers {
+    if grower.standing != :held(mill) { continue }
+    rank = rank_at(mills, mill, grower.farm)
+    if least is some(other) and rank_at(mills, mill, growers[other].farm) > rank { continue }
+    least = id
+  }
+
+  least
+}
+
+// A grower that a mill has turned away tries its next choice.
+fn Grower.turned_away(self) -> Grower {
+  Grower { farm: @farm, standing: apply_to(@farm.choice_after(@rank())) }
+}
+
+pub type Answer = held | refused | held_in_place_of(Size)
+
+// Has a mill answer a grower's offer. It's none if the grower has made no offer, or if it has to
+// wait because waiting lists come first.
+pub fn Market.answer(edit self, id: Size) -> Answer? {
+  require id < @growers.size
+  claim (result is none) == old (@growers[id].standing is not :applying(_) or @has_calls_to_make())
+  claim @has_parties_of(old self)
+  claim if result is none {
+    identical(self, old self)
+  } else {
+    @hope() < old @hope() and not @has_calls_to_make()
+  }
+
+  :applying(mill) = @growers[id].standing else return none
+  if @has_calls_to_make() { return none }
+  if @room_at(mill) > 0 {
+    @growers[id].standing = :held(mill)
+    return :held
+  }
+
+  if least_wanted(@mills, @growers, mill) is some(rival)
+      and rank_at(@mills, mill, @growers[id].farm) < rank_at(@mills, mill, @growers[rival].farm) {
+    @growers[rival] = @growers[rival].turned_away()
+    @growers[id].standing = :held(mill)
+    return :held_in_place_of(rival)
+  }
+
+  @growers[id] = @growers[id].turned_away()
+  :refused
+}
+
+// The growers on a mill's waiting list that it has room for, with the most wanted first.
+pub fn Market.wanted_by(self, mill: MillId) -> List<Size> {
+  claim result.is_empty() == not @has_call_to_make(mill)
+  claim if result.first() is some(id) { id < @growers.size and @is_next_call(mill, id) }
+
+  var waiting = List<Size>()
+  for id, grower in @growers {
+    invariant every other in waiting { other < id and @growers[other].waits_for(mill) }
+    invariant every other in 0..id {
+      if @growers[other].waits_for(mill) { waiting.has(other) }
+    }
+
+    if grower.waits_for(mill) { waiting.push(id) }
+  }
+
+  waiting.sort_by(id => rank_at(@mills, mill, @growers[id].farm))
+  waiting.truncate(@room_at(mill))
+  waiting
+}
+
+fn Market.is_next_call(self, mill: MillId, id: Size) -> Bool {
+  rank = rank_at(@mills, mill, @growers[id].farm)
+  @room_at(mill) > 0
+    and @growers[id].waits_for(mill)
+    and @growers.all(
+      other => not other.waits_for(mill) or rank <= rank_at(@mills, mill, other.farm)
+    )
+}
+
+// A mill with a free place calls a grower from its waiting list, who gives up any place that it
+// had. This does nothing, and returns false, if the mill would rather call someone else.
+pub fn Market.call(edit self, mill: MillId, id: Size) -> Bool {
+  require id < @growers.size
+  claim result == old @is_next_call(mill, id)
+  claim @has_parties_of(old self)
+  claim if result { @regret() < old @regret() } else { identical(self, old self) }
+
+  if not @is_next_call(mill, id) { return false }
+  @growers[id].standing = :held(mill)
+  true
+}
+
+// Makes every call and answers every offer, without waiting for any of them to travel.
+pub fn Market.settle(edit self) {
+  claim terminates
+  claim @is_settled() and @has_parties_of(old self)
+
+  while @next_call() is some((mill, id)) {
+    decreases @regret()
+    invariant @has_parties_of(old self)
+
+    _ = @call(mill, id)
+  }
+
+  while @growers.find_where(grower => grower.standing is :applying(_)) is some(id) {
+    decreases @hope()
+    invariant @has_parties_of(old self) and not @has_calls_to_make()
+
+    _ = @answer(id)
+  }
+}
+
+fn Market.next_call(self) -> (MillId, Size)? {
+  claim (result is none) == not @has_calls_to_make()
+  claim if result is some((mill, id)) { id < @growers.size and @is_next_call(mill, id) }
+
+  for mill in 0..mill_count {
+    if @wanted_by(mill).first() is some(id) { return (mill, id) }
+  }
+
+  none
+}
+
+// Whether two markets have the same mills and farms, wherever their growers stand.
+spec fn Market.has_parties_of(self, other: Market) -> Bool {
+  @mills == other.mills
+    and @growers.size == other.growers.size
+    and every id, grower in @growers { grower.farm == other.growers[id].farm }
+}
+
+// Each call moves a grower up its list, so this falls, and the calls have to end.
+spec fn Market.regret(self) -> Int { @growers.sum(grower => grower.rank()) }
+
+// Each answer seats a grower or moves one down its list, so this falls, and the offers have to end.
+spec fn Market.hope(self) -> Int {
+  @growers.sum(
+    grower => tastes.rank_of_no_mill - grower.rank() + Int(grower.standing is :applying(_))
+  )
+}

@@ -1,0 +1,116 @@
+import random
+
+// A farm that reaches the first few mills, at these distances.
+fn farm(grain: tastes.Grain, distances: [u32]) -> Farm {
+  var built = Farm { grain, distances: [none; mill_count] }
+  for mill, distance in distances { built.distances[mill] = distance }
+  built
+}
+
+fn with_unbuilt(built: [Mill]) -> [Mill; mill_count] {
+  var mills = [Mill { places: 0, favorite: :wheat }; mill_count]
+  for id, mill in built { mills[id] = mill }
+  mills
+}
+
+fn Market.standings(self) -> List<Standing> { @growers.map(grower => grower.standing) }
+
+fn settled(mills: [Mill], farms: [Farm]) -> Market {
+  var market = Market.new(with_unbuilt(mills), farms)
+  market.settle()
+  market
+}
+
+const one_for_wheat = Mill { places: 1, favorite: :wheat }
+const one_for_oats = Mill { places: 1, favorite: :oats }
+
+test "a mill takes its favorite grain from afar over another from next door" {
+  market = settled([one_for_wheat], [farm(:oats, [1]), farm(:wheat, [900]), farm(:wheat, [901])])
+  expect market.standings() == [:unplaced, :held(0), :unplaced]
+}
+
+test "a cart that's turned away displaces another at its next choice" {
+  var market = Market.new(with_unbuilt([one_for_wheat, one_for_oats]), [
+    farm(:oats, [1, 9]),
+    farm(:maize, [9, 1]),
+    farm(:wheat, [5]),
+  ])
+  expect market.answer(0) == :held and market.answer(1) == :held
+  expect market.answer(2) == :held_in_place_of(0)
+  expect market.standings() == [:applying(1), :held(1), :held(0)]
+  expect market.answer(0) == :held_in_place_of(1)
+  expect not market.is_settled()
+  expect market.answer(1) == :refused
+  expect market.standings() == [:held(1), :unplaced, :held(0)]
+  expect market.is_settled()
+}
+
+test "in a tie a grower goes to the first mill, and a mill keeps the cart that it has" {
+  twin = farm(:wheat, [7, 7])
+  market = settled([one_for_wheat, one_for_wheat], [twin, twin, twin])
+  expect market.standings() == [:held(0), :held(1), :unplaced]
+}
+
+test "a grower with no road is unplaced, and the farthest mill is better than none" {
+  market = settled([one_for_wheat], [farm(:wheat, []), farm(:oats, [u32.max_value()])])
+  expect market.standings() == [:unplaced, :held(0)]
+  expect settled([], []).is_settled()
+}
+
+fn random_mills(edit rng: random.Rng) -> [Mill; mill_count] {
+  with_unbuilt(List.filled_by(mill_count, _ => Mill {
+    places: rng.below(6),
+    favorite: tastes.Grain.all[rng.below(3)],
+  }))
+}
+
+// No two distances are the same, so there's only one right answer.
+fn random_farms(edit rng: random.Rng, count: Size) -> List<Farm> {
+  List.filled_by(count, id => {
+    var made = farm(tastes.Grain.all[rng.below(3)], [])
+    for mill in 0..mill_count {
+      if rng.chance(0.8) {
+        made.distances[mill] = u32((rng.below(50) * count + id) * 8 + mill)
+      }
+    }
+
+    made
+  })
+}
+
+// Gale and Shapley's procedure as it's taught, in rounds. Each grower strikes out the mills that
+// turn it away.
+fn textbook(mills: [Mill], take farms: List<Farm>) -> List<Standing> {
+  ids = List.filled_by(farms.size, id => id)
+  loop {
+    choices = farms.map(
+      it => List
+        .filled_by(mill_count, mill => MillId(mill))
+        .filter(mill => it.distances[mill] is not none)
+        .min_by(mill => it.distances[mill] else 0)
+    )
+    var is_done = true
+    for id, mill in mills {
+      offers = ids
+        .filter(k => choices[k] == MillId(id))
+        .sorted_by(k => (farms[k].grain != mill.favorite, farms[k].distances[id] else 0))
+      for k in offers[min(mill.places, offers.size)..] {
+        farms[k].distances[id] = none
+        is_done = false
+      }
+    }
+
+    if is_done {
+      return choices.map(choice => Standing.held(choice else return :unplaced))
+    }
+  }
+}
+
+test "offers that arrive in any order end as the textbook's rounds do" (seed: u32) {
+  var rng = random.new(seed)
+  mills = random_mills(edit rng)
+  farms = random_farms(edit rng, rng.below(30))
+  var market = Market.new(mills, farms)
+  while not market.is_settled() { _ = market.answer(rng.below(farms.size)) }
+  expect market.standings() == textbook(mills, farms)
+}

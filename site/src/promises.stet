@@ -1,0 +1,63 @@
+// The brief's rules, in its own terms. They're written from the grains and the distances alone, and
+// share none of the ranks that the market works with.
+import ./market { Grower, Market }
+import ./tastes { Farm, MillId, mill_count }
+
+spec fn carts_at(market: Market, mill: MillId) -> Int {
+  market.growers.count(grower => grower.standing == :held(mill))
+}
+
+spec fn is_nearer(this: u32?, that: u32?) -> Bool {
+  this is some(near) and (if that is some(far) { near < far } else { true })
+}
+
+spec fn grower_would_rather(grower: Grower, mill: MillId) -> Bool {
+  distances = grower.farm.distances
+  match grower.standing {
+    :held(own) => is_nearer(distances[mill], distances[own])
+    else => distances[mill] is not none
+  }
+}
+
+spec fn likes_better(market: Market, mill: MillId, this: Farm, that: Farm) -> Bool {
+  favorite = market.mills[mill].favorite
+  if (this.grain == favorite) == (that.grain == favorite) {
+    is_nearer(this.distances[mill], that.distances[mill])
+  } else {
+    this.grain == favorite
+  }
+}
+
+spec fn mill_would_rather(market: Market, mill: MillId, grower: Grower) -> Bool {
+  carts_at(market, mill) < market.mills[mill].places or any other in market.growers {
+    other.standing == :held(mill) and likes_better(market, mill, grower.farm, other.farm)
+  }
+}
+
+// Once offers settle, no grower and mill would both rather have each other than what they got.
+pub proof fn no_pair_would_rather(market: Market, mill: MillId) {
+  require market.is_settled()
+  claim every grower in market.growers {
+    not (grower_would_rather(grower, mill) and mill_would_rather(market, mill, grower))
+  }
+}
+
+// No mill holds more carts than it has places, whether or not offers have settled.
+pub proof fn no_mill_is_overfull(market: Market, mill: MillId) {
+  claim carts_at(market, mill) <= market.mills[mill].places
+}
+
+// Once offers settle, every grower has one mill, which it has a road to, or else is unplaced. And
+// no harvest is left to rot while a mill that it could reach has a free place.
+pub proof fn every_grower_has_an_answer(market: Market) {
+  require market.is_settled()
+  claim every grower in market.growers {
+    match grower.standing {
+      :held(mill) => grower.farm.distances[mill] is not none
+      :applying(_) => false
+      :unplaced => every mill in 0..mill_count {
+        grower.farm.distances[mill] is none or carts_at(market, mill) == market.mills[mill].places
+      }
+    }
+  }
+}
