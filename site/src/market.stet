@@ -1,54 +1,24 @@
 // Deferred acceptance, one offer at a time and in any order.
+import ./growers {
+  Grower, Standing, all_fit, all_have_roads, apply_to, held_count, is_treated_fairly, least_wanted,
+}
+import ./revision
 import ./tastes { Farm, Mill, MillId, mill_count, rank_at }
 
-pub type Standing = applying(MillId) | held(MillId) | unplaced
-pub data Grower { farm: Farm, standing: Standing }
-
-// The mill that holds a grower, or that has yet to answer its offer.
-pub fn Standing.mill(self) -> MillId? {
-  match self {
-    :applying(mill) | :held(mill) => mill
-    :unplaced => none
-  }
-}
-
-// How far down its own list a grower has come.
-fn Grower.rank(self) -> Int {
-  @farm.rank_of(@standing.mill() else return tastes.rank_of_no_mill)
-}
-
-// A grower is on the waiting list of each mill that it would rather have than where it stands.
-pub fn Grower.waits_for(self, mill: MillId) -> Bool { @farm.rank_of(mill) < @rank() }
-
-fn apply_to(choice: MillId?) -> Standing { :applying(choice else return :unplaced) }
-
-fn held_count(growers: [Grower], mill: MillId) -> Int {
-  growers.count(grower => grower.standing == :held(mill))
-}
-
 pub type Market { pub readonly mills: [Mill; mill_count], pub readonly growers: List<Grower> }
-  // No mill ever holds more carts than it has places.
-  claim every mill in 0..mill_count { held_count(@growers, mill) <= @mills[mill].places }
-  // Nobody deals with a mill that no road leads to.
-  claim every grower in @growers {
-    if grower.standing.mill() is some(mill) { grower.farm.reaches(mill) }
-  }
-  // No mill holds a cart that it likes less than one on its waiting list.
-  claim every waiter in @growers {
-    every holder in @growers {
-      if holder.standing is :held(mill) and waiter.waits_for(mill) {
-        rank_at(@mills, mill, holder.farm) <= rank_at(@mills, mill, waiter.farm)
-      }
-    }
-  }
+  claim all_fit(@mills, @growers)
+  claim all_have_roads(@growers)
+  claim every waiter in @growers { is_treated_fairly(@mills, @growers, waiter) }
 
 // Every grower begins by applying to its nearest mill.
 pub fn Market.new(mills: [Mill; mill_count], farms: [Farm]) -> Market {
   claim result.mills == mills and result.growers.map(grower => grower.farm) == farms
   claim not result.has_calls_to_make()
 
-  growers = farms.map(farm => Grower { farm, standing: apply_to(farm.first_choice()) })
-  Market { mills, growers }
+  Market {
+    mills,
+    growers: farms.map(farm => Grower { farm, standing: apply_to(farm.first_choice()) }),
+  }
 }
 
 pub fn Market.held_at(self, mill: MillId) -> Int { held_count(@growers, mill) }
@@ -70,32 +40,6 @@ pub fn Market.has_calls_to_make(self) -> Bool {
 
 pub fn Market.is_settled(self) -> Bool {
   not @growers.any(grower => grower.standing is :applying(_)) and not @has_calls_to_make()
-}
-
-// The grower that a mill likes least of those that it holds.
-fn least_wanted(mills: [Mill; mill_count], growers: [Grower], mill: MillId) -> Size? {
-  claim if result is some(id) { id < growers.size and growers[id].standing == :held(mill) }
-  claim every other in growers {
-    if other.standing == :held(mill) {
-      result is some(id)
-        and rank_at(mills, mill, other.farm) <= rank_at(mills, mill, growers[id].farm)
-    }
-  }
-
-  var least: Size? = none
-  for id, grower in growers {
-    if grower.standing != :held(mill) { continue }
-    rank = rank_at(mills, mill, grower.farm)
-    if least is some(other) and rank_at(mills, mill, growers[other].farm) > rank { continue }
-    least = id
-  }
-
-  least
-}
-
-// A grower that a mill has turned away tries its next choice.
-fn Grower.turned_away(self) -> Grower {
-  Grower { farm: @farm, standing: apply_to(@farm.choice_after(@rank())) }
 }
 
 pub type Answer = held | refused | held_in_place_of(Size)
@@ -201,6 +145,15 @@ fn Market.next_call(self) -> (MillId, Size)? {
   }
 
   none
+}
+
+// The market after mills, roads or crops have changed. Growers stay where they stand if they fairly
+// can, so that a small change begins as a small disturbance.
+pub fn Market.revised(self, mills: [Mill; mill_count], farms: [Farm]) -> Market {
+  require farms.size == @growers.size
+  claim result.mills == mills and result.growers.map(grower => grower.farm) == farms
+
+  Market { mills, growers: revision.carry_over(mills, farms, @growers) }
 }
 
 // Whether two markets have the same mills and farms, wherever their growers stand.

@@ -114,3 +114,53 @@ test "offers that arrive in any order end as the textbook's rounds do" (seed: u3
   while not market.is_settled() { _ = market.answer(rng.below(farms.size)) }
   expect market.standings() == textbook(mills, farms)
 }
+
+test "a mill that shrinks turns out its least wanted cart, and nobody else stirs" {
+  farms = [farm(:wheat, [5, 9]), farm(:oats, [1, 9]), farm(:wheat, [6, 9]), farm(:maize, [9, 1])]
+  before = settled([Mill { places: 3, favorite: :wheat }, one_for_oats], farms)
+  after = before.revised(with_unbuilt([Mill { places: 2, favorite: :wheat }, one_for_oats]), farms)
+  expect after.standings() == [:held(0), :applying(1), :held(0), :held(1)]
+}
+
+test "a mill that grows calls the best of its waiting list, which frees a place elsewhere" {
+  farms = [farm(:wheat, [1, 9]), farm(:maize, [2, 9]), farm(:wheat, [3, 4])]
+  before = settled([one_for_wheat, one_for_oats], farms)
+  expect before.standings() == [:held(0), :unplaced, :held(1)]
+
+  var after =
+    before.revised(with_unbuilt([Mill { places: 2, favorite: :wheat }, one_for_oats]), farms)
+  expect after.wanted_by(0) == [2] and after.wanted_by(1) == []
+  expect not after.call(0, 1)
+  expect after.call(0, 2) and after.call(1, 1)
+  expect after.standings() == [:held(0), :held(1), :held(0)] and after.is_settled()
+}
+
+test "a grower whose road is cut applies elsewhere, and applies again once it's mended" {
+  mills = with_unbuilt([one_for_wheat, one_for_oats])
+  whole = [farm(:wheat, [1, 9]), farm(:oats, [2, 9])]
+  var cut = settled(mills, whole).revised(mills, [farm(:wheat, []), whole[1]])
+  cut.settle()
+  expect cut.standings() == [:unplaced, :held(0)]
+  expect cut.revised(mills, whole).standings() == [:applying(0), :held(0)]
+}
+
+test "a revision that changes nothing moves nobody, even partway through" (seed: u32) {
+  var rng = random.new(seed)
+  mills = random_mills(edit rng)
+  farms = random_farms(edit rng, 20)
+  var market = Market.new(mills, farms)
+  for _ in 0..rng.below(100) { _ = market.answer(rng.below(20)) }
+  expect market.revised(mills, farms) == market
+}
+
+// Every stable matching leaves the same growers unplaced, and fills each mill equally far.
+test "after any change, the same growers are unplaced as in a fresh start" (seed: u32) {
+  var rng = random.new(seed)
+  before = settled(random_mills(edit rng), random_farms(edit rng, 20))
+  mills = random_mills(edit rng)
+  farms = random_farms(edit rng, 20)
+  var after = before.revised(mills, farms)
+  after.settle()
+  expect after.standings().map(it => it == :unplaced)
+    == textbook(mills, farms).map(it => it == :unplaced)
+}

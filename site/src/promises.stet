@@ -1,6 +1,7 @@
 // The brief's rules, in its own terms. They're written from the grains and the distances alone, and
 // share none of the ranks that the market works with.
-import ./market { Grower, Market }
+import ./growers { Grower }
+import ./market { Market }
 import ./tastes { Farm, MillId, mill_count }
 
 spec fn carts_at(market: Market, mill: MillId) -> Int {
