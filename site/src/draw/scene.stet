@@ -1,0 +1,27 @@
+// Draws the world, from the ground up.
+import browser
+import graphics { Frame }
+import shading { black }
+import ../camera { Camera }
+import ../world { World }
+import ./fields
+import ./ink { Ink }
+import ./scenery { Scenery }
+
+pub fn draw(canvas: HTMLCanvasElement, camera: Camera, land: Scenery, world: World) {
+  frame = Frame.new(canvas)
+
+  // An F32 would grow too coarse to animate by, so the shaders' clock starts over every few hours.
+  pen = Ink {
+    pixel: camera.view().size.y / F32(frame.height),
+    time: F32(world.time.floor_mod(10_000)),
+  }
+
+  frame.render_to_screen(black, (edit pass) => {
+    pass.camera = camera.view()
+    land.draw_ground(edit pass, pen)
+    fields.draw(edit pass, world, pen)
+    land.draw_river(edit pass, pen)
+    land.draw_trees(edit pass, pen)
+  })
+}
