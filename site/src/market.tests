@@ -70,7 +70,7 @@ fn random_farms(edit rng: random.Rng, count: Size) -> List<Farm> {
     var made = farm(tastes.Grain.all[rng.below(3)], [])
     for mill in 0..mill_count {
       if rng.chance(0.8) {
-        made.distances[mill] = u32((rng.below(50) * count + id) * 8 + mill)
+        made.distances[mill] = u32((rng.below(50) * count + id) * mill_count + mill)
       }
     }
 

@@ -1,7 +1,7 @@
 // What growers and mills want. It's all in whole numbers, so that the market can be proved.
 
 // The valley has this many colors for mills. One that isn't built has no places and no road to it.
-pub const mill_count = 8
+pub const mill_count = 9
 
 pub type MillId = Int where 0 <= it < mill_count
 pub type Grain = wheat | maize | oats

@@ -1,0 +1,62 @@
+import random
+import ./founding
+
+fn founded(seed: Int, aspect: F32 = 1.8) -> (Valley, Layout) {
+  var rng = random.new(seed)
+  land = Valley.new(aspect, edit rng)
+  (land, founding.found(land, edit rng))
+}
+
+fn farms_of(land: Valley, plan: Layout) -> List<Farm> {
+  Atlas.new(land, plan).farms(land, List.filled(land.fields.size, Grain.wheat))
+}
+
+test "in a new valley every field has a road to every mill, and places are a little short" {
+  (land, plan) = founded(each(0..6), each(0.5, 1.8))
+  for farm in farms_of(land, plan) {
+    for mill in 0..mill_count { expect farm.reaches(mill) == (mill < 6) }
+  }
+
+  expect 5 <= land.fields.size - plan.mills().sum(mill => mill.places) <= 11
+}
+
+// This shortens every way that it can, over and over, until none can be shortened.
+fn slow_distances(land: Valley, plan: Layout, goal: Size) -> List<Int?> {
+  var meters: List<Int?> = List.filled(land.network.corners.size, none)
+  meters[goal] = 0
+  loop {
+    before = copy meters
+    for id, lane in land.network.lanes {
+      if not plan.is_road[id] { continue }
+      for (from, to) in [(lane.from, lane.to), (lane.to, lane.from)] {
+        through = (meters[from] else continue) + lane.meters
+        meters[to] = min(through, meters[to] else through)
+      }
+    }
+
+    if meters == before { return meters }
+  }
+}
+
+test "distances and routes are the shortest that the roads allow, however they're cut" {
+  seed = each(0..6)
+  (land, whole) = founded(seed)
+  var plan = copy whole, rng = random.new(seed)
+  for edit is_road in plan.is_road {
+    if rng.chance(0.15) { is_road = not is_road }
+  }
+
+  (map, farms) = (Atlas.new(land, plan), farms_of(land, plan))
+  for (mill, site) in plan.built() {
+    meters = slow_distances(land, plan, site.corner)
+    for id, field in land.fields {
+      trips = field.gates.filter_map(
+        gate => some(meters_between(field.house, land.network.corners[gate]) + try meters[gate])
+      )
+      expect farms[id].distances[mill].map(it => Int(it)) == trips.min()
+      route = map.route(land, id, if trips.is_empty() { continue } else { mill })
+      expect (route.length * 25 - F32(trips.min() else 0)).abs() <= F32(route.points.size) / 2
+      expect route.at(0) == field.house and route.at(9999) == land.network.corners[site.corner]
+    }
+  }
+}
