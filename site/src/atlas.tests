@@ -17,7 +17,7 @@ test "in a new valley every field has a road to every mill, and places are a lit
     for mill in 0..mill_count { expect farm.reaches(mill) == (mill < 6) }
   }
 
-  expect 5 <= land.fields.size - plan.mills().sum(mill => mill.places) <= 11
+  expect plan.mills().sum(mill => mill.places) == land.fields.size - 2
 }
 
 // This shortens every way that it can, over and over, until none can be shortened.

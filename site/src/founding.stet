@@ -10,11 +10,11 @@ import ./valley { Valley }
 const first_mills = 6
 
 // The mills are this many places short, so that each place is worth competing for.
-const shortage = 5
+const shortage = 2
 
 pub fn found(land: Valley, edit rng: Rng) -> Layout {
   var plan = Layout.empty(land)
-  shares = List.filled_by(first_mills, _ => 65 + rng.below(70))
+  shares = List.filled_by(first_mills, _ => 70 + rng.below(60))
   for id, spot in spread_out(land, edit rng) {
     plan.sites[id] = Site {
       corner: plan.free_corner_near(land, id, spot),
@@ -22,6 +22,9 @@ pub fn found(land: Valley, edit rng: Rng) -> Layout {
       favorite: Grain.all[id % Grain.all.size],
     }
   }
+
+  leftover = land.fields.size - shortage - plan.mills().sum(mill => mill.places)
+  if edit plan.sites[0] is some(site) { site.places = min(site.places + leftover, most_places) }
 
   join_mills(edit plan, land)
   var fields = copy land.fields

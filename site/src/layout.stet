@@ -7,12 +7,15 @@ pub const most_places = 60
 pub type Places = Int where 1 <= it <= most_places
 
 // Two mills any nearer than this would share a yard.
-const mill_spacing: F32 = 10
+const mill_spacing: F32 = 11
 
 // A new road will go this many meters out of its way to save building a bridge.
 const bridge_cost = 500
 
 pub data Site { corner: Size, places: Places, favorite: Grain }
+
+// A mill with more places has a wider yard.
+pub fn Site.radius(self) -> F32 { 3.3 + F32(@places) * 0.035 }
 
 // `is_road` has an item for each of the valley's lanes.
 pub data Layout { is_road: List<Bool>, sites: [Site?; mill_count] }

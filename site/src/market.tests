@@ -24,9 +24,12 @@ fn settled(mills: [Mill], farms: [Farm]) -> Market {
 const one_for_wheat = Mill { places: 1, favorite: :wheat }
 const one_for_oats = Mill { places: 1, favorite: :oats }
 
-test "a mill takes its favorite grain from afar over another from next door" {
-  market = settled([one_for_wheat], [farm(:oats, [1]), farm(:wheat, [900]), farm(:wheat, [901])])
-  expect market.standings() == [:unplaced, :held(0), :unplaced]
+test "a mill will look 1000 meters farther for its favorite grain, and no more" {
+  next_door = farm(:oats, [100])
+  expect settled([one_for_wheat], [next_door, farm(:wheat, [1099])]).standings()
+    == [:unplaced, :held(0)]
+  expect settled([one_for_wheat], [farm(:wheat, [1101]), next_door]).standings()
+    == [:unplaced, :held(0)]
 }
 
 test "a cart that's turned away displaces another at its next choice" {
@@ -64,13 +67,15 @@ fn random_mills(edit rng: random.Rng) -> [Mill; mill_count] {
   }))
 }
 
-// No two distances are the same, so there's only one right answer.
+// No two distances end in the same two digits at one mill, and a farm's are all different. So there
+// are no ties, and there's only one right answer.
 fn random_farms(edit rng: random.Rng, count: Size) -> List<Farm> {
   List.filled_by(count, id => {
     var made = farm(tastes.Grain.all[rng.below(3)], [])
     for mill in 0..mill_count {
       if rng.chance(0.8) {
-        made.distances[mill] = u32((rng.below(50) * count + id) * mill_count + mill)
+        made.distances[mill] =
+          u32((rng.below(3) * mill_count + (mill + id) % mill_count) * 100 + id)
       }
     }
 
@@ -93,7 +98,9 @@ fn textbook(mills: [Mill], take farms: List<Farm>) -> List<Standing> {
     for id, mill in mills {
       offers = ids
         .filter(k => choices[k] == MillId(id))
-        .sorted_by(k => (farms[k].grain != mill.favorite, farms[k].distances[id] else 0))
+        .sorted_by(
+          k => (farms[k].distances[id] else 0) + 1000 * Int(farms[k].grain != mill.favorite)
+        )
       for k in offers[min(mill.places, offers.size)..] {
         farms[k].distances[id] = none
         is_done = false

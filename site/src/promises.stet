@@ -20,13 +20,13 @@ spec fn grower_would_rather(grower: Grower, mill: MillId) -> Bool {
   }
 }
 
+// Of two farms with a road to it, a mill likes the nearer, and counts its favorite grain as 1000
+// meters nearer than it is.
 spec fn likes_better(market: Market, mill: MillId, this: Farm, that: Farm) -> Bool {
   favorite = market.mills[mill].favorite
-  if (this.grain == favorite) == (that.grain == favorite) {
-    is_nearer(this.distances[mill], that.distances[mill])
-  } else {
-    this.grain == favorite
-  }
+  this.distances[mill] is some(near)
+    and that.distances[mill] is some(far)
+    and near - 1000 * Int(this.grain == favorite) < far - 1000 * Int(that.grain == favorite)
 }
 
 spec fn mill_would_rather(market: Market, mill: MillId, grower: Grower) -> Bool {

@@ -1,7 +1,11 @@
 // Opens the page for a test, and says where the things of its valley should be in the picture.
-import shading { Vec2, vec2 }
+import shading { Vec2, Vec3, direction, vec2, vec3 }
 import test_tabs { BrowserTab, TestColor, css, open_blank_tab, wait }
 import ./camera { Camera, best_aspect }
+import ./liveries
+import ./market { Market }
+import ./patchwork { center_of }
+import ./tastes { MillId }
 import ./world { World }
 
 const window = vec2(960, 640)
@@ -33,4 +37,72 @@ fn Stage.pixel_of(self, at: Vec2) -> Vec2 {
 pub fn Stage.color_at(self, at: Vec2) -> TestColor {
   pixel = @pixel_of(at)
   @tab.color_at(css("canvas"), F64(pixel.x), F64(pixel.y))
+}
+
+pub fn Stage.position_of(self, mill: MillId) -> Vec2 {
+  @world.valley.network.corners[(@world.layout.sites[mill] else panic("it isn't built")).corner]
+}
+
+// The mill whose color this is, in light or in shade. It's none for straw, cream or gray.
+pub fn livery_of(color: TestColor) -> Int? {
+  seen = vec3(F32(color.r), F32(color.g), F32(color.b)).normalize_or_zero()
+  known = liveries.Livery.all.map(livery => livery.hex) + [0xe2d5a6, 0x808080]
+  nearest = known.min_by(hex => ((tint(hex) - seen).length() * 1000).to_int_clamped())
+  liveries.Livery.all.find_where(livery => livery.hex == nearest).map(mill => Int(mill))
+}
+
+fn tint(hex: u32) -> Vec3 {
+  vec3(F32(hex >> 16), F32((hex >> 8) & 255), F32(hex & 255)).normalize_or_zero()
+}
+
+// The color of one place in a mill's ring. The sails sweep over those at the top.
+pub fn Stage.place_color(self, mill: MillId, place: Int) -> TestColor {
+  site = @world.layout.sites[mill] else panic("it isn't built")
+  angle = (F32(place) + 0.5) / F32(site.places) * 6.283 - 1.571
+  @color_at(@position_of(mill) + direction(angle) * (site.radius() - 0.6))
+}
+
+// The color of a field, beside its house. It's none if a mill is in the way.
+pub fn Stage.field_color(self, id: Size) -> TestColor? {
+  field = @world.valley.fields[id]
+  at = field.house + (center_of(field.outline) - field.house).normalize_or_zero() * 1.7
+  if @world.layout.built().any(((mill, _)) => (@position_of(mill) - at).length() < 6.5) {
+    return none
+  }
+
+  @color_at(at)
+}
+
+pub fn is_gray(color: TestColor) -> Bool { (color.r - color.b).abs() < 20 and color.r < 125 }
+
+// Checks that each field has the color that this market gives it.
+pub fn Stage.expect_territories(self, market: Market) {
+  for id, grower in market.growers {
+    color = @field_color(id) else continue
+    match grower.standing {
+      :held(mill) => expect (id, livery_of(color)) == (id, some(Int(mill)))
+      else => expect is_gray(color)
+    }
+  }
+}
+
+// A lane in the open country, that has a road or hasn't.
+pub fn Stage.open_lane(self, is_road: Bool) -> Size {
+  lanes = List.filled_by(@world.layout.is_road.size, lane => Size(lane))
+  lanes.first_where(lane => {
+    at = @middle_of(lane)
+    @world.layout.is_road[lane] == is_road
+      and (at / @world.valley.size).length() < 0.3
+      and @world.layout.built().all(((mill, _)) => (@position_of(mill) - at).length() > 14)
+      and @world.valley.river.all(bend => (@world.valley.network.corners[bend] - at).length() > 10)
+  }) else panic("there's no such lane")
+}
+
+pub fn Stage.middle_of(self, lane: Size) -> Vec2 {
+  (from, to) = @world.valley.network.ends_of(lane)
+  from.mix(to, 0.5)
+}
+
+pub fn is_cream(color: TestColor) -> Bool {
+  color.r > 185 and color.g > 175 and color.r > color.b > 150
 }

@@ -45,8 +45,10 @@ pub fn Farm.choice_after(self, rank: Int) -> MillId? {
 
 pub fn Farm.first_choice(self) -> MillId? { @choice_after(-1) }
 
-// Where a farm comes in a mill's order, with the most wanted lowest. The mill's favorite grain
-// comes before any other, and after that the nearer farm comes first.
+// A mill likes near farms, but will look this many meters farther for its favorite grain.
+pub const favorite_bonus = 1000
+
+// Where a farm comes in a mill's order, with the most wanted lowest.
 pub fn rank_at(mills: [Mill; mill_count], mill: MillId, farm: Farm) -> Int {
-  farm.distance(mill) + (if farm.grain == mills[mill].favorite { 0 } else { out_of_reach })
+  farm.distance(mill) + (if farm.grain == mills[mill].favorite { 0 } else { favorite_bonus })
 }

@@ -2,17 +2,28 @@
 import gpu
 import graphics { RenderPass }
 import shading { Quad, Rgb, Rgba, Vec2, abs, fract, noise, random, sin, srgb, vec2, vec4 }
+import ../growers { Standing }
+import ../liveries
 import ../tastes { Grain }
 import ../world { World }
 import ./ink { Ink, cream, outside_box, shadow_direction, shadow_of, soot }
 
 const straw = srgb(0xe2d5a6)
+const ash = srgb(0x6c6a66)
 const roof_tiles = srgb(0x7a4632)
 
 // A field stops this far short of the middle of its lanes.
 const verge: F32 = 0.45
 
 data Plot { a: Vec2, b: Vec2, c: Vec2, d: Vec2, house: Vec2, grain: Grain, color: Rgb }
+
+fn color_for(standing: Standing) -> Rgb {
+  match standing {
+    :applying(_) => straw
+    :held(mill) => liveries.color_of(mill).mix(straw, 0.09) * 0.9
+    :unplaced => ash
+  }
+}
 
 fn plot_of(world: World, id: Size) -> Plot {
   field = world.valley.fields[id]
@@ -24,7 +35,7 @@ fn plot_of(world: World, id: Size) -> Plot {
     d: corners[3],
     house: field.house,
     grain: world.crops[id],
-    color: straw * (0.86 + random(id) * 0.2),
+    color: color_for(world.market.growers[id].standing) * (0.86 + random(id) * 0.2),
   }
 }
 

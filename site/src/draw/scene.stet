@@ -6,6 +6,8 @@ import ../camera { Camera }
 import ../world { World }
 import ./fields
 import ./ink { Ink }
+import ./mills
+import ./roads
 import ./scenery { Scenery }
 
 pub fn draw(canvas: HTMLCanvasElement, camera: Camera, land: Scenery, world: World) {
@@ -23,5 +25,7 @@ pub fn draw(canvas: HTMLCanvasElement, camera: Camera, land: Scenery, world: Wor
     fields.draw(edit pass, world, pen)
     land.draw_river(edit pass, pen)
     land.draw_trees(edit pass, pen)
+    roads.draw(edit pass, world, pen)
+    mills.draw(edit pass, world, pen)
   })
 }
