@@ -1,5 +1,6 @@
 import test_tabs { open_tab }
-import ./stage { Stage, is_cream, livery_of }
+import ./draw/letters { arc }
+import ./stage { Stage, is_cream, is_gray, livery_of }
 
 with test_tabs
 
@@ -7,12 +8,12 @@ test "a browser with no GPU is told so" {
   expect open_tab("/").is_visible("This page needs WebGPU.")
 }
 
-test "the first picture has fields, houses, a river and a forest" {
-  set_time_limit(2m)
-  stage = Stage.open()
-  stage.look()
+test "each field takes its mill's color, among houses, a river and a forest" {
+  set_time_limit(8m)
+  var stage = Stage.open()
+  stage.look_once_settled()
   land = stage.world.valley
-  stage.expect_territories(stage.world.market)
+  stage.expect_territories()
   roof = stage.color_at(land.fields[40].house - vec2(0, 0.35))
   expect roof.r > roof.g + 30 and roof.b < 90
   water = stage.color_at(land.network.corners[land.river[3]])
@@ -22,9 +23,9 @@ test "the first picture has fields, houses, a river and a forest" {
 }
 
 test "roads, bridges and mills are drawn where they stand" {
-  set_time_limit(2m)
-  stage = Stage.open()
-  stage.look()
+  set_time_limit(8m)
+  var stage = Stage.open()
+  stage.look_once_settled()
   expect is_cream(stage.color_at(stage.middle_of(stage.open_lane(true))))
   expect not is_cream(stage.color_at(stage.middle_of(stage.open_lane(false))))
 
@@ -33,6 +34,90 @@ test "roads, bridges and mills are drawn where they stand" {
   expect is_cream(stage.color_at(land.network.corners[bridge]))
   for (mill, site) in plan.built() {
     expect livery_of(stage.place_color(mill, site.places / 2)) == Int(mill)
-    expect is_cream(stage.color_at(stage.position_of(mill) + vec2(-0.6, 1.4)))
+
+    // A sail may cover any one point of the tower.
+    tower = [vec2(-0.7, 1.8), vec2(-0.6, 0.6), vec2(0, 1)]
+    expect tower.any(at => is_cream(stage.color_at(stage.world.position_of(mill) + at)))
   }
+}
+
+test "an offer travels the road in its mill's color, and fills a place when it arrives" {
+  set_time_limit(8m)
+  var stage = Stage.open()
+  stage.look_when(world => world.time > 3)
+  letters = copy stage.world.post.letters
+  letter = letters.first_where(it => {
+    is_alone = letters.count(other => (other.position() - it.position()).length() < 3) == 1
+    is_alone and 0.3 < it.age / it.travel_seconds() < 0.7
+  }) else panic("no letter is on its way")
+
+  expect livery_of(stage.color_at(letter.position() - vec2(0, 0.25))) == Int(letter.mill)
+  expect is_cream(stage.color_at(letter.position() + vec2(0.6, 0.35)))
+
+  // Its field has no color yet.
+  straw = stage.field_color(letter.field) else panic("the field is hidden")
+  expect livery_of(straw) is none and not is_gray(straw)
+
+  stage.look_when(world => world.time > 5)
+  for (mill, site) in stage.world.layout.built() {
+    place = site.places / 2 + 2
+    expect (livery_of(stage.place_color(mill, place)) == Int(mill))
+      == (place < stage.world.market.held_at(mill))
+  }
+}
+
+test "a refusal flies home, a thread shows who displaced whom, and the unplaced put up signs" {
+  set_time_limit(8m)
+  var stage = Stage.open()
+  stage.look_when(
+    world => world.post.letters.size < 5 and world.traces.slips.any(slip => 0.3 < slip.age)
+  )
+  slip = stage.world.traces.slips.first_where(it => 0.3 < it.age) else panic("there's no refusal")
+  home = stage.world.valley.fields[slip.field].house
+  expect livery_of(stage.color_at(arc(stage.world.position_of(slip.mill), home, slip.age / 0.55)))
+    == Int(slip.mill)
+
+  stage.look_when(world => world.market.is_settled() and world.traces.threads.all(it => it.age > 1))
+  fields = stage.world.valley.fields
+  thread = stage.world.traces.threads.last() else panic("there's no thread")
+  along = List.filled_by(
+    40,
+    k => arc(fields[thread.from].house, fields[thread.to].house, 0.5 + F32(k) / 100),
+  )
+  expect along.count(at => is_cream(stage.color_at(at))) > 12
+
+  stage.look_once_settled()
+  for id, grower in stage.world.market.growers {
+    if grower.standing == :unplaced {
+      expect is_cream(stage.color_at(fields[id].house + vec2(0, -2.08)))
+    }
+  }
+}
+
+test "carts of the mills' colors roll, flour fills the places, and windows light up at night" {
+  set_time_limit(8m)
+  var stage = Stage.open()
+  stage.look_when(world => world.haul.delivered_to(0) > 22)
+  rolling = stage.world.haul.carts.filter(cart => cart.is_out())
+  in_the_clear = rolling.filter(cart => {
+    is_alone = rolling.count(other => (other.position() - cart.position()).length() < 4) == 1
+    is_alone
+      and not cart.has_delivered()
+      and cart.distance() > 7
+      and stage.is_clear_of_mills(cart.position())
+  })
+
+  expect in_the_clear.size >= 3
+  for cart in in_the_clear {
+    expect livery_of(stage.color_at(cart.position() - cart.heading() * 0.3)) == Int(cart.mill)
+  }
+
+  delivered = stage.world.haul.delivered_to(0)
+  expect is_cream(stage.place_color(0, delivered - 1, inset: 0.88))
+  expect livery_of(stage.place_color(0, delivered, inset: 0.88)) == 0
+
+  stage.look_when(world => world.darkness == 1)
+  house = stage.world.valley.fields[40].house
+  expect stage.color_at(house + vec2(0.15, 0.27)).r > 200
+  expect stage.color_at(stage.middle_of(stage.open_lane(true))).r < 110
 }

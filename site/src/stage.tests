@@ -2,8 +2,8 @@
 import shading { Vec2, Vec3, direction, vec2, vec3 }
 import test_tabs { BrowserTab, TestColor, css, open_blank_tab, wait }
 import ./camera { Camera, best_aspect }
+import ./draw/letters { arc }
 import ./liveries
-import ./market { Market }
 import ./patchwork { center_of }
 import ./tastes { MillId }
 import ./world { World }
@@ -17,17 +17,40 @@ pub data Stage { tab: BrowserTab, world: World }
 pub fn Stage.open() -> Stage {
   tab = open_blank_tab()
   tab.add_gpu()
-  tab.resize(960, 640)
+  tab.resize(960, 640, pixel_ratio: 2.0)
   tab.set_frame_rate(5)
   tab.set_gpu_drawing(false)
   tab.visit("/")
   Stage { tab, world: World.new(1, best_aspect(window)) }
 }
 
-pub fn Stage.look(self) {
+// Lets the page have some frames, and steps the test's own world to match.
+pub fn Stage.run(edit self, frames: Int) {
+  wait(200ms * frames)
+  for _ in 0..frames { @world.step(0.2) }
+}
+
+// Runs until the next frame is one that the test wants, and has that one drawn.
+pub fn Stage.look_when(edit self, is_ready: fn(World) -> Bool) {
+  var ahead = copy @world, frames = 0
+  loop {
+    ahead.step(0.2)
+    if is_ready(ahead) { break }
+    frames += 1
+    expect frames < 1000
+  }
+
+  @run(frames)
   @tab.set_gpu_drawing(true)
-  wait(400ms)
+  @run(1)
   @tab.set_gpu_drawing(false)
+}
+
+pub fn Stage.look(edit self) { @look_when(_ => true) }
+
+// Looks once offers have settled, and every field has had time to take its color.
+pub fn Stage.look_once_settled(edit self) {
+  @look_when(world => world.season is :settled(seconds) and seconds > 1.5)
 }
 
 fn Stage.pixel_of(self, at: Vec2) -> Vec2 {
@@ -37,10 +60,6 @@ fn Stage.pixel_of(self, at: Vec2) -> Vec2 {
 pub fn Stage.color_at(self, at: Vec2) -> TestColor {
   pixel = @pixel_of(at)
   @tab.color_at(css("canvas"), F64(pixel.x), F64(pixel.y))
-}
-
-pub fn Stage.position_of(self, mill: MillId) -> Vec2 {
-  @world.valley.network.corners[(@world.layout.sites[mill] else panic("it isn't built")).corner]
 }
 
 // The mill whose color this is, in light or in shade. It's none for straw, cream or gray.
@@ -56,18 +75,27 @@ fn tint(hex: u32) -> Vec3 {
 }
 
 // The color of one place in a mill's ring. The sails sweep over those at the top.
-pub fn Stage.place_color(self, mill: MillId, place: Int) -> TestColor {
+pub fn Stage.place_color(self, mill: MillId, place: Int, inset: F32 = 0.45) -> TestColor {
   site = @world.layout.sites[mill] else panic("it isn't built")
   angle = (F32(place) + 0.5) / F32(site.places) * 6.283 - 1.571
-  @color_at(@position_of(mill) + direction(angle) * (site.radius() - 0.6))
+  @color_at(@world.position_of(mill) + direction(angle) * (site.radius() - inset))
 }
 
-// The color of a field, beside its house. It's none if a mill is in the way.
+pub fn Stage.is_clear_of_mills(self, at: Vec2) -> Bool {
+  @world.layout.built()
+    .all(((mill, site)) => (@world.position_of(mill) - at).length() > site.radius() + 1.5)
+}
+
+// The color of a field, beside its house. It's none if a mill or a thread is in the way.
 pub fn Stage.field_color(self, id: Size) -> TestColor? {
   field = @world.valley.fields[id]
-  at = field.house + (center_of(field.outline) - field.house).normalize_or_zero() * 1.7
-  if @world.layout.built().any(((mill, _)) => (@position_of(mill) - at).length() < 6.5) {
-    return none
+  at = field.house + vec2(if center_of(field.outline).x > field.house.x { 1.4 } else { -1.4 }, 0)
+  if not @is_clear_of_mills(at) { return none }
+  for thread in @world.traces.threads {
+    (from, to) = (@world.valley.fields[thread.from].house, @world.valley.fields[thread.to].house)
+    for k in 0..200 {
+      if (arc(from, to, F32(k) / 200) - at).length() < 1.2 { return none }
+    }
   }
 
   @color_at(at)
@@ -75,9 +103,9 @@ pub fn Stage.field_color(self, id: Size) -> TestColor? {
 
 pub fn is_gray(color: TestColor) -> Bool { (color.r - color.b).abs() < 20 and color.r < 125 }
 
-// Checks that each field has the color that this market gives it.
-pub fn Stage.expect_territories(self, market: Market) {
-  for id, grower in market.growers {
+// Checks that each field has the color that the market gives it.
+pub fn Stage.expect_territories(self) {
+  for id, grower in @world.market.growers {
     color = @field_color(id) else continue
     match grower.standing {
       :held(mill) => expect (id, livery_of(color)) == (id, some(Int(mill)))
@@ -93,7 +121,7 @@ pub fn Stage.open_lane(self, is_road: Bool) -> Size {
     at = @middle_of(lane)
     @world.layout.is_road[lane] == is_road
       and (at / @world.valley.size).length() < 0.3
-      and @world.layout.built().all(((mill, _)) => (@position_of(mill) - at).length() > 14)
+      and @world.layout.built().all(((mill, _)) => (@world.position_of(mill) - at).length() > 14)
       and @world.valley.river.all(bend => (@world.valley.network.corners[bend] - at).length() > 10)
   }) else panic("there's no such lane")
 }
@@ -104,5 +132,5 @@ pub fn Stage.middle_of(self, lane: Size) -> Vec2 {
 }
 
 pub fn is_cream(color: TestColor) -> Bool {
-  color.r > 185 and color.g > 175 and color.r > color.b > 150
+  min(color.r, color.g) > 175 and color.b > 150 and color.r > color.b
 }

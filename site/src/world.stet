@@ -1,20 +1,41 @@
 // The valley and all that goes on in it. Nothing here draws, or knows about the page.
 import random { Rng }
-import shading { noise, vec2 }
+import shading { Vec2, noise, saturate, vec2 }
 import ./atlas { Atlas }
 import ./founding
+import ./haul { Haul }
 import ./layout { Layout }
 import ./market { Market }
-import ./tastes { Grain }
+import ./post { Post }
+import ./tastes { Grain, MillId }
+import ./traces { Traces }
 import ./valley { Valley }
 
+// A person can follow about this many letters at once.
+const few_letters = 5
+
+const pause_seconds: F32 = 3
+const night_seconds: F32 = 6.5
+const twilight_seconds: F32 = 3.5
+
+// A year goes through these in order. The seconds are how long it has been in that part.
+pub type Season = bargaining | settled(seconds: F32) | hauling | night(seconds: F32)
+
+// `darkness` runs from 0.0 by day to 1.0 by night.
 pub type World {
   pub readonly valley: Valley,
   pub readonly crops: List<Grain>,
   pub readonly layout: Layout,
   pub readonly atlas: Atlas,
   pub readonly market: Market,
+  pub readonly post: Post,
+  pub readonly traces: Traces,
+  pub readonly haul: Haul = Haul {},
+  pub readonly season: Season = :bargaining,
+  pub readonly year: Int = 1,
+  pub readonly darkness: F32 = 0,
   pub readonly time: F64 = 0.0,
+  rng: Rng,
 }
 
 pub fn World.new(seed: Int, aspect: F32) -> World {
@@ -22,9 +43,21 @@ pub fn World.new(seed: Int, aspect: F32) -> World {
   land = Valley.new(aspect, edit rng)
   (plan, crops) = (founding.found(land, edit rng), sow(land, edit rng))
   map = Atlas.new(land, plan)
-  var opening = Market.new(plan.mills(), map.farms(land, crops))
-  opening.settle()
-  World { valley: land, crops, layout: plan, atlas: map, market: opening }
+  opening = Market.new(plan.mills(), map.farms(land, crops))
+  World {
+    post: Post.open(opening, (field, mill) => map.route(land, field, mill)),
+    traces: Traces.new(opening),
+    valley: land,
+    crops,
+    layout: plan,
+    atlas: map,
+    market: opening,
+    rng,
+  }
+}
+
+pub fn World.position_of(self, mill: MillId) -> Vec2 {
+  @valley.network.corners[(@layout.sites[mill] else panic("that mill isn't built")).corner]
 }
 
 // Each grain has districts where it's common, but a few growers everywhere please themselves.
@@ -40,4 +73,46 @@ fn sow(land: Valley, edit rng: Rng) -> List<Grain> {
   })
 }
 
-pub fn World.step(edit self, seconds: F32) { @time += seconds }
+pub fn World.step(edit self, seconds: F32) {
+  @time += seconds
+  @darkness =
+    saturate(@darkness + (if @season is :night(_) { seconds } else { -seconds }) / twilight_seconds)
+  @haul.step(seconds)
+  match copy @season {
+    :bargaining => @carry_letters(seconds)
+    :settled(waited) if waited < pause_seconds => @season = :settled(waited + seconds)
+    :settled(_) => @begin_haul()
+    :hauling => if @haul.is_in() { @season = :night(0) }
+    :night(waited) if waited < night_seconds => @season = :night(waited + seconds)
+    :night(_) => @begin_year()
+  }
+
+  @traces.step(@market, @haul, seconds)
+}
+
+fn World.begin_haul(edit self) {
+  @haul = Haul.begin(@market, (field, mill) => @atlas.route(@valley, field, mill))
+  @season = :hauling
+}
+
+// The crops are rotated, and every grower starts again from its nearest mill.
+fn World.begin_year(edit self) {
+  @year += 1
+  @crops = sow(@valley, edit @rng)
+  @market = Market.new(@layout.mills(), @atlas.farms(@valley, @crops))
+  @post = Post.open(@market, (field, mill) => @atlas.route(@valley, field, mill))
+  @haul = Haul {}
+  @season = :bargaining
+}
+
+fn World.carry_letters(edit self, seconds: F32) {
+  is_busy = @post.letters.size > few_letters
+  news = @post.step(edit @market, seconds)
+  for item in news { @traces.note(item, is_busy) }
+  if not news.is_empty() { @send_letters() }
+  if @market.is_settled() { @season = :settled(0) }
+}
+
+fn World.send_letters(edit self) {
+  @post.send(@market, (field, mill) => @atlas.route(@valley, field, mill))
+}

@@ -1,7 +1,9 @@
 // The fields and their farmhouses. A field's pattern shows its grain.
 import gpu
 import graphics { RenderPass }
-import shading { Quad, Rgb, Rgba, Vec2, abs, fract, noise, random, sin, srgb, vec2, vec4 }
+import shading {
+  Quad, Rgb, Rgba, Vec2, abs, floor, fract, noise, random, sin, smoothstep, srgb, vec2, vec4,
+}
 import ../growers { Standing }
 import ../liveries
 import ../tastes { Grain }
@@ -15,7 +17,23 @@ const roof_tiles = srgb(0x7a4632)
 // A field stops this far short of the middle of its lanes.
 const verge: F32 = 0.45
 
-data Plot { a: Vec2, b: Vec2, c: Vec2, d: Vec2, house: Vec2, grain: Grain, color: Rgb }
+// A new color spreads out from the house at this many units a second.
+const spreading_speed: F32 = 11
+
+// `color` reaches as far as `spread` from the house, and `old_color` is beyond that.
+data Plot {
+  a: Vec2,
+  b: Vec2,
+  c: Vec2,
+  d: Vec2,
+  house: Vec2,
+  grain: Grain,
+  color: Rgb,
+  old_color: Rgb,
+  spread: F32,
+  mown: F32,
+  is_unplaced: Bool,
+}
 
 fn color_for(standing: Standing) -> Rgb {
   match standing {
@@ -27,6 +45,7 @@ fn color_for(standing: Standing) -> Rgb {
 
 fn plot_of(world: World, id: Size) -> Plot {
   field = world.valley.fields[id]
+  (coat, shade) = (world.traces.coats[id], 0.86 + random(id) * 0.2)
   corners = List.filled_by(4, k => field.outline[(k + id) % 4])
   Plot {
     a: corners[0],
@@ -35,7 +54,11 @@ fn plot_of(world: World, id: Size) -> Plot {
     d: corners[3],
     house: field.house,
     grain: world.crops[id],
-    color: color_for(world.market.growers[id].standing) * (0.86 + random(id) * 0.2),
+    color: color_for(coat.now) * shade,
+    old_color: color_for(coat.before) * shade,
+    spread: min(coat.age * spreading_speed, 20),
+    mown: world.traces.mown[id],
+    is_unplaced: coat.now == :unplaced,
   }
 }
 
@@ -50,8 +73,8 @@ pub fn draw(edit pass: RenderPass, world: World, pen: Ink) {
   pass.draw_quads(
     plots,
     :premultiplied,
-    plot => Quad.square(plot.house, 1.4),
-    (pixel, plot) => house(pixel.position_2d() - plot.house, pen),
+    plot => Quad.square(plot.house, 2.6),
+    (pixel, plot) => plot.farmyard(pixel.position_2d() - plot.house, pen),
   )
 }
 
@@ -78,7 +101,14 @@ fn Plot.color_at(self, at: Vec2, pen: Ink) -> Rgba {
   // The rows fan out to follow the field's sides.
   across = vec2(depths.x / max(depths.x + depths.z, 1), depths.y / max(depths.y + depths.w, 1))
   furrow = pen.cover(outside_furrows(@grain, across * 7)) * pen.cover(outside + 0.4)
-  color = @color * (1 - furrow * 0.3) * (0.93 + noise(at * 0.9) * 0.14)
+  beyond = (at - @house).length() + noise(at * 0.8) - @spread
+  crop = @old_color.mix(@color, pen.cover(beyond)).mix(cream, smoothstep(0.7, 0, abs(beyond)) * 0.6)
+  stubble = crop.mix(straw, 0.11) * (1.04 - furrow * 0.12)
+  standing = crop * (1 - furrow * 0.34)
+
+  // The mowers go up and down the field, one swath at a time.
+  is_mown = floor(across.x * 5) + across.y < @mown * 5
+  color = (if is_mown { stubble } else { standing }) * (0.93 + noise(at * 0.9) * 0.14)
   (color * (0.78 + pen.cover(outside + 0.18) * 0.22)).with_alpha(pen.cover(outside))
 }
 
@@ -91,7 +121,15 @@ fn outside_furrows(grain: Grain, at: Vec2) -> F32 {
   }
 }
 
-// `at` is measured from the middle of the house.
+// An unplaced grower puts up a sign. `at` is measured from the middle of the house.
+fn Plot.farmyard(self, at: Vec2, pen: Ink) -> Rgba {
+  if not @is_unplaced { return house(at, pen) }
+  on_sign = at - vec2(0, -1.5)
+  board =
+    pen.paint(pen.paint(house(at, pen), soot, on_sign.length() - 1), cream, on_sign.length() - 0.85)
+  pen.paint(board, soot, ink.outside_cross(on_sign, 0.36))
+}
+
 fn house(at: Vec2, pen: Ink) -> Rgba {
   walls = outside_box(at - vec2(0, 0.2), vec2(0.55, 0.35))
   roof = max(abs(at.y + 0.35) - 0.3, abs(at.x) - 0.72 - at.y * 0.5)

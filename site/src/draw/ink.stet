@@ -31,3 +31,8 @@ pub fn distance_to_line(at: Vec2, from: Vec2, to: Vec2) -> F32 {
   along = saturate((at - from).dot(to - from) / max((to - from).length_squared(), 0.0001))
   (at - from.mix(to, along)).length()
 }
+
+// An X, whose arms end `reach` from the middle each way.
+pub fn outside_cross(at: Vec2, reach: F32) -> F32 {
+  distance_to_line(at.abs(), Vec2.zero(), vec2(reach, reach)) - reach * 0.38
+}

@@ -12,7 +12,15 @@ const empty_place = srgb(0x57503f)
 const timber = srgb(0x4a3222)
 
 // `sails` is the angle that they've turned through.
-data Windmill { at: Vec2, color: Rgb, radius: F32, places: F32, held: F32, sails: F32 }
+data Windmill {
+  at: Vec2,
+  color: Rgb,
+  radius: F32,
+  places: F32,
+  held: F32,
+  delivered: F32,
+  sails: F32,
+}
 
 pub fn draw(edit pass: RenderPass, world: World, pen: Ink) {
   mills = world.layout.built().map(((id, site)) => Windmill {
@@ -21,7 +29,8 @@ pub fn draw(edit pass: RenderPass, world: World, pen: Ink) {
     radius: site.radius(),
     places: F32(site.places),
     held: F32(world.market.held_at(id)),
-    sails: pen.time * 0.5 + F32(id),
+    delivered: F32(world.haul.delivered_to(id)),
+    sails: world.traces.sails[id].angle + F32(id),
   })
 
   pass.draw_quads(
@@ -45,7 +54,14 @@ fn Windmill.yard(self, at: Vec2, pen: Ink) -> Rgba {
   place = (0.5 - at.x.atan2(at.y) / tau) * @places
   between = (0.5 - abs(fract(place) - 0.5)) / @places * tau * at.length()
   segment = max(abs(outside + 0.6) - 0.42, 0.07 - between)
-  pen.paint(color, if floor(place) < @held { @color * 1.15 } else { empty_place }, segment)
+  color = pen.paint(color, if floor(place) < @held { @color * 1.15 } else { empty_place }, segment)
+
+  // Flour fills the inner half of a place once its cart has come.
+  if floor(place) < @delivered {
+    pen.paint(color, cream, max(segment, outside + 0.72))
+  } else {
+    color
+  }
 }
 
 // This is drawn to fit a yard whose radius is 4.

@@ -4,8 +4,11 @@ import graphics { Frame }
 import shading { black }
 import ../camera { Camera }
 import ../world { World }
+import ./carts
 import ./fields
 import ./ink { Ink }
+import ./letters
+import ./light
 import ./mills
 import ./roads
 import ./scenery { Scenery }
@@ -26,6 +29,9 @@ pub fn draw(canvas: HTMLCanvasElement, camera: Camera, land: Scenery, world: Wor
     land.draw_river(edit pass, pen)
     land.draw_trees(edit pass, pen)
     roads.draw(edit pass, world, pen)
+    carts.draw(edit pass, world, pen)
     mills.draw(edit pass, world, pen)
+    light.draw(edit pass, world, pen)
+    letters.draw(edit pass, world, pen)
   })
 }

@@ -1,0 +1,67 @@
+// Bringing in the harvest. Each grower that has a mill mows its field, drives one cart there along
+// its route, unloads, and drives home.
+import shading { Vec2, random, saturate }
+import ./atlas { Route }
+import ./market { Market }
+import ./tastes { MillId }
+
+const mowing_seconds: F32 = 2.5
+const unloading_seconds: F32 = 0.8
+
+// The carts set out over this long, so that they don't all crowd the road at once.
+const departure_seconds: F32 = 20
+
+// `age` is the seconds since it set out, and is negative before that.
+pub data Cart { field: Size, mill: MillId, route: Route, age: F32 }
+
+// A cart with far to go hurries.
+fn Cart.trip_seconds(self) -> F32 { min(@route.length / 4.5, 9 + @route.length / 25) }
+
+// An empty cart goes twice as fast.
+fn Cart.return_seconds(self) -> F32 { @trip_seconds() / 2 }
+
+pub fn Cart.has_delivered(self) -> Bool { @age >= @trip_seconds() }
+
+pub fn Cart.is_out(self) -> Bool {
+  0 < @age < @trip_seconds() + unloading_seconds + @return_seconds()
+}
+
+// How much of its field has been cut, from 0.0 to 1.0.
+pub fn Cart.mown(self) -> F32 { saturate(1 + @age / mowing_seconds) }
+
+// How far it is along its route.
+pub fn Cart.distance(self) -> F32 {
+  way_back = (@age - @trip_seconds() - unloading_seconds) / @return_seconds()
+  @route.length * (saturate(@age / @trip_seconds()) - saturate(way_back))
+}
+
+pub fn Cart.heading(self) -> Vec2 {
+  outward = (@route.at(@distance() + 1) - @route.at(@distance() - 1)).normalize_or_zero()
+  if @has_delivered() { -outward } else { outward }
+}
+
+// Carts keep to the right, so that those going home can pass.
+pub fn Cart.position(self) -> Vec2 { @route.at(@distance()) + @heading().perpendicular() * 0.3 }
+
+pub data Haul { carts: List<Cart> = [] }
+
+pub fn Haul.begin(market: Market, route_of: fn(Size, MillId) -> Route) -> Haul {
+  var carts = List<Cart>()
+  for field, grower in market.growers {
+    :held(mill) = grower.standing else continue
+    age = -mowing_seconds - random(field) * departure_seconds
+    carts.push(Cart { field, mill, route: route_of(field, mill), age })
+  }
+
+  Haul { carts }
+}
+
+pub fn Haul.step(edit self, seconds: F32) {
+  for edit cart in @carts { cart.age += seconds }
+}
+
+pub fn Haul.delivered_to(self, mill: MillId) -> Int {
+  @carts.count(cart => cart.mill == mill and cart.has_delivered())
+}
+
+pub fn Haul.is_in(self) -> Bool { @carts.all(cart => cart.has_delivered()) }
