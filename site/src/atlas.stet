@@ -44,11 +44,15 @@ pub fn Atlas.farms(self, land: Valley, crops: [Grain]) -> List<Farm> {
   })
 }
 
-// The way from a field's house to a mill that it has a road to.
-pub fn Atlas.route(self, land: Valley, id: Size, mill: MillId) -> Route {
+// The way from a field's house to a mill, if there's a road.
+pub fn Atlas.find_route(self, land: Valley, id: Size, mill: MillId) -> Route? {
   field = land.fields[id]
-  (gate, _) = @best_gate(land, field, mill) else panic("no road leads to that mill")
+  (gate, _) = try @best_gate(land, field, mill)
   Route.new([field.house] + @ways[mill].path_from(gate).map(corner => land.network.corners[corner]))
+}
+
+pub fn Atlas.route(self, land: Valley, id: Size, mill: MillId) -> Route {
+  @find_route(land, id, mill) else panic("no road leads to that mill")
 }
 
 pub type Route { pub readonly points: List<Vec2>, pub readonly length: F32 }

@@ -21,6 +21,15 @@ pub fn Market.new(mills: [Mill; mill_count], farms: [Farm]) -> Market {
   }
 }
 
+pub fn Market.standings(self) -> List<Standing> { @growers.map(grower => grower.standing) }
+
+// How many growers stand somewhere else than they did.
+pub fn Market.moved_since(self, before: [Standing]) -> Int {
+  List
+    .filled_by(before.size, id => @growers[id].standing != before[id])
+    .count(has_moved => has_moved)
+}
+
 pub fn Market.held_at(self, mill: MillId) -> Int { held_count(@growers, mill) }
 
 pub fn Market.room_at(self, mill: MillId) -> Int { @mills[mill].places - @held_at(mill) }

@@ -13,8 +13,6 @@ fn with_unbuilt(built: [Mill]) -> [Mill; mill_count] {
   mills
 }
 
-fn Market.standings(self) -> List<Standing> { @growers.map(grower => grower.standing) }
-
 fn settled(mills: [Mill], farms: [Farm]) -> Market {
   var market = Market.new(with_unbuilt(mills), farms)
   market.settle()

@@ -64,6 +64,17 @@ pub fn Traces.note(edit self, news: News, is_busy: Bool) {
   }
 }
 
+// Shows a refusal for each grower that a change has turned out of its place. Those that were in the
+// air go, since their mills may have.
+pub fn Traces.note_revision(edit self, before: [Standing], market: Market) {
+  @slips.clear()
+  for field, grower in market.growers {
+    if before[field] is :held(mill) and grower.standing != before[field] and grower.waits_for(mill) {
+      @slips.push(Slip { field, mill })
+    }
+  }
+}
+
 pub fn Traces.step(edit self, market: Market, harvest: Haul, seconds: F32) {
   @repaint(market, seconds)
   @follow_harvest(harvest, seconds)

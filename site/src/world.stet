@@ -1,13 +1,15 @@
 // The valley and all that goes on in it. Nothing here draws, or knows about the page.
 import random { Rng }
-import shading { Vec2, noise, saturate, vec2 }
+import shading { Vec2, saturate }
 import ./atlas { Atlas }
 import ./founding
+import ./growers { Standing }
 import ./haul { Haul }
 import ./layout { Layout }
 import ./market { Market }
 import ./post { Post }
-import ./tastes { Grain, MillId }
+import ./sowing { sow }
+import ./tastes { Grain, Mill, MillId, mill_count }
 import ./traces { Traces }
 import ./valley { Valley }
 
@@ -21,7 +23,8 @@ const twilight_seconds: F32 = 3.5
 // A year goes through these in order. The seconds are how long it has been in that part.
 pub type Season = bargaining | settled(seconds: F32) | hauling | night(seconds: F32)
 
-// `darkness` runs from 0.0 by day to 1.0 by night.
+// `darkness` runs from 0.0 by day to 1.0 by night. `before_change` is where the growers had settled
+// when the latest disturbance began, and is none if there has been none this year.
 pub type World {
   pub readonly valley: Valley,
   pub readonly crops: List<Grain>,
@@ -35,6 +38,7 @@ pub type World {
   pub readonly year: Int = 1,
   pub readonly darkness: F32 = 0,
   pub readonly time: F64 = 0.0,
+  before_change: List<Standing>? = none,
   rng: Rng,
 }
 
@@ -58,19 +62,6 @@ pub fn World.new(seed: Int, aspect: F32) -> World {
 
 pub fn World.position_of(self, mill: MillId) -> Vec2 {
   @valley.network.corners[(@layout.sites[mill] else panic("that mill isn't built")).corner]
-}
-
-// Each grain has districts where it's common, but a few growers everywhere please themselves.
-fn sow(land: Valley, edit rng: Rng) -> List<Grain> {
-  shift = F32(rng.below(500))
-  land.fields.map(field => {
-    usual = Grain.all.max_by(
-      grain => (
-        noise(field.house * 0.03 + vec2(shift, F32(Int(grain)) * 40)) * 1000
-      ).to_int_clamped()
-    )
-    (if rng.chance(0.35) { rng.choice(Grain.all) } else { usual }) else panic("there are grains")
-  })
 }
 
 pub fn World.step(edit self, seconds: F32) {
@@ -102,6 +93,7 @@ fn World.begin_year(edit self) {
   @market = Market.new(@layout.mills(), @atlas.farms(@valley, @crops))
   @post = Post.open(@market, (field, mill) => @atlas.route(@valley, field, mill))
   @haul = Haul {}
+  @before_change = none
   @season = :bargaining
 }
 
@@ -115,4 +107,36 @@ fn World.carry_letters(edit self, seconds: F32) {
 
 fn World.send_letters(edit self) {
   @post.send(@market, (field, mill) => @atlas.route(@valley, field, mill))
+}
+
+// Changes the roads and the mills, and has the market take it from there.
+pub fn World.rebuild(edit self, take plan: Layout) {
+  if plan == @layout { return }
+  @atlas = Atlas.new(@valley, plan)
+  @layout = plan
+  @revise(@layout.mills())
+}
+
+fn World.revise(edit self, mills: [Mill; mill_count]) {
+  before = @market.standings()
+  if @market.is_settled() { @before_change = before }
+  @market = @market.revised(mills, @atlas.farms(@valley, @crops))
+  @traces.note_revision(before, @market)
+  @post.drop_strays(letter => @atlas.find_route(@valley, letter.field, letter.mill) != letter.route)
+  @send_letters()
+
+  // A change that makes no difference to any cart doesn't stop the harvest.
+  is_harmless = @market.is_settled()
+    and @market.standings() == before
+    and @haul.carts.all(cart => @atlas.route(@valley, cart.field, cart.mill) == cart.route)
+  if not is_harmless { (@season, @haul) = (:bargaining, Haul {}) }
+}
+
+// How many growers stand somewhere else since the latest disturbance, if there has been one.
+pub fn World.moved_count(self) -> Int? { @market.moved_since(try @before_change) }
+
+// Settles the market without waiting for the letters.
+pub fn World.hurry(edit self) {
+  @market.settle()
+  @send_letters()
 }

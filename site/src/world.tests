@@ -58,3 +58,107 @@ test "after the night comes a new year, with new crops and nobody held" {
   _ = world.run_until_settled()
   expect world.darkness == 0 and world.traces.mown.all(part => part == 0)
 }
+
+fn settled_world(seed: Int) -> World {
+  var world = World.new(seed, 1.8)
+  world.hurry()
+  world.step(0.1)
+  world
+}
+
+fn World.change(edit self, make_change: fn(edit Layout)) {
+  var plan = copy @layout
+  make_change(edit plan)
+  @rebuild(plan)
+}
+
+fn World.resize(edit self, mill: MillId, by: Int) {
+  @change((edit plan) => if edit plan.sites[mill] is some(site) { site.places += by })
+}
+
+test "one place fewer turns out one cart, and leaves one more grower unplaced" {
+  var world = settled_world(1)
+  world.resize(each(0..6), -1)
+  expect world.traces.slips.size == 1
+
+  // If that mill was the grower's last choice, it has nobody to write to.
+  ousted = world.traces.slips[0].field
+  has_choices = world.market.growers[ousted].standing != :unplaced
+  expect world.post.letters.map(letter => letter.field) == (if has_choices { [ousted] } else { [] })
+  _ = world.run_until_settled()
+  expect world.market.standings().count(it => it == :unplaced) == 3
+  expect world.moved_count() == world.traces.threads.size + 1
+}
+
+test "a change stops the carts, unless it makes no difference to them" {
+  var world = settled_world(1)
+  while not world.haul.carts.any(cart => cart.is_out()) { world.step(0.1) }
+  (land, before) = (copy world.valley, copy world.layout)
+  lonely = land.network.lanes.find_where(
+    lane => not before.has_road_at(land, lane.from) and not before.has_road_at(land, lane.to)
+  )
+  world.change((edit plan) => plan.pave([lonely else panic("every lane meets a road")]))
+  expect world.season == :hauling and world.moved_count() == 0
+
+  world.resize(0, 1)
+  expect world.season == :bargaining and world.haul.carts.is_empty()
+}
+
+test "with no mills or no roads, growers are unplaced and the years still turn" {
+  var world = World.new(1, 1.8)
+  for _ in 0..80 { world.step(0.1) }
+  world.change((edit plan) => plan.is_road.fill(false))
+  _ = world.run_until_settled()
+  for id, grower in world.market.growers {
+    is_next_door =
+      world.layout.built().any(((_, site)) => world.valley.fields[id].gates.has(site.corner))
+    expect (grower.standing is :held(_)) == is_next_door
+  }
+
+  world.change((edit plan) => plan.sites = [none; mill_count])
+  expect world.market.standings().all(it => it == :unplaced)
+  for _ in 0..400 { world.step(0.1) }
+  expect world.year > 2
+}
+
+fn meddle(edit plan: Layout, land: Valley, edit rng: Rng) {
+  mill = MillId(rng.below(mill_count))
+  spot = land.fields[rng.below(land.fields.size)]
+  match rng.below(5) {
+    0 => plan.sites[mill] = none
+    1 => for _ in 0..12 { plan.is_road[rng.below(plan.is_road.size)] = false }
+    2 => plan.pave(
+      plan.plan_road(land, spot.gates[0], land.fields[rng.below(land.fields.size)].gates)
+    )
+    3 => if edit plan.sites[mill] is some(site) { site.places = 1 + rng.below(60) }
+    else => {
+      corner = plan.free_corner_near(land, mill, spot.house)
+      plan.sites[mill] = layout.Site {
+        corner,
+        places: 1 + rng.below(60),
+        favorite: Grain.all[rng.below(3)],
+      }
+
+      plan.connect(land, corner)
+    }
+  }
+}
+
+test "however the viewer meddles, letters keep to the roads, and the market catches up and settles" {
+  set_time_limit(2m)
+  seed = each(1..9)
+  var world = World.new(seed, 1.8), rng = random.new(seed)
+  land = copy world.valley
+  for _ in 0..12 {
+    for _ in 0..rng.below(40) { world.step(0.1) }
+    world.change((edit plan) => meddle(edit plan, land, edit rng))
+    map = Atlas.new(land, world.layout)
+    expect world.market.mills == world.layout.mills()
+    expect world.market.growers.map(grower => grower.farm) == map.farms(land, world.crops)
+    expect world.post.letters.all(it => it.route == map.route(land, it.field, it.mill))
+    expect world.traces.slips.all(slip => world.layout.sites[slip.mill] is not none)
+  }
+
+  _ = world.run_until_settled()
+  expect world.post.letters.is_empty()
+}
