@@ -2,11 +2,14 @@
 import browser
 import gpu
 import graphics
-import shading { Vec2, vec2 }
-import ./camera { Camera, best_aspect }
+import widgets/shortcuts
+import widgets/tooltips { Tooltips }
+import ./commands
 import ./draw/scene
 import ./draw/scenery { Scenery }
-import ./world { World }
+import ./session
+import ./views/bars { BottomBar, TopBar }
+import ./views/labels { Labels }
 
 var screen: HTMLCanvasElement? = none
 var has_gpu: Bool? = none
@@ -24,34 +27,42 @@ task find_gpu {
   }
 }
 
-fn size_of(canvas: HTMLCanvasElement) -> Vec2 {
-  vec2(F32(canvas.client_width), F32(canvas.client_height))
-}
-
 task play {
   run while @has_gpu == true and @screen is some(canvas)
+  restart on session.valley_number
 
-  var world = World.new(1, best_aspect(size_of(canvas)))
-  land = Scenery.new(world.valley)
+  land = Scenery.new(session.world.valley)
   var last_frame = await Window.next_frame()
   loop {
     now = await Window.next_frame()
 
     // A hidden tab gets no frames, so the gap is limited.
-    world.step(F32(min(now - last_frame, 250.0) / 1000))
+    session.pass_time(F32(min(now - last_frame, 250.0) / 1000))
     last_frame = now
     graphics.resize_to_display(canvas)
-    scene.draw(canvas, Camera { window: size_of(canvas), subject: world.valley.size }, land, world)
+    scene.draw(canvas, session.camera, land, session.world)
   }
 }
 
 view Page() {
-  <main>
+  var keys = shortcuts.Listener()
+
+  <main
+    class="light"
+    on.keydown={if @keys.press(event, commands.all) is some(order) { commands.run(order) }}
+  >
     <canvas
       role="img"
-      aria-label="A valley of fields, roads and mills"
+      aria-label="A valley of fields, each in the color of the mill that will take its harvest"
       on.mount={@screen = element}
     ></canvas>
-    if @has_gpu == false { <p>"This page needs WebGPU."</p> }
+    if @has_gpu == false {
+      <p class="paper notice">"This page needs WebGPU."</p>
+    } else {
+      <Labels/>
+      <TopBar/>
+      <BottomBar/>
+    }
+    <Tooltips/>
   </main>
 }

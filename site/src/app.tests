@@ -1,3 +1,4 @@
+import shading { vec2 }
 import test_tabs { open_tab }
 import ./draw/letters { arc }
 import ./stage { Stage, is_cream, is_gray, livery_of }

@@ -134,3 +134,13 @@ pub fn Stage.middle_of(self, lane: Size) -> Vec2 {
 pub fn is_cream(color: TestColor) -> Bool {
   min(color.r, color.g) > 175 and color.b > 150 and color.r > color.b
 }
+
+pub fn Stage.settle(edit self) {
+  @tab.click("Settle at once")
+  @world.hurry()
+  @run(1)
+}
+
+pub fn Stage.headline(self) -> Text { @tab.texts(css("hgroup p")).join("") }
+
+pub fn Stage.tally(self) -> List<Text> { @tab.texts(css(".tally li")) }

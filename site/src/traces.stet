@@ -69,7 +69,9 @@ pub fn Traces.note(edit self, news: News, is_busy: Bool) {
 pub fn Traces.note_revision(edit self, before: [Standing], market: Market) {
   @slips.clear()
   for field, grower in market.growers {
-    if before[field] is :held(mill) and grower.standing != before[field] and grower.waits_for(mill) {
+    if before[field] is :held(mill)
+        and grower.standing != before[field]
+        and grower.waits_for(mill) {
       @slips.push(Slip { field, mill })
     }
   }

@@ -1,0 +1,48 @@
+// The page's state: the world, and how the viewer is watching it.
+import shading { Vec2, vec2 }
+import ./camera { Camera, best_aspect }
+import ./world { World }
+
+const fast_pace: F32 = 3
+
+var window = window_size()
+
+// Each valley is made from its number, so everyone begins in the same one.
+pub var valley_number = 1
+pub var world = World.new(1, best_aspect(window_size()))
+pub var is_paused = false
+pub var is_fast = false
+
+pub live camera = Camera { window: @window, subject: @world.valley.size }
+
+fn window_size() -> Vec2 {
+  (width, height) = Window.size()
+  vec2(F32(width), F32(height))
+}
+
+task follow_window {
+  loop {
+    await Window.wait_for(["resize"])
+    @window = window_size()
+  }
+}
+
+pub fn pass_time(seconds: F32) {
+  if not @is_paused {
+    @world.step(if @is_fast { seconds * fast_pace } else { seconds })
+  }
+}
+
+pub fn toggle_pause() { @is_paused = not @is_paused }
+
+pub fn toggle_pace() { @is_fast = not @is_fast }
+
+pub fn hurry() {
+  @world.hurry()
+  @is_paused = false
+}
+
+pub fn next_valley() {
+  @valley_number += 1
+  @world = World.new(@valley_number, best_aspect(@window))
+}

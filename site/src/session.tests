@@ -1,0 +1,56 @@
+import test_tabs { css, wait }
+import ./liveries
+import ./stage { Stage }
+
+with test_tabs
+
+test "the bars and the labels tell what the market is doing" {
+  set_time_limit(8m)
+  var stage = Stage.open()
+  (tab, count) = (stage.tab, stage.world.crops.size)
+  expect stage.headline() == "Offers travel out, and each mill holds its favorites."
+  expect stage.tally() == ["0 placed", "{count} applying", "0 unplaced"]
+  stage.run(15)
+  expect tab.texts(css(".label")) == stage.world.layout.built().map(((mill, site)) => {
+    held = stage.world.market.standings().count(it => it == :held(mill))
+    "{liveries.of(mill).title} {held}/{site.places}"
+  })
+
+  stage.settle()
+  expect stage.headline() == "Settled: no grower and mill would both rather have each other."
+  expect stage.tally() == ["{count - 2} placed", "0 applying", "2 unplaced"]
+  expect tab.is_disabled("Settle at once")
+  stage.run(20)
+  expect stage.headline() == "The carts roll along the settled routes."
+}
+
+test "time can be paused or hurried, and a new valley starts afresh" {
+  set_time_limit(8m)
+  var stage = Stage.open()
+  stage.tab.click("Pause")
+  wait(5s)
+  expect stage.tally()[0] == "0 placed"
+
+  stage.tab.press("p")
+  stage.tab.click("Triple speed")
+  wait(1s)
+  for _ in 0..5 { stage.world.step(0.6) }
+  expect stage.tally()[0] == "{stage.world.market.standings().count(it => it is :held(_))} placed"
+
+  stage.tab.click("Triple speed")
+  stage.tab.click("New valley")
+  stage.world = World.new(2, best_aspect(vec2(960, 640)))
+  expect stage.tally() == ["0 placed", "{stage.world.crops.size} applying", "0 unplaced"]
+}
+
+test "the world outlasts the loss of the GPU" {
+  set_time_limit(8m)
+  var stage = Stage.open()
+  stage.settle()
+  stage.tab.click("Pause")
+  stage.tab.lose_gpu(1s)
+  wait(5s)
+  stage.tab.click("Pause")
+  stage.look_once_settled()
+  stage.expect_territories()
+}
