@@ -63,6 +63,10 @@ pub fn Layout.pave(edit self, lanes: [Size]) {
   for lane in lanes { @is_road[lane] = true }
 }
 
+pub fn Layout.cut(edit self, lanes: [Size]) {
+  for lane in lanes { @is_road[lane] = false }
+}
+
 // Builds a road from a corner to the nearest one that there is.
 pub fn Layout.connect(edit self, land: Valley, corner: Size) {
   on_roads = land.network.junctions().filter(other => @has_road_at(land, other))
@@ -76,4 +80,20 @@ pub fn Layout.free_corner_near(self, land: Valley, mill: MillId, at: Vec2) -> Si
   free = land.dry_corners()
     .filter(corner => others.all(other => (corners[corner] - other).length() >= mill_spacing))
   land.network.nearest(free, at)
+}
+
+pub fn Layout.unbuilt(self) -> MillId? { MillId.of(try @sites.find_where(site => site is none)) }
+
+// The mill whose yard a point is in.
+pub fn Layout.mill_at(self, land: Valley, at: Vec2) -> (MillId, Site)? {
+  @built().first_where(((_, site)) => (land.network.corners[site.corner] - at).length() <= site.radius())
+}
+
+// A mill that's moved gets a road to its new door.
+pub fn Layout.move_mill(edit self, land: Valley, mill: MillId, to: Vec2) {
+  corner = @free_corner_near(land, mill, to)
+  site = copy @sites[mill] else return
+  if corner == site.corner { return }
+  @sites[mill] = Site { ..site, corner }
+  @connect(land, corner)
 }
