@@ -29,6 +29,9 @@ hgroup.paper p { margin: 0; font-size: 0.85rem; line-height: 1.3; color: inherit
 .tally b { display: block; font-size: 1.2rem; font-variant-numeric: tabular-nums; }
 .tally .moved { color: #a8321f; }
 
+.hint { flex: 100%; margin: 0 0 -3px; font-size: 0.8rem; text-align: center; }
+.hint span { padding: 2px 10px; border-radius: 6px; background: #14241ddd; color: var(--paper); box-decoration-break: clone; }
+
 .buttons { display: flex; gap: 2px; padding: 5px; }
 .buttons button { padding-inline: 10px; color: var(--ink); }
 .buttons button[aria-pressed="true"] { background: var(--ink); color: var(--paper); }
@@ -49,6 +52,10 @@ hgroup.paper p { margin: 0; font-size: 0.85rem; line-height: 1.3; color: inherit
   white-space: nowrap;
   pointer-events: none;
 }
+
+/* Labels would hide the roads that are being worked on. */
+.tool-road .label, .tool-shears .label { opacity: 0.3; }
+main:not(.tool-look) canvas { cursor: crosshair; }
 
 .swatch {
   flex: none;

@@ -7,6 +7,7 @@ import widgets/tooltips { Tooltips }
 import ./commands
 import ./draw/scene
 import ./draw/scenery { Scenery }
+import ./editor
 import ./session
 import ./views/bars { BottomBar, TopBar }
 import ./views/labels { Labels }
@@ -40,7 +41,7 @@ task play {
     session.pass_time(F32(min(now - last_frame, 250.0) / 1000))
     last_frame = now
     graphics.resize_to_display(canvas)
-    scene.draw(canvas, session.camera, land, session.world)
+    scene.draw(canvas, session.camera, land, session.world, editor.hand)
   }
 }
 
@@ -48,13 +49,18 @@ view Page() {
   var keys = shortcuts.Listener()
 
   <main
-    class="light"
+    class="light tool-{editor.hand.tool.name}"
     on.keydown={if @keys.press(event, commands.all) is some(order) { commands.run(order) }}
   >
     <canvas
       role="img"
       aria-label="A valley of fields, each in the color of the mill that will take its harvest"
       on.mount={@screen = element}
+      on.pointerdown={editor.press(event)}
+      on.pointermove={editor.move(event)}
+      on.pointerup={editor.lift(event)}
+      on.pointercancel={editor.cancel(event)}
+      on.pointerleave={editor.leave()}
     ></canvas>
     if @has_gpu == false {
       <p class="paper notice">"This page needs WebGPU."</p>

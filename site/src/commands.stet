@@ -1,13 +1,20 @@
 // Everything that has a button or a key.
 import icons { Drawing }
 import widgets/shortcuts { Command }
+import ./editor
 import ./session
 
-pub table Order | label: Str       | keys: Str | icon: Drawing {
-  pause         | "Pause"          | "p"       | icons.pause
-  speed_up      | "Triple speed"   | "f"       | icons.fast_forward
-  hurry         | "Settle at once" | "s"       | icons.skip_forward
-  next_valley   | "New valley"     | "n"       | icons.dices
+pub table Order | label: Str       | keys: Str     | icon: Drawing {
+  look          | "Look"           | "1"           | icons.mouse_pointer_2
+  mill          | "Build a mill"   | "2"           | icons.fan
+  road          | "Draw roads"     | "3"           | icons.route
+  shears        | "Cut roads"      | "4"           | icons.scissors
+  undo          | "Undo"           | "mod+z"       | icons.undo_2
+  redo          | "Redo"           | "mod+shift+z" | icons.redo_2
+  pause         | "Pause"          | "p"           | icons.pause
+  speed_up      | "Triple speed"   | "f"           | icons.fast_forward
+  hurry         | "Settle at once" | "s"           | icons.skip_forward
+  next_valley   | "New valley"     | "n"           | icons.dices
 }
 
 pub live all = Order.all
@@ -16,6 +23,9 @@ pub live all = Order.all
 
 pub fn is_possible(order: Order) -> Bool {
   match order {
+    :mill => session.world.layout.unbuilt() is not none
+    :undo => editor.history.can_undo()
+    :redo => editor.history.can_redo()
     :hurry => session.world.season == :bargaining
     else => true
   }
@@ -24,6 +34,10 @@ pub fn is_possible(order: Order) -> Bool {
 // Whether a switch is on. It's none for a command that isn't a switch.
 pub fn is_on(order: Order) -> Bool? {
   match order {
+    :look => editor.hand.tool == :look
+    :mill => editor.hand.tool == :mill
+    :road => editor.hand.tool == :road
+    :shears => editor.hand.tool == :shears
     :pause => session.is_paused
     :speed_up => session.is_fast
     else => none
@@ -32,9 +46,18 @@ pub fn is_on(order: Order) -> Bool? {
 
 pub fn run(order: Order) {
   match order {
+    :look => editor.choose(:look)
+    :mill => editor.choose(:mill)
+    :road => editor.choose(:road)
+    :shears => editor.choose(:shears)
+    :undo => editor.step_back()
+    :redo => editor.step_forward()
     :pause => session.toggle_pause()
     :speed_up => session.toggle_pace()
     :hurry => session.hurry()
-    :next_valley => session.next_valley()
+    :next_valley => {
+      session.next_valley()
+      editor.start_over()
+    }
   }
 }

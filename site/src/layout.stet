@@ -86,7 +86,8 @@ pub fn Layout.unbuilt(self) -> MillId? { MillId.of(try @sites.find_where(site =>
 
 // The mill whose yard a point is in.
 pub fn Layout.mill_at(self, land: Valley, at: Vec2) -> (MillId, Site)? {
-  @built().first_where(((_, site)) => (land.network.corners[site.corner] - at).length() <= site.radius())
+  @built()
+    .first_where(((_, site)) => (land.network.corners[site.corner] - at).length() <= site.radius())
 }
 
 // A mill that's moved gets a road to its new door.

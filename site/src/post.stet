@@ -51,7 +51,7 @@ pub fn Post.send(edit self, market: Market, route_of: fn(Size, MillId) -> Route)
   }
 
   for mill in 0..mill_count {
-    for turn, field in market.wanted_by(mill) { delays[(:call, field, mill)] = F32(turn) * 0.08 }
+    for turn, field in market.wanted_by(mill) { delays[(:call, field, mill)] = F32(turn) * 0.15 }
   }
 
   @letters.retain(

@@ -1,6 +1,7 @@
 // The page's state: the world, and how the viewer is watching it.
 import shading { Vec2, vec2 }
 import ./camera { Camera, best_aspect }
+import ./layout { Layout }
 import ./world { World }
 
 const fast_pace: F32 = 3
@@ -41,6 +42,8 @@ pub fn hurry() {
   @world.hurry()
   @is_paused = false
 }
+
+pub fn rebuild(plan: Layout) { @world.rebuild(plan) }
 
 pub fn next_valley() {
   @valley_number += 1

@@ -3,6 +3,7 @@ import shading { Vec2, Vec3, direction, vec2, vec3 }
 import test_tabs { BrowserTab, TestColor, css, open_blank_tab, wait }
 import ./camera { Camera, best_aspect }
 import ./draw/letters { arc }
+import ./layout { Layout }
 import ./liveries
 import ./patchwork { center_of }
 import ./tastes { MillId }
@@ -144,3 +145,22 @@ pub fn Stage.settle(edit self) {
 pub fn Stage.headline(self) -> Text { @tab.texts(css("hgroup p")).join("") }
 
 pub fn Stage.tally(self) -> List<Text> { @tab.texts(css(".tally li")) }
+
+pub fn Stage.point_at(self, at: Vec2) {
+  pixel = @pixel_of(at)
+  @tab.point_at(css("canvas"), F64(pixel.x), F64(pixel.y))
+}
+
+pub fn Stage.drag(self, points: [Vec2]) {
+  @point_at(points[0])
+  @tab.pointer_down()
+  for at in points[1..] { @point_at(at) }
+  @tab.pointer_up()
+}
+
+// Makes a change to the test's own world, as the page should just have done to its.
+pub fn Stage.mirror(edit self, make_change: fn(edit Layout)) {
+  var plan = copy @world.layout
+  make_change(edit plan)
+  @world.rebuild(plan)
+}

@@ -3,7 +3,9 @@ import gpu
 import graphics { RenderPass }
 import math { tau }
 import shading { Quad, Rgb, Rgba, Vec2, abs, direction, floor, fract, srgb, vec2 }
+import ../layout { Layout, Site }
 import ../liveries
+import ../tastes { MillId }
 import ../world { World }
 import ./ink { Ink, cream, outside_box, shadow_direction, shadow_of, soot }
 
@@ -22,8 +24,8 @@ data Windmill {
   sails: F32,
 }
 
-pub fn draw(edit pass: RenderPass, world: World, pen: Ink) {
-  mills = world.layout.built().map(((id, site)) => Windmill {
+fn windmill(world: World, id: MillId, site: Site) -> Windmill {
+  Windmill {
     at: world.valley.network.corners[site.corner],
     color: liveries.color_of(id),
     radius: site.radius(),
@@ -31,8 +33,22 @@ pub fn draw(edit pass: RenderPass, world: World, pen: Ink) {
     held: F32(world.market.held_at(id)),
     delivered: F32(world.haul.delivered_to(id)),
     sails: world.traces.sails[id].angle + F32(id),
-  })
+  }
+}
 
+pub fn draw(edit pass: RenderPass, world: World, pen: Ink) {
+  paint(edit pass, world.layout.built().map(((id, site)) => windmill(world, id, site)), 1, pen)
+}
+
+// Draws a ghost of each mill that a sketch would build or move.
+pub fn draw_planned(edit pass: RenderPass, world: World, sketch: Layout, pen: Ink) {
+  planned = sketch.built().filter(((id, site)) => world.layout.sites[id] != site)
+  ghosts =
+    planned.map(((id, site)) => Windmill { ..windmill(world, id, site), held: F32(site.places) })
+  paint(edit pass, ghosts, 0.85, pen)
+}
+
+fn paint(edit pass: RenderPass, mills: [Windmill], opacity: F32, pen: Ink) {
   pass.draw_quads(
     gpu.Buffer.of(mills),
     :premultiplied,
@@ -40,7 +56,7 @@ pub fn draw(edit pass: RenderPass, world: World, pen: Ink) {
     (pixel, mill) => {
       at = pixel.position_2d() - mill.at
       scaled = Ink { ..pen, pixel: pen.pixel * 4 / mill.radius }
-      mill.with_building(mill.yard(at, pen), at * 4 / mill.radius, scaled)
+      mill.with_building(mill.yard(at, pen), at * 4 / mill.radius, scaled) * opacity
     },
   )
 }

@@ -3,9 +3,11 @@ import browser
 import graphics { Frame }
 import shading { black }
 import ../camera { Camera }
+import ../hand { Hand }
 import ../world { World }
 import ./carts
 import ./fields
+import ./guides
 import ./ink { Ink }
 import ./letters
 import ./light
@@ -13,7 +15,7 @@ import ./mills
 import ./roads
 import ./scenery { Scenery }
 
-pub fn draw(canvas: HTMLCanvasElement, camera: Camera, land: Scenery, world: World) {
+pub fn draw(canvas: HTMLCanvasElement, camera: Camera, land: Scenery, world: World, viewer: Hand) {
   frame = Frame.new(canvas)
 
   // An F32 would grow too coarse to animate by, so the shaders' clock starts over every few hours.
@@ -32,6 +34,7 @@ pub fn draw(canvas: HTMLCanvasElement, camera: Camera, land: Scenery, world: Wor
     carts.draw(edit pass, world, pen)
     mills.draw(edit pass, world, pen)
     light.draw(edit pass, world, pen)
+    guides.draw_sketch(edit pass, world, viewer, pen)
     letters.draw(edit pass, world, pen)
   })
 }

@@ -1,6 +1,8 @@
 // The bars above and below the valley.
 import icons { Icon }
 import ../commands { Order }
+import ../editor
+import ../hand { Tool }
 import ../report
 import ../session
 
@@ -23,22 +25,37 @@ pub view TopBar() {
 
 pub view BottomBar() {
   <footer>
+    <p class="hint"><span>{hint_for(editor.hand.tool)}</span></p>
+    <div class="paper buttons" role="group" aria-label="Tools">
+      for order in [Order.look, :mill, :road, :shears] { <Button order={order} has_text={true}/> }
+    </div>
+    <div class="paper buttons" role="group" aria-label="History">
+      for order in [Order.undo, :redo] { <Button order={order}/> }
+    </div>
     <div class="paper buttons" role="group" aria-label="Time">
       for order in [Order.pause, :speed_up, :hurry, :next_valley] { <Button order={order}/> }
     </div>
   </footer>
 }
 
-view Button(order: Order) {
+table hint_for(tool: Tool) -> Str {
+  :look   => "Click a mill to resize it, or drag it somewhere else. Click a field to hear its story."
+  :mill   => "Click where the new mill should stand."
+  :road   => "Drag along the hedges to lay a road. Cross the river to build a bridge."
+  :shears => "Click a road, or drag across several, to cut them."
+}
+
+view Button(order: Order, has_text: Bool = false) {
   <button
     class="ghost"
     aria-label={order.label}
     aria-pressed={commands.is_on(order)}
     data-tip={order.label}
-    data-tip-keys={order.keys}
+    data-tip-keys={order.keys.replace("mod", "ctrl").upper_ascii()}
     disabled={not commands.is_possible(order)}
     on.click={commands.run(order)}
   >
     <Icon name={order.icon}/>
+    if has_text { <span class="wide-only">{order.label}</span> }
   </button>
 }

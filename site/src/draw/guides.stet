@@ -1,0 +1,48 @@
+// Marks for the viewer, over the world: what a stroke is about to do.
+import gpu
+import graphics { RenderPass }
+import shading { Quad, Rgb, Vec2, srgb, white }
+import ../hand { Hand }
+import ../world { World }
+import ./ink { Ink, distance_to_line, soot }
+import ./mills
+
+const warning_red = srgb(0xff2e1f)
+
+// A line, or a dot if its ends meet.
+data Mark { from: Vec2, to: Vec2, radius: F32, color: Rgb }
+
+pub fn draw_sketch(edit pass: RenderPass, world: World, viewer: Hand, pen: Ink) {
+  (land, sketch) = (world.valley, viewer.sketch(world.valley, world.layout))
+  var marks = List<Mark>()
+  for lane, is_road in sketch.is_road {
+    if is_road == world.layout.is_road[lane] { continue }
+    (from, to) = land.network.ends_of(lane)
+    marks.push(Mark { from, to, radius: 0.55, color: if is_road { white } else { warning_red } })
+  }
+
+  if viewer.tool == :road and viewer.at is some(at) {
+    corner = land.network.corners[land.network.nearest(land.network.junctions(), at)]
+    marks.push(Mark { from: corner, to: corner, radius: 1, color: white })
+  }
+
+  draw_marks(edit pass, marks, pen)
+  mills.draw_planned(edit pass, world, sketch, pen)
+}
+
+// Every outline goes down before any color, so that a path looks like one line.
+fn draw_marks(edit pass: RenderPass, marks: [Mark], pen: Ink) {
+  outlines = marks.map(mark => Mark { ..mark, radius: mark.radius + 0.2, color: soot })
+  pass.draw_quads(
+    gpu.Buffer.of(outlines + marks),
+    :alpha,
+    mark => Quad.rectangle(
+      mark.from.mix(mark.to, 0.5),
+      (mark.to - mark.from).abs() + mark.radius * 2 + 1,
+      0,
+    ),
+    (pixel, mark) => mark.color.with_alpha(
+      pen.cover(distance_to_line(pixel.position_2d(), mark.from, mark.to) - mark.radius)
+    ),
+  )
+}

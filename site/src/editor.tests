@@ -1,0 +1,72 @@
+import test_tabs { css }
+import ./layout { Site }
+import ./stage { Stage, is_cream, livery_of }
+
+with test_tabs
+
+test "a road is sketched, laid, cut and brought back" {
+  set_time_limit(8m)
+  var stage = Stage.open()
+  stage.settle()
+  stage.tab.click("Pause")
+  lane = stage.open_lane(false)
+  (from, to) = stage.world.valley.network.ends_of(lane)
+  middle = stage.middle_of(lane)
+  stage.tab.click("Draw roads")
+  stage.point_at(from)
+  stage.tab.pointer_down()
+  stage.point_at(to)
+  stage.look()
+  expect stage.color_at(middle).b == 255 and stage.tab.is_disabled("Undo")
+  stage.tab.pointer_up()
+  stage.look()
+  expect is_cream(stage.color_at(middle))
+
+  stage.tab.press("4")
+  stage.point_at(middle)
+  stage.look()
+  expect stage.color_at(middle).r == 255 and stage.color_at(middle).g < 60
+  stage.drag([middle])
+  stage.look()
+  expect stage.color_at(middle).r < 100
+
+  stage.tab.click("Undo")
+  stage.look()
+  expect is_cream(stage.color_at(middle))
+}
+
+test "a new mill calls growers to it, and takes a territory of its own" {
+  set_time_limit(8m)
+  var stage = Stage.open()
+  stage.settle()
+  land = copy stage.world.valley
+  corner = stage.world.layout.free_corner_near(land, 6, vec2(-15, 0))
+  stage.tab.click("Build a mill")
+  stage.point_at(land.network.corners[corner])
+  stage.look()
+  expect livery_of(stage.color_at(land.network.corners[corner] + vec2(0.5, 3.4))) == 6
+
+  stage.drag([land.network.corners[corner]])
+  stage.mirror((edit plan) => {
+    plan.sites[6] = Site { corner, places: 20, favorite: :wheat }
+    plan.connect(land, corner)
+  })
+
+  expect stage.headline() == "Mills with room are calling growers from their waiting lists."
+  stage.look_when(
+    world => world.post.letters.any(
+      it => it.mill == 6 and (it.position() - world.position_of(6)).length() > 9
+    )
+  )
+  call = stage.world.post.letters.last_where(
+    it => it.mill == 6 and (it.position() - land.network.corners[corner]).length() > 9
+  )
+  expect livery_of(stage.color_at((call else panic("no call")).position() + vec2(0, 0.85))) == 6
+
+  stage.look_once_settled()
+  stage.expect_territories()
+  expect stage.world.market.held_at(6) == 7
+    and stage.tab.texts(css(".label")).last() == "Sorrel 7/20"
+  expect stage.tally()[0] == "{stage.world.moved_count() else 0} moved"
+  expect stage.tally()[3] == "0 unplaced"
+}
