@@ -50,11 +50,12 @@ hgroup.paper p { margin: 0; font-size: 0.85rem; line-height: 1.3; color: inherit
   line-height: 14px;
   font-variant-numeric: tabular-nums;
   white-space: nowrap;
-  pointer-events: none;
+  cursor: pointer;
 }
 
 /* Labels would hide the roads that are being worked on. */
 .tool-road .label, .tool-shears .label { opacity: 0.3; }
+main:not(.tool-look) .label { pointer-events: none; }
 main:not(.tool-look) canvas { cursor: crosshair; }
 
 .swatch {
@@ -67,6 +68,28 @@ main:not(.tool-look) canvas { cursor: crosshair; }
   stroke: #000a;
   stroke-width: 1.3;
   stroke-linecap: round;
+}
+
+aside { position: absolute; right: 10px; bottom: 10px; width: 17rem; padding: 12px 14px; font-size: 0.85rem; }
+aside.left { right: auto; left: 10px; }
+aside .close { position: absolute; top: 6px; right: 6px; }
+aside h2 { display: flex; align-items: center; gap: 8px; margin: 0; font-size: 1.1rem; }
+aside h2 .swatch { width: 20px; height: 20px; }
+aside h3 { margin: 8px 0 3px; font: 600 0.8rem var(--font-sans); }
+aside p { margin: 4px 0 0; line-height: 1.35; }
+.places { display: flex; align-items: center; gap: 8px; }
+.places input { flex: 1; min-width: 0; }
+.demolish { margin-top: 10px; }
+
+.choices { margin: 6px 0 0; padding: 0; list-style: none; font-size: 0.8rem; }
+.choices li { display: grid; grid-template-columns: 14px 5.2em 4.2em 1fr; align-items: center; gap: 7px; margin: 0 -5px; padding: 1px 5px; border-radius: 5px; }
+.choices i { font-style: normal; text-align: right; white-space: nowrap; }
+.choices .is-holding, .choices .is-asking { background: color-mix(in srgb, var(--livery) 35%, var(--paper)); }
+.choices .is-not_asked { opacity: 0.55; }
+
+/* In a window this narrow, a card in the corner would cover the buttons. */
+@media (max-width: 1260px) {
+  aside { bottom: 88px; }
 }
 
 @media (max-width: 700px) {

@@ -10,6 +10,7 @@ import ./draw/scenery { Scenery }
 import ./editor
 import ./session
 import ./views/bars { BottomBar, TopBar }
+import ./views/cards { Card }
 import ./views/labels { Labels }
 
 var screen: HTMLCanvasElement? = none
@@ -41,7 +42,8 @@ task play {
     session.pass_time(F32(min(now - last_frame, 250.0) / 1000))
     last_frame = now
     graphics.resize_to_display(canvas)
-    scene.draw(canvas, session.camera, land, session.world, editor.hand)
+    subjects = [editor.selected, editor.hovered].filter_map(subject => subject)
+    scene.draw(canvas, session.camera, land, session.world, editor.hand, subjects)
   }
 }
 
@@ -68,6 +70,7 @@ view Page() {
       <Labels/>
       <TopBar/>
       <BottomBar/>
+      if editor.selected is some(subject) { <Card subject={subject}/> }
     }
     <Tooltips/>
   </main>

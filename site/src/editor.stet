@@ -3,14 +3,39 @@ import shading { Vec2, vec2 }
 import extra/gestures { Pointers }
 import extra/undo { History }
 import ./hand { Hand, Tool }
-import ./layout { Layout }
+import ./layout { Layout, Places }
 import ./session
+import ./subjects { Subject, subject_at }
+import ./tastes { Grain, MillId }
 
 pub var hand = Hand.new(:look)
 pub var history = History<Layout>.new(200)
 var pointers = Pointers.new()
+var chosen: Subject? = none
 
-pub fn choose(tool: Tool) { @hand = Hand.new(tool) }
+// The mill that the latest step resized, if that's what it did.
+var last_resized: MillId? = none
+
+// A mill that has been pulled down is no longer selected.
+pub live selected = if @chosen is some(:mill(mill)) and session.world.layout.sites[mill] is none {
+  none
+} else {
+  @chosen
+}
+
+// What a click would select.
+pub live hovered = if @hand.tool == :look and @hand.at is some(at) {
+  subject_at(session.world, at)
+} else {
+  none
+}
+
+pub fn choose(tool: Tool) {
+  @hand = Hand.new(tool)
+  select(none)
+}
+
+pub fn select(subject: Subject?) { (@chosen, @last_resized) = (subject, none) }
 
 pub fn start_over() {
   @history.clear()
@@ -38,10 +63,16 @@ pub fn move(event: PointerEvent) {
 }
 
 pub fn lift(event: PointerEvent) {
-  @pointers.lift(event)
-  plan = @hand.release(session.world.valley, session.world.layout)
-  if plan.built().size > session.world.layout.built().size { choose(:look) }
-  change_to(plan)
+  is_tap = @pointers.lift(event)
+  if is_tap and @hand.tool == :look { select(@hovered) }
+  unbuilt = session.world.layout.unbuilt()
+  change_to(@hand.release(session.world.valley, session.world.layout))
+
+  // A new mill opens its card, so that it can be sized at once.
+  if unbuilt is some(mill) and session.world.layout.sites[mill] is not none {
+    choose(:look)
+    select(:mill(mill))
+  }
 }
 
 pub fn cancel(event: PointerEvent) {
@@ -54,15 +85,41 @@ pub fn leave() { @hand.withdraw() }
 fn change_to(plan: Layout) {
   if plan == session.world.layout { return }
   @history.record(session.world.layout)
+  adopt(plan)
+}
+
+fn adopt(plan: Layout) {
+  @last_resized = none
   session.rebuild(plan)
+}
+
+// A run of changes to one mill's size, as from its slider, is undone in one step.
+pub fn resize(mill: MillId, places: Int) {
+  var plan = copy session.world.layout
+  if edit plan.sites[mill] is some(site) { site.places = Places.of(places) else return }
+  if plan == session.world.layout { return }
+  if @last_resized == mill { adopt(plan) } else { change_to(plan) }
+  @last_resized = mill
+}
+
+pub fn favor(mill: MillId, grain: Grain) {
+  var plan = copy session.world.layout
+  if edit plan.sites[mill] is some(site) { site.favorite = grain }
+  change_to(plan)
+}
+
+pub fn demolish(mill: MillId) {
+  var plan = copy session.world.layout
+  plan.sites[mill] = none
+  change_to(plan)
 }
 
 pub fn step_back() {
   var plan = copy session.world.layout
-  if @history.undo(edit plan) { session.rebuild(plan) }
+  if @history.undo(edit plan) { adopt(plan) }
 }
 
 pub fn step_forward() {
   var plan = copy session.world.layout
-  if @history.redo(edit plan) { session.rebuild(plan) }
+  if @history.redo(edit plan) { adopt(plan) }
 }

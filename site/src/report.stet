@@ -1,4 +1,6 @@
 // What the page says about the world, in words and figures.
+import ./liveries
+import ./tastes { MillId }
 import ./world { World }
 
 pub fn headline(world: World) -> Text {
@@ -23,5 +25,29 @@ pub fn tally(world: World) -> Tally {
     applying: standings.count(standing => standing is :applying(_)),
     unplaced: standings.count(standing => standing == :unplaced),
     moved: world.moved_count(),
+  }
+}
+
+pub fn kilometers(meters: Int) -> Text { "{(F64(meters) / 1000).to_fixed(2)} km" }
+
+pub fn about_mill(world: World, mill: MillId) -> Text {
+  favorite = world.market.mills[mill].favorite
+  held = world.market.growers.filter(grower => grower.standing == :held(mill))
+  liked = held.count(grower => grower.farm.grain == favorite)
+  waiting = world.market.growers.count(grower => grower.waits_for(mill))
+  "It holds {held.size.with_noun("cart", "carts")}, {liked} of {favorite.name}, and has {waiting} on its waiting list."
+}
+
+pub fn about_field(world: World, id: Size) -> Text {
+  grower = world.market.growers[id]
+  first_choice =
+    grower.farm.first_choice() else return "It's unplaced, since no road leads from it to a mill."
+  match grower.standing {
+    :held(mill) if mill == first_choice =>
+      "It goes to {liveries.of(mill).title} Mill, which is its nearest."
+    :held(mill) =>
+      "It goes to {liveries.of(mill).title} Mill, since the nearer ones chose other carts."
+    :applying(mill) => "It's waiting to hear from {liveries.of(mill).title} Mill."
+    :unplaced => "It's unplaced, since every mill in reach chose other carts."
   }
 }

@@ -1,8 +1,12 @@
-// Marks for the viewer, over the world: what a stroke is about to do.
+// Marks for the viewer, over the world: what a stroke is about to do, and where a subject's grain
+// goes.
 import gpu
 import graphics { RenderPass }
 import shading { Quad, Rgb, Vec2, srgb, white }
 import ../hand { Hand }
+import ../liveries
+import ../patchwork { center_of }
+import ../subjects { Subject }
 import ../world { World }
 import ./ink { Ink, distance_to_line, soot }
 import ./mills
@@ -28,6 +32,32 @@ pub fn draw_sketch(edit pass: RenderPass, world: World, viewer: Hand, pen: Ink) 
 
   draw_marks(edit pass, marks, pen)
   mills.draw_planned(edit pass, world, sketch, pen)
+}
+
+// Draws the route from each of a subject's fields to its mill, and rings a field.
+pub fn draw_routes(edit pass: RenderPass, world: World, subject: Subject, pen: Ink) {
+  var marks = List<Mark>()
+  if subject is :field(id) {
+    outline = world.valley.fields[id].outline
+    inner = outline.map(corner => corner.mix(center_of(outline), 0.16))
+    add_path(edit marks, inner + [inner[0]], 0.14, white)
+  }
+
+  for id in subject.fields(world.market) {
+    mill = world.market.growers[id].standing.mill() else continue
+    (points, color) =
+      (world.atlas.route(world.valley, id, mill).points, liveries.color_of(mill))
+    add_path(edit marks, [points[0].mix(points[1], 0.2), points[1]], 0.14, color)
+    add_path(edit marks, points[1..], 0.36, color)
+  }
+
+  draw_marks(edit pass, marks, pen)
+}
+
+fn add_path(edit marks: List<Mark>, points: [Vec2], radius: F32, color: Rgb) {
+  for k in 1..points.size {
+    marks.push(Mark { from: points[k - 1], to: points[k], radius, color })
+  }
 }
 
 // Every outline goes down before any color, so that a path looks like one line.

@@ -4,6 +4,7 @@ import graphics { Frame }
 import shading { black }
 import ../camera { Camera }
 import ../hand { Hand }
+import ../subjects { Subject }
 import ../world { World }
 import ./carts
 import ./fields
@@ -15,7 +16,14 @@ import ./mills
 import ./roads
 import ./scenery { Scenery }
 
-pub fn draw(canvas: HTMLCanvasElement, camera: Camera, land: Scenery, world: World, viewer: Hand) {
+pub fn draw(
+  canvas: HTMLCanvasElement,
+  camera: Camera,
+  land: Scenery,
+  world: World,
+  viewer: Hand,
+  subjects: [Subject],
+) {
   frame = Frame.new(canvas)
 
   // An F32 would grow too coarse to animate by, so the shaders' clock starts over every few hours.
@@ -31,6 +39,7 @@ pub fn draw(canvas: HTMLCanvasElement, camera: Camera, land: Scenery, world: Wor
     land.draw_river(edit pass, pen)
     land.draw_trees(edit pass, pen)
     roads.draw(edit pass, world, pen)
+    for subject in subjects { guides.draw_routes(edit pass, world, subject, pen) }
     carts.draw(edit pass, world, pen)
     mills.draw(edit pass, world, pen)
     light.draw(edit pass, world, pen)

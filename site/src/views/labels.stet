@@ -1,5 +1,6 @@
 // The label under each mill.
 import shading { vec2 }
+import ../editor
 import ../liveries
 import ../session
 import ../tastes { Grain }
@@ -7,8 +8,10 @@ import ../tastes { Grain }
 pub view Labels() {
   for (mill, site) in session.world.layout.built() key mill {
     at = session.camera.to_window(session.world.position_of(mill) + vec2(0, site.radius()))
-    <div
-      class="label"
+    <button
+      class="plain label"
+      aria-label="{liveries.of(mill).title} Mill"
+      on.click={editor.select(:mill(mill))}
       style.left="{at.x}px"
       style.top="{at.y}px"
       style.--livery={liveries.of(mill).css}
@@ -16,7 +19,7 @@ pub view Labels() {
       <Swatch grain={site.favorite}/>
       <span class="wide-only">"{liveries.of(mill).title} "</span>
       <b>"{session.world.market.held_at(mill)}/{session.world.market.mills[mill].places}"</b>
-    </div>
+    </button>
   }
 }
 

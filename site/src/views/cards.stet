@@ -1,0 +1,96 @@
+// The card that opens for a mill or a field.
+import icons { Icon }
+import ../editor
+import ../layout { Site, most_places }
+import ../liveries
+import ../report
+import ../session
+import ../subjects { Subject, choices_of }
+import ../tastes { Grain, MillId }
+import ./labels { Swatch }
+
+// It opens on the other side of the window from its subject.
+pub view Card(subject: Subject) {
+  live is_on_left =
+    session.camera.to_window(subject.position(session.world)).x > session.camera.window.x / 2
+
+  <aside class="paper" class.left={@is_on_left}>
+    match subject {
+      :mill(mill) => if session.world.layout.sites[mill] is some(site) {
+        <MillCard mill={mill} site={site}/>
+      }
+      :field(id) => <FieldCard id={id}/>
+    }
+    <button class="ghost icon small close" aria-label="Close" on.click={editor.select(none)}>
+      <Icon name={icons.x}/>
+    </button>
+  </aside>
+}
+
+view MillCard(mill: MillId, site: Site) {
+  <h2 style.--livery={liveries.of(mill).css}>
+    <Swatch grain={site.favorite}/>"{liveries.of(mill).title} Mill"
+  </h2>
+  <p>{report.about_mill(session.world, mill)}</p>
+  <h3>{site.places.with_noun("place", "places")}</h3>
+  <div class="places">
+    <button
+      class="icon small"
+      aria-label="One place fewer"
+      disabled={site.places == 1}
+      on.click={editor.resize(mill, site.places - 1)}
+    >
+      <Icon name={icons.minus}/>
+    </button>
+    <input
+      type="range"
+      aria-label="Places"
+      min="1"
+      max={most_places}
+      value={Int(site.places)}
+      on.input={editor.resize(mill, value)}
+    />
+    <button
+      class="icon small"
+      aria-label="One place more"
+      disabled={site.places == most_places}
+      on.click={editor.resize(mill, site.places + 1)}
+    >
+      <Icon name={icons.plus}/>
+    </button>
+  </div>
+  <h3>"Favorite grain"</h3>
+  <div class="segmented" role="group" aria-label="Favorite grain">
+    for grain in Grain.all {
+      <button
+        class="small"
+        aria-label="Favor {grain.name}"
+        aria-pressed={grain == site.favorite}
+        on.click={editor.favor(mill, grain)}
+      >
+        <Swatch grain={grain}/>{grain.name}
+      </button>
+    }
+  </div>
+  <button class="small demolish" on.click={editor.demolish(mill)}>
+    <Icon name={icons.trash_2}/>"Pull it down"
+  </button>
+}
+
+view FieldCard(id: Size) {
+  live grain = session.world.crops[id]
+  live choices = choices_of(session.world.market, id)
+
+  <h2><Swatch grain={@grain}/>"A field of {@grain.name}"</h2>
+  <p>{report.about_field(session.world, id)}</p>
+  <ol class="choices">
+    for choice in @choices {
+      <li class="is-{choice.outcome.name}" style.--livery={liveries.of(choice.mill).css}>
+        <Swatch grain={session.world.market.mills[choice.mill].favorite}/>
+        <b>"{liveries.of(choice.mill).title} "</b>
+        <span>"{report.kilometers(choice.meters)} "</span>
+        <i>{choice.outcome.words}</i>
+      </li>
+    }
+  </ol>
+}

@@ -1,0 +1,69 @@
+import test_tabs { css }
+import ../growers { Grower }
+import ../stage { Stage, livery_of }
+
+with test_tabs
+
+test "a mill's card resizes it, changes its taste and pulls it down, and each can be undone" {
+  set_time_limit(8m)
+  var stage = Stage.open()
+  tab = stage.tab
+  stage.settle()
+  stage.drag([stage.world.position_of(1)])
+  expect tab.texts(css("aside h2")) == ["Cornflower Mill"]
+  held = stage.world.market.growers.filter(grower => grower.standing == :held(1))
+  maize = held.count(grower => grower.farm.grain == :maize)
+  waiting = stage.world.market.growers.count(grower => grower.waits_for(1))
+  expect tab.texts(css("aside p"))
+    == ["It holds 25 carts, {maize} of maize, and has {waiting} on its waiting list."]
+
+  tab.click("One place fewer")
+  expect tab.texts(css(".label"))[1] == "Cornflower 24/24" and stage.tally()[0] == "1 moved"
+  tab.type("Places", "10")
+  tab.click("One place more")
+  expect tab.texts(css(".label"))[1] == "Cornflower 10/11"
+  tab.click("Favor oats")
+  expect tab.attribute("Favor oats", "aria-pressed") == "true"
+  tab.click("Pull it down")
+  expect tab.count(css(".label")) == 5 and tab.count(css("aside")) == 0
+  stage.run(5)
+
+  for _ in 0..3 { tab.click("Undo") }
+  tab.click("Settle at once")
+  expect tab.texts(css(".label"))[1] == "Cornflower 25/25" and tab.is_disabled("Undo")
+  tab.click("Redo")
+  expect tab.texts(css(".label"))[1] == "Cornflower 11/11"
+}
+
+test "an island's card tells which mills turned it away, and its route is drawn" {
+  set_time_limit(8m)
+  var stage = Stage.open()
+  stage.settle()
+  growers = copy stage.world.market.growers
+  id = growers.find_where(it => it.standing is :held(_) and choices_before(it) == 2)
+    else panic("no island")
+  mill = growers[id].standing.mill() else panic("it's held")
+  stage.drag([stage.world.valley.fields[id].house])
+  expect stage.tab.texts(css("aside h2")) == ["A field of {growers[id].farm.grain.name}"]
+  expect stage.tab.texts(css("aside p"))
+    == ["It goes to {liveries.of(mill).title} Mill, since the nearer ones chose other carts."]
+  expect stage.tab.texts(css(".choices i"))
+    == ["waiting list", "waiting list", "holds the cart", "not needed", "not needed", "not needed"]
+  meters = growers[id].farm.distances.filter_map(it => it).sorted()
+  expect stage.tab.texts(css(".choices span"))
+    == meters.map(it => "{(F64(it) / 1000).to_fixed(2)} km")
+  expect stage.tab.texts(css(".choices b"))[2] == liveries.of(mill).title
+
+  stage.look()
+  route = stage.world.atlas.route(stage.world.valley, id, mill)
+  on_road =
+    route.points[1..].first_where(at => stage.is_clear_of_mills(at)) else panic("it's hidden")
+  expect livery_of(stage.color_at(on_road)) == Int(mill)
+  stage.tab.click("Close")
+  expect stage.tab.count(css("aside")) == 0
+}
+
+fn choices_before(grower: Grower) -> Int {
+  own = grower.farm.distances[grower.standing.mill() else 0] else 0
+  grower.farm.distances.count(distance => distance is some(meters) and meters < own)
+}
