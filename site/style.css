@@ -9,7 +9,7 @@
 
 html, body { height: 100%; overflow: hidden; background: #1f3a2e; }
 main { position: fixed; inset: 0; overflow: hidden; color: var(--ink); user-select: none; }
-canvas { position: absolute; inset: 0; width: 100%; height: 100%; touch-action: none; }
+.map, canvas { position: absolute; inset: 0; width: 100%; height: 100%; touch-action: none; }
 
 .paper { background: var(--paper); border-radius: 10px; box-shadow: 0 2px 10px #0007; pointer-events: auto; }
 .notice { position: absolute; inset: 40% auto auto 50%; translate: -50%; padding: 1rem 1.5rem; }
@@ -98,4 +98,8 @@ aside p { margin: 4px 0 0; line-height: 1.35; }
   hgroup.paper p { font-size: 0.75rem; }
   .tally { justify-content: space-evenly; padding: 3px; }
   .tally b { display: inline; font-size: inherit; }
+  main > footer { inset-inline: 4px; gap: 6px 4px; }
+  .buttons { gap: 0; padding: 3px; }
+  .buttons button { min-width: 0; padding-inline: 6px; }
+  aside, aside.left { inset: auto 10px 56px; width: auto; }
 }

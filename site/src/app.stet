@@ -54,6 +54,20 @@ view Page() {
     class="light tool-{editor.hand.tool.name}"
     on.keydown={if @keys.press(event, commands.all) is some(order) { commands.run(order) }}
   >
+    <Landscape/>
+    if @has_gpu == false {
+      <p class="paper notice">"This page needs WebGPU."</p>
+    } else {
+      <TopBar/>
+      <BottomBar/>
+      if editor.selected is some(subject) { <Card subject={subject}/> }
+    }
+    <Tooltips/>
+  </main>
+}
+
+view Landscape() {
+  <div class="map" on.wheel={editor.turn_wheel(event)}>
     <canvas
       role="img"
       aria-label="A valley of fields, each in the color of the mill that will take its harvest"
@@ -64,14 +78,6 @@ view Page() {
       on.pointercancel={editor.cancel(event)}
       on.pointerleave={editor.leave()}
     ></canvas>
-    if @has_gpu == false {
-      <p class="paper notice">"This page needs WebGPU."</p>
-    } else {
-      <Labels/>
-      <TopBar/>
-      <BottomBar/>
-      if editor.selected is some(subject) { <Card subject={subject}/> }
-    }
-    <Tooltips/>
-  </main>
+    if @has_gpu == true { <Labels/> }
+  </div>
 }

@@ -1,13 +1,16 @@
 // Which part of the valley the window shows.
 import shading { Camera2d, Vec2, vec2 }
+import extra/gestures { Motion, Placement }
 
-// The page's bars take up this many pixels, above and below the valley together.
-const bars_height: F32 = 140
+const most_zoom = 6.0
 
-// `window` is in CSS pixels, and `subject` is the size of the valley.
-pub data Camera { window: Vec2, subject: Vec2 }
+// `window` is in CSS pixels, and `subject` is the size of the valley. Before `zoom` is applied, the
+// valley just fits between the page's bars.
+pub data Camera { window: Vec2, subject: Vec2, zoom: Placement = Placement {} }
 
+// The bars take more lines in a narrow window.
 fn clear_part(window: Vec2) -> Vec2 {
+  bars_height: F32 = if window.x > 700 { 140 } else { 200 }
   vec2(max(window.x, 1), max(window.y - bars_height, window.y / 2 + 1))
 }
 
@@ -15,15 +18,27 @@ fn clear_part(window: Vec2) -> Vec2 {
 pub fn best_aspect(window: Vec2) -> F32 { clear_part(window).x / clear_part(window).y }
 
 // How many pixels a unit of the valley takes.
-pub fn Camera.scale(self) -> F32 {
+fn Camera.scale(self) -> F32 {
   room = clear_part(@window) / (@subject + 6)
-  min(room.x, room.y)
+  min(room.x, room.y) * F32(@zoom.scale)
 }
 
-pub fn Camera.to_valley(self, pixel: Vec2) -> Vec2 { (pixel - @window / 2) / @scale() }
+pub fn Camera.to_window(self, at: Vec2) -> Vec2 {
+  at * @scale() + @window / 2 * F32(@zoom.scale) + vec2(F32(@zoom.x), F32(@zoom.y))
+}
 
-pub fn Camera.to_window(self, at: Vec2) -> Vec2 { (at - @to_valley(Vec2.zero())) * @scale() }
+pub fn Camera.to_valley(self, pixel: Vec2) -> Vec2 { (pixel - @to_window(Vec2.zero())) / @scale() }
 
 pub fn Camera.view(self) -> Camera2d {
   Camera2d { top_left: @to_valley(Vec2.zero()), size: @window / @scale() }
+}
+
+// The zoom after a drag, a pinch or a turn of the wheel. It never shows more than it did at first,
+// so the valley can't be lost.
+pub fn Camera.zoom_after(self, motion: Motion) -> Placement {
+  var zoom = @zoom
+  zoom.follow(motion, min_scale: 1, max_scale: most_zoom)
+  zoom.x = zoom.x.clamp(F64(@window.x) * (1 - zoom.scale), 0)
+  zoom.y = zoom.y.clamp(F64(@window.y) * (1 - zoom.scale), 0)
+  zoom
 }

@@ -57,9 +57,17 @@ pub fn press(event: PointerEvent) {
   }
 }
 
+// A drag that isn't a stroke moves the camera.
 pub fn move(event: PointerEvent) {
-  _ = @pointers.move(event)
-  @hand.move(session.world.valley, session.world.layout, point_of(event))
+  if @pointers.move(event) is some(motion) and not @hand.is_busy() { session.move_camera(motion) }
+  if @pointers.count() <= 1 {
+    @hand.move(session.world.valley, session.world.layout, point_of(event))
+  }
+}
+
+pub fn turn_wheel(event: PointerEvent) {
+  event.prevent_default()
+  session.move_camera(gestures.wheel(event, always_zooms: true))
 }
 
 pub fn lift(event: PointerEvent) {

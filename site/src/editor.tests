@@ -70,3 +70,24 @@ test "a new mill calls growers to it, and takes a territory of its own" {
   expect stage.tally()[0] == "{stage.world.moved_count() else 0} moved"
   expect stage.tally()[3] == "0 unplaced"
 }
+
+test "two fingers zoom in without cutting the road under them, and the labels follow" {
+  set_time_limit(8m)
+  var stage = Stage.open()
+  (tab, canvas) = (stage.tab, css("canvas"))
+  before = tab.bounding_box("Mint Mill")
+  road = stage.pixel_of(stage.middle_of(stage.open_lane(true)))
+  (x, y) = (F64(road.x), F64(road.y))
+  tab.click("Cut roads")
+  tab.finger_down(canvas, x, y, finger: 1)
+  tab.finger_down(canvas, x + 50, y, finger: 2)
+  tab.finger_move(canvas, x + 150, y, finger: 2)
+  tab.finger_up(finger: 2)
+  tab.finger_up(finger: 1)
+  expect tab.is_disabled("Undo")
+  after = tab.bounding_box("Mint Mill")
+  expect ((after.x + after.width / 2 - x) - (before.x + before.width / 2 - x) * 3).abs() < 3
+
+  for _ in 0..8 { tab.scroll_by(canvas, 0, 400) }
+  expect tab.bounding_box("Mint Mill") == before
+}

@@ -1,4 +1,5 @@
 // The page's state: the world, and how the viewer is watching it.
+import extra/gestures { Motion, Placement }
 import shading { Vec2, vec2 }
 import ./camera { Camera, best_aspect }
 import ./layout { Layout }
@@ -7,6 +8,7 @@ import ./world { World }
 const fast_pace: F32 = 3
 
 var window = window_size()
+var zoom = Placement {}
 
 // Each valley is made from its number, so everyone begins in the same one.
 pub var valley_number = 1
@@ -14,7 +16,7 @@ pub var world = World.new(1, best_aspect(window_size()))
 pub var is_paused = false
 pub var is_fast = false
 
-pub live camera = Camera { window: @window, subject: @world.valley.size }
+pub live camera = Camera { window: @window, subject: @world.valley.size, zoom: @zoom }
 
 fn window_size() -> Vec2 {
   (width, height) = Window.size()
@@ -24,9 +26,11 @@ fn window_size() -> Vec2 {
 task follow_window {
   loop {
     await Window.wait_for(["resize"])
-    @window = window_size()
+    (@window, @zoom) = (window_size(), Placement {})
   }
 }
+
+pub fn move_camera(motion: Motion) { @zoom = @camera.zoom_after(motion) }
 
 pub fn pass_time(seconds: F32) {
   if not @is_paused {
@@ -47,5 +51,6 @@ pub fn rebuild(plan: Layout) { @world.rebuild(plan) }
 
 pub fn next_valley() {
   @valley_number += 1
+  @zoom = Placement {}
   @world = World.new(@valley_number, best_aspect(@window))
 }

@@ -54,7 +54,7 @@ pub fn Stage.look_once_settled(edit self) {
   @look_when(world => world.season is :settled(seconds) and seconds > 1.5)
 }
 
-fn Stage.pixel_of(self, at: Vec2) -> Vec2 {
+pub fn Stage.pixel_of(self, at: Vec2) -> Vec2 {
   Camera { window, subject: @world.valley.size }.to_window(at)
 }
 
