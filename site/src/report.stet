@@ -5,10 +5,11 @@ import ./world { World }
 
 pub fn headline(world: World) -> Text {
   match world.season {
+    :bargaining if world.leak is some(mill) => "A leak closes one place at {liveries.of(mill).title} Mill. Watch where that cart goes."
     :bargaining if world.post.letters.any(letter => letter.errand == :call) =>
       "Mills with room are calling growers from their waiting lists."
     :bargaining if world.moved_count() is not none =>
-      "Growers who lost their places are trying their next choices."
+      "The valley has changed, and growers are making new offers."
     :bargaining => "Offers travel out, and each mill holds its favorites."
     :settled(_) => "Settled: no grower and mill would both rather have each other."
     :hauling => "The carts roll along the settled routes."
@@ -35,7 +36,8 @@ pub fn about_mill(world: World, mill: MillId) -> Text {
   held = world.market.growers.filter(grower => grower.standing == :held(mill))
   liked = held.count(grower => grower.farm.grain == favorite)
   waiting = world.market.growers.count(grower => grower.waits_for(mill))
-  "It holds {held.size.with_noun("cart", "carts")}, {liked} of {favorite.name}, and has {waiting} on its waiting list."
+  leak = if world.leak == mill { " A leak has closed one place." } else { "" }
+  "It holds {held.size.with_noun("cart", "carts")}, {liked} of {favorite.name}, and has {waiting} on its waiting list.{leak}"
 }
 
 pub fn about_field(world: World, id: Size) -> Text {

@@ -1,6 +1,6 @@
 // The page's state: the world, and how the viewer is watching it.
-import extra/gestures { Motion, Placement }
 import shading { Vec2, vec2 }
+import extra/gestures { Motion, Placement }
 import ./camera { Camera, best_aspect }
 import ./layout { Layout }
 import ./world { World }

@@ -54,3 +54,19 @@ test "the world outlasts the loss of the GPU" {
   stage.look_once_settled()
   stage.expect_territories()
 }
+
+test "the page tells of the night, the new year and its leak" {
+  set_time_limit(8m)
+  var stage = Stage.open()
+  stage.settle()
+  stage.run_until(world => world.season is :night(_))
+  expect stage.headline() == "The harvest is in. Next year, the crops will be different."
+  stage.run_until(world => world.year == 2)
+  expect stage.tab.texts(css("h1 small")) == ["Year 2"]
+  stage.settle()
+  stage.run_until(world => world.leak is not none)
+  mill = stage.world.leak else panic("there's no leak")
+  (title, places) = (liveries.of(mill).title, stage.world.layout.mills()[mill].places - 1)
+  expect stage.headline() == "A leak closes one place at {title} Mill. Watch where that cart goes."
+  expect stage.tab.texts(css(".label"))[mill] == "{title} {places}/{places}"
+}

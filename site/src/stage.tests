@@ -31,17 +31,21 @@ pub fn Stage.run(edit self, frames: Int) {
   for _ in 0..frames { @world.step(0.2) }
 }
 
-// Runs until the next frame is one that the test wants, and has that one drawn.
-pub fn Stage.look_when(edit self, is_ready: fn(World) -> Bool) {
-  var ahead = copy @world, frames = 0
-  loop {
+fn Stage.frames_until(self, is_ready: fn(World) -> Bool) -> Int {
+  var ahead = copy @world
+  for frames in 1..1000 {
     ahead.step(0.2)
-    if is_ready(ahead) { break }
-    frames += 1
-    expect frames < 1000
+    if is_ready(ahead) { return frames }
   }
 
-  @run(frames)
+  panic("it never happened")
+}
+
+pub fn Stage.run_until(edit self, is_ready: fn(World) -> Bool) { @run(@frames_until(is_ready)) }
+
+// Runs up to a frame that the test wants, and has that one drawn.
+pub fn Stage.look_when(edit self, is_ready: fn(World) -> Bool) {
+  @run(@frames_until(is_ready) - 1)
   @tab.set_gpu_drawing(true)
   @run(1)
   @tab.set_gpu_drawing(false)

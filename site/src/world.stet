@@ -6,10 +6,11 @@ import ./founding
 import ./growers { Standing }
 import ./haul { Haul }
 import ./layout { Layout }
+import ./leaks
 import ./market { Market }
 import ./post { Post }
 import ./sowing { sow }
-import ./tastes { Grain, Mill, MillId, mill_count }
+import ./tastes { Grain, MillId }
 import ./traces { Traces }
 import ./valley { Valley }
 
@@ -38,6 +39,8 @@ pub type World {
   pub readonly year: Int = 1,
   pub readonly darkness: F32 = 0,
   pub readonly time: F64 = 0.0,
+  pub readonly leak: MillId? = none,
+  is_leak_due: Bool = false,
   before_change: List<Standing>? = none,
   rng: Rng,
 }
@@ -72,13 +75,18 @@ pub fn World.step(edit self, seconds: F32) {
   match copy @season {
     :bargaining => @carry_letters(seconds)
     :settled(waited) if waited < pause_seconds => @season = :settled(waited + seconds)
-    :settled(_) => @begin_haul()
+    :settled(_) => if @is_leak_due { @spring_leak() } else { @begin_haul() }
     :hauling => if @haul.is_in() { @season = :night(0) }
     :night(waited) if waited < night_seconds => @season = :night(waited + seconds)
     :night(_) => @begin_year()
   }
 
   @traces.step(@market, @haul, seconds)
+}
+
+fn World.spring_leak(edit self) {
+  (@leak, @is_leak_due) = (leaks.most_telling(@market), false)
+  if @leak is not none { @revise() }
 }
 
 fn World.begin_haul(edit self) {
@@ -93,7 +101,7 @@ fn World.begin_year(edit self) {
   @market = Market.new(@layout.mills(), @atlas.farms(@valley, @crops))
   @post = Post.open(@market, (field, mill) => @atlas.route(@valley, field, mill))
   @haul = Haul {}
-  @before_change = none
+  (@before_change, @leak, @is_leak_due) = (none, none, true)
   @season = :bargaining
 }
 
@@ -109,18 +117,19 @@ fn World.send_letters(edit self) {
   @post.send(@market, (field, mill) => @atlas.route(@valley, field, mill))
 }
 
-// Changes the roads and the mills, and has the market take it from there.
+// Changes the roads and the mills, and has the market take it from there. Any work mends a leak.
 pub fn World.rebuild(edit self, take plan: Layout) {
   if plan == @layout { return }
   @atlas = Atlas.new(@valley, plan)
   @layout = plan
-  @revise(@layout.mills())
+  (@leak, @is_leak_due) = (none, false)
+  @revise()
 }
 
-fn World.revise(edit self, mills: [Mill; mill_count]) {
+fn World.revise(edit self) {
   before = @market.standings()
   if @market.is_settled() { @before_change = before }
-  @market = @market.revised(mills, @atlas.farms(@valley, @crops))
+  @market = @market.revised(leaks.with_leak(@layout.mills(), @leak), @atlas.farms(@valley, @crops))
   @traces.note_revision(before, @market)
   @post.drop_strays(letter => @atlas.find_route(@valley, letter.field, letter.mill) != letter.route)
   @send_letters()

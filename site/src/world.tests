@@ -1,3 +1,5 @@
+import ./tastes { mill_count }
+
 // Returns how many seconds that took.
 fn World.run_until_settled(edit self, seconds: F32 = 0.1) -> F64 {
   began = @time
@@ -15,7 +17,7 @@ test "the letters settle the market within a minute, and then there are none lef
   expect world.post.letters.size == world.crops.size
   expect 5 < world.run_until_settled() < 60
   expect world.post.letters.is_empty()
-  for mill in 0..tastes.mill_count { expect world.market.held_at(mill) == at_once.held_at(mill) }
+  for mill in 0..mill_count { expect world.market.held_at(mill) == at_once.held_at(mill) }
 }
 
 test "a mill hears an offer only once its letter has arrived" {
@@ -161,4 +163,29 @@ test "however the viewer meddles, letters keep to the roads, and the market catc
 
   _ = world.run_until_settled()
   expect world.post.letters.is_empty()
+}
+
+test "in a quiet year a leak starts a chain before the carts roll, and it's mended by the next" {
+  var world = World.new(each(1..4), 1.8)
+  while world.leak is none and world.time < 150 { world.step(0.1) }
+  (mill, places) =
+    (world.leak else panic("there's no leak"), world.layout.mills().sum(it => it.places))
+  expect world.year == 2 and world.haul.carts.is_empty()
+  expect world.market.mills[mill].places == world.layout.mills()[mill].places - 1
+  _ = world.run_until_settled()
+  expect (world.moved_count() else 0) >= 2
+  while world.season is not :hauling { world.step(0.1) }
+  expect world.haul.carts.size == places - 1
+  while world.year == 2 { world.step(0.1) }
+  expect world.market.mills == world.layout.mills() and world.moved_count() is none
+}
+
+test "there's no leak in a year when the viewer has changed something" {
+  var world = World.new(1, 1.8)
+  while world.year == 1 { world.step(0.1) }
+  world.resize(0, 1)
+  while world.year == 2 {
+    expect world.leak is none
+    world.step(0.1)
+  }
 }

@@ -1,0 +1,23 @@
+// In a year when the viewer leaves things alone, a leak closes one place in one mill. That shows
+// what a single rejected cart can do.
+import ./market { Market }
+import ./tastes { Mill, MillId, mill_count }
+
+pub fn with_leak(take mills: [Mill; mill_count], leak: MillId?) -> [Mill; mill_count] {
+  if leak is some(mill) { mills[mill].places -= 1 }
+  mills
+}
+
+// The mill where one place fewer would move the most growers. It's none if nobody would move.
+pub fn most_telling(market: Market) -> MillId? {
+  var best: MillId? = none, most_moved = 0
+  for mill in 0..mill_count {
+    if market.mills[mill].places == 0 { continue }
+    var trial = market.revised(with_leak(market.mills, mill), market.growers.map(grower => grower.farm))
+    trial.settle()
+    moved = trial.moved_since(market.standings())
+    if moved > most_moved { (best, most_moved) = (mill, moved) }
+  }
+
+  best
+}
