@@ -87,8 +87,14 @@ aside p { margin: 4px 0 0; line-height: 1.35; }
 .choices .is-holding, .choices .is-asking { background: color-mix(in srgb, var(--livery) 35%, var(--paper)); }
 .choices .is-not_asked { opacity: 0.55; }
 
+dialog { background: var(--paper); color: var(--ink); }
+.help { width: 36rem; font-size: 0.9rem; user-select: text; }
+.help p { color: inherit; }
+.grain { display: flex; align-items: center; gap: 6px; margin-right: 1em; }
+.grain .swatch { width: 22px; height: 22px; }
+
 /* In a window this narrow, a card in the corner would cover the buttons. */
-@media (max-width: 1260px) {
+@media (max-width: 1300px) {
   aside { bottom: 88px; }
 }
 

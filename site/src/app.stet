@@ -2,6 +2,7 @@
 import browser
 import gpu
 import graphics
+import widgets/dialog { ConfirmDialog }
 import widgets/shortcuts
 import widgets/tooltips { Tooltips }
 import ./commands
@@ -11,6 +12,7 @@ import ./editor
 import ./session
 import ./views/bars { BottomBar, TopBar }
 import ./views/cards { Card }
+import ./views/help { Help }
 import ./views/labels { Labels }
 
 var screen: HTMLCanvasElement? = none
@@ -62,6 +64,8 @@ view Page() {
       <BottomBar/>
       if editor.selected is some(subject) { <Card subject={subject}/> }
     }
+    if commands.shows_help { <Help on.close={commands.close_help()}/> }
+    <ConfirmDialog/>
     <Tooltips/>
   </main>
 }

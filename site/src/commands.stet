@@ -1,21 +1,26 @@
 // Everything that has a button or a key.
 import icons { Drawing }
+import widgets/dialog
 import widgets/shortcuts { Command }
 import ./editor
 import ./session
 
-pub table Order | label: Str       | keys: Str     | icon: Drawing {
-  look          | "Look"           | "1"           | icons.mouse_pointer_2
-  mill          | "Build a mill"   | "2"           | icons.fan
-  road          | "Draw roads"     | "3"           | icons.route
-  shears        | "Cut roads"      | "4"           | icons.scissors
-  undo          | "Undo"           | "mod+z"       | icons.undo_2
-  redo          | "Redo"           | "mod+shift+z" | icons.redo_2
-  pause         | "Pause"          | "p"           | icons.pause
-  speed_up      | "Triple speed"   | "f"           | icons.fast_forward
-  hurry         | "Settle at once" | "s"           | icons.skip_forward
-  next_valley   | "New valley"     | "n"           | icons.dices
+pub table Order | label: Str        | keys: Str     | icon: Drawing {
+  look          | "Look"            | "1"           | icons.mouse_pointer_2
+  mill          | "Build a mill"    | "2"           | icons.fan
+  road          | "Draw roads"      | "3"           | icons.route
+  shears        | "Cut roads"       | "4"           | icons.scissors
+  undo          | "Undo"            | "mod+z"       | icons.undo_2
+  redo          | "Redo"            | "mod+shift+z" | icons.redo_2
+  pause         | "Pause"           | "p"           | icons.pause
+  speed_up      | "Triple speed"    | "f"           | icons.fast_forward
+  hurry         | "Settle at once"  | "s"           | icons.skip_forward
+  next_valley   | "New valley"      | "n"           | icons.dices
+  help          | "How it works"    | "?"           | icons.circle_question_mark
+  close         | "Put things down" | "escape"      | icons.x
 }
+
+pub var shows_help = false
 
 pub live all = Order.all
   .filter(order => is_possible(order))
@@ -55,9 +60,23 @@ pub fn run(order: Order) {
     :pause => session.toggle_pause()
     :speed_up => session.toggle_pace()
     :hurry => session.hurry()
-    :next_valley => {
-      session.next_valley()
-      editor.start_over()
-    }
+    :next_valley => move_on()
+    :help => @shows_help = true
+    :close => editor.choose(:look)
   }
+}
+
+pub fn close_help() { @shows_help = false }
+
+// A new valley can't be undone, so this asks before it throws away the viewer's work.
+action move_on() {
+  skip if running
+
+  if editor.history.can_undo() {
+    detail = "The mills and roads that you've changed here will be lost."
+    if not await dialog.confirm("Leave this valley?", detail: detail, accept: "Leave") { return }
+  }
+
+  session.next_valley()
+  editor.start_over()
 }

@@ -13,7 +13,8 @@ pub fn most_telling(market: Market) -> MillId? {
   var best: MillId? = none, most_moved = 0
   for mill in 0..mill_count {
     if market.mills[mill].places == 0 { continue }
-    var trial = market.revised(with_leak(market.mills, mill), market.growers.map(grower => grower.farm))
+    var trial =
+      market.revised(with_leak(market.mills, mill), market.growers.map(grower => grower.farm))
     trial.settle()
     moved = trial.moved_since(market.standings())
     if moved > most_moved { (best, most_moved) = (mill, moved) }

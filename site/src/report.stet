@@ -5,7 +5,8 @@ import ./world { World }
 
 pub fn headline(world: World) -> Text {
   match world.season {
-    :bargaining if world.leak is some(mill) => "A leak closes one place at {liveries.of(mill).title} Mill. Watch where that cart goes."
+    :bargaining if world.leak is some(mill) =>
+      "A leak closes one place at {liveries.of(mill).title} Mill. Watch where that cart goes."
     :bargaining if world.post.letters.any(letter => letter.errand == :call) =>
       "Mills with room are calling growers from their waiting lists."
     :bargaining if world.moved_count() is not none =>

@@ -70,3 +70,34 @@ test "the page tells of the night, the new year and its leak" {
   expect stage.headline() == "A leak closes one place at {title} Mill. Watch where that cart goes."
   expect stage.tab.texts(css(".label"))[mill] == "{title} {places}/{places}"
 }
+
+test "the help opens and closes, and a valley that has been changed isn't left without asking" {
+  set_time_limit(8m)
+  tab = Stage.open().tab
+  tab.click("How it works")
+  expect tab.has_text(css("dialog"), "deferred acceptance")
+  tab.click("Back to the valley")
+  expect tab.count(css("dialog")) == 0
+
+  tab.click("Poppy Mill")
+  tab.click("Pull it down")
+  tab.click("New valley")
+  tab.click("Cancel")
+  expect tab.count(css(".label")) == 5
+  tab.click("New valley")
+  tab.click("Leave")
+  expect tab.count(css(".label")) == 6 and tab.is_disabled("Undo")
+}
+
+test "on a phone, the bars and a card fit the screen" {
+  set_time_limit(8m)
+  tab = Stage.open().tab
+  tab.resize(360, 740)
+  tab.click("Poppy Mill")
+  card = tab.bounding_box(css("aside"))
+  expect card.x >= 0 and card.x + card.width <= 360
+  for label in ["Look", "Undo", "How it works"] {
+    button = tab.bounding_box(label)
+    expect button.x >= 0 and button.x + button.width <= 360 and button.y >= card.y + card.height
+  }
+}

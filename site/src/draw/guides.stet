@@ -45,8 +45,7 @@ pub fn draw_routes(edit pass: RenderPass, world: World, subject: Subject, pen: I
 
   for id in subject.fields(world.market) {
     mill = world.market.growers[id].standing.mill() else continue
-    (points, color) =
-      (world.atlas.route(world.valley, id, mill).points, liveries.color_of(mill))
+    (points, color) = (world.atlas.route(world.valley, id, mill).points, liveries.color_of(mill))
     add_path(edit marks, [points[0].mix(points[1], 0.2), points[1]], 0.14, color)
     add_path(edit marks, points[1..], 0.36, color)
   }

@@ -32,8 +32,8 @@ pub view BottomBar() {
     <div class="paper buttons" role="group" aria-label="History">
       for order in [Order.undo, :redo] { <Button order={order}/> }
     </div>
-    <div class="paper buttons" role="group" aria-label="Time">
-      for order in [Order.pause, :speed_up, :hurry, :next_valley] { <Button order={order}/> }
+    <div class="paper buttons" role="group" aria-label="World">
+      for order in [Order.pause, :speed_up, :hurry, :next_valley, :help] { <Button order={order}/> }
     </div>
   </footer>
 }

@@ -1,0 +1,42 @@
+// How the valley works, and what its marks mean.
+import widgets/dialog { Dialog }
+import widgets/shortcuts
+import ../commands
+import ../tastes { Grain }
+import ./labels { Swatch }
+
+pub view Help(on.close) {
+  <Dialog class="help" aria-label="How it works" on.close={on.close()}>
+    <h2>"How it works"</h2>
+    <p>
+      "Each grower has one cart, and wants the nearest mill by road. Each mill wants near farms too, "
+      "but will look a kilometer farther for its favorite grain, which is shown on its label."
+    </p>
+    <p class="row">
+      for grain in Grain.all {
+        <span class="grain"><Swatch grain={grain}/>{grain.name}</span>
+      }
+    </p>
+    <p>
+      "Growers send offers. A mill holds the ones it likes best, up to its number of places, and turns "
+      "the rest away to try their next choice. Nothing is final until everyone has an answer, which is "
+      "why this is called " <i>"deferred acceptance"</i> "."
+    </p>
+    <ul>
+      <li>"An " <b>"envelope"</b> " is an offer, and a flying " <b>"cross"</b> " is a refusal."</li>
+      <li>"A " <b>"diamond"</b> " is a mill with room, calling someone from its waiting list."</li>
+      <li>"A " <b>"string of beads"</b> " runs from a grower to the one that it made move."</li>
+      <li>
+        "A " <b>"pale field"</b> " awaits an answer, and a " <b>"gray field"</b> " is unplaced."
+      </li>
+    </ul>
+    <p>
+      "Try taking one place from a mill, cutting a bridge, or building a mill on an island of color. Scroll or pinch to zoom."
+    </p>
+    <details>
+      <summary>"Keys"</summary>
+      <shortcuts.Sheet commands={commands.all}/>
+    </details>
+    <footer><button class="primary" on.click={on.close()}>"Back to the valley"</button></footer>
+  </Dialog>
+}
