@@ -1,5 +1,6 @@
 import test_tabs { css }
 import ./layout { Site }
+import ./liveries
 import ./stage { Stage, is_cream, livery_of }
 
 with test_tabs
@@ -90,4 +91,22 @@ test "two fingers zoom in without cutting the road under them, and the labels fo
 
   for _ in 0..8 { tab.scroll_by(canvas, 0, 400) }
   expect tab.bounding_box("Mint Mill") == before
+}
+
+test "a change that's made during a pause still shows who is unplaced" {
+  set_time_limit(8m)
+  var stage = Stage.open()
+  stage.settle()
+  stage.run(5)
+  stage.tab.click("Pause")
+  for (mill, _) in stage.world.layout.built() {
+    stage.tab.click("{liveries.of(mill).title} Mill")
+    stage.tab.click("Pull it down")
+  }
+
+  stage.mirror((edit plan) => plan.sites.fill(none))
+  stage.run(5)
+  stage.look()
+  expect stage.tally()[3] == "{stage.world.crops.size} unplaced"
+  stage.expect_territories()
 }

@@ -33,7 +33,9 @@ task follow_window {
 pub fn move_camera(motion: Motion) { @zoom = @camera.zoom_after(motion) }
 
 pub fn pass_time(seconds: F32) {
-  if not @is_paused {
+  if @is_paused {
+    @world.stand_still(seconds)
+  } else {
     @world.step(if @is_fast { seconds * fast_pace } else { seconds })
   }
 }

@@ -87,7 +87,7 @@ pub fn Traces.step(edit self, market: Market, harvest: Haul, seconds: F32) {
   if market.is_settled() { @last_to_leave = [none; mill_count] }
 }
 
-fn Traces.repaint(edit self, market: Market, seconds: F32) {
+pub fn Traces.repaint(edit self, market: Market, seconds: F32) {
   for id, edit coat in @coats {
     standing = market.growers[id].standing
     is_still_applying = standing is :applying(_) and coat.now is :applying(_)

@@ -84,6 +84,9 @@ pub fn World.step(edit self, seconds: F32) {
   @traces.step(@market, @haul, seconds)
 }
 
+// While time is stopped, the fields still catch up with any change that the viewer makes.
+pub fn World.stand_still(edit self, seconds: F32) { @traces.repaint(@market, seconds) }
+
 fn World.spring_leak(edit self) {
   (@leak, @is_leak_due) = (leaks.most_telling(@market), false)
   if @leak is not none { @revise() }

@@ -17,10 +17,13 @@ pub fn draw(edit pass: RenderPass, world: World, pen: Ink) {
   var tokens = List<Token>()
   for thread in world.traces.threads { add_thread(edit tokens, world, thread) }
   for letter in world.post.letters { add_trail(edit tokens, letter) }
+
+  // The last few letters are larger, so that they're easy to follow.
+  full_size = 1 + 1 / F32(world.post.letters.size + 1)
   for letter in world.post.letters {
     shape: Shape = if letter.errand == :offer { :envelope } else { :lantern }
     color = liveries.color_of(letter.mill)
-    tokens.push(Token { shape, at: letter.position(), size: saturate(letter.age * 6 + 1), color })
+    tokens.push(Token { shape, at: letter.position(), size: saturate(letter.age * 6 + 1) * full_size, color })
   }
 
   for slip in world.traces.slips {
