@@ -122,3 +122,16 @@ test "carts of the mills' colors roll, flour fills the places, and windows light
   expect stage.color_at(house + vec2(0.15, 0.27)).r > 200
   expect stage.color_at(stage.middle_of(stage.open_lane(true))).r < 110
 }
+
+test "a field shows its furrows until it's mown" {
+  set_time_limit(8m)
+  var stage = Stage.open()
+  stage.settle()
+  stage.look_once_settled()
+  ids = List.filled_by(30, id => Size(id))
+  id = ids.first_where(it => stage.is_clear_of_mills(stage.world.valley.fields[it].house))
+    else panic("all are hidden")
+  expect stage.furrow_depth(id) > 0.14
+  stage.look_when(world => world.haul.carts.any(cart => cart.field == id and cart.age > 3))
+  expect stage.furrow_depth(id) < 0.11
+}

@@ -104,6 +104,8 @@ pub fn Market.wanted_by(self, mill: MillId) -> List<Size> {
 }
 
 fn Market.is_next_call(self, mill: MillId, id: Size) -> Bool {
+  require id < @growers.size
+
   rank = rank_at(@mills, mill, @growers[id].farm)
   @room_at(mill) > 0
     and @growers[id].waits_for(mill)
@@ -128,6 +130,7 @@ pub fn Market.call(edit self, mill: MillId, id: Size) -> Bool {
 // Makes every call and answers every offer, without waiting for any of them to travel.
 pub fn Market.settle(edit self) {
   claim terminates
+  claim never panics
   claim @is_settled() and @has_parties_of(old self)
 
   while @next_call() is some((mill, id)) {

@@ -168,3 +168,12 @@ pub fn Stage.mirror(edit self, make_change: fn(edit Layout)) {
   make_change(edit plan)
   @world.rebuild(plan)
 }
+
+// How much darker a field's furrows are than its crop, as a fraction.
+pub fn Stage.furrow_depth(self, id: Size) -> F32 {
+  field = @world.valley.fields[id]
+  middle = center_of(field.outline).mix(field.house, -1)
+  greens =
+    List.filled_by(12, k => @color_at(middle + direction(F32(k) * 2.4) * (F32(k) * 0.06 + 0.2)).g)
+  1 - F32(greens.min() else 0) / F32(greens.max() else 1)
+}

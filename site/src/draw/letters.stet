@@ -23,7 +23,12 @@ pub fn draw(edit pass: RenderPass, world: World, pen: Ink) {
   for letter in world.post.letters {
     shape: Shape = if letter.errand == :offer { :envelope } else { :lantern }
     color = liveries.color_of(letter.mill)
-    tokens.push(Token { shape, at: letter.position(), size: saturate(letter.age * 6 + 1) * full_size, color })
+    tokens.push(Token {
+      shape,
+      at: letter.position(),
+      size: saturate(letter.age * 6 + 1) * full_size,
+      color,
+    })
   }
 
   for slip in world.traces.slips {
