@@ -1,10 +1,13 @@
-// Deferred acceptance, one offer at a time and in any order.
+// Deferred acceptance, one offer at a time and in any order. A market that starts afresh needs
+// nothing more. After a change, a mill may have room for a grower that it turned away, so mills
+// call growers back from their waiting lists before any more offers are answered.
 import ./growers {
   Grower, Standing, all_fit, all_have_roads, apply_to, held_count, is_treated_fairly, least_wanted,
 }
 import ./revision
 import ./tastes { Farm, Mill, MillId, mill_count, rank_at }
 
+// These claims hold at every step, and promises.stet draws the brief's rules from them.
 pub type Market { pub readonly mills: [Mill; mill_count], pub readonly growers: List<Grower> }
   claim all_fit(@mills, @growers)
   claim all_have_roads(@growers)
@@ -135,14 +138,15 @@ pub fn Market.settle(edit self) {
 
   while @next_call() is some((mill, id)) {
     decreases @regret()
-    invariant @has_parties_of(old self)
 
     _ = @call(mill, id)
   }
 
   while @growers.find_where(grower => grower.standing is :applying(_)) is some(id) {
     decreases @hope()
-    invariant @has_parties_of(old self) and not @has_calls_to_make()
+
+    // An answer never frees a place, so there are no more calls from here on.
+    invariant not @has_calls_to_make()
 
     _ = @answer(id)
   }

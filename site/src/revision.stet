@@ -13,7 +13,6 @@ pub fn carry_over(mills: [Mill; mill_count], farms: [Farm], before: [Grower]) ->
   var all = List.filled_by(farms.size, id => resumed(farms[id], before[id].standing))
   turn_out_extras(mills, edit all)
   for id in 0..all.size {
-    invariant all.map(grower => grower.farm) == farms
     invariant all_fit(mills, all) and all_have_roads(all)
     invariant every done in 0..id { is_treated_fairly(mills, all, all[done]) }
 
@@ -38,8 +37,6 @@ fn turn_out_extras(mills: [Mill; mill_count], edit all: List<Grower>) {
   claim all.map(grower => grower.farm) == old all.map(grower => grower.farm)
 
   for mill in 0..mill_count {
-    invariant every done in 0..mill { held_count(all, done) <= mills[done].places }
-
     while held_count(all, mill) > mills[mill].places {
       id = least_wanted(mills, all, mill) else panic("an overfull mill holds someone")
       all[id] = all[id].turned_away()

@@ -24,8 +24,8 @@ const twilight_seconds: F32 = 3.5
 // A year goes through these in order. The seconds are how long it has been in that part.
 pub type Season = bargaining | settled(seconds: F32) | hauling | night(seconds: F32)
 
-// `darkness` runs from 0.0 by day to 1.0 by night. `before_change` is where the growers had settled
-// when the latest disturbance began, and is none if there has been none this year.
+// `darkness` runs from 0.0 by day to 1.0 by night. `leak` is the mill that's one place short this
+// year. `before_change` is where the growers had settled when this year's latest disturbance began.
 pub type World {
   pub readonly valley: Valley,
   pub readonly crops: List<Grain>,
