@@ -1,5 +1,5 @@
 import shading { vec2 }
-import test_tabs { open_tab }
+import test_tabs { TestColor, open_tab }
 import ./draw/letters { arc }
 import ./stage { Stage, is_cream, is_gray, livery_of }
 
@@ -19,8 +19,11 @@ test "each field takes its mill's color, among houses, a river and a forest" {
   expect roof.r > roof.g + 30 and roof.b < 90
   water = stage.color_at(land.network.corners[land.river[3]])
   expect water.b > water.r + 50
-  forest = stage.color_at(land.size * 0.48)
-  expect forest.g > forest.r and forest.g > forest.b and forest.g < 160
+
+  // Bare ground would be smooth, but trees have light and shade.
+  forest = List.filled_by(10, k => stage.color_at(land.size * 0.48 + vec2(F32(k) * 0.5, 0)))
+  expect forest.all(color => color.g > color.r and color.g > color.b and color.g < 160)
+  expect List.filled_by(9, k => (forest[k].g - forest[k + 1].g).abs()).any(step => step > 10)
 }
 
 test "roads, bridges and mills are drawn where they stand" {
@@ -32,7 +35,11 @@ test "roads, bridges and mills are drawn where they stand" {
 
   (land, plan) = (stage.world.valley, stage.world.layout)
   bridge = land.river.first_where(bend => plan.has_road_at(land, bend)) else panic("no bridge")
-  expect is_cream(stage.color_at(land.network.corners[bridge]))
+  middle = land.network.corners[bridge]
+  span = land.network.lanes_at[bridge].first_where(lane => plan.is_road[lane]) else panic("no span")
+  downstream = (stage.middle_of(span) - middle).normalize_or_zero().perpendicular()
+  parapet = stage.color_at(middle + downstream * 0.72)
+  expect is_cream(stage.color_at(middle)) and (parapet.r - parapet.b).abs() < 25 and parapet.r > 130
   for (mill, site) in plan.built() {
     expect livery_of(stage.place_color(mill, site.places / 2)) == Int(mill)
 
@@ -40,6 +47,13 @@ test "roads, bridges and mills are drawn where they stand" {
     tower = [vec2(-0.7, 1.8), vec2(-0.6, 0.6), vec2(0, 1)]
     expect tower.any(at => is_cream(stage.color_at(stage.world.position_of(mill) + at)))
   }
+
+  // The sails turn.
+  above = List.filled_by(8, k => stage.world.position_of(0) + vec2(F32(k) * 0.5 - 1.75, -2.4))
+  before = above.map(at => is_cream(stage.color_at(at)))
+  stage.run(8)
+  stage.look()
+  expect above.map(at => is_cream(stage.color_at(at))) != before
 }
 
 test "an offer travels the road in its mill's color, and fills a place when it arrives" {
@@ -85,7 +99,9 @@ test "a refusal flies home, a thread shows who displaced whom, and the unplaced 
     40,
     k => arc(fields[thread.from].house, fields[thread.to].house, 0.5 + F32(k) / 100),
   )
-  expect along.count(at => is_cream(stage.color_at(at))) > 12
+
+  // Beads are drawn over the clouds' shadows, so they alone are exactly this color.
+  expect along.count(at => stage.color_at(at) == TestColor { r: 255, g: 246, b: 223, a: 255 }) > 12
 
   stage.look_once_settled()
   for id, grower in stage.world.market.growers {
