@@ -27,6 +27,12 @@ Each year starts as plain deferred acceptance. A change doesn't start it over. G
 they fairly can, mills with room call back growers that they had turned away, and then offers go on.
 So one cart can start a chain, and the result, though stable, may differ from a fresh start's.
 
+A change can also come while the carts roll, or in the night after they're in. If it moves no grower,
+unsettles no offer and alters no route, the haul goes on. Otherwise **the whole harvest is taken
+back,** even the loads that were delivered. Offers settle again, and every cart rolls again in the
+same year, with the same crops. So a mill's places limit the haul that's on show, and a haul that was
+taken back doesn't count against them. Any change mends a leak, which frees a place.
+
 ### What's proved
 
 These hold for any distances, grains and places, for offers that arrive in any order, and after any

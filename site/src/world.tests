@@ -92,18 +92,103 @@ test "one place fewer turns out one cart, and leaves one more grower unplaced" {
   expect world.moved_count() == world.traces.threads.size + 1
 }
 
+// A road in the middle of nowhere, which is no use to anyone.
+fn World.pave_a_lonely_lane(edit self) {
+  lonely = @valley.network.lanes.find_where(
+    lane => not @layout.has_road_at(@valley, lane.from)
+      and not @layout.has_road_at(@valley, lane.to)
+  )
+  @change((edit plan) => plan.pave([lonely else panic("every lane meets a road")]))
+}
+
 test "a change stops the carts, unless it makes no difference to them" {
   var world = settled_world(1)
   while not world.haul.carts.any(cart => cart.is_out()) { world.step(0.1) }
-  (land, before) = (copy world.valley, copy world.layout)
-  lonely = land.network.lanes.find_where(
-    lane => not before.has_road_at(land, lane.from) and not before.has_road_at(land, lane.to)
-  )
-  world.change((edit plan) => plan.pave([lonely else panic("every lane meets a road")]))
+  world.pave_a_lonely_lane()
   expect world.season == :hauling and world.moved_count() == 0
 
   world.resize(0, 1)
   expect world.season == :bargaining and world.haul.carts.is_empty()
+}
+
+fn World.run_until(edit self, is_ready: fn(World) -> Bool) {
+  began = @time
+  while not is_ready(self) {
+    expect @time - began < 200
+    @step(0.1)
+  }
+}
+
+fn World.run_until_night(edit self) { @run_until(world => world.season is :night(_)) }
+
+// Whether a route goes from a field's house to one of its gates, and then by road to a mill.
+fn World.keeps_to_roads(self, route: atlas.Route, field: Size, mill: MillId) -> Bool {
+  network = @valley.network
+  var corner = @valley.fields[field].gates.first_where(
+    gate => network.corners[gate] == route.points[1]
+  ) else return false
+  for point in route.points[2..] {
+    ends = network.lanes_at[corner]
+      .filter(lane => @layout.is_road[lane])
+      .flat_map(lane => [network.lanes[lane].from, network.lanes[lane].to])
+    corner = ends.first_where(end => network.corners[end] == point) else return false
+  }
+
+  route.points[0] == @valley.fields[field].house
+    and @layout.sites[mill] is some(site)
+    and site.corner == corner
+}
+
+// Taking a place from Poppy Mill turns out a grower that has no other choice. So the market is
+// settled at once, and only the carts are out of date.
+test "a mill that loses a place during the haul or the night gets one cart fewer" {
+  var world = settled_world(1)
+  if each(false, true) {
+    world.run_until_night()
+  } else {
+    world.run_until(it => it.haul.delivered_to(0) > 0)
+  }
+
+  world.resize(0, -1)
+  expect world.market.is_settled() and world.season == :bargaining and world.haul.carts.is_empty()
+  world.run_until_night()
+  expect world.year == 1 and world.haul.delivered_to(0) == 35
+}
+
+test "a cut that only makes a detour sends the carts out again, by the roads that are left" {
+  var world = settled_world(1)
+  world.run_until(it => it.haul.carts.any(cart => cart.is_out()))
+  before = copy world
+  for lane, is_road in before.layout.is_road {
+    if not is_road { continue }
+    world = copy before
+    world.change((edit plan) => plan.cut([lane]))
+    is_in_use = before.haul.carts.any(it => not world.keeps_to_roads(it.route, it.field, it.mill))
+    if is_in_use and world.market.is_settled() and world.moved_count() == 0 { break }
+  }
+
+  expect world.market.is_settled() and world.market.standings() == before.market.standings()
+  expect world.season == :bargaining and world.haul.carts.is_empty()
+  world.run_until_night()
+  expect world.haul.carts.size == before.haul.carts.size
+  expect world.haul.carts.all(cart => world.keeps_to_roads(cart.route, cart.field, cart.mill))
+}
+
+test "one more place at night takes back the harvest, and every cart rolls again that year" {
+  var world = settled_world(1)
+  world.run_until_night()
+  before = copy world
+  world.pave_a_lonely_lane()
+  expect world.season == before.season and world.haul == before.haul
+
+  world.resize(0, 1)
+  expect world.season == :bargaining and world.haul.carts.is_empty()
+  world.run_until(it => it.season == :hauling)
+  expect world.year == 1 and world.crops == before.crops and world.darkness == 0
+  expect world.haul.carts.size == before.haul.carts.size + 1
+  expect world.haul.carts.all(cart => cart.age < 0)
+  world.run_until_night()
+  expect world.haul.delivered_to(0) == 37 and world.haul.carts.all(cart => cart.has_delivered())
 }
 
 test "with no mills or no roads, growers are unplaced and the years still turn" {
@@ -188,4 +273,15 @@ test "there's no leak in a year when the viewer has changed something" {
     expect world.leak is none
     world.step(0.1)
   }
+}
+
+test "any work mends a leak, and so sends the carts out again" {
+  var world = World.new(1, 1.8)
+  world.run_until(it => it.year == 2)
+  world.run_until(it => it.season == :hauling)
+  mill = world.leak else panic("there's no leak")
+  world.pave_a_lonely_lane()
+  expect world.leak is none and world.season == :bargaining and world.haul.carts.is_empty()
+  world.run_until_night()
+  expect world.year == 2 and world.haul.delivered_to(mill) == world.layout.mills()[mill].places
 }
