@@ -34,6 +34,13 @@ pub fn Layout.built(self) -> List<(MillId, Site)> {
 }
 
 pub fn Layout.mills(self) -> [Mill; mill_count] {
+  claim every mill in 0..mill_count {
+    match @sites[mill] {
+      some(site) => result[mill] == Mill { places: site.places, favorite: site.favorite }
+      none => result[mill].places == 0
+    }
+  }
+
   var mills = [Mill { places: 0, favorite: :wheat }; mill_count]
   for (id, site) in @built() {
     mills[id] = Mill { places: site.places, favorite: site.favorite }

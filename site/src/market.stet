@@ -173,7 +173,7 @@ pub fn Market.revised(self, mills: [Mill; mill_count], farms: [Farm]) -> Market 
 }
 
 // Whether two markets have the same mills and farms, wherever their growers stand.
-spec fn Market.has_parties_of(self, other: Market) -> Bool {
+pub spec fn Market.has_parties_of(self, other: Market) -> Bool {
   @mills == other.mills
     and @growers.size == other.growers.size
     and every id, grower in @growers { grower.farm == other.growers[id].farm }

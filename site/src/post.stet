@@ -71,6 +71,8 @@ pub fn Post.drop_strays(edit self, is_stray: fn(Letter) -> Bool) {
 // Moves the letters on, and hands the market those that have arrived. One that the market isn't
 // ready for waits where it is. If there's any news, `send` has to be called before this is again.
 pub fn Post.step(edit self, edit market: Market, seconds: F32) -> List<News> {
+  claim market.has_parties_of(old market)
+
   var news = List<News>()
   for edit letter in @letters { letter.age += seconds }
   are_offers_heard = @letters.all(letter => letter.errand == :offer)

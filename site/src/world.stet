@@ -10,7 +10,7 @@ import ./leaks
 import ./market { Market }
 import ./post { Post }
 import ./sowing { sow }
-import ./tastes { Grain, MillId }
+import ./tastes { Grain, MillId, mill_count }
 import ./traces { Traces }
 import ./valley { Valley }
 
@@ -43,6 +43,22 @@ pub type World {
   is_leak_due: Bool = false,
   before_change: List<Standing>? = none,
   rng: Rng,
+}
+  // The market always deals with the valley as it is now.
+  claim @atlas == Atlas.new(@valley, @layout)
+  claim @market.growers.map(grower => grower.farm) == @atlas.farms(@valley, @crops)
+  claim every mill in 0..mill_count {
+    @market.mills[mill].places == open_places(@layout, @leak, mill)
+  }
+  claim every mill in 0..mill_count {
+    if @layout.sites[mill] is some(site) { @market.mills[mill].favorite == site.favorite }
+  }
+  claim @season == :bargaining or @market.is_settled()
+
+// The places that the viewer gave a mill, less the one that a leak has closed.
+pub spec fn open_places(plan: Layout, leak: MillId?, mill: MillId) -> Int {
+  site = plan.sites[mill] else return 0
+  site.places - Int(leak == mill)
 }
 
 pub fn World.new(seed: Int, aspect: F32) -> World {
@@ -88,11 +104,13 @@ pub fn World.step(edit self, seconds: F32) {
 pub fn World.stand_still(edit self, seconds: F32) { @traces.repaint(@market, seconds) }
 
 fn World.spring_leak(edit self) {
-  (@leak, @is_leak_due) = (leaks.most_telling(@market), false)
-  if @leak is not none { @revise() }
+  @is_leak_due = false
+  if leaks.most_telling(@market) is some(mill) { @revise(copy @layout, mill) }
 }
 
 fn World.begin_haul(edit self) {
+  proved require @market.is_settled()
+
   @haul = Haul.begin(@market, (field, mill) => @atlas.route(@valley, field, mill))
   @season = :hauling
 }
@@ -109,6 +127,8 @@ fn World.begin_year(edit self) {
 }
 
 fn World.carry_letters(edit self, seconds: F32) {
+  proved require @season == :bargaining
+
   is_busy = @post.letters.size > few_letters
   news = @post.step(edit @market, seconds)
   for item in news { @traces.note(item, is_busy) }
@@ -123,19 +143,19 @@ fn World.send_letters(edit self) {
 // Changes the roads and the mills, and has the market take it from there. Any work mends a leak.
 pub fn World.rebuild(edit self, take plan: Layout) {
   if plan == @layout { return }
-  @atlas = Atlas.new(@valley, plan)
-  @layout = plan
-  (@leak, @is_leak_due) = (none, false)
-  @revise()
+  @is_leak_due = false
+  @revise(plan, none)
 }
 
-fn World.revise(edit self) {
+fn World.revise(edit self, take plan: Layout, leak: MillId?) {
+  if plan != @layout { @atlas = Atlas.new(@valley, plan) }
+  (@layout, @leak) = (plan, leak)
   before = @market.standings()
   if @market.is_settled() { @before_change = before }
   @market = @market.revised(leaks.with_leak(@layout.mills(), @leak), @atlas.farms(@valley, @crops))
   @traces.note_revision(before, @market)
   @post.drop_strays(letter => @atlas.find_route(@valley, letter.field, letter.mill) != letter.route)
-  @send_letters()
+  @post.send(@market, (field, mill) => @atlas.route(@valley, field, mill))
 
   // A change that makes no difference to any cart doesn't stop the harvest.
   is_harmless = @market.is_settled()
