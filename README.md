@@ -45,16 +45,26 @@ change. The first four are in [promises.stet](site/src/promises.stet), and the l
 - Once offers settle, nobody is unplaced while a mill that they can reach has a free place.
 - Left alone, offers can't go on forever, and "Settle at once" always ends with them settled.
 
+These hold for the world at every moment, whatever the viewer changes and whenever. They're claims on
+`World` in [world.stet](site/src/world.stet), and promises.stet restates the main ones.
+
+- The market has a grower for each field, with this year's crop and the distances that were measured
+  on the present roads. Each mill has the grain and the places that the viewer gave it, less a leak.
+- The market is settled in every season but bargaining, and there are no carts until it is.
+- In a haul, each placed field has exactly one cart, bound for its own mill, and an unplaced field has
+  none. No mill is sent more carts than it has places.
+- Each cart's route is the one that was found for it on the present roads.
+- A change leaves a haul just as it was, or takes all of it back, by the rule above.
+
 ### What's only tested
 
 The proofs take the distances as given, and say nothing about time or the picture. Tests check that:
 
-- The distances and routes are the shortest that the roads allow, and that the market is given the
-  valley's current mills and distances after each change.
+- The distances and routes are the shortest that the roads allow.
 - A fresh market ends as the textbook's procedure does, and a mill that loses one place turns out
   just one cart.
 - The letters on the roads do get delivered, so that the valley settles as you watch.
-- Carts roll only once offers have settled, one from each placed field to its own mill.
+- The seasons follow one another, and every cart has arrived when night falls.
 - The picture shows each field in its mill's color, or gray with a sign if it's unplaced, and shows
   the roads, mills, letters, chains, carts and night. The figures and cards are read back too.
 - The tools, undo and zoom do what they say.

@@ -2,8 +2,9 @@
 // its route, unloads, and drives home.
 import shading { Vec2, random, saturate }
 import ./atlas { Route }
+import ./growers { Standing }
 import ./market { Market }
-import ./tastes { MillId }
+import ./tastes { MillId, mill_count }
 
 const mowing_seconds: F32 = 2.5
 const unloading_seconds: F32 = 0.8
@@ -45,7 +46,21 @@ pub fn Cart.position(self) -> Vec2 { @route.at(@distance()) + @heading().perpend
 
 pub data Haul { carts: List<Cart> = [] }
 
+// There's one cart for each grower that a mill holds, bound for that mill, and there are no others.
+pub spec fn Haul.carries_out(self, standings: [Standing]) -> Bool {
+  (every cart in @carts { standings.get(cart.field) == :held(cart.mill) })
+    and (every field, standing in standings {
+      @carts.count(cart => cart.field == field) == Int(standing is :held(_))
+    })
+    and every mill in 0..mill_count {
+      @carts.count(cart => cart.mill == mill) == standings.count(it => it == :held(mill))
+    }
+}
+
 pub fn Haul.begin(market: Market, route_of: fn(Size, MillId) -> Route) -> Haul {
+  claim result.carries_out(market.standings())
+  claim every cart in result.carts { identical(cart.route, route_of(cart.field, cart.mill)) }
+
   var carts = List<Cart>()
   for field, grower in market.growers {
     :held(mill) = grower.standing else continue
@@ -61,6 +76,8 @@ pub fn Haul.step(edit self, seconds: F32) {
 }
 
 pub fn Haul.delivered_to(self, mill: MillId) -> Int {
+  claim result <= @carts.count(cart => cart.mill == mill)
+
   @carts.count(cart => cart.mill == mill and cart.has_delivered())
 }
 

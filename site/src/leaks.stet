@@ -10,6 +10,8 @@ pub fn with_leak(take mills: [Mill; mill_count], leak: MillId?) -> [Mill; mill_c
 
 // The mill where one place fewer would move the most growers. It's none if nobody would move.
 pub fn most_telling(market: Market) -> MillId? {
+  claim if result is some(mill) { market.mills[mill].places > 0 }
+
   var best: MillId? = none, most_moved = 0
   for mill in 0..mill_count {
     if market.mills[mill].places == 0 { continue }

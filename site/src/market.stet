@@ -135,6 +135,7 @@ pub fn Market.settle(edit self) {
   claim terminates
   claim never panics
   claim @is_settled() and @has_parties_of(old self)
+  claim if old @is_settled() { identical(self, old self) }
 
   while @next_call() is some((mill, id)) {
     decreases @regret()

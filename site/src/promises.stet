@@ -3,6 +3,7 @@
 import ./growers { Grower }
 import ./market { Market }
 import ./tastes { Farm, MillId, mill_count }
+import ./world { World }
 
 spec fn carts_at(market: Market, mill: MillId) -> Int {
   market.growers.count(grower => grower.standing == :held(mill))
@@ -60,5 +61,34 @@ pub proof fn every_grower_has_an_answer(market: Market) {
         grower.farm.distances[mill] is none or carts_at(market, mill) == market.mills[mill].places
       }
     }
+  }
+}
+
+// The rest hold for the world at any moment, whatever the viewer has changed, and whenever.
+
+// A mill is never sent more carts than the places that the viewer gave it, less a leak. One that
+// has been pulled down is sent none.
+pub proof fn no_mill_is_sent_too_many(world: World, mill: MillId) {
+  spec places = if world.layout.sites[mill] is some(site) { site.places } else { 0 }
+  spec sent = world.haul.carts.count(cart => cart.mill == mill)
+  claim world.market.mills[mill].places == places - Int(world.leak == mill)
+  claim sent <= places - Int(world.leak == mill)
+  claim world.haul.delivered_to(mill) <= sent
+
+  prove world.market.standings().count(it => it == :held(mill)) == carts_at(world.market, mill)
+}
+
+// No cart is about while an offer is open. Once they roll, each placed field has one cart, which is
+// bound for its own mill, and an unplaced field has none.
+pub proof fn each_harvest_goes_once(world: World, field: Size) {
+  require field < world.valley.fields.size
+
+  spec sent = world.haul.carts.count(cart => cart.field == field)
+  spec standing = world.market.growers[field].standing
+  claim world.market.growers.size == world.valley.fields.size
+  claim if not world.market.is_settled() { world.haul.carts.is_empty() }
+  claim if world.season is :hauling | :night(_) { sent == Int(standing is :held(_)) }
+  claim every cart in world.haul.carts {
+    if cart.field == field { standing == :held(cart.mill) }
   }
 }

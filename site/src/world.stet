@@ -45,6 +45,7 @@ pub type World {
   rng: Rng,
 }
   // The market always deals with the valley as it is now.
+  claim @market.growers.size == @valley.fields.size == @crops.size
   claim @atlas == Atlas.new(@valley, @layout)
   claim @market.growers.map(grower => grower.farm) == @atlas.farms(@valley, @crops)
   claim every mill in 0..mill_count {
@@ -53,7 +54,17 @@ pub type World {
   claim every mill in 0..mill_count {
     if @layout.sites[mill] is some(site) { @market.mills[mill].favorite == site.favorite }
   }
+  claim if @leak is some(mill) { @layout.sites[mill] is not none }
+  // Only bargaining has offers that are still open, and the carts wait until it's over.
   claim @season == :bargaining or @market.is_settled()
+  claim match @season {
+    :bargaining | :settled(_) => @haul.carts.is_empty()
+    :hauling | :night(_) => @haul.carries_out(@market.standings())
+  }
+  claim every cart in @haul.carts {
+    @atlas.find_route(@valley, cart.field, cart.mill) is some(route)
+      and (identical(route, cart.route) or route == cart.route)
+  }
 
 // The places that the viewer gave a mill, less the one that a leak has closed.
 pub spec fn open_places(plan: Layout, leak: MillId?, mill: MillId) -> Int {
@@ -142,12 +153,19 @@ fn World.send_letters(edit self) {
 
 // Changes the roads and the mills, and has the market take it from there. Any work mends a leak.
 pub fn World.rebuild(edit self, take plan: Layout) {
+  claim @layout == plan and @year == old @year and @crops == old @crops
+  claim if plan == old @layout { identical(self, old self) } else { @leak is none }
+  claim if plan != old @layout { @keeps_or_takes_back_haul_of(old self) }
+
   if plan == @layout { return }
   @is_leak_due = false
   @revise(plan, none)
 }
 
 fn World.revise(edit self, take plan: Layout, leak: MillId?) {
+  proved require if leak is some(mill) { plan.sites[mill] is not none }
+  claim @keeps_or_takes_back_haul_of(old self)
+
   if plan != @layout { @atlas = Atlas.new(@valley, plan) }
   (@layout, @leak) = (plan, leak)
   before = @market.standings()
@@ -164,11 +182,26 @@ fn World.revise(edit self, take plan: Layout, leak: MillId?) {
   if not is_harmless { (@season, @haul) = (:bargaining, Haul {}) }
 }
 
+// After a change, either the haul goes on just as it was, or all of it is taken back.
+spec fn World.keeps_or_takes_back_haul_of(self, before: World) -> Bool {
+  has_same_routes = every cart in before.haul.carts {
+    @atlas.find_route(@valley, cart.field, cart.mill) == cart.route
+  }
+
+  if @market.is_settled() and @market.standings() == before.market.standings() and has_same_routes {
+    identical(@season, before.season) and identical(@haul, before.haul)
+  } else {
+    @season == :bargaining and @haul.carts.is_empty()
+  }
+}
+
 // How many growers stand somewhere else since the latest disturbance, if there has been one.
 pub fn World.moved_count(self) -> Int? { @market.moved_since(try @before_change) }
 
 // Settles the market without waiting for the letters.
 pub fn World.hurry(edit self) {
+  claim @market.is_settled()
+
   @market.settle()
   @send_letters()
 }
