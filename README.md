@@ -21,7 +21,9 @@ closes one place in one mill, and strings of beads trace who displaces whom.
 
 A grower wants the nearest mill by road. A mill wants near farms too, but counts its favorite grain
 as a kilometer nearer than it is. In a tie, a grower picks the mill whose color comes first, and a
-mill keeps the cart that it has.
+mill keeps the cart that it has. Distances are in whole meters, so farms do sometimes tie at a mill,
+and then the order of the offers matters. "Settle at once" answers them in another order than the
+letters arrive in, so it can end with a few growers placed differently. Both results are stable.
 
 Each year starts as plain deferred acceptance. A change doesn't start it over. Growers stay put if
 they fairly can, mills with room call back growers that they had turned away, and then offers go on.
@@ -61,8 +63,9 @@ These hold for the world at every moment, whatever the viewer changes and whenev
 The proofs take the distances as given, and say nothing about time or the picture. Tests check that:
 
 - The distances and routes are the shortest that the roads allow.
-- A fresh market ends as the textbook's procedure does, and a mill that loses one place turns out
-  just one cart.
+- With no ties, a fresh market ends as the textbook's procedure does, in whatever order offers come.
+  With ties, it ends as that procedure would for one way of breaking them, which depends on the order.
+- A mill that loses one place turns out just one cart.
 - The letters on the roads do get delivered, so that the valley settles as you watch.
 - The seasons follow one another, and every cart has arrived when night falls.
 - The picture shows each field in its mill's color, or gray with a sign if it's unplaced, and shows

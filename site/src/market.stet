@@ -68,6 +68,20 @@ pub fn Market.answer(edit self, id: Size) -> Answer? {
     @hope() < old @hope() and not @has_calls_to_make()
   }
 
+  // The answer tells all that happened, and in a tie a mill keeps the cart that it has.
+  claim if old @growers[id].standing is :applying(mill) and result is some(answer) {
+    (@growers[id].standing == :held(mill)) == (answer != :refused)
+      and every other, before in old @growers {
+        if answer == :held_in_place_of(other) {
+          before.standing == :held(mill)
+            and @growers[other].standing is not :held(_)
+            and rank_at(@mills, mill, @growers[id].farm) < rank_at(@mills, mill, before.farm)
+        } else {
+          other == id or @growers[other] == before
+        }
+      }
+  }
+
   :applying(mill) = @growers[id].standing else return none
   if @has_calls_to_make() { return none }
   if @room_at(mill) > 0 {

@@ -82,8 +82,12 @@ fn random_farms(edit rng: random.Rng, count: Size) -> List<Farm> {
 }
 
 // Gale and Shapley's procedure as it's taught, in rounds. Each grower strikes out the mills that
-// turn it away.
-fn textbook(mills: [Mill], take farms: List<Farm>) -> List<Standing> {
+// turn it away. Of farms that tie at a mill, the one that comes first in `losers` is turned away.
+fn textbook(
+  mills: [Mill],
+  take farms: List<Farm>,
+  losers: [(Size, MillId)] = [],
+) -> List<Standing> {
   ids = List.filled_by(farms.size, id => id)
   loop {
     choices = farms.map(
@@ -97,7 +101,10 @@ fn textbook(mills: [Mill], take farms: List<Farm>) -> List<Standing> {
       offers = ids
         .filter(k => choices[k] == MillId(id))
         .sorted_by(
-          k => (farms[k].distances[id] else 0) + 1000 * Int(farms[k].grain != mill.favorite)
+          k => (
+            (farms[k].distances[id] else 0) + 1000 * Int(farms[k].grain != mill.favorite),
+            -(losers.find((k, MillId(id))) else losers.size),
+          )
         )
       for k in offers[min(mill.places, offers.size)..] {
         farms[k].distances[id] = none
@@ -111,13 +118,52 @@ fn textbook(mills: [Mill], take farms: List<Farm>) -> List<Standing> {
   }
 }
 
-test "offers that arrive in any order end as the textbook's rounds do" (seed: u32) {
+test "with no ties, offers that arrive in any order end as the textbook's rounds do" (seed: u32) {
   var rng = random.new(seed)
   mills = random_mills(edit rng)
   farms = random_farms(edit rng, rng.below(30))
   var market = Market.new(mills, farms)
   while not market.is_settled() { _ = market.answer(rng.below(farms.size)) }
   expect market.standings() == textbook(mills, farms)
+}
+
+// There are only four distances, 500 meters apart, so ties are everywhere, and across grains too.
+fn tied_farms(edit rng: random.Rng, count: Size) -> List<Farm> {
+  random_farms(edit rng, count).map(it => {
+    var tied = it
+    for edit distance in tied.distances { distance = distance.map(_ => u32(rng.below(4) * 500)) }
+    tied
+  })
+}
+
+test "with ties, offers end as the textbook's rounds do if it breaks them the same way" (
+  seed: u32,
+) {
+  var rng = random.new(seed), losers = List<(Size, MillId)>()
+  mills = random_mills(edit rng)
+  farms = tied_farms(edit rng, rng.below(30))
+  var market = Market.new(mills, farms)
+  while not market.is_settled() {
+    id = rng.below(farms.size)
+    :applying(mill) = market.growers[id].standing else continue
+    match market.answer(id) {
+      some(:refused) => losers.push((id, mill))
+      some(:held_in_place_of(rival)) => losers.push((rival, mill))
+      else => {}
+    }
+  }
+
+  expect market.standings() == textbook(mills, farms, losers: losers)
+}
+
+test "in a tie the first offer wins, so their order can decide who is unplaced" {
+  farms = [farm(:wheat, [1100, 2000]), farm(:oats, [100])]
+  expect settled([one_for_wheat, one_for_oats], farms).standings() == [:held(0), :unplaced]
+
+  var market = Market.new(with_unbuilt([one_for_wheat, one_for_oats]), farms)
+  expect market.answer(1) == :held
+  market.settle()
+  expect market.standings() == [:held(1), :held(0)]
 }
 
 test "a mill that shrinks turns out its least wanted cart, and nobody else stirs" {
@@ -158,7 +204,8 @@ test "a revision that changes nothing moves nobody, even partway through" (seed:
   expect market.revised(mills, farms) == market
 }
 
-// Every stable matching leaves the same growers unplaced, and fills each mill equally far.
+// With no ties, every stable matching leaves the same growers unplaced, and fills each mill equally
+// far.
 test "after any change, the same growers are unplaced as in a fresh start" (seed: u32) {
   var rng = random.new(seed)
   before = settled(random_mills(edit rng), random_farms(edit rng, 20))

@@ -20,6 +20,13 @@ test "the letters settle the market within a minute, and then there are none lef
   for mill in 0..mill_count { expect world.market.held_at(mill) == at_once.held_at(mill) }
 }
 
+test "a real valley has ties, so settling at once can end otherwise than waiting does" {
+  var waited = World.new(92, 1.94), hurried = copy waited
+  hurried.hurry()
+  _ = waited.run_until_settled()
+  expect hurried.market.moved_since(waited.market.standings()) == 3
+}
+
 test "a mill hears an offer only once its letter has arrived" {
   var world = World.new(1, 1.8)
   letter = copy world.post.letters[0]
