@@ -57,6 +57,10 @@ These hold for the world at every moment, whatever the viewer changes and whenev
   none. No mill is sent more carts than it has places.
 - Each cart's route is the one that was found for it on the present roads.
 - A change leaves a haul just as it was, or takes all of it back, by the rule above.
+- The status line says that offers have settled only when they have, and the tally counts each grower
+  once ([report.stet](site/src/report.stet)).
+- On each frame, paused or not, the drawing is told each field's present mill, or that it's unplaced
+  or applying. What's drawn from that is only tested.
 
 ### What's only tested
 

@@ -3,7 +3,13 @@ import ./liveries
 import ./tastes { MillId }
 import ./world { World }
 
+const settled_words = "Settled: no grower and mill would both rather have each other."
+const hauling_words = "The carts roll along the settled routes."
+
 pub fn headline(world: World) -> Text {
+  claim if result == settled_words or result == hauling_words { world.market.is_settled() }
+  claim if result == hauling_words { world.haul.carries_out(world.market.standings()) }
+
   match world.season {
     :bargaining if world.leak is some(mill) =>
       "A leak closes one place at {liveries.of(mill).title} Mill. Watch where that cart goes."
@@ -12,8 +18,8 @@ pub fn headline(world: World) -> Text {
     :bargaining if world.moved_count() is not none =>
       "The valley has changed, and growers are making new offers."
     :bargaining => "Offers travel out, and each mill holds its favorites."
-    :settled(_) => "Settled: no grower and mill would both rather have each other."
-    :hauling => "The carts roll along the settled routes."
+    :settled(_) => settled_words
+    :hauling => hauling_words
     :night(_) => "The harvest is in. Next year, the crops will be different."
   }
 }
@@ -21,6 +27,10 @@ pub fn headline(world: World) -> Text {
 pub data Tally { placed: Int, applying: Int, unplaced: Int, moved: Int? }
 
 pub fn tally(world: World) -> Tally {
+  claim result.placed + result.applying + result.unplaced == world.valley.fields.size
+  claim result.unplaced == world.market.growers.count(grower => grower.standing == :unplaced)
+  claim result.placed == world.market.growers.count(grower => grower.standing is :held(_))
+
   standings = world.market.standings()
   Tally {
     placed: standings.count(standing => standing is :held(_)),

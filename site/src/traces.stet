@@ -77,6 +77,17 @@ pub fn Traces.note_revision(edit self, before: [Standing], market: Market) {
   }
 }
 
+// Each field's coat is for the mill that holds it, or says that it's unplaced or still applying.
+pub spec fn Traces.shows(self, market: Market) -> Bool {
+  @coats.size == market.growers.size and every id, grower in market.growers {
+    if grower.standing is :applying(_) {
+      @coats[id].now is :applying(_)
+    } else {
+      @coats[id].now == grower.standing
+    }
+  }
+}
+
 pub fn Traces.step(edit self, market: Market, harvest: Haul, seconds: F32) {
   @repaint(market, seconds)
   @follow_harvest(harvest, seconds)

@@ -45,7 +45,7 @@ pub type World {
   rng: Rng,
 }
   // The market always deals with the valley as it is now.
-  claim @market.growers.size == @valley.fields.size == @crops.size
+  claim @market.growers.size == @valley.fields.size == @crops.size == @traces.coats.size
   claim @atlas == Atlas.new(@valley, @layout)
   claim @market.growers.map(grower => grower.farm) == @atlas.farms(@valley, @crops)
   claim every mill in 0..mill_count {
@@ -95,6 +95,8 @@ pub fn World.position_of(self, mill: MillId) -> Vec2 {
 }
 
 pub fn World.step(edit self, seconds: F32) {
+  claim @traces.shows(@market)
+
   @time += seconds
   @darkness =
     saturate(@darkness + (if @season is :night(_) { seconds } else { -seconds }) / twilight_seconds)
@@ -112,7 +114,11 @@ pub fn World.step(edit self, seconds: F32) {
 }
 
 // While time is stopped, the fields still catch up with any change that the viewer makes.
-pub fn World.stand_still(edit self, seconds: F32) { @traces.repaint(@market, seconds) }
+pub fn World.stand_still(edit self, seconds: F32) {
+  claim @traces.shows(@market)
+
+  @traces.repaint(@market, seconds)
+}
 
 fn World.spring_leak(edit self) {
   @is_leak_due = false
