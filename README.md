@@ -70,7 +70,8 @@ The proofs take the distances as given, and say nothing about time or the pictur
 - With no ties, a fresh market ends as the textbook's procedure does, in whatever order offers come.
   With ties, it ends as that procedure would for one way of breaking them, which depends on the order.
 - A mill that loses one place turns out just one cart.
-- The letters on the roads do get delivered, so that the valley settles as you watch.
+- Whatever is done in whatever season, there's a letter for each open offer and call. Letters and
+  carts keep to the roads, and letters do get delivered, so that the valley settles as you watch.
 - The seasons follow one another, and every cart has arrived when night falls.
 - The picture shows each field in its mill's color, or gray with a sign if it's unplaced, and shows
   the roads, mills, letters, chains, carts and night. The figures and cards are read back too.

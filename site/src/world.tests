@@ -292,3 +292,61 @@ test "any work mends a leak, and so sends the carts out again" {
   world.run_until_night()
   expect world.year == 2 and world.haul.delivered_to(mill) == world.layout.mills()[mill].places
 }
+
+// There's one letter for each open offer, and one for each free place that has a grower waiting.
+fn World.expect_letters_for_all_that_is_open(self) {
+  offers = @post.letters.filter(letter => letter.errand == :offer)
+  expect offers.size == @market.growers.count(grower => grower.standing is :applying(_))
+  expect Set.of(offers.map(letter => letter.field)).size == offers.size
+  expect offers.all(letter => @market.growers[letter.field].standing == :applying(letter.mill))
+  for mill in 0..mill_count {
+    calls = @post.letters.filter(letter => letter.errand == :call and letter.mill == mill)
+    waiting = @market.growers.count(grower => grower.waits_for(mill))
+    expect calls.size == min(waiting, @market.room_at(mill))
+    expect calls.all(letter => @market.growers[letter.field].waits_for(mill))
+  }
+}
+
+// Small changes, which often leave the market settled.
+fn tinker(edit plan: Layout, edit rng: Rng) {
+  lane = rng.below(plan.is_road.size)
+  if rng.chance(0.5) {
+    plan.is_road[lane] = not plan.is_road[lane]
+  } else if edit plan.sites[rng.below(6)] is some(site) {
+    site.places = (site.places + rng.below(3) - 1).clamp(1, layout.most_places)
+    if rng.chance(0.3) { site.favorite = Grain.all[rng.below(3)] }
+  }
+}
+
+// The longest frame is a quarter of a second at triple speed.
+const frame_lengths: [F32] = [0.0, 0.05, 0.25, 0.75]
+
+test "whatever is done in whatever season, no letter is lost, all keep to the roads, and the year ends" (
+  seed: u32,
+) {
+  set_time_limit(2m)
+  var rng = random.new(seed), world = World.new(1 + rng.below(1000), 0.5 + F32(rng.float()) * 1.7)
+  (land, first) = (copy world.valley, copy world.layout)
+  for _ in 0..8 {
+    for _ in 0..rng.below(150) {
+      world.step(frame_lengths[rng.below(frame_lengths.size)])
+      world.expect_letters_for_all_that_is_open()
+      expect world.season is not :night(_) or world.haul.carts.all(cart => cart.has_delivered())
+    }
+
+    match rng.below(6) {
+      0 => world.hurry()
+      1 => world.rebuild(first)
+      2 => world.change((edit plan) => meddle(edit plan, land, edit rng))
+      else => world.change((edit plan) => tinker(edit plan, edit rng))
+    }
+
+    world.expect_letters_for_all_that_is_open()
+    expect world.post.letters.all(it => world.keeps_to_roads(it.route, it.field, it.mill))
+    expect world.haul.carts.all(it => world.keeps_to_roads(it.route, it.field, it.mill))
+    expect world.traces.slips.all(slip => world.layout.sites[slip.mill] is not none)
+  }
+
+  year = world.year
+  world.run_until(it => it.year > year)
+}
