@@ -61,3 +61,18 @@ test "a mill can be dragged by its edge, and a click leaves it where it is" {
   moved = stroke(:look, land, plan, [edge, land.network.corners[goal] + shading.vec2(4, 0)])
   expect moved.sites[0] == Site { ..site, corner: goal }
 }
+
+test "a mill that's moved gets a road, and keeps its distance from another however large they grow" {
+  (land, plan) = founded()
+  (site, other) = (plan.built()[0].1, plan.built()[1].1)
+  from = land.network.corners[site.corner]
+  lonely = land.dry_corners().first_where(corner => not plan.has_road_at(land, corner))
+    else panic("every corner has a road")
+  moved = stroke(:look, land, plan, [from, land.network.corners[lonely]])
+  expect moved.built()[0].1.corner == lonely and moved.has_road_at(land, lonely)
+
+  taken = land.network.corners[other.corner]
+  beside = stroke(:look, land, plan, [from, taken]).built()[0].1
+  widest = Site { ..site, places: layout.most_places }.radius()
+  expect widest * 2 < (land.network.corners[beside.corner] - taken).length() < 20
+}

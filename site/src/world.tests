@@ -99,6 +99,42 @@ test "one place fewer turns out one cart, and leaves one more grower unplaced" {
   expect world.moved_count() == world.traces.threads.size + 1
 }
 
+test "a thread runs from each grower that moves to the next, through offers or through calls" {
+  by = each(-1, 1)
+  var longest = 0
+  for mill in 0..6 {
+    var world = settled_world(1)
+    world.run_until(it => it.traces.threads.is_empty() and it.season == :hauling)
+    before = world.market.standings()
+    world.resize(mill, by)
+    _ = world.run_until_settled()
+    (after, threads) = (world.market.standings(), world.traces.threads)
+    for k in 1..threads.size { expect threads[k].from == threads[k - 1].to }
+
+    // A grower that's turned out takes the next one's place, and one that's called leaves it one.
+    for thread in threads {
+      (taker, leaver) = if by < 0 { (thread.from, thread.to) } else { (thread.to, thread.from) }
+      expect after[taker] == before[leaver]
+    }
+
+    longest = max(longest, threads.size)
+  }
+
+  expect longest >= 2
+}
+
+test "growers that have moved are counted from where they last settled" {
+  var world = World.new(1, 1.8)
+  world.resize(0, 1)
+  expect world.moved_count() is none
+  world.hurry()
+  before = world.market.standings()
+  world.resize(1, -5)
+  expect not world.market.is_settled()
+  world.resize(2, -1)
+  expect world.moved_count() == 6 and world.market.moved_since(before) == 6
+}
+
 // A road in the middle of nowhere, which is no use to anyone.
 fn World.pave_a_lonely_lane(edit self) {
   lonely = @valley.network.lanes.find_where(
