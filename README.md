@@ -38,7 +38,7 @@ taken back doesn't count against them. Any change mends a leak, which frees a pl
 ### What's proved
 
 These hold for any distances, grains and places, for offers that arrive in any order, and after any
-change. The first four are in [promises.stet](site/src/promises.stet), and the last is in
+change. The first four are in [promises.stet](site/src/promises.stet), and the rest are in
 [market.stet](site/src/market.stet).
 
 - Once offers settle, no grower and mill would both rather have each other than what they got.
@@ -46,6 +46,8 @@ change. The first four are in [promises.stet](site/src/promises.stet), and the l
 - Once offers settle, each grower has exactly one mill, which it has a road to, or is unplaced.
 - Once offers settle, nobody is unplaced while a mill that they can reach has a free place.
 - Left alone, offers can't go on forever, and "Settle at once" always ends with them settled.
+- An offer displaces at most one cart, and only one that the mill ranks strictly lower.
+- A change that alters no mill, crop or distance moves nobody.
 
 These hold for the world at every moment, whatever the viewer changes and whenever. They're claims on
 `World` in [world.stet](site/src/world.stet), and promises.stet restates the main ones.

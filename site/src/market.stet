@@ -183,6 +183,7 @@ fn Market.next_call(self) -> (MillId, Size)? {
 pub fn Market.revised(self, mills: [Mill; mill_count], farms: [Farm]) -> Market {
   require farms.size == @growers.size
   claim result.mills == mills and result.growers.map(grower => grower.farm) == farms
+  claim if mills == @mills and farms == @growers.map(grower => grower.farm) { result == self }
 
   Market { mills, growers: revision.carry_over(mills, farms, @growers) }
 }
