@@ -64,11 +64,18 @@ These hold for the world at every moment, whatever the viewer changes and whenev
 - On each frame, paused or not, the drawing is told each field's present mill, or that it's unplaced
   or applying. What's drawn from that is only tested.
 
+These hold for any roads ([shortest.stet](site/src/shortest.stet)).
+
+- No trip by road from a field to a mill is shorter than the distance that the market is given, and no
+  mill that a road leads to is missed.
+- Wherever the market is given a distance, the route goes from that field's house through one of its
+  gates, and then by road to that mill, and is no longer than that.
+
 ### What's only tested
 
-The proofs take the distances as given, and say nothing about time or the picture. Tests check that:
+The proofs take the lanes' lengths as given, and say nothing about time or the picture. Tests check that:
 
-- The distances and routes are the shortest that the roads allow.
+- The lanes' lengths match the map, and the distances match those of a slow, plain search.
 - With no ties, a fresh market ends as the textbook's procedure does, in whatever order offers come.
   With ties, it ends as that procedure would for one way of breaking them, which depends on the order.
 - A mill that loses one place turns out just one cart.

@@ -11,6 +11,18 @@ pub type Network {
   pub readonly lanes: List<Lane>,
   pub readonly lanes_at: List<List<Size>>,
 }
+  claim @lanes_at.size == @corners.size
+  claim every id, lane in @lanes {
+    lane.from < @corners.size
+      and @lanes_at[lane.from].has(id)
+      and lane.to < @corners.size
+      and @lanes_at[lane.to].has(id)
+  }
+  claim every corner, ids in @lanes_at {
+    every id in ids {
+      id < @lanes.size and (@lanes[id].from == corner or @lanes[id].to == corner)
+    }
+  }
 
 pub fn meters_between(a: Vec2, b: Vec2) -> Int {
   ((a - b).length() * meters_per_unit).round().to_int_clamped()
@@ -71,20 +83,46 @@ pub type Ways { pub readonly costs: List<Int?>, next: List<Size?> }
 
 // This is Dijkstra's search. `cost_of` is given a lane, and returns none if it can't be used.
 pub fn Network.ways_to(self, goals: [Size], cost_of: fn(Size) -> Int?) -> Ways {
+  claim @has_best_ways(result, goals, cost_of)
+
   var ways = Ways {
     costs: List.filled(@corners.size, none),
     next: List.filled(@corners.size, none),
   }
 
   var frontier = Heap<(Int, Size)>()
-  for goal in goals {
+  for at, goal in goals {
+    invariant @has_real_ways(ways, goals[..at], cost_of)
+    invariant every other, known in ways.costs {
+      ways.next[other] is none and if known is some(it) { frontier.items().has((it, other)) }
+    }
+
     ways.costs[goal] = 0
     frontier.push((0, goal), (a, b) => a < b)
   }
 
   while frontier.pop((a, b) => a < b) is some((cost, corner)) {
+    invariant @has_real_ways(ways, goals, cost_of)
+    invariant every other, known in ways.costs {
+      if known is some(it) {
+        frontier.items().has((it, other))
+          or @has_no_shortcut(ways, other, @lanes_at[other], cost_of)
+      }
+    }
+
     if ways.costs[corner] != cost { continue }
-    for lane in @lanes_at[corner] {
+    for at, lane in @lanes_at[corner] {
+      invariant @has_real_ways(ways, goals, cost_of) and is_at_most(ways.costs[corner], cost)
+      invariant every other, known in ways.costs {
+        if known is some(it) and (other != corner or it != cost) {
+          frontier.items().has((it, other))
+            or @has_no_shortcut(ways, other, @lanes_at[other], cost_of)
+        }
+      }
+
+      invariant ways.costs[corner] != cost
+        or @has_no_shortcut(ways, corner, @lanes_at[corner][..at], cost_of)
+
       total = cost + (cost_of(lane) else continue)
       neighbor = @lanes[lane].other_end(corner)
       if ways.costs[neighbor] is some(known) and known <= total { continue }
@@ -99,7 +137,57 @@ pub fn Network.ways_to(self, goals: [Size], cost_of: fn(Size) -> Int?) -> Ways {
 
 // The corners from `start` to its nearest goal. It's just `start` if there's no way.
 pub fn Ways.path_from(self, start: Size) -> List<Size> {
+  claim result.first() == start and @is_path(result)
+
   var path: List<Size> = [start]
   while @next[path[path.size - 1]] is some(corner) { path.push(corner) }
   path
+}
+
+pub spec fn Ways.is_path(self, path: [Size]) -> Bool {
+  every k, corner in path { corner < @next.size and @next[corner] == path.get(k + 1) }
+}
+
+pub spec fn is_at_most(cost: Int?, limit: Int) -> Bool { cost is some(it) and it <= limit }
+
+pub spec fn Network.has_best_ways(
+  self,
+  ways: Ways,
+  goals: [Size],
+  cost_of: fn(Size) -> Int?,
+) -> Bool {
+  @has_real_ways(ways, goals, cost_of)
+    and every corner, lanes in @lanes_at { @has_no_shortcut(ways, corner, lanes, cost_of) }
+}
+
+// A goal costs nothing, and any other corner's cost pays for a lane and for the way on from there.
+spec fn Network.has_real_ways(self, ways: Ways, goals: [Size], cost_of: fn(Size) -> Int?) -> Bool {
+  ways.costs.size == ways.next.size == @corners.size
+    and (every goal in goals { goal < @corners.size and is_at_most(ways.costs[goal], 0) })
+    and every corner, known in ways.costs {
+      if ways.next[corner] is some(next) {
+        next < @corners.size and known is some(cost) and any lane in @lanes_at[corner] {
+          @lanes[lane].other_end(corner) == next
+            and cost_of(lane) is some(step)
+            and is_at_most(ways.costs[next], cost - step)
+        }
+      } else {
+        known is none or (known == 0 and goals.has(corner))
+      }
+    }
+}
+
+// At the far end of none of these lanes would it be cheaper to come by way of this corner.
+spec fn Network.has_no_shortcut(
+  self,
+  ways: Ways,
+  corner: Int,
+  lanes: [Size],
+  cost_of: fn(Size) -> Int?,
+) -> Bool {
+  every lane in lanes {
+    if ways.costs[corner] is some(cost) and cost_of(lane) is some(step) {
+      is_at_most(ways.costs[@lanes[lane].other_end(corner)], cost + step)
+    }
+  }
 }
