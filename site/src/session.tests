@@ -71,6 +71,22 @@ test "the page tells of the night, the new year and its leak" {
   expect stage.tab.texts(css(".label"))[mill] == "{title} {places}/{places}"
 }
 
+test "a mill that's resized at night has the harvest brought in again, in the same year" {
+  set_time_limit(8m)
+  var stage = Stage.open()
+  stage.settle()
+  stage.run_until(world => world.season is :night(_))
+  stage.tab.click("Cornflower Mill")
+  stage.tab.click("One place more")
+  stage.mirror((edit plan) => if edit plan.sites[1] is some(site) { site.places += 1 })
+  expect stage.headline() == "Mills with room are calling growers from their waiting lists."
+  stage.run_until(world => world.season == :hauling)
+  expect stage.headline() == "The carts roll along the settled routes."
+  expect stage.tab.texts(css("h1 small")) == ["Year 1"]
+  expect stage.tab.texts(css(".label"))[1] == "Cornflower 26/26"
+    and stage.tally()[3] == "1 unplaced"
+}
+
 test "the help opens and closes, and a valley that has been changed isn't left without asking" {
   set_time_limit(8m)
   tab = Stage.open().tab
