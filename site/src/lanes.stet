@@ -101,6 +101,7 @@ pub fn Network.ways_to(self, goals: [Size], cost_of: fn(Size) -> Int?) -> Ways {
     frontier.push((0, goal), (a, b) => a < b)
   }
 
+  // Each corner that has been reached is still in the frontier, or has no shortcut left to offer.
   while frontier.pop((a, b) => a < b) is some((cost, corner)) {
     invariant @has_real_ways(ways, goals, cost_of)
     invariant every other, known in ways.costs {

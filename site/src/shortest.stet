@@ -54,6 +54,8 @@ pub proof fn the_route_is_that_short(
       if map.ways[mill].path_from(gate) returns path {
         to_gate = meters_between(land.fields[id].house, land.network.corners[gate])
         way_can_be_driven(map, land, plan, path, mill, meters - to_gate)
+
+        // This is the path that the claim asks for.
         prove is_trip(land, plan, land.fields[id], path, mill, meters)
       }
     }
