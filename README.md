@@ -47,7 +47,6 @@ change. The first four are in [promises.stet](site/src/promises.stet), and the r
 - Once offers settle, nobody is unplaced while a mill that they can reach has a free place.
 - Left alone, offers can't go on forever, and "Settle at once" always ends with them settled.
 - An offer displaces at most one cart, and only one that the mill ranks strictly lower.
-- A change that alters no mill, crop or distance moves nobody.
 
 These hold for the world at every moment, whatever the viewer changes and whenever. They're claims on
 `World` in [world.stet](site/src/world.stet), and promises.stet restates the main ones.
@@ -58,11 +57,12 @@ These hold for the world at every moment, whatever the viewer changes and whenev
 - In a haul, each placed field has exactly one cart, bound for its own mill, and an unplaced field has
   none. No mill is sent more carts than it has places.
 - Each cart's route is the one that was found for it on the present roads.
-- A change leaves a haul just as it was, or takes all of it back, by the rule above.
-- The status line says that offers have settled only when they have, and the tally counts each grower
-  once ([report.stet](site/src/report.stet)).
-- On each frame, paused or not, the drawing is told each field's present mill, or that it's unplaced
-  or applying. What's drawn from that is only tested.
+- A change leaves a haul just as it was, or takes all of it back, by the rule above. One that alters no
+  mill's grain or places, and no distance, moves nobody.
+- The status line's "Settled" and "The carts roll" are chosen only when offers have settled, and the
+  tally counts each grower once ([report.stet](site/src/report.stet)).
+- After each step, paused or not, the record that a field is painted from has its present mill, or
+  says that it's unplaced or applying.
 
 These hold for any roads ([shortest.stet](site/src/shortest.stet)).
 
@@ -71,17 +71,29 @@ These hold for any roads ([shortest.stet](site/src/shortest.stet)).
 - Wherever the market is given a distance, the route goes from that field's house through one of its
   gates, and then by road to that mill, and is no longer than that.
 
+### Where the proofs stop
+
+- They take the land as given: its fields, gates and lanes, and the lanes' lengths.
+- They begin at the layout that the tools hand to the world, and end at the values that the page draws
+  from. They say nothing about time, so a world that never left one season would satisfy them.
+- Only the market's settling is proved to end without a panic. The other claims are about calls that
+  return. That a route exists when one is asked for is checked at run time, as is any index, sum or
+  range that the compiler can't prove safe.
+- They rely on Stet's libraries doing what they say.
+
 ### What's only tested
 
-The proofs take the lanes' lengths as given, and say nothing about time or the picture. Tests check that:
+Tests check that:
 
 - The lanes' lengths match the map, and the distances match those of a slow, plain search.
 - With no ties, a fresh market ends as the textbook's procedure does, in whatever order offers come.
   With ties, it ends as that procedure would for one way of breaking them, which depends on the order.
-- A mill that loses one place turns out just one cart.
+- A full mill that loses one place turns out just one cart, and a leak springs where it moves the most
+  growers.
 - Whatever is done in whatever season, there's a letter for each open offer and call. Letters and
   carts keep to the roads, and letters do get delivered, so that the valley settles as you watch.
-- The seasons follow one another, and every cart has arrived when night falls.
+- The seasons follow one another. A cart drives along its route, counts as delivered only at the mill,
+  and has arrived when night falls.
 - The picture shows each field in its mill's color, or gray with a sign if it's unplaced, and shows
   the roads, mills, letters, chains, carts and night. The figures and cards are read back too.
 - The tools, undo and zoom do what they say.
@@ -94,9 +106,9 @@ It's all in site/src.
 
 | | |
 |-|-|
-| The proved rules | tastes, growers, market, revision, promises |
+| The market | tastes, growers, market, revision, promises |
 | The land | patchwork, lanes, valley, sowing |
-| Mills, roads and distances | layout, founding, atlas |
+| Mills, roads and distances | layout, founding, atlas, and its proof in shortest |
 | What happens over time | world, which is the place to start, then post, haul, leaks and traces |
 | The viewer | hand, camera, subjects, report, liveries |
 | The page | app, session, editor, commands, and views/ |

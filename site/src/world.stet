@@ -67,7 +67,7 @@ pub type World {
   }
 
 // The places that the viewer gave a mill, less the one that a leak has closed.
-pub spec fn open_places(plan: Layout, leak: MillId?, mill: MillId) -> Int {
+spec fn open_places(plan: Layout, leak: MillId?, mill: MillId) -> Int {
   site = plan.sites[mill] else return 0
   site.places - Int(leak == mill)
 }
@@ -162,6 +162,7 @@ pub fn World.rebuild(edit self, take plan: Layout) {
   claim @layout == plan and @year == old @year and @crops == old @crops
   claim if plan == old @layout { identical(self, old self) } else { @leak is none }
   claim if plan != old @layout { @keeps_or_takes_back_haul_of(old self) }
+  claim if @market.has_parties_of(old @market) { @market == old @market }
 
   if plan == @layout { return }
   @is_leak_due = false
@@ -171,6 +172,7 @@ pub fn World.rebuild(edit self, take plan: Layout) {
 fn World.revise(edit self, take plan: Layout, leak: MillId?) {
   proved require if leak is some(mill) { plan.sites[mill] is not none }
   claim @keeps_or_takes_back_haul_of(old self)
+  claim if @market.has_parties_of(old @market) { @market == old @market }
 
   if plan != @layout { @atlas = Atlas.new(@valley, plan) }
   (@layout, @leak) = (plan, leak)
