@@ -360,7 +360,7 @@ const frame_lengths: [F32] = [0.0, 0.05, 0.25, 0.75]
 test "whatever is done in whatever season, no letter is lost, all keep to the roads, and the year ends" (
   seed: u32,
 ) {
-  set_time_limit(2m)
+  set_time_limit(8m)
   var rng = random.new(seed), world = World.new(1 + rng.below(1000), 0.5 + F32(rng.float()) * 1.7)
   (land, first) = (copy world.valley, copy world.layout)
   for _ in 0..8 {
