@@ -110,3 +110,12 @@ test "a change that's made during a pause still shows who is unplaced" {
   expect stage.tally()[3] == "{stage.world.crops.size} unplaced"
   stage.expect_territories()
 }
+
+test "on a phone, a tap that slips a little opens a mill's card and leaves the mill where it is" {
+  set_time_limit(8m)
+  var stage = Stage.open()
+  stage.resize(740, 340)
+  stage.tap(stage.world.position_of(0), vec2(0, -9))
+  expect stage.tab.texts(css("aside h2")) == ["Poppy Mill"]
+  expect stage.tab.is_disabled("Undo")
+}

@@ -9,10 +9,10 @@ import ./patchwork { center_of }
 import ./tastes { MillId }
 import ./world { World }
 
-const window = vec2(960, 640)
+const first_window = vec2(960, 640)
 
 // `world` is made from the same seed as the page's.
-pub data Stage { tab: BrowserTab, world: World }
+pub data Stage { tab: BrowserTab, world: World, window: Vec2 = first_window }
 
 // The software GPU is slow, so it draws only when a test looks.
 pub fn Stage.open() -> Stage {
@@ -22,7 +22,12 @@ pub fn Stage.open() -> Stage {
   tab.set_frame_rate(5)
   tab.set_gpu_drawing(false)
   tab.visit("/")
-  Stage { tab, world: World.new(1, best_aspect(window)) }
+  Stage { tab, world: World.new(1, best_aspect(first_window)) }
+}
+
+pub fn Stage.resize(edit self, width: Int, height: Int) {
+  @tab.resize(width, height)
+  @window = vec2(F32(width), F32(height))
 }
 
 // Lets the page have some frames, and steps the test's own world to match.
@@ -59,7 +64,7 @@ pub fn Stage.look_once_settled(edit self) {
 }
 
 pub fn Stage.pixel_of(self, at: Vec2) -> Vec2 {
-  Camera { window, subject: @world.valley.size }.to_window(at)
+  Camera { window: @window, subject: @world.valley.size }.to_window(at)
 }
 
 pub fn Stage.color_at(self, at: Vec2) -> TestColor {
@@ -160,6 +165,14 @@ pub fn Stage.drag(self, points: [Vec2]) {
   @tab.pointer_down()
   for at in points[1..] { @point_at(at) }
   @tab.pointer_up()
+}
+
+// Taps a place with a finger, which slides by `slip` pixels before it lifts.
+pub fn Stage.tap(self, at: Vec2, slip: Vec2) {
+  (from, to) = (@pixel_of(at), @pixel_of(at) + slip)
+  @tab.finger_down(css("canvas"), F64(from.x), F64(from.y))
+  if to != from { @tab.finger_move(css("canvas"), F64(to.x), F64(to.y)) }
+  @tab.finger_up()
 }
 
 // Makes a change to the test's own world, as the page should just have done to its.
