@@ -1,4 +1,5 @@
-import test_tabs { css }
+import shading { direction }
+import test_tabs { BoundingBox, css }
 import ./layout { Site }
 import ./liveries
 import ./stage { Stage, is_cream, livery_of }
@@ -118,4 +119,33 @@ test "on a phone, a tap that slips a little opens a mill's card and leaves the m
   stage.tap(stage.world.position_of(0), vec2(0, -9))
   expect stage.tab.texts(css("aside h2")) == ["Poppy Mill"]
   expect stage.tab.is_disabled("Undo")
+}
+
+// What a tap leaves on the page. It's then undone, and the tool is put down.
+fn outcome_of_tap(stage: Stage, tool: Str, at: Vec2, slip: Vec2) -> (Text, List<BoundingBox>) {
+  stage.tab.press(tool)
+  stage.tap(at, slip)
+  outcome = (
+    "{stage.tab.texts(css("aside")).join("")} {stage.tab.is_disabled("Undo")}",
+    stage.tab.bounding_boxes(css(".label")),
+  )
+
+  stage.tab.press("ctrl+z")
+  stage.tab.press("escape")
+  outcome
+}
+
+test "with any tool, a tap that slips does what a still one would" {
+  set_time_limit(8m)
+  var stage = Stage.open()
+  stage.tab.click("Pause")
+  stage.resize(740, 340)
+  tool = each("1", "2", "3", "4")
+  for at in [stage.world.position_of(0), stage.middle_of(stage.open_lane(each(false, true)))] {
+    still = outcome_of_tap(stage, tool, at, Vec2.zero())
+    for k in 0..4 {
+      slip = direction(F32(k) * 1.57) * 9
+      expect outcome_of_tap(stage, tool, at, slip) == still
+    }
+  }
 }
