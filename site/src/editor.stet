@@ -57,10 +57,12 @@ pub fn press(event: PointerEvent) {
   }
 }
 
-// A drag that isn't a stroke moves the camera.
+// A drag that isn't a stroke moves the camera. While a press may still be a tap, the hand stays
+// put.
 pub fn move(event: PointerEvent) {
-  if @pointers.move(event) is some(motion) and not @hand.is_busy() { session.move_camera(motion) }
-  if @pointers.count() <= 1 {
+  drag = @pointers.move(event)
+  if drag is some(motion) and not @hand.is_busy() { session.move_camera(motion) }
+  if @pointers.count() == 0 or (@pointers.count() == 1 and drag is not none) {
     @hand.move(session.world.valley, session.world.layout, point_of(event))
   }
 }

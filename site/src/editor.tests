@@ -135,13 +135,31 @@ fn outcome_of_tap(stage: Stage, tool: Str, at: Vec2, slip: Vec2) -> (Text, List<
   outcome
 }
 
+// The middle of a lane. A browser gives a touch that's near a label to that label.
+fn far_from_labels(stage: Stage, is_road: Bool) -> Vec2 {
+  plan = stage.world.layout
+  List
+      .filled_by(plan.is_road.size, lane => Size(lane))
+      .filter(lane => plan.is_road[lane] == is_road)
+      .map(lane => stage.middle_of(lane))
+      .first_where(
+        at => at.y.abs() < 20
+          and plan.built().all(((mill, _)) => (stage.world.position_of(mill) - at).length() > 24)
+      )
+    else panic("there's no such lane")
+}
+
 test "with any tool, a tap that slips does what a still one would" {
   set_time_limit(8m)
   var stage = Stage.open()
   stage.tab.click("Pause")
   stage.resize(740, 340)
   tool = each("1", "2", "3", "4")
-  for at in [stage.world.position_of(0), stage.middle_of(stage.open_lane(each(false, true)))] {
+  for at in [
+    stage.world.position_of(0),
+    far_from_labels(stage, true),
+    far_from_labels(stage, false),
+  ] {
     still = outcome_of_tap(stage, tool, at, Vec2.zero())
     for k in 0..4 {
       slip = direction(F32(k) * 1.57) * 9
