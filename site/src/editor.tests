@@ -1,5 +1,5 @@
 import shading { direction }
-import test_tabs { BoundingBox, css }
+import test_tabs { BoundingBox, BrowserTab, css }
 import ./layout { Site }
 import ./liveries
 import ./stage { Stage, is_cream, livery_of }
@@ -166,4 +166,19 @@ test "with any tool, a tap that slips does what a still one would" {
       expect outcome_of_tap(stage, tool, at, slip) == still
     }
   }
+}
+
+// Builds a mill with a tap at this point of the window.
+fn tap_a_mill_at(tab: BrowserTab, x: F64, y: F64) {
+  tab.press("2")
+  tab.finger_down(css("canvas"), x, y)
+  tab.finger_up()
+}
+
+test "on a phone, a mill that's built low on the screen is still there afterward" {
+  set_time_limit(8m)
+  var stage = Stage.open()
+  stage.resize(360, 740)
+  tap_a_mill_at(stage.tab, 45, 650)
+  expect stage.tab.count(css(".label")) == 7
 }
