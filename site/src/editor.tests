@@ -182,3 +182,18 @@ test "on a phone, a mill that's built low on the screen is still there afterward
   tap_a_mill_at(stage.tab, 45, 650)
   expect stage.tab.count(css(".label")) == 7
 }
+
+test "a tap on the valley works no control of the card that it opens, wherever that lies" {
+  set_time_limit(8m)
+  var stage = Stage.open()
+  stage.resize(360, 740)
+  tab = stage.tab
+  tab.click("Poppy Mill")
+  controls = tab.bounding_boxes(css("aside :is(button, input)"))
+  for control in controls {
+    tap_a_mill_at(tab, control.x + control.width / 2, control.y + control.height / 2)
+    expect tab.texts(css("aside h2")) == ["Sorrel Mill"]
+    tab.press("ctrl+z")
+    expect tab.is_disabled("Undo")
+  }
+}
