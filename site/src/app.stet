@@ -70,6 +70,7 @@ view Page() {
   </main>
 }
 
+// A touch sends no click here, since that would land on any card that had opened under the finger.
 view Landscape() {
   <div class="map" on.wheel={editor.turn_wheel(event)}>
     <canvas
@@ -81,6 +82,7 @@ view Landscape() {
       on.pointerup={editor.lift(event)}
       on.pointercancel={editor.cancel(event)}
       on.pointerleave={editor.leave()}
+      on.touchend.prevent={}
     ></canvas>
     if @has_gpu == true { <Labels/> }
   </div>
