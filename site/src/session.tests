@@ -117,3 +117,11 @@ test "on a phone, the bars and a card fit the screen" {
     expect button.x >= 0 and button.x + button.width <= 360 and button.y >= card.y + card.height
   }
 }
+
+test "tabbing to a mill that a zoom has put out of sight doesn't slide the page" {
+  set_time_limit(8m)
+  tab = Stage.open().tab
+  for _ in 0..2 { tab.scroll_by(css("canvas"), 0, -900) }
+  for _ in 0..5 { tab.press("tab") }
+  expect tab.bounding_box(css("canvas")).x == 0
+}
