@@ -8,7 +8,9 @@
 }
 
 html, body { height: 100%; overflow: hidden; background: #1f3a2e; }
-main { position: fixed; inset: 0; overflow: hidden; color: var(--ink); user-select: none; }
+
+/* With `hidden`, the browser would still scroll to a label that got the focus outside the window. */
+main { position: fixed; inset: 0; overflow: clip; color: var(--ink); user-select: none; }
 .map, canvas { position: absolute; inset: 0; width: 100%; height: 100%; touch-action: none; }
 
 .paper { background: var(--paper); border-radius: 10px; box-shadow: 0 2px 10px #0007; pointer-events: auto; }

@@ -33,6 +33,12 @@ pub fn Camera.view(self) -> Camera2d {
   Camera2d { top_left: @to_valley(Vec2.zero()), size: @window / @scale() }
 }
 
+// The drag that would bring a place to the middle of the window.
+pub fn Camera.motion_to_center(self, at: Vec2) -> Motion {
+  (middle, shift) = (@window / 2, @window / 2 - @to_window(at))
+  Motion { x: F64(middle.x), y: F64(middle.y), dx: F64(shift.x), dy: F64(shift.y) }
+}
+
 // The zoom after a drag, a pinch or a turn of the wheel. It never shows more than it did at first,
 // so the valley can't be lost.
 pub fn Camera.zoom_after(self, motion: Motion) -> Placement {

@@ -32,6 +32,8 @@ task follow_window {
 
 pub fn move_camera(motion: Motion) { @zoom = @camera.zoom_after(motion) }
 
+pub fn center_on(at: Vec2) { move_camera(@camera.motion_to_center(at)) }
+
 pub fn pass_time(seconds: F32) {
   if @is_paused {
     @world.stand_still(seconds)

@@ -1,4 +1,4 @@
-// The label under each mill.
+// The label under each mill. The camera follows Tab to one, since a zoom may have left it out of sight.
 import shading { vec2 }
 import ../editor
 import ../liveries
@@ -12,6 +12,7 @@ pub view Labels() {
       class="plain label"
       aria-label="{liveries.of(mill).title} Mill"
       on.click={editor.select(:mill(mill))}
+      on.keyup={if event.key == "Tab" { session.center_on(session.world.position_of(mill)) }}
       style.left="{at.x}px"
       style.top="{at.y}px"
       style.--livery={liveries.of(mill).css}
