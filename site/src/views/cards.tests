@@ -67,3 +67,11 @@ fn choices_before(grower: Grower) -> Int {
   own = grower.farm.distances[grower.standing.mill() else 0] else 0
   grower.farm.distances.count(distance => distance is some(meters) and meters < own)
 }
+
+test "on a phone that's held sideways, a card's Close button is on the screen" {
+  set_time_limit(8m)
+  tab = Stage.open().tab
+  tab.click("Poppy Mill")
+  tab.resize(740, 300)
+  expect tab.bounding_box("Close").y >= 0
+}
