@@ -1,3 +1,4 @@
+import shading { vec2 }
 import test_tabs { css }
 import ../growers { Grower }
 import ../stage { Stage, livery_of }
@@ -74,4 +75,26 @@ test "on a phone that's held sideways, a card's Close button is on the screen" {
   tab.click("Poppy Mill")
   tab.resize(740, 300)
   expect tab.bounding_box("Close").y >= 0
+}
+
+test "in a window of any shape, the longest cards stay inside it and clear of the buttons" {
+  set_time_limit(8m)
+  var stage = Stage.open()
+  tab = stage.tab
+  for x in [-50, -15, 20] {
+    tab.press("2")
+    stage.drag([vec2(F32(x), 0)])
+  }
+
+  tab.press("escape")
+  stage.drag([each(stage.world.valley.fields[40].house, stage.world.position_of(0))])
+  for (width, height) in [
+    (320, 480), (568, 220), (740, 300), (844, 340), (1400, 240), (1280, 720),
+  ] {
+    tab.resize(width, height)
+    card = tab.bounding_box(css("aside"))
+    expect card.y >= 0 and card.y + card.height <= F64(height)
+    expect card.x >= 0 and card.x + card.width <= F64(width)
+    expect not tab.bounding_boxes(css(".buttons")).any(buttons => buttons.overlaps(card))
+  }
 }
