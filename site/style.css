@@ -72,7 +72,18 @@ main:not(.tool-look) canvas { cursor: crosshair; }
   stroke-linecap: round;
 }
 
-aside { position: absolute; right: 10px; bottom: 10px; width: 17rem; padding: 12px 14px; font-size: 0.85rem; }
+aside {
+  --bottom: 10px;
+  position: absolute;
+  right: 10px;
+  bottom: var(--bottom);
+  width: 17rem;
+  max-height: calc(100% - var(--bottom) - 10px);
+  overflow-y: auto;
+  padding: 12px 14px;
+  font-size: 0.85rem;
+}
+
 aside.left { right: auto; left: 10px; }
 aside .close { position: absolute; top: 6px; right: 6px; }
 aside h2 { display: flex; align-items: center; gap: 8px; margin: 0; font-size: 1.1rem; }
@@ -97,7 +108,7 @@ dialog { background: var(--paper); color: var(--ink); }
 
 /* In a window this narrow, a card in the corner would cover the buttons. */
 @media (max-width: 1300px) {
-  aside { bottom: 88px; }
+  aside { --bottom: 88px; }
 }
 
 @media (max-width: 700px) {
@@ -109,5 +120,5 @@ dialog { background: var(--paper); color: var(--ink); }
   main > footer { inset-inline: 4px; gap: 6px 4px; }
   .buttons { gap: 0; padding: 3px; }
   .buttons button { min-width: 0; padding-inline: 6px; }
-  aside, aside.left { inset: auto 10px 56px; width: auto; }
+  aside, aside.left { --bottom: 56px; inset-inline: 10px; width: auto; }
 }
