@@ -147,3 +147,22 @@ test "wherever the viewer zooms, Tab goes only to what's in sight, and the page 
 
   expect labels == 6
 }
+
+test "a reload asks before it throws away a change" {
+  set_time_limit(8m)
+  tab = Stage.open().tab
+  tab.click("Poppy Mill")
+  tab.click("Pull it down")
+  tab.reload()
+  expect tab.browser_messages() == ["Leave site?"]
+}
+
+test "a new valley asks before it throws away a change that could be redone" {
+  set_time_limit(8m)
+  tab = Stage.open().tab
+  tab.click("Poppy Mill")
+  tab.click("Pull it down")
+  tab.click("Undo")
+  tab.click("New valley")
+  expect tab.count(css("dialog")) == 1
+}
