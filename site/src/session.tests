@@ -1,4 +1,4 @@
-import test_tabs { css, wait }
+import test_tabs { BrowserTab, css, wait }
 import ./liveries
 import ./stage { Stage }
 
@@ -165,4 +165,34 @@ test "a new valley asks before it throws away a change that could be redone" {
   tab.click("Undo")
   tab.click("New valley")
   expect tab.count(css("dialog")) == 1
+}
+
+// Leaves the valley by a reload or for a new one, and returns whether the page asked first.
+fn asks_on_leaving(tab: BrowserTab, by_reload: Bool) -> Bool {
+  if by_reload {
+    before = tab.browser_messages().size
+    tab.reload()
+    return tab.browser_messages().size > before
+  }
+
+  tab.click("New valley")
+  asks = tab.count(css("dialog")) == 1
+  if asks { tab.click("Leave") }
+  asks
+}
+
+test "each way of leaving a valley asks first if anything was changed there, and only then" {
+  set_time_limit(8m)
+  (tab, by_reload) = (Stage.open().tab, each(true, false))
+  for changes in reverse 0..=2 {
+    for undone in 0..=changes {
+      for mill in 0..changes {
+        tab.press_in("{liveries.of(mill).title} Mill", "enter")
+        tab.click("One place fewer")
+      }
+
+      for _ in 0..undone { tab.click("Undo") }
+      expect (changes, undone, asks_on_leaving(tab, by_reload)) == (changes, undone, changes > 0)
+    }
+  }
 }
