@@ -1,5 +1,6 @@
 // Everything that has a button or a key.
 import icons { Drawing }
+import router
 import widgets/dialog
 import widgets/shortcuts { Command }
 import ./editor
@@ -68,13 +69,22 @@ pub fn run(order: Order) {
 
 pub fn close_help() { @shows_help = false }
 
+const leaving_question = "Leave this valley?"
+
+// Nothing is saved, so the browser asks before the page is reloaded or closed.
+task guard_work {
+  run while editor.has_work
+
+  await router.ask_before_leaving(leaving_question)
+}
+
 // A new valley can't be undone, so this asks before it throws away the viewer's work.
 action move_on() {
   skip if running
 
-  if editor.history.can_undo() {
+  if editor.has_work {
     detail = "The mills and roads that you've changed here will be lost."
-    if not await dialog.confirm("Leave this valley?", detail: detail, accept: "Leave") { return }
+    if not await dialog.confirm(leaving_question, detail: detail, accept: "Leave") { return }
   }
 
   session.next_valley()

@@ -16,6 +16,9 @@ var chosen: Subject? = none
 // The mill that the latest step resized, if that's what it did.
 var last_resized: MillId? = none
 
+// Whether leaving the valley would lose anything of the viewer's.
+pub live has_work = @history.can_undo() or @history.can_redo()
+
 // A mill that has been pulled down is no longer selected.
 pub live selected = if @chosen is some(:mill(mill)) and session.world.layout.sites[mill] is none {
   none
