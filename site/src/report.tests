@@ -14,3 +14,22 @@ test "a field's card says when it's unplaced, and why" {
   world.rebuild(plan)
   expect about_field(world, 0) == "It's unplaced, since no road leads from it to a mill."
 }
+
+fn World.add_places(edit self, mill: MillId, count: Int) {
+  var plan = copy @layout
+  if edit plan.sites[mill] is some(site) { site.places += count }
+  @rebuild(plan)
+}
+
+test "a field's card doesn't say that a mill with free places chose other carts" {
+  var world = World.new(1, 1.8)
+  world.hurry()
+  world.add_places(0, 20)
+  waiting = world.market.wanted_by(0)
+  unplaced = waiting.first_where(id => world.market.growers[id].standing == :unplaced)
+  expect about_field(world, unplaced else panic("all are placed"))
+    == "It's unplaced for now, but Poppy Mill has room."
+  held = waiting.first_where(id => world.market.growers[id].standing == :held(1))
+  expect about_field(world, held else panic("none is at Cornflower"))
+    == "It goes to Cornflower Mill for now, but Poppy Mill is nearer and has room."
+}
