@@ -1,6 +1,6 @@
 // What the page says about the world, in words and figures.
 import ./liveries
-import ./tastes { MillId }
+import ./tastes { MillId, mill_count }
 import ./world { World }
 
 const settled_words = "Settled: no grower and mill would both rather have each other."
@@ -52,6 +52,15 @@ pub fn about_mill(world: World, mill: MillId) -> Text {
 }
 
 pub fn about_field(world: World, id: Size) -> Text {
+  require id < world.market.growers.size
+  claim if result.ends_with(" chose other carts.") {
+    every mill in 0..mill_count {
+      if world.market.growers[id].waits_for(mill) {
+        world.market.held_at(mill) == world.market.mills[mill].places
+      }
+    }
+  }
+
   grower = world.market.growers[id]
   first_choice =
     grower.farm.first_choice() else return "It's unplaced, since no road leads from it to a mill."

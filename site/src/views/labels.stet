@@ -1,4 +1,5 @@
-// The label under each mill. The camera follows Tab to one, since a zoom may have left it out of sight.
+// The label under each mill. The camera follows Tab to one, since a zoom may have left it out of
+// sight.
 import shading { vec2 }
 import ../editor
 import ../liveries
