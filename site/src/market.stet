@@ -41,6 +41,13 @@ fn Market.has_call_to_make(self, mill: MillId) -> Bool {
   @room_at(mill) > 0 and @growers.any(grower => grower.waits_for(mill))
 }
 
+// The nearest mill that has a free place, of those that a grower waits for.
+pub fn Market.nearest_with_room_for(self, grower: Grower) -> MillId? {
+  List.filled_by(mill_count, mill => MillId(mill))
+    .filter(mill => grower.waits_for(mill) and @room_at(mill) > 0)
+    .min_by(mill => grower.farm.rank_of(mill))
+}
+
 // Whether some mill has both a free place and a waiting list.
 pub fn Market.has_calls_to_make(self) -> Bool {
   for mill in 0..mill_count {

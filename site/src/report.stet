@@ -53,7 +53,7 @@ pub fn about_mill(world: World, mill: MillId) -> Text {
 
 pub fn about_field(world: World, id: Size) -> Text {
   require id < world.market.growers.size
-  claim if result.ends_with(" chose other carts.") {
+  claim if result.ends_with("carts.") {
     every mill in 0..mill_count {
       if world.market.growers[id].waits_for(mill) {
         world.market.held_at(mill) == world.market.mills[mill].places
@@ -64,12 +64,16 @@ pub fn about_field(world: World, id: Size) -> Text {
   grower = world.market.growers[id]
   first_choice =
     grower.farm.first_choice() else return "It's unplaced, since no road leads from it to a mill."
+  with_room = world.market.nearest_with_room_for(grower)
   match grower.standing {
     :held(mill) if mill == first_choice =>
       "It goes to {liveries.of(mill).title} Mill, which is its nearest."
+    :held(mill) if with_room is some(nearer) => "It goes to {liveries.of(mill).title} Mill for now, but {liveries.of(nearer).title} Mill is nearer and has room."
     :held(mill) =>
       "It goes to {liveries.of(mill).title} Mill, since the nearer ones chose other carts."
     :applying(mill) => "It's waiting to hear from {liveries.of(mill).title} Mill."
+    :unplaced if with_room is some(mill) =>
+      "It's unplaced for now, but {liveries.of(mill).title} Mill has room."
     :unplaced => "It's unplaced, since every mill in reach chose other carts."
   }
 }

@@ -24,12 +24,14 @@ fn World.add_places(edit self, mill: MillId, count: Int) {
 test "a field's card doesn't say that a mill with free places chose other carts" {
   var world = World.new(1, 1.8)
   world.hurry()
-  world.add_places(0, 20)
-  waiting = world.market.wanted_by(0)
+  world.add_places(1, 20)
+  waiting = world.market.wanted_by(1)
   unplaced = waiting.first_where(id => world.market.growers[id].standing == :unplaced)
   expect about_field(world, unplaced else panic("all are placed"))
-    == "It's unplaced for now, but Poppy Mill has room."
-  held = waiting.first_where(id => world.market.growers[id].standing == :held(1))
-  expect about_field(world, held else panic("none is at Cornflower"))
-    == "It goes to Cornflower Mill for now, but Poppy Mill is nearer and has room."
+    == "It's unplaced for now, but Cornflower Mill has room."
+  held = waiting.first_where(id => world.market.growers[id].standing is :held(_))
+    else panic("none is held")
+  own = liveries.of(world.market.growers[held].standing.mill() else panic("it's held")).title
+  expect about_field(world, held)
+    == "It goes to {own} Mill for now, but Cornflower Mill is nearer and has room."
 }
