@@ -35,3 +35,12 @@ test "a field's card doesn't say that a mill with free places chose other carts"
   expect about_field(world, held)
     == "It goes to {own} Mill for now, but Cornflower Mill is nearer and has room."
 }
+
+// The grower that Poppy Mill turns out has no other choice, so no offer is made.
+test "a change that settles at once isn't told as new offers, even if time stands still" {
+  var world = World.new(1, 1.8)
+  world.hurry()
+  world.add_places(0, -1)
+  world.stand_still(1)
+  expect tally(world).applying == 0 and headline(world) == settled_words
+}
