@@ -43,7 +43,8 @@ fn Market.has_call_to_make(self, mill: MillId) -> Bool {
 
 // The nearest mill that has a free place, of those that a grower waits for.
 pub fn Market.nearest_with_room_for(self, grower: Grower) -> MillId? {
-  List.filled_by(mill_count, mill => MillId(mill))
+  List
+    .filled_by(mill_count, mill => MillId(mill))
     .filter(mill => grower.waits_for(mill) and @room_at(mill) > 0)
     .min_by(mill => grower.farm.rank_of(mill))
 }

@@ -5,9 +5,11 @@ import ./world { World }
 
 const settled_words = "Settled: no grower and mill would both rather have each other."
 const hauling_words = "The carts roll along the settled routes."
+const night_words = "The harvest is in. Next year, the crops will be different."
 
 pub fn headline(world: World) -> Text {
-  claim if result == settled_words or result == hauling_words { world.market.is_settled() }
+  claim (result == settled_words or result == hauling_words or result == night_words)
+    == world.market.is_settled()
   claim if result == hauling_words { world.haul.carries_out(world.market.standings()) }
 
   match world.season {
@@ -20,7 +22,7 @@ pub fn headline(world: World) -> Text {
     :bargaining => "Offers travel out, and each mill holds its favorites."
     :settled(_) => settled_words
     :hauling => hauling_words
-    :night(_) => "The harvest is in. Next year, the crops will be different."
+    :night(_) => night_words
   }
 }
 
