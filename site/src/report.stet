@@ -13,6 +13,8 @@ pub fn headline(world: World) -> Text {
   claim if result == hauling_words { world.haul.carries_out(world.market.standings()) }
 
   match world.season {
+    // A change can settle at once, and the season catches up only when time moves on.
+    :bargaining if world.market.is_settled() => settled_words
     :bargaining if world.leak is some(mill) =>
       "A leak closes one place at {liveries.of(mill).title} Mill. Watch where that cart goes."
     :bargaining if world.post.letters.any(letter => letter.errand == :call) =>
