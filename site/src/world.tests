@@ -386,3 +386,25 @@ test "whatever is done in whatever season, no letter is lost, all keep to the ro
   year = world.year
   world.run_until(it => it.year > year)
 }
+
+fn leaking_world() -> World {
+  var world = World.new(1, 1.8)
+  world.run_until(it => it.leak is not none and it.season == :hauling)
+  world
+}
+
+test "during a leak, a road that's no use to anyone moves nobody, and the haul goes on" {
+  var world = leaking_world()
+  before = copy world
+  world.pave_a_lonely_lane()
+  expect world.market.standings() == before.market.standings()
+  expect world.season == :hauling and world.haul.carts.size == before.haul.carts.size
+}
+
+test "one place fewer at a leaking mill turns out one more cart" {
+  var world = leaking_world()
+  mill = world.leak else panic("there's no leak")
+  held = world.market.held_at(mill)
+  world.resize(mill, -1)
+  expect world.market.held_at(mill) == held - 1
+}
