@@ -164,6 +164,13 @@ pub fn World.rebuild(edit self, take plan: Layout) {
   claim if plan != old @layout { @keeps_or_takes_back_haul_of(old self) }
   claim if @market.has_parties_of(old @market) { @market == old @market }
 
+  // A mill gains or loses just the places that the viewer gave or took, even in the year of a leak.
+  claim every mill in 0..mill_count {
+    if plan.sites[mill] is some(site) and old @layout.sites[mill] is some(was) {
+      @market.mills[mill].places - old @market.mills[mill].places == site.places - was.places
+    }
+  }
+
   if plan == @layout { return }
   @is_leak_due = false
   @revise(plan, none)
