@@ -33,7 +33,7 @@ A change can also come while the carts roll, or in the night after they're in. I
 unsettles no offer and alters no route, the haul goes on. Otherwise **the whole harvest is taken
 back,** even the loads that were delivered. Offers settle again, and every cart rolls again in the
 same year, with the same crops. So a mill's places limit the haul that's on show, and a haul that was
-taken back doesn't count against them. Any change mends a leak, which frees a place.
+taken back doesn't count against them. A leak lasts out the year, unless its mill is pulled down.
 
 ### What's proved
 

@@ -15,7 +15,7 @@ pub fn headline(world: World) -> Text {
   match world.season {
     // A change can settle at once, and the season catches up only when time moves on.
     :bargaining if world.market.is_settled() => settled_words
-    :bargaining if world.leak is some(mill) =>
+    :bargaining if world.is_quiet and world.leak is some(mill) =>
       "A leak closes one place at {liveries.of(mill).title} Mill. Watch where that cart goes."
     :bargaining if world.post.letters.any(letter => letter.errand == :call) =>
       "Mills with room are calling growers from their waiting lists."

@@ -25,7 +25,8 @@ const twilight_seconds: F32 = 3.5
 pub type Season = bargaining | settled(seconds: F32) | hauling | night(seconds: F32)
 
 // `darkness` runs from 0.0 by day to 1.0 by night. `leak` is the mill that's one place short this
-// year. `before_change` is where the growers had settled when this year's latest disturbance began.
+// year. A year `is_quiet` if it isn't the first, and the viewer has changed nothing in it.
+// `before_change` is where the growers had settled when this year's latest disturbance began.
 pub type World {
   pub readonly valley: Valley,
   pub readonly crops: List<Grain>,
@@ -40,7 +41,7 @@ pub type World {
   pub readonly darkness: F32 = 0,
   pub readonly time: F64 = 0.0,
   pub readonly leak: MillId? = none,
-  is_leak_due: Bool = false,
+  pub readonly is_quiet: Bool = false,
   before_change: List<Standing>? = none,
   rng: Rng,
 }
@@ -104,7 +105,11 @@ pub fn World.step(edit self, seconds: F32) {
   match copy @season {
     :bargaining => @carry_letters(seconds)
     :settled(waited) if waited < pause_seconds => @season = :settled(waited + seconds)
-    :settled(_) => if @is_leak_due { @spring_leak() } else { @begin_haul() }
+    :settled(_) => if @due_leak() is some(mill) {
+      @revise(copy @layout, mill)
+    } else {
+      @begin_haul()
+    }
     :hauling => if @haul.is_in() { @season = :night(0) }
     :night(waited) if waited < night_seconds => @season = :night(waited + seconds)
     :night(_) => @begin_year()
@@ -120,9 +125,9 @@ pub fn World.stand_still(edit self, seconds: F32) {
   @traces.repaint(@market, seconds)
 }
 
-fn World.spring_leak(edit self) {
-  @is_leak_due = false
-  if leaks.most_telling(@market) is some(mill) { @revise(copy @layout, mill) }
+// A quiet year has one leak.
+fn World.due_leak(self) -> MillId? {
+  if @is_quiet and @leak is none { leaks.most_telling(@market) } else { none }
 }
 
 fn World.begin_haul(edit self) {
@@ -139,7 +144,7 @@ fn World.begin_year(edit self) {
   @market = Market.new(@layout.mills(), @atlas.farms(@valley, @crops))
   @post = Post.open(@market, (field, mill) => @atlas.route(@valley, field, mill))
   @haul = Haul {}
-  (@before_change, @leak, @is_leak_due) = (none, none, true)
+  (@before_change, @leak, @is_quiet) = (none, none, true)
   @season = :bargaining
 }
 
@@ -157,10 +162,11 @@ fn World.send_letters(edit self) {
   @post.send(@market, (field, mill) => @atlas.route(@valley, field, mill))
 }
 
-// Changes the roads and the mills, and has the market take it from there. Any work mends a leak.
+// Changes the roads and the mills, and has the market take it from there. A leak lasts out the
+// year, unless its mill is pulled down.
 pub fn World.rebuild(edit self, take plan: Layout) {
   claim @layout == plan and @year == old @year and @crops == old @crops
-  claim if plan == old @layout { identical(self, old self) } else { @leak is none }
+  claim if plan == old @layout { identical(self, old self) }
   claim if plan != old @layout { @keeps_or_takes_back_haul_of(old self) }
   claim if @market.has_parties_of(old @market) { @market == old @market }
 
@@ -172,8 +178,9 @@ pub fn World.rebuild(edit self, take plan: Layout) {
   }
 
   if plan == @layout { return }
-  @is_leak_due = false
-  @revise(plan, none)
+  @is_quiet = false
+  leak = if @leak is some(mill) and plan.sites[mill] is none { none } else { @leak }
+  @revise(plan, leak)
 }
 
 fn World.revise(edit self, take plan: Layout, leak: MillId?) {

@@ -1,3 +1,4 @@
+import ./report
 import ./tastes { mill_count }
 
 // Returns how many seconds that took.
@@ -318,17 +319,6 @@ test "there's no leak in a year when the viewer has changed something" {
   }
 }
 
-test "any work mends a leak, and so sends the carts out again" {
-  var world = World.new(1, 1.8)
-  world.run_until(it => it.year == 2)
-  world.run_until(it => it.season == :hauling)
-  mill = world.leak else panic("there's no leak")
-  world.pave_a_lonely_lane()
-  expect world.leak is none and world.season == :bargaining and world.haul.carts.is_empty()
-  world.run_until_night()
-  expect world.year == 2 and world.haul.delivered_to(mill) == world.layout.mills()[mill].places
-}
-
 // There's one letter for each open offer, and one for each free place that has a grower waiting.
 fn World.expect_letters_for_all_that_is_open(self) {
   offers = @post.letters.filter(letter => letter.errand == :offer)
@@ -407,4 +397,19 @@ test "one place fewer at a leaking mill turns out one more cart" {
   held = world.market.held_at(mill)
   world.resize(mill, -1)
   expect world.market.held_at(mill) == held - 1
+}
+
+test "a leak outlasts other work, can close a mill's only place, and goes with its mill" {
+  var world = leaking_world()
+  mill = world.leak else panic("there's no leak")
+  world.resize(mill, 1 - world.layout.mills()[mill].places)
+  expect report.headline(world) == "The valley has changed, and growers are making new offers."
+  world.run_until_night()
+  expect world.leak == mill and world.haul.delivered_to(mill) == 0
+
+  standing = copy world.layout
+  world.change((edit plan) => plan.sites[mill] = none)
+  world.rebuild(standing)
+  world.run_until_night()
+  expect world.year == 2 and world.leak is none and world.haul.delivered_to(mill) == 1
 }
