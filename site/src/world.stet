@@ -4,7 +4,7 @@ import shading { Vec2, saturate }
 import ./atlas { Atlas }
 import ./founding
 import ./growers { Standing }
-import ./haul { Haul }
+import ./haul { Cart, Haul }
 import ./layout { Layout }
 import ./leaks
 import ./market { Market }
@@ -96,7 +96,17 @@ pub fn World.position_of(self, mill: MillId) -> Vec2 {
 }
 
 pub fn World.step(edit self, seconds: F32) {
-  claim @traces.shows(@market)
+  claim @traces.shows(@market) and @has_map_of(old self)
+
+  // Once the carts roll, time alone moves no grower, and sends no cart out again that year.
+  claim if old @season is :hauling | :night(_) and @year == old @year {
+    @season is :hauling | :night(_)
+      and @market == old @market
+      and @haul.carts.size == old @haul.carts.size
+      and every k, was in old @haul.carts {
+        identical(@haul.carts[k], Cart { ..was, age: was.age + seconds })
+      }
+  }
 
   @time += seconds
   @darkness =
@@ -120,7 +130,7 @@ pub fn World.step(edit self, seconds: F32) {
 
 // While time is stopped, the fields still catch up with any change that the viewer makes.
 pub fn World.stand_still(edit self, seconds: F32) {
-  claim @traces.shows(@market)
+  claim @traces.shows(@market) and identical(self, World { ..old self, traces: @traces })
 
   @traces.repaint(@market, seconds)
 }
@@ -169,6 +179,7 @@ pub fn World.rebuild(edit self, take plan: Layout) {
   claim if plan == old @layout { identical(self, old self) }
   claim if plan != old @layout { @keeps_or_takes_back_haul_of(old self) }
   claim if @market.has_parties_of(old @market) { @market == old @market }
+  claim identical(@valley, old @valley)
 
   // A mill gains or loses just the places that the viewer gave or took, even in the year of a leak.
   claim every mill in 0..mill_count {
@@ -204,6 +215,11 @@ fn World.revise(edit self, take plan: Layout, leak: MillId?) {
   if not is_harmless { (@season, @haul) = (:bargaining, Haul {}) }
 }
 
+// Only the viewer changes the mills and the roads, and nothing changes the land.
+spec fn World.has_map_of(self, before: World) -> Bool {
+  @layout == before.layout and identical(@valley, before.valley)
+}
+
 // After a change, either the haul goes on just as it was, or all of it is taken back.
 spec fn World.keeps_or_takes_back_haul_of(self, before: World) -> Bool {
   has_same_routes = every cart in before.haul.carts {
@@ -222,7 +238,7 @@ pub fn World.moved_count(self) -> Int? { @market.moved_since(try @before_change)
 
 // Settles the market without waiting for the letters.
 pub fn World.hurry(edit self) {
-  claim @market.is_settled()
+  claim @market.is_settled() and @has_map_of(old self)
 
   @market.settle()
   @send_letters()
