@@ -1,4 +1,5 @@
 import random
+import shading { vec2 }
 import ./founding
 
 fn founded(seed: Int, aspect: F32 = 1.8) -> (Valley, Layout) {
@@ -59,4 +60,14 @@ test "distances and routes are the shortest that the roads allow, however they'r
       expect route.at(0) == field.house and route.at(9999) == land.network.corners[site.corner]
     }
   }
+}
+
+// The picture tests ask `at` where a cart or a letter is, so they couldn't see it go wrong.
+test "a place along a route is on the right stretch of it, and the right way along that" {
+  route = Route.new([vec2(0, 0), vec2(3, 4), vec2(3, 12), vec2(-1, 12)])
+  expect route.length == 17
+  expect [-1, 0, 1.25, 5, 7, 11, 13, 14, 17, 99].map(distance => route.at(F32(distance))) == [
+    vec2(0, 0), vec2(0, 0), vec2(0.75, 1), vec2(3, 4), vec2(3, 6), vec2(3, 10), vec2(3, 12),
+    vec2(2, 12), vec2(-1, 12), vec2(-1, 12),
+  ]
 }
