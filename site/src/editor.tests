@@ -197,3 +197,10 @@ test "a tap on the valley works no control of the card that it opens, wherever t
     expect tab.is_disabled("Undo")
   }
 }
+
+test "a mill can be built with the keyboard alone" {
+  set_time_limit(8m)
+  tab = Stage.open().tab
+  for key in ["tab", "2", "enter"] { tab.press(key) }
+  expect tab.texts(css("aside h2")) == ["Sorrel Mill"]
+}
