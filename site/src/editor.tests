@@ -204,3 +204,49 @@ test "a mill can be built with the keyboard alone" {
   for key in ["tab", "2", "enter"] { tab.press(key) }
   expect tab.texts(css("aside h2")) == ["Sorrel Mill"]
 }
+
+// Has the arrow keys take the cursor from one place to another. They go two units at a time.
+fn steer(tab: BrowserTab, from: Vec2, to: Vec2) {
+  strides = ((to - from) / 2).map(part => part.round())
+  for _ in 0..strides.x.abs().to_int_clamped() {
+    tab.press(if strides.x > 0 { "right" } else { "left" })
+  }
+
+  for _ in 0..strides.y.abs().to_int_clamped() {
+    tab.press(if strides.y > 0 { "down" } else { "up" })
+  }
+}
+
+// All that the page says once the market has settled, and where the mills stand.
+fn settled_outcome(tab: BrowserTab) -> (List<Text>, List<BoundingBox>) {
+  tab.press("s")
+  (tab.texts(css(".label, .tally, aside")), tab.bounding_boxes(css(".label")))
+}
+
+test "with each tool, the keyboard's clicks and strokes do what the mouse's do" {
+  set_time_limit(8m)
+  (by_mouse, by_keys) = (Stage.open(), Stage.open().tab)
+  mill = (by_mouse.world.position_of(0) / 2).map(part => part.round()) * 2
+  trials: List<(Str, List<Vec2>)> = [
+    ("1", [vec2(-20, 10)]),
+    ("1", [mill]),
+    ("1", [mill, mill + vec2(0, 14)]),
+    ("2", [vec2(-14, 0)]),
+    ("3", [vec2(-20, 10), vec2(10, 10), vec2(10, -10)]),
+    ("4", [vec2(-20, 10), vec2(10, 10), vec2(10, -10)]),
+  ]
+
+  (tool, points) = trials[each(0..trials.size)]
+  untouched = settled_outcome(by_mouse.tab)
+  by_mouse.tab.press(tool)
+  by_mouse.drag(points)
+  wanted = settled_outcome(by_mouse.tab)
+  expect wanted != untouched
+
+  for key in ["s", "tab", tool] { by_keys.press(key) }
+  steer(by_keys, Vec2.zero(), points[0])
+  by_keys.press(if points.size == 1 { "enter" } else { "space" })
+  for k in 1..points.size { steer(by_keys, points[k - 1], points[k]) }
+  if points.size > 1 { by_keys.press("space") }
+  expect settled_outcome(by_keys) == wanted
+}
