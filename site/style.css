@@ -60,6 +60,10 @@ hgroup.paper p { margin: 0; font-size: 0.85rem; line-height: 1.3; color: inherit
 main:not(.tool-look) .label { pointer-events: none; }
 main:not(.tool-look) canvas { cursor: crosshair; }
 
+/* The keyboard's cursor shows that the valley has the focus. */
+canvas:focus-visible { outline: none; }
+.cursor { position: absolute; translate: -50% -50%; width: 20px; height: 20px; border: 3px solid white; border-radius: 50%; box-shadow: 0 0 0 2px var(--ink), inset 0 0 0 2px var(--ink); pointer-events: none; }
+
 .swatch {
   flex: none;
   width: 14px;

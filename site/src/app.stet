@@ -10,6 +10,7 @@ import ./draw/scene
 import ./draw/scenery { Scenery }
 import ./editor
 import ./session
+import ./steering
 import ./views/bars { BottomBar, TopBar }
 import ./views/cards { Card }
 import ./views/help { Help }
@@ -74,16 +75,24 @@ view Page() {
 view Landscape() {
   <div class="map" on.wheel={editor.turn_wheel(event)}>
     <canvas
-      role="img"
+      role="application"
+      tabindex="0"
       aria-label="A valley of fields, each in the color of the mill that will take its harvest"
       on.mount={@screen = element}
-      on.pointerdown={editor.press(event)}
-      on.pointermove={editor.move(event)}
+      on.keyup={if event.key == "Tab" { steering.start() }}
+      on.keydown={steering.press(event)}
+      on.blur={steering.stop()}
+      on.pointerdown={steering.stop(); editor.press(event)}
+      on.pointermove={steering.stop(); editor.move(event)}
       on.pointerup={editor.lift(event)}
       on.pointercancel={editor.cancel(event)}
-      on.pointerleave={editor.leave()}
+      on.pointerleave={if not steering.is_on { editor.leave() }}
       on.touchend.prevent={}
     ></canvas>
     if @has_gpu == true { <Labels/> }
+    if steering.is_on {
+      at = session.camera.to_window(steering.cursor)
+      <div class="cursor" style.left="{at.x}px" style.top="{at.y}px"></div>
+    }
   </div>
 }

@@ -33,10 +33,17 @@ pub fn Camera.view(self) -> Camera2d {
   Camera2d { top_left: @to_valley(Vec2.zero()), size: @window / @scale() }
 }
 
+pub fn Camera.middle(self) -> Vec2 { @to_valley(@window / 2) }
+
+pub fn Camera.shows(self, at: Vec2) -> Bool {
+  pixel = @to_window(at)
+  0 <= pixel.x <= @window.x and 0 <= pixel.y <= @window.y
+}
+
 // The drag that would bring a place to the middle of the window.
 pub fn Camera.motion_to_center(self, at: Vec2) -> Motion {
-  (middle, shift) = (@window / 2, @window / 2 - @to_window(at))
-  Motion { x: F64(middle.x), y: F64(middle.y), dx: F64(shift.x), dy: F64(shift.y) }
+  (center, shift) = (@window / 2, @window / 2 - @to_window(at))
+  Motion { x: F64(center.x), y: F64(center.y), dx: F64(shift.x), dy: F64(shift.y) }
 }
 
 // The zoom after a drag, a pinch or a turn of the wheel. It never shows more than it did at first,

@@ -16,6 +16,8 @@ var chosen: Subject? = none
 // The mill that the latest step resized, if that's what it did.
 var last_resized: MillId? = none
 
+pub live is_pointer_down = @pointers.count() > 0
+
 // Whether leaving the valley would lose anything of the viewer's.
 pub live has_work = @history.can_undo() or @history.can_redo()
 
@@ -53,11 +55,7 @@ fn point_of(event: PointerEvent) -> Vec2 {
 pub fn press(event: PointerEvent) {
   if event.button != 0 { return }
   @pointers.press(event)
-  if @pointers.count() > 1 {
-    @hand.withdraw()
-  } else {
-    @hand.press(session.world.valley, session.world.layout, point_of(event))
-  }
+  if @pointers.count() > 1 { @hand.withdraw() } else { take_hold(point_of(event)) }
 }
 
 // A drag that isn't a stroke moves the camera. While a press may still be a tap, the hand stays
@@ -66,7 +64,7 @@ pub fn move(event: PointerEvent) {
   drag = @pointers.move(event)
   if drag is some(motion) and not @hand.is_busy() { session.move_camera(motion) }
   if @pointers.count() == 0 or (@pointers.count() == 1 and drag is not none) {
-    @hand.move(session.world.valley, session.world.layout, point_of(event))
+    move_hand(point_of(event))
   }
 }
 
@@ -75,8 +73,13 @@ pub fn turn_wheel(event: PointerEvent) {
   session.move_camera(gestures.wheel(event, always_zooms: true))
 }
 
-pub fn lift(event: PointerEvent) {
-  is_tap = @pointers.lift(event)
+pub fn lift(event: PointerEvent) { let_go(@pointers.lift(event)) }
+
+pub fn take_hold(at: Vec2) { @hand.press(session.world.valley, session.world.layout, at) }
+
+pub fn move_hand(to: Vec2) { @hand.move(session.world.valley, session.world.layout, to) }
+
+pub fn let_go(is_tap: Bool) {
   if is_tap and @hand.tool == :look { select(@hovered) }
   unbuilt = session.world.layout.unbuilt()
   change_to(@hand.release(session.world.valley, session.world.layout))

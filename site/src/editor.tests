@@ -250,3 +250,35 @@ test "with each tool, the keyboard's clicks and strokes do what the mouse's do" 
   if points.size > 1 { by_keys.press("space") }
   expect settled_outcome(by_keys) == wanted
 }
+
+test "the keys zoom in, and the camera follows the cursor as far as the valley goes" {
+  set_time_limit(8m)
+  tab = Stage.open().tab
+  before = tab.bounding_box("Mint Mill")
+  for key in ["tab", "+", "+"] { tab.press(key) }
+  zoomed = tab.bounding_box("Mint Mill")
+  expect ((zoomed.x + zoomed.width / 2 - 480) - (before.x + before.width / 2 - 480) * 2.25).abs()
+    < 3
+  steer(tab, Vec2.zero(), vec2(100, 0))
+  expect 480 < tab.bounding_box(css(".cursor")).x < 960
+  expect tab.bounding_box("Mint Mill").x < zoomed.x - 500
+  for _ in 0..2 { tab.press("-") }
+  expect tab.bounding_box("Mint Mill") == before
+}
+
+test "a key doesn't act at a cursor that isn't showing, and Tab or the mouse gives up its stroke" {
+  set_time_limit(8m)
+  stage = Stage.open()
+  tab = stage.tab
+  stage.drag([vec2(-20, 10)])
+  for key in ["2", "enter"] { tab.press(key) }
+  expect tab.count(css(".cursor")) == 1 and tab.is_disabled("Undo")
+
+  tab.press("space")
+  if each(true, false) { tab.press("tab") } else { stage.point_at(vec2(-10, 10)) }
+  expect tab.count(css(".cursor")) == 0
+  tab.press_in(css("canvas"), "enter")
+  expect tab.is_disabled("Undo")
+  tab.press("enter")
+  expect tab.count(css(".label")) == 7
+}

@@ -3,6 +3,7 @@ import widgets/dialog { Dialog }
 import widgets/shortcuts
 import ../commands
 import ../tastes { Grain }
+import ./bars { keys_hint }
 import ./labels { Swatch }
 
 pub view Help(on.close) {
@@ -35,6 +36,7 @@ pub view Help(on.close) {
     </p>
     <details>
       <summary>"Keys"</summary>
+      <p>"Tab to the valley to work on it with the keyboard. {keys_hint}"</p>
       <shortcuts.Sheet commands={commands.all}/>
     </details>
     <footer><button class="primary" on.click={on.close()}>"Back to the valley"</button></footer>
