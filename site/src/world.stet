@@ -53,7 +53,7 @@ pub type World {
     @market.mills[mill].places == open_places(@layout, @leak, mill)
   }
   claim every mill in 0..mill_count {
-    if @layout.sites[mill] is some(site) { @market.mills[mill].favorite == site.favorite }
+    @market.mills[mill].favorite == @layout.mills()[mill].favorite
   }
   claim if @leak is some(mill) { @layout.sites[mill] is not none }
   // Only bargaining has offers that are still open, and the carts wait until it's over.
@@ -180,6 +180,12 @@ pub fn World.rebuild(edit self, take plan: Layout) {
   claim if plan != old @layout { @keeps_or_takes_back_haul_of(old self) }
   claim if @market.has_parties_of(old @market) { @market == old @market }
   claim identical(@valley, old @valley)
+
+  // If the viewer alters no mill's grain or places, and no distance, then nobody moves.
+  claim if plan.mills() == old @layout.mills()
+      and @atlas.farms(@valley, @crops) == old @atlas.farms(@valley, @crops) {
+    @market == old @market
+  }
 
   // A mill gains or loses just the places that the viewer gave or took, even in the year of a leak.
   claim every mill in 0..mill_count {
