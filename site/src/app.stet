@@ -82,8 +82,14 @@ view Landscape() {
       on.keyup={if event.key == "Tab" { steering.start() }}
       on.keydown={steering.press(event)}
       on.blur={steering.stop()}
-      on.pointerdown={steering.stop(); editor.press(event)}
-      on.pointermove={steering.stop(); editor.move(event)}
+      on.pointerdown={
+        steering.stop()
+        editor.press(event)
+      }
+      on.pointermove={
+        steering.stop()
+        editor.move(event)
+      }
       on.pointerup={editor.lift(event)}
       on.pointercancel={editor.cancel(event)}
       on.pointerleave={if not steering.is_on { editor.leave() }}

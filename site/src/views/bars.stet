@@ -26,7 +26,11 @@ pub view TopBar() {
 
 pub view BottomBar() {
   <footer>
-    <p class="hint"><span>{if steering.is_on { keys_hint } else { hint_for(editor.hand.tool) }}</span></p>
+    <p class="hint">
+      <span>
+        {if steering.is_on { keys_hint } else { hint_for(editor.hand.tool) }}
+      </span>
+    </p>
     <div class="paper buttons" role="group" aria-label="Tools">
       for order in [Order.look, :mill, :road, :shears] { <Button order={order} has_text={true}/> }
     </div>
@@ -39,7 +43,8 @@ pub view BottomBar() {
   </footer>
 }
 
-pub const keys_hint = "Arrows move the cursor, and + and - zoom. Enter clicks. Space starts a drag, and ends it."
+pub const keys_hint =
+  "Arrows move the cursor, and + and - zoom. Enter clicks. Space starts a drag, and ends it."
 
 table hint_for(tool: Tool) -> Str {
   :look   => "Click a mill to resize it, or drag it somewhere else. Click a field to hear its story."
