@@ -16,6 +16,22 @@ closes one place in one mill, and strings of beads trace who displaces whom.
 - **Build mills,** up to nine. **Draw roads** along the hedges and over the river, or **cut** them.
 - **Click a field** to see its route, and what each mill said to it.
 - Undo, zoom, pause, speed up, settle at once, or go to a new valley. `?` explains the marks and keys.
+- **With a keyboard,** Tab to the valley. Arrows move a cursor, Enter clicks, Space starts and ends a
+  drag, and + and - zoom.
+
+Nothing is saved. Once you've changed a valley, the page asks before a new one, a reload or closing.
+
+## Open questions for the owner
+
+1. **May a change take back loads that were already delivered?** Today it does (see below). So if
+   Poppy Mill has 36 places and gains one at night, it's seen to take 36 carts and then 37 more in the
+   same year, and a grower that moves delivers to two mills. If "no mill accepts more carts than it has
+   places" is meant of a whole year, that breaks it. The alternative is that once a load is in, a
+   change begins the next year, or waits for it. The viewer would then not see the chain that their
+   own change starts.
+2. **Should a changed valley be saved in the browser?** A phone may drop a tab without asking, and the
+   viewer's mills and roads go with it. Saving would need a way back to the first valley, and a rule
+   for two tabs.
 
 ## The rules
 
@@ -59,8 +75,12 @@ These hold for the world at every moment, whatever the viewer changes and whenev
 - Each cart's route is the one that was found for it on the present roads.
 - A change leaves a haul just as it was, or takes all of it back, by the rule above. One that alters no
   mill's grain or places, and no distance, moves nobody.
-- The status line's "Settled" and "The carts roll" are chosen only when offers have settled, and the
-  tally counts each grower once ([report.stet](site/src/report.stet)).
+- A change gives or takes just the places that the viewer did, even at a mill that has a leak.
+- Time alone changes no mill or road. Once the carts roll, it moves no grower and sends no cart out
+  again until the next year.
+- The status line says "Settled", "The carts roll" or "The harvest is in" exactly when offers have
+  settled, and the tally counts each grower once. A field's card says that mills "chose other carts"
+  only if each mill that it would rather have is full ([report.stet](site/src/report.stet)).
 - After each step, paused or not, the record that a field is painted from has its present mill, or
   says that it's unplaced or applying.
 
@@ -75,7 +95,7 @@ These hold for any roads ([shortest.stet](site/src/shortest.stet)).
 
 - They take the land as given: its fields, gates and lanes, and the lanes' lengths.
 - They begin at the layout that the tools hand to the world, and end at the values that the page draws
-  from. They say nothing about time, so a world that never left one season would satisfy them.
+  from. They don't say how long anything takes, so a world that never left one season would satisfy them.
 - Only the market's settling is proved to end without a panic. The other claims are about calls that
   return. That a route exists when one is asked for is checked at run time, as is any index, sum or
   range that the compiler can't prove safe.
@@ -96,7 +116,9 @@ Tests check that:
   and has arrived when night falls.
 - The picture shows each field in its mill's color, or gray with a sign if it's unplaced, and shows
   the roads, mills, letters, chains, carts and night. The figures and cards are read back too.
-- The tools, undo and zoom do what they say.
+- The tools, undo and zoom do what they say, by mouse or by keyboard. A tap that slips a little is
+  still a tap, and presses nothing on the card that it opens.
+- Cards fit the window, Tab keeps the focus in sight, and leaving a changed valley asks first.
 
 It has been run only on Chromium's software GPU, so its frame rate on a real one hasn't been measured.
 
@@ -111,7 +133,7 @@ It's all in site/src.
 | Mills, roads and distances | layout, founding, atlas, and its proof in shortest |
 | What happens over time | world, which is the place to start, then post, haul, leaks and traces |
 | The viewer | hand, camera, subjects, report, liveries |
-| The page | app, session, editor, commands, and views/ |
+| The page | app, session, editor, steering, commands, and views/ |
 | The shaders | draw/, starting with scene. There are no images: each shape is cut out of a quad |
 
 The page uses Stet's look, icons, dialogs, tooltips, shortcuts, gestures and undo. It leaves out
