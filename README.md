@@ -95,7 +95,8 @@ These hold for any roads ([shortest.stet](site/src/shortest.stet)).
 
 - They take the land as given: its fields, gates and lanes, and the lanes' lengths.
 - They begin at the layout that the tools hand to the world, and end at the values that the page draws
-  from. They don't say how long anything takes, so a world that never left one season would satisfy them.
+  from. They don't say how long anything takes, so a world that never left one season would
+  satisfy them.
 - Only the market's settling is proved to end without a panic. The other claims are about calls that
   return. That a route exists when one is asked for is checked at run time, as is any index, sum or
   range that the compiler can't prove safe.
