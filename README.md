@@ -21,18 +21,6 @@ closes one place in one mill, and strings of beads trace who displaces whom.
 
 Nothing is saved. Once you've changed a valley, the page asks before a new one, a reload or closing.
 
-## Open questions for the owner
-
-1. **May a change take back loads that were already delivered?** Today it does (see below). So if
-   Poppy Mill has 36 places and gains one at night, it's seen to take 36 carts and then 37 more in the
-   same year, and a grower that moves delivers to two mills. If "no mill accepts more carts than it has
-   places" is meant of a whole year, that breaks it. The alternative is that once a load is in, a
-   change begins the next year, or waits for it. The viewer would then not see the chain that their
-   own change starts.
-2. **Should a changed valley be saved in the browser?** A phone may drop a tab without asking, and the
-   viewer's mills and roads go with it. Saving would need a way back to the first valley, and a rule
-   for two tabs.
-
 ## The rules
 
 A grower wants the nearest mill by road. A mill wants near farms too, but counts its favorite grain
