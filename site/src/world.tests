@@ -1,3 +1,5 @@
+import shading { vec2 }
+import ./camera { best_aspect }
 import ./report
 import ./tastes { mill_count }
 
@@ -412,4 +414,16 @@ test "a leak outlasts other work, can close a mill's only place, and goes with i
   world.rebuild(standing)
   world.run_until_night()
   expect world.year == 2 and world.leak is none and world.haul.delivered_to(mill) == 1
+}
+
+// What a window of 1280 by 800 opens on. It has 171 growers, and Poppy Mill has 33 places.
+fn first_valley() -> World { World.new(1, best_aspect(vec2(1280, 800))) }
+
+test "a mill that gains a place at night takes its next harvest in the next year" {
+  var world = first_valley()
+  world.run_until_night()
+  expect (world.year, world.haul.delivered_to(0)) == (1, 33)
+  world.resize(0, 1)
+  world.run_until_night()
+  expect (world.year, world.haul.delivered_to(0)) == (2, 34)
 }
