@@ -57,6 +57,18 @@ pub spec fn Haul.carries_out(self, standings: [Standing]) -> Bool {
     }
 }
 
+// Each cart that had delivered is still there, and has still delivered to the same mill.
+pub spec fn Haul.keeps_loads_of(self, before: Haul) -> Bool {
+  every k, was in before.carts {
+    if was.has_delivered() {
+      @carts.get(k) is some(cart)
+        and cart.field == was.field
+        and cart.mill == was.mill
+        and cart.has_delivered()
+    }
+  }
+}
+
 pub fn Haul.begin(market: Market, route_of: fn(Size, MillId) -> Route) -> Haul {
   claim result.carries_out(market.standings())
   claim every cart in result.carts { identical(cart.route, route_of(cart.field, cart.mill)) }

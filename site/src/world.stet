@@ -66,6 +66,10 @@ pub type World {
     @atlas.find_route(@valley, cart.field, cart.mill) is some(route)
       and (identical(route, cart.route) or route == cart.route)
   }
+  // Years come one at a time, and within one, a load that's in stays in. So what's claimed above
+  // of the haul on show holds for the whole year. `step` claims as much for time that runs forward.
+  claim every pub method { old @year <= @year <= old @year + 1 }
+  claim every pub method except [step] { @year > old @year or @haul.keeps_loads_of(old @haul) }
 
 // The places that the viewer gave a mill, less the one that a leak has closed.
 spec fn open_places(plan: Layout, leak: MillId?, mill: MillId) -> Int {
@@ -97,6 +101,9 @@ pub fn World.position_of(self, mill: MillId) -> Vec2 {
 
 pub fn World.step(edit self, seconds: F32) {
   claim @traces.shows(@market) and @has_map_of(old self)
+  claim if seconds.is_finite() and seconds >= 0 {
+    @year > old @year or @haul.keeps_loads_of(old @haul)
+  }
 
   // Once the carts roll, time alone moves no grower, and sends no cart out again that year.
   claim if old @season is :hauling | :night(_) and @year == old @year {

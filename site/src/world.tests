@@ -427,3 +427,38 @@ test "a mill that gains a place at night takes its next harvest in the next year
   world.run_until_night()
   expect (world.year, world.haul.delivered_to(0)) == (2, 34)
 }
+
+// This keeps a book of each year's loads, as someone who stood at the mills would.
+test "whatever is changed and whenever, a year's loads fit the mills, and nobody delivers twice" (
+  seed: u32,
+) {
+  set_time_limit(8m)
+  var rng = random.new(seed), world = World.new(1 + rng.below(1000), 0.5 + F32(rng.float()) * 1.7)
+  (land, first) = (copy world.valley, copy world.layout)
+  var loads = Map<(Int, Size), MillId>()
+  for _ in 0..6 {
+    world.hurry()
+    for _ in 0..rng.below(60) {
+      on_the_way = world.haul.carts.map(cart => not cart.has_delivered())
+      world.step(0.75)
+      for k, cart in world.haul.carts {
+        if on_the_way.get(k) != true or not cart.has_delivered() { continue }
+        expect not loads.has((world.year, cart.field))
+        loads[(world.year, cart.field)] = cart.mill
+      }
+    }
+
+    year = world.year
+    match rng.below(4) {
+      0 => world.rebuild(first)
+      1 => world.change((edit plan) => meddle(edit plan, land, edit rng))
+      else => world.change((edit plan) => tinker(edit plan, edit rng))
+    }
+
+    expect year <= world.year <= year + 1
+    for mill in 0..mill_count {
+      taken = loads.count((load, to) => load.0 == world.year and to == mill)
+      expect taken <= world.market.mills[mill].places
+    }
+  }
+}
