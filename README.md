@@ -34,10 +34,16 @@ they fairly can, mills with room call back growers that they had turned away, an
 So one cart can start a chain, and the result, though stable, may differ from a fresh start's.
 
 A change can also come while the carts roll, or in the night after they're in. If it moves no grower,
-unsettles no offer and alters no route, the haul goes on. Otherwise **the whole harvest is taken
-back,** even the loads that were delivered. Offers settle again, and every cart rolls again in the
-same year, with the same crops. So a mill's places limit the haul that's on show, and a haul that was
-taken back doesn't count against them. A leak lasts out the year, unless its mill is pulled down.
+unsettles no offer and alters no route, the haul goes on. Otherwise, if no load is in yet, the carts
+are called back, and roll again that year once offers have settled.
+
+**A load that's in is never taken back.** Once the first is in, such a change ends the year instead.
+That harvest stands as it was settled, and carts on their way count as delivered. The next year begins
+at once with the change, even during a pause. It has the same crops and any leak that there was, and
+springs no new one. Growers carry on from where they stand, and the status line tells of the new year
+until its offers first settle, which can be at once. Undo and redo are changes like any other.
+
+A leak lasts until a year begins by itself, unless its mill is pulled down.
 
 ### What's proved
 
@@ -61,9 +67,13 @@ These hold for the world at every moment, whatever the viewer changes and whenev
 - In a haul, each placed field has exactly one cart, bound for its own mill, and an unplaced field has
   none. No mill is sent more carts than it has places.
 - Each cart's route is the one that was found for it on the present roads.
-- A change leaves a haul just as it was, or takes all of it back, by the rule above. One that alters no
-  mill's grain or places, and no distance, moves nobody.
-- A change gives or takes just the places that the viewer did, even at a mill that has a leak.
+- Within a year, a load that's in stays in. So in a whole year no mill takes more loads than it has
+  places, and no grower delivers twice.
+- The year never goes back, and one change advances it by one at most.
+- A change leaves a haul just as it was, calls it back or begins a new year, by the rules above, and
+  keeps the crops. One that alters no mill's grain or places, and no distance, moves nobody.
+- A change gives or takes just the places that the viewer did, even at a mill that has a leak, and
+  even when it begins a year.
 - Time alone changes no mill or road. Once the carts roll, it moves no grower and sends no cart out
   again until the next year.
 - The status line says "Settled", "The carts roll" or "The harvest is in" exactly when offers have
@@ -101,6 +111,8 @@ Tests check that:
   growers.
 - Whatever is done in whatever season, there's a letter for each open offer and call. Letters and
   carts keep to the roads, and letters do get delivered, so that the valley settles as you watch.
+- A year that a change begins shows that change's chain, springs no leak, and has its own status line
+  until its offers first settle. The year after it is sown afresh.
 - The seasons follow one another. A cart drives along its route, counts as delivered only at the mill,
   and has arrived when night falls.
 - The picture shows each field in its mill's color, or gray with a sign if it's unplaced, and shows

@@ -93,4 +93,6 @@ pub fn Haul.delivered_to(self, mill: MillId) -> Int {
   @carts.count(cart => cart.mill == mill and cart.has_delivered())
 }
 
+pub fn Haul.has_a_load_in(self) -> Bool { @carts.any(cart => cart.has_delivered()) }
+
 pub fn Haul.is_in(self) -> Bool { @carts.all(cart => cart.has_delivered()) }

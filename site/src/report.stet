@@ -4,17 +4,20 @@ import ./tastes { MillId, mill_count }
 import ./world { World }
 
 const settled_words = "Settled: no grower and mill would both rather have each other."
+const new_year_words = "Your change begins a new year, and growers are making new offers."
 const hauling_words = "The carts roll along the settled routes."
 const night_words = "The harvest is in. Next year, the crops will be different."
 
 pub fn headline(world: World) -> Text {
   claim (result == settled_words or result == hauling_words or result == night_words)
     == world.market.is_settled()
+  claim (result == new_year_words) == world.is_opening_with_change()
   claim if result == hauling_words { world.haul.carries_out(world.market.standings()) }
 
   match world.season {
     // A change can settle at once, and the season catches up only when time moves on.
     :bargaining if world.market.is_settled() => settled_words
+    :bargaining if world.is_opening_with_change() => new_year_words
     :bargaining if world.is_quiet and world.leak is some(mill) =>
       "A leak closes one place at {liveries.of(mill).title} Mill. Watch where that cart goes."
     :bargaining if world.post.letters.any(letter => letter.errand == :call) =>

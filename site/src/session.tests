@@ -1,4 +1,4 @@
-import test_tabs { BrowserTab, css, wait }
+import test_tabs { BrowserTab, becomes_true, css, wait }
 import ./liveries
 import ./stage { Stage }
 
@@ -71,7 +71,7 @@ test "the page tells of the night, the new year and its leak" {
   expect stage.tab.texts(css(".label"))[mill] == "{title} {places}/{places}"
 }
 
-test "a mill that's resized at night has the harvest brought in again, in the same year" {
+test "a mill that's resized at night begins a new year, whose harvest is then brought in" {
   set_time_limit(8m)
   var stage = Stage.open()
   stage.settle()
@@ -79,12 +79,32 @@ test "a mill that's resized at night has the harvest brought in again, in the sa
   stage.tab.click("Cornflower Mill")
   stage.tab.click("One place more")
   stage.mirror((edit plan) => if edit plan.sites[1] is some(site) { site.places += 1 })
-  expect stage.headline() == "Mills with room are calling growers from their waiting lists."
+  expect stage.headline() == "Your change begins a new year, and growers are making new offers."
   stage.run_until(world => world.season == :hauling)
   expect stage.headline() == "The carts roll along the settled routes."
-  expect stage.tab.texts(css("h1 small")) == ["Year 1"]
+  expect stage.tab.texts(css("h1 small")) == ["Year 2"]
   expect stage.tab.texts(css(".label"))[1] == "Cornflower 26/26"
     and stage.tally()[3] == "1 unplaced"
+}
+
+test "a change begins a new year during a pause too, and undo and redo don't turn it back" {
+  set_time_limit(8m)
+  var stage = Stage.open(width: 1280, height: 800)
+  tab = stage.tab
+  stage.settle()
+  stage.run_until(world => world.season is :night(_))
+  tab.click("Pause")
+  tab.click("Poppy Mill")
+  for (button, label) in [("One place fewer", "32/32"), ("Undo", "32/33"), ("Redo", "32/32")] {
+    tab.click(button)
+    wait(1s)
+    expect tab.texts(css("h1 small")) == ["Year 2"] and tab.texts(css(".label b"))[0] == label
+    expect stage.headline() == "Your change begins a new year, and growers are making new offers."
+  }
+
+  tab.click("Pause")
+  expect becomes_true(30s, () => stage.tally()[2] == "0 applying")
+  expect stage.tally() == ["2 moved", "168 placed", "0 applying", "3 unplaced"]
 }
 
 test "the help opens and closes, and a valley that has been changed isn't left without asking" {
@@ -92,6 +112,7 @@ test "the help opens and closes, and a valley that has been changed isn't left w
   tab = Stage.open().tab
   tab.click("How it works")
   expect tab.has_text(css("dialog"), "deferred acceptance")
+  expect tab.has_text(css("dialog"), "A load that's in is never taken back.")
   tab.click("Back to the valley")
   expect tab.count(css("dialog")) == 0
 

@@ -9,20 +9,19 @@ import ./patchwork { center_of }
 import ./tastes { MillId }
 import ./world { World }
 
-const first_window = vec2(960, 640)
-
 // `world` is made from the same seed as the page's.
-pub data Stage { tab: BrowserTab, world: World, window: Vec2 = first_window }
+pub data Stage { tab: BrowserTab, world: World, window: Vec2 }
 
 // The software GPU is slow, so it draws only when a test looks.
-pub fn Stage.open() -> Stage {
+pub fn Stage.open(width: Int = 960, height: Int = 640) -> Stage {
   tab = open_blank_tab()
   tab.add_gpu()
-  tab.resize(960, 640, pixel_ratio: 2.0)
+  tab.resize(width, height, pixel_ratio: 2.0)
   tab.set_frame_rate(5)
   tab.set_gpu_drawing(false)
   tab.visit("/")
-  Stage { tab, world: World.new(1, best_aspect(first_window)) }
+  window = vec2(F32(width), F32(height))
+  Stage { tab, world: World.new(1, best_aspect(window)), window }
 }
 
 pub fn Stage.resize(edit self, width: Int, height: Int) {

@@ -25,8 +25,9 @@ const twilight_seconds: F32 = 3.5
 pub type Season = bargaining | settled(seconds: F32) | hauling | night(seconds: F32)
 
 // `darkness` runs from 0.0 by day to 1.0 by night. `leak` is the mill that's one place short this
-// year. A year `is_quiet` if it isn't the first, and the viewer has changed nothing in it.
-// `before_change` is where the growers had settled when this year's latest disturbance began.
+// year. A year `is_quiet` if it followed a night by itself, and the viewer has changed nothing in
+// it. `before_change` is where the growers had settled when this year's latest disturbance began,
+// and `change_began_year` is whether that disturbance is the one that began the year.
 pub type World {
   pub readonly valley: Valley,
   pub readonly crops: List<Grain>,
@@ -43,6 +44,7 @@ pub type World {
   pub readonly leak: MillId? = none,
   pub readonly is_quiet: Bool = false,
   before_change: List<Standing>? = none,
+  change_began_year: Bool = false,
   rng: Rng,
 }
   // The market always deals with the valley as it is now.
@@ -161,7 +163,7 @@ fn World.begin_year(edit self) {
   @market = Market.new(@layout.mills(), @atlas.farms(@valley, @crops))
   @post = Post.open(@market, (field, mill) => @atlas.route(@valley, field, mill))
   @haul = Haul {}
-  (@before_change, @leak, @is_quiet) = (none, none, true)
+  (@before_change, @change_began_year, @leak, @is_quiet) = (none, false, none, true)
   @season = :bargaining
 }
 
@@ -180,13 +182,15 @@ fn World.send_letters(edit self) {
 }
 
 // Changes the roads and the mills, and has the market take it from there. A leak lasts out the
-// year, unless its mill is pulled down.
+// year, and any year that a change begins, unless its mill is pulled down.
 pub fn World.rebuild(edit self, take plan: Layout) {
-  claim @layout == plan and @year == old @year and @crops == old @crops
+  claim @layout == plan and @crops == old @crops
   claim if plan == old @layout { identical(self, old self) }
-  claim if plan != old @layout { @keeps_or_takes_back_haul_of(old self) }
+  claim if plan != old @layout { @keeps_or_ends_haul_of(old self) and not @is_quiet }
   claim if @market.has_parties_of(old @market) { @market == old @market }
   claim identical(@valley, old @valley)
+  claim @is_opening_with_change()
+    == (not @market.is_settled() and (@year > old @year or old @is_opening_with_change()))
 
   // If the viewer alters no mill's grain or places, and no distance, then nobody moves.
   claim if plan.mills() == old @layout.mills()
@@ -209,13 +213,13 @@ pub fn World.rebuild(edit self, take plan: Layout) {
 
 fn World.revise(edit self, take plan: Layout, leak: MillId?) {
   proved require if leak is some(mill) { plan.sites[mill] is not none }
-  claim @keeps_or_takes_back_haul_of(old self)
+  claim @keeps_or_ends_haul_of(old self)
   claim if @market.has_parties_of(old @market) { @market == old @market }
 
   if plan != @layout { @atlas = Atlas.new(@valley, plan) }
   (@layout, @leak) = (plan, leak)
   before = @market.standings()
-  if @market.is_settled() { @before_change = before }
+  if @market.is_settled() { (@before_change, @change_began_year) = (before, false) }
   @market = @market.revised(leaks.with_leak(@layout.mills(), @leak), @atlas.farms(@valley, @crops))
   @traces.note_revision(before, @market)
   @post.drop_strays(letter => @atlas.find_route(@valley, letter.field, letter.mill) != letter.route)
@@ -225,7 +229,11 @@ fn World.revise(edit self, take plan: Layout, leak: MillId?) {
   is_harmless = @market.is_settled()
     and @market.standings() == before
     and @haul.carts.all(cart => @atlas.route(@valley, cart.field, cart.mill) == cart.route)
-  if not is_harmless { (@season, @haul) = (:bargaining, Haul {}) }
+  if is_harmless { return }
+
+  // A load can't be taken back, so once one is in, the harvest stands and the next year begins.
+  if @haul.has_a_load_in() { (@year, @change_began_year) = (@year + 1, true) }
+  (@season, @haul) = (:bargaining, Haul {})
 }
 
 // Only the viewer changes the mills and the roads, and nothing changes the land.
@@ -233,21 +241,28 @@ spec fn World.has_map_of(self, before: World) -> Bool {
   @layout == before.layout and identical(@valley, before.valley)
 }
 
-// After a change, either the haul goes on just as it was, or all of it is taken back.
-spec fn World.keeps_or_takes_back_haul_of(self, before: World) -> Bool {
+// After a change, either the haul goes on just as it was, or bargaining begins again. That's in the
+// next year if any load was in.
+spec fn World.keeps_or_ends_haul_of(self, before: World) -> Bool {
   has_same_routes = every cart in before.haul.carts {
     @atlas.find_route(@valley, cart.field, cart.mill) == cart.route
   }
 
   if @market.is_settled() and @market.standings() == before.market.standings() and has_same_routes {
-    identical(@season, before.season) and identical(@haul, before.haul)
+    identical(@season, before.season) and identical(@haul, before.haul) and @year == before.year
   } else {
-    @season == :bargaining and @haul.carts.is_empty()
+    was_any_in = any cart in before.haul.carts { cart.has_delivered() }
+    @season == :bargaining and @haul.carts.is_empty() and @year == before.year + Int(was_any_in)
   }
 }
 
 // How many growers stand somewhere else since the latest disturbance, if there has been one.
 pub fn World.moved_count(self) -> Int? { @market.moved_since(try @before_change) }
+
+// Whether a change began this year, and its offers have yet to settle for the first time.
+pub fn World.is_opening_with_change(self) -> Bool {
+  @change_began_year and not @market.is_settled()
+}
 
 // Settles the market without waiting for the letters.
 pub fn World.hurry(edit self) {

@@ -187,7 +187,7 @@ fn World.keeps_to_roads(self, route: atlas.Route, field: Size, mill: MillId) -> 
 
 // Taking a place from Poppy Mill turns out a grower that has no other choice. So the market is
 // settled at once, and only the carts are out of date.
-test "a mill that loses a place during the haul or the night gets one cart fewer" {
+test "a mill that loses a place during the haul or the night gets one cart fewer the next year" {
   var world = settled_world(1)
   if each(false, true) {
     world.run_until_night()
@@ -198,7 +198,7 @@ test "a mill that loses a place during the haul or the night gets one cart fewer
   world.resize(0, -1)
   expect world.market.is_settled() and world.season == :bargaining and world.haul.carts.is_empty()
   world.run_until_night()
-  expect world.year == 1 and world.haul.delivered_to(0) == 35
+  expect world.year == 2 and world.haul.delivered_to(0) == 35
 }
 
 test "a cut that only makes a detour sends the carts out again, by the roads that are left" {
@@ -220,7 +220,7 @@ test "a cut that only makes a detour sends the carts out again, by the roads tha
   expect world.haul.carts.all(cart => world.keeps_to_roads(cart.route, cart.field, cart.mill))
 }
 
-test "one more place at night takes back the harvest, and every cart rolls again that year" {
+test "one more place at night begins the next year, in which every cart rolls with the same crop" {
   var world = settled_world(1)
   world.run_until_night()
   before = copy world
@@ -230,7 +230,7 @@ test "one more place at night takes back the harvest, and every cart rolls again
   world.resize(0, 1)
   expect world.season == :bargaining and world.haul.carts.is_empty()
   world.run_until(it => it.season == :hauling)
-  expect world.year == 1 and world.crops == before.crops and world.darkness == 0
+  expect world.year == 2 and world.crops == before.crops and world.darkness == 0
   expect world.haul.carts.size == before.haul.carts.size + 1
   expect world.haul.carts.all(cart => cart.age < 0)
   world.run_until_night()
@@ -413,19 +413,95 @@ test "a leak outlasts other work, can close a mill's only place, and goes with i
   world.change((edit plan) => plan.sites[mill] = none)
   world.rebuild(standing)
   world.run_until_night()
-  expect world.year == 2 and world.leak is none and world.haul.delivered_to(mill) == 1
+  expect world.year == 3 and world.leak is none and world.haul.delivered_to(mill) == 1
 }
 
 // What a window of 1280 by 800 opens on. It has 171 growers, and Poppy Mill has 33 places.
 fn first_valley() -> World { World.new(1, best_aspect(vec2(1280, 800))) }
 
+const new_year_words = "Your change begins a new year, and growers are making new offers."
+
 test "a mill that gains a place at night takes its next harvest in the next year" {
   var world = first_valley()
   world.run_until_night()
   expect (world.year, world.haul.delivered_to(0)) == (1, 33)
+  crops = copy world.crops
   world.resize(0, 1)
+  expect world.year == 2 and world.crops == crops
+  while not world.market.is_settled() {
+    expect report.headline(world) == new_year_words
+    world.step(0.1)
+  }
+
+  expect report.tally(world) == report.Tally { placed: 170, applying: 0, unplaced: 1, moved: 4 }
   world.run_until_night()
-  expect (world.year, world.haul.delivered_to(0)) == (2, 34)
+  expect (world.year, world.haul.delivered_to(0)) == (2, 34) and world.leak is none
+  world.run_until(it => it.year == 3)
+  expect world.crops != crops and world.is_quiet
+  expect report.headline(world) == "Offers travel out, and each mill holds its favorites."
+}
+
+test "a mill that loses a place at night starts its chain in the next year" {
+  var world = first_valley()
+  world.run_until_night()
+  world.resize(0, -1)
+  _ = world.run_until_settled()
+  expect world.year == 2
+  expect report.tally(world) == report.Tally { placed: 168, applying: 0, unplaced: 3, moved: 2 }
+}
+
+test "a change begins a new year from the moment that the first load is in, and not before" {
+  var world = first_valley(), just_before = first_valley()
+  while world.haul.carts.all(cart => not cart.has_delivered()) {
+    just_before = copy world
+    world.step(0.1)
+  }
+
+  expect just_before.haul.carts.any(cart => cart.is_out())
+  just_before.resize(0, 1)
+  just_before.run_until_night()
+  expect (just_before.year, just_before.haul.delivered_to(0)) == (1, 34)
+  world.resize(0, 1)
+  expect world.year == 2
+}
+
+test "a road that's no use to anyone leaves the night as it was, with every load in" {
+  var world = first_valley()
+  world.run_until_night()
+  world.pave_a_lonely_lane()
+  expect world.year == 1 and world.season is :night(_)
+  expect world.haul.carts.count(cart => cart.has_delivered()) == 169
+}
+
+test "a year that a change begins keeps the leak, and the one after it doesn't" {
+  var world = first_valley()
+  world.run_until(it => it.leak is not none and it.haul.has_a_load_in())
+  expect world.year == 2 and world.leak == 1
+  world.resize(0, 1)
+  expect (world.year, world.market.mills[0].places, world.market.mills[1].places) == (3, 34, 28)
+  expect report.headline(world) == new_year_words
+  world.run_until_night()
+  expect (world.year, world.haul.delivered_to(0), world.haul.delivered_to(1)) == (3, 34, 28)
+  world.run_until(it => it.year == 4)
+  expect world.market.mills[1].places == 29
+}
+
+test "the new year is told of through further changes, but only until its offers first settle" {
+  var world = first_valley()
+  world.run_until_night()
+  world.resize(0, 1)
+  world.resize(0, 1)
+  expect report.headline(world) == new_year_words
+  match each(0..3) {
+    0 => world.hurry()
+    1 => _ = world.run_until_settled()
+    else => world.resize(0, -2)
+  }
+
+  expect world.market.is_settled()
+  world.resize(1, -5)
+  expect world.year == 2
+  expect report.headline(world) == "The valley has changed, and growers are making new offers."
 }
 
 // This keeps a book of each year's loads, as someone who stood at the mills would.

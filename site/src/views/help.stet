@@ -32,6 +32,11 @@ pub view Help(on.close) {
       </li>
     </ul>
     <p>
+      "A load that's in is never taken back. Once the first has arrived, a change that would alter the "
+      "haul ends the year instead, and carts on their way count as delivered. The next year begins at "
+      "once with your change, the same crops and any leak. Undo and redo never turn the year back."
+    </p>
+    <p>
       "Try taking one place from a mill, cutting a bridge, or building a mill on an island of color. Scroll or pinch to zoom."
     </p>
     <details>
