@@ -2,7 +2,7 @@ import shading { direction }
 import test_tabs { BoundingBox, BrowserTab, css }
 import ./layout { Site }
 import ./liveries
-import ./stage { Stage, is_cream, livery_of }
+import ./stage { Stage, is_cream, is_water, livery_of }
 
 with test_tabs
 
@@ -281,4 +281,48 @@ test "a key doesn't act at a cursor that isn't showing, and Tab or the mouse giv
   expect tab.is_disabled("Undo")
   tab.press("enter")
   expect tab.count(css(".label")) == 7
+}
+
+// The middles of the first valley's two bridges, in a window of 1280 by 800.
+const bridges = [vec2(580, 238), vec2(630, 556)]
+
+test "a click on the middle of a bridge cuts all of it in one step, and so does a stroke" {
+  set_time_limit(8m)
+  var stage = Stage.open(width: 1280, height: 800)
+  tab = stage.tab
+  (first, second) = (stage.place_of(bridges[0]), stage.place_of(bridges[1]))
+  stage.settle()
+  tab.click("Cut roads")
+  if each(true, false) {
+    stage.drag([first])
+  } else {
+    stage.drag([stage.place_of(vec2(580, 200)), stage.place_of(vec2(581, 275))])
+  }
+
+  stage.drag([second])
+  tab.press("s")
+  expect stage.tally()[1..] == ["165 placed", "0 applying", "6 unplaced"]
+  expect tab.texts(css(".label"))[4] == "Mint 25/29"
+  stage.look()
+  for side in [vec2(-0.7, 0), vec2(0, 0), vec2(0.7, 0)] {
+    expect is_water(stage.color_at(first + side)) and is_water(stage.color_at(second + side))
+  }
+
+  tab.click("Undo")
+  stage.look()
+  expect is_water(stage.color_at(first))
+  for side in [vec2(-3, -0.3), vec2(0, 0.2), vec2(3, 0.2)] {
+    expect is_cream(stage.color_at(second + side))
+  }
+}
+
+test "a road that reaches the river from one side stops short, with open water beyond it" {
+  set_time_limit(8m)
+  var stage = Stage.open(width: 1280, height: 800)
+  middle = stage.place_of(bridges[0])
+  stage.tab.click("Cut roads")
+  stage.drag([middle + vec2(4, 0)])
+  stage.look()
+  expect is_cream(stage.color_at(middle - vec2(2.5, 0)))
+  for x in [-0.7, 0, 0.7] { expect is_water(stage.color_at(middle + vec2(F32(x), 0))) }
 }

@@ -66,6 +66,10 @@ pub fn Stage.pixel_of(self, at: Vec2) -> Vec2 {
   Camera { window: @window, subject: @world.valley.size }.to_window(at)
 }
 
+pub fn Stage.place_of(self, pixel: Vec2) -> Vec2 {
+  Camera { window: @window, subject: @world.valley.size }.to_valley(pixel)
+}
+
 pub fn Stage.color_at(self, at: Vec2) -> TestColor {
   pixel = @pixel_of(at)
   @tab.color_at(css("canvas"), F64(pixel.x), F64(pixel.y))
@@ -143,6 +147,8 @@ pub fn Stage.middle_of(self, lane: Size) -> Vec2 {
 pub fn is_cream(color: TestColor) -> Bool {
   min(color.r, color.g) > 175 and color.b > 150 and color.r > color.b
 }
+
+pub fn is_water(color: TestColor) -> Bool { color.b > color.r + 50 and color.g > color.r + 40 }
 
 pub fn Stage.settle(edit self) {
   @tab.click("Settle at once")
