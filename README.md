@@ -45,6 +45,10 @@ until its offers first settle, which can be at once. Undo and redo are changes l
 
 A leak lasts until a year begins by itself, unless its mill is pulled down.
 
+A click on a road cuts it, except at a fork of three roads or more. Over the water, a click or a stroke
+cuts the whole bridge. Roads that reach the river from one side alone stop on the bank. If two meet
+there they're still joined, and a cart that turns from one to the other wades in to do it.
+
 ### What's proved
 
 These hold for any distances, grains and places, for offers that arrive in any order, and after any
@@ -119,6 +123,7 @@ Tests check that:
   the roads, mills, letters, chains, carts and night. The figures and cards are read back too.
 - The tools, undo and zoom do what they say, by mouse or by keyboard. A tap that slips a little is
   still a tap, and presses nothing on the card that it opens.
+- The shears cut any bridge whole, and no road lies over the river where it can't be crossed.
 - Cards fit the window, Tab keeps the focus in sight, and leaving a changed valley asks first.
 
 It has been run only on Chromium's software GPU, so its frame rate on a real one hasn't been measured.
@@ -131,7 +136,7 @@ It's all in site/src.
 |-|-|
 | The market | tastes, growers, market, revision, promises |
 | The land | patchwork, lanes, valley, sowing |
-| Mills, roads and distances | layout, founding, atlas, and its proof in shortest |
+| Mills, roads and distances | layout, founding, roadway, atlas, and its proof in shortest |
 | What happens over time | world, which is the place to start, then post, haul, leaks and traces |
 | The viewer | hand, camera, subjects, report, liveries |
 | The page | app, session, editor, steering, commands, and views/ |

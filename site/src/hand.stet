@@ -2,6 +2,7 @@
 // then it's a sketch of the layout that it would make.
 import shading { Vec2, saturate }
 import ./layout { Layout, Site }
+import ./roadway { Stretch }
 import ./tastes { Grain, MillId }
 import ./valley { Valley }
 
@@ -59,20 +60,31 @@ fn extend_path(edit corners: List<Size>, land: Valley, at: Vec2) {
   }
 }
 
-// The nearest road, if one is in reach. Near a junction there's no telling which is meant.
+// The nearest road, or all of the nearest bridge, if one is in reach. At a fork there's no telling
+// which road is meant.
 fn road_near(land: Valley, plan: Layout, at: Vec2) -> List<Size> {
-  var nearest = List<Size>(), least = shears_reach
-  for lane, is_road in plan.is_road {
-    if not is_road { continue }
-    (from, to) = land.network.ends_of(lane)
-    along = saturate((at - from).dot(to - from) / (to - from).length_squared())
-    distance = (at - from.mix(to, along)).length()
-    if distance >= least { continue }
-    least = distance
-    nearest = if 0.12 < along < 0.88 { [lane] } else { [] }
+  var nearest: Stretch? = none, least = shears_reach
+  for stretch in roadway.stretches(land, plan) {
+    distance = (at - stretch.from.mix(stretch.to, along(stretch.from, stretch.to, at))).length()
+    if distance < least { (nearest, least) = (stretch, distance) }
   }
 
-  nearest
+  found = nearest else return []
+  if found.bridge is some(bend) { return plan.roads_at(land, bend) }
+  if is_at_fork(land, plan, found.lane, at) { [] } else { [found.lane] }
+}
+
+// Whether a point is by an end of this lane where three roads or more meet.
+fn is_at_fork(land: Valley, plan: Layout, id: Size, at: Vec2) -> Bool {
+  (from, to) = land.network.ends_of(id)
+  (lane, part) = (land.network.lanes[id], along(from, to, at))
+  if 0.12 < part < 0.88 { return false }
+  plan.roads_at(land, if part < 0.5 { lane.from } else { lane.to }).size >= 3
+}
+
+// How far along a line its nearest point to `at` is, from 0.0 to 1.0.
+fn along(from: Vec2, to: Vec2, at: Vec2) -> F32 {
+  saturate((at - from).dot(to - from) / (to - from).length_squared())
 }
 
 // The layout that letting go would make, or that a click would if nothing is held.

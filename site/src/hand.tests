@@ -1,4 +1,5 @@
 import random
+import ./draw/ink { distance_to_line }
 import ./founding
 
 fn founded() -> (Valley, Layout) {
@@ -167,4 +168,25 @@ test "on dry land, a click anywhere on a road cuts it, except at a fork" (seed: 
       }
     }
   }
+}
+
+fn expect_open_water_but_for_bridges(seed: u32) {
+  var rng = random.new(seed)
+  (land, plan) = paved_at_random(edit rng)
+  stretches = roadway.stretches(land, plan)
+  for bend in land.river {
+    middle = land.network.corners[bend]
+    near = stretches.filter(it => distance_to_line(middle, it.from, it.to) < 1.2)
+    expect near.is_empty() == not can_cross_at(land, plan, bend)
+    expect near.all(it => it.bridge == bend)
+  }
+}
+
+test "a road lies over the middle of the river only where it can be crossed" (seed: u32) {
+  set_time_limit(4m)
+  expect_open_water_but_for_bridges(seed)
+}
+
+test "two roads that meet on the outside of a sharp bend keep to their bank" {
+  expect_open_water_but_for_bridges(2223607012)
 }

@@ -53,6 +53,10 @@ pub fn Layout.has_road_at(self, land: Valley, corner: Size) -> Bool {
   land.network.lanes_at[corner].any(lane => @is_road[lane])
 }
 
+pub fn Layout.roads_at(self, land: Valley, corner: Size) -> List<Size> {
+  land.network.lanes_at[corner].filter(lane => @is_road[lane])
+}
+
 // The lanes of the best road from a corner to any of the goals. It shares roads that are on its
 // way.
 pub fn Layout.plan_road(self, land: Valley, from: Size, goals: [Size]) -> List<Size> {

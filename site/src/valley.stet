@@ -75,6 +75,16 @@ pub fn Valley.dry_corners(self) -> List<Size> {
   @network.junctions().filter(corner => not @river.has(corner))
 }
 
+// The direction from a corner of the river straight to the bank that a point close by is on.
+pub fn Valley.toward_bank(self, bend: Size, at: Vec2) -> Vec2 {
+  k = @river.find(bend) else panic("that corner isn't in the river")
+  middle = @network.corners[bend]
+  up = (@network.corners[@river[k - 1]] - middle).normalize_or_zero()
+  down = (@network.corners[@river[k + 1]] - middle).normalize_or_zero()
+  across = (down - up).perpendicular().normalize_or_zero()
+  if (at - middle).normalize_or_zero().dot(across) > down.dot(across) { across } else { -across }
+}
+
 // How far a point is inside a four-sided outline. It's negative outside.
 pub fn depth_in(outline: [Vec2], at: Vec2) -> F32 {
   var depth: F32 = 1000

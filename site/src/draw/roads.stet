@@ -1,7 +1,8 @@
-// The roads, and the bridges where they meet the river.
+// The roads, and the bridges where they cross the river.
 import gpu
 import graphics { RenderPass }
 import shading { Quad, Vec2, noise, srgb }
+import ../roadway
 import ../world { World }
 import ./ink { Ink, distance_to_line }
 
@@ -10,19 +11,15 @@ const ditch = srgb(0x5e4c33)
 const stone = srgb(0xb5b1a6)
 
 const half_width: F32 = 0.42
-const bridge_reach: F32 = 2.1
 
 data Road { from: Vec2, to: Vec2 }
 
 pub fn draw(edit pass: RenderPass, world: World, pen: Ink) {
-  network = world.valley.network
   var roads = List<Road>(), bridges = List<Road>()
-  for id, lane in network.lanes {
-    if not world.layout.is_road[id] { continue }
-    (from, to) = network.ends_of(id)
-    roads.push(Road { from, to })
-    if world.valley.river.has(lane.from) { bridges.push(half_bridge(from, to)) }
-    if world.valley.river.has(lane.to) { bridges.push(half_bridge(to, from)) }
+  for stretch in roadway.stretches(world.valley, world.layout) {
+    road = Road { from: stretch.from, to: stretch.to }
+    roads.push(road)
+    if stretch.bridge is not none { bridges.push(road) }
   }
 
   // Each layer goes down everywhere before the next, so that junctions have no seams.
@@ -30,10 +27,6 @@ pub fn draw(edit pass: RenderPass, world: World, pen: Ink) {
   pave(edit pass, bridges, ink.soot, half_width + 0.6, pen)
   pave(edit pass, bridges, stone, half_width + 0.45, pen)
   pave(edit pass, roads, dust, half_width, pen)
-}
-
-fn half_bridge(middle: Vec2, toward: Vec2) -> Road {
-  Road { from: middle, to: middle + (toward - middle).normalize_or_zero() * bridge_reach }
 }
 
 fn pave(edit pass: RenderPass, roads: [Road], color: shading.Rgb, radius: F32, pen: Ink) {
