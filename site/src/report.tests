@@ -1,3 +1,6 @@
+import shading { vec2 }
+import ./camera
+
 test "a field's card says when it's unplaced, and why" {
   var world = World.new(1, 1.8)
   first = world.market.growers[0].standing.mill() else panic("it has a road")
@@ -43,4 +46,25 @@ test "a change that settles at once isn't told as new offers, even if time stand
   world.add_places(0, -1)
   world.stand_still(1)
   expect tally(world).applying == 0 and headline(world) == settled_words
+}
+
+// Year 2 of the first valley, once its leak has closed a place at Cornflower Mill.
+fn leaking_at_cornflower() -> World {
+  var world = World.new(1, camera.best_aspect(vec2(1280, 800)))
+  while world.leak is none { world.step(0.1) }
+  expect world.year == 2 and world.leak == 1
+  world
+}
+
+test "a field's card says when a leak has closed a mill's only place" {
+  var world = leaking_at_cornflower(), plan = copy world.layout
+  for mill in [0, 2, 3, 4, 5] { plan.sites[mill] = none }
+  world.rebuild(plan)
+  world.add_places(1, -28)
+  world.hurry()
+  expect tally(world).unplaced == 171
+  for id in 0..171 {
+    expect about_field(world, id)
+      == "It's unplaced, since a leak has closed Cornflower Mill's only place."
+  }
 }
