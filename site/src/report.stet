@@ -68,6 +68,22 @@ pub fn about_field(world: World, id: Size) -> Text {
     }
   }
 
+  // Only a mill that holds a cart can have chosen it, and one that a leak has shut is named as
+  // such.
+  claim if result.ends_with("carts.") {
+    any mill in 0..mill_count {
+      world.market.growers[id].waits_for(mill) and world.market.held_at(mill) > 0
+    }
+  }
+
+  claim every mill in 0..mill_count {
+    if result.ends_with("carts.")
+        and world.market.growers[id].waits_for(mill)
+        and world.market.held_at(mill) == 0 {
+      result.contains("a leak has closed {liveries.of(mill).title} Mill's only place")
+    }
+  }
+
   grower = world.market.growers[id]
   first_choice =
     grower.farm.first_choice() else return "It's unplaced, since no road leads from it to a mill."

@@ -1,5 +1,6 @@
 import shading { vec2 }
 import ./camera
+import ./subjects
 
 test "a field's card says when it's unplaced, and why" {
   var world = World.new(1, 1.8)
@@ -66,5 +67,31 @@ test "a field's card says when a leak has closed a mill's only place" {
   for id in 0..171 {
     expect about_field(world, id)
       == "It's unplaced, since a leak has closed Cornflower Mill's only place."
+  }
+}
+
+test "whichever mills stand beside one that a leak has shut, each card blames the right ones" {
+  var world = leaking_at_cornflower(), plan = copy world.layout
+  for mill in [0, 2, 4] {
+    if each(true, false) { plan.sites[mill] = none }
+  }
+
+  world.rebuild(plan)
+  world.add_places(1, each(-28, -27))
+  world.hurry()
+  for id, grower in world.market.growers {
+    choices = subjects.choices_of(world.market, id).filter(it => it.outcome == :waiting)
+    loads = choices.map(it => world.market.held_at(it.mill))
+    leak = "a leak has closed Cornflower Mill's only place"
+    since = match (loads.has(0), loads.any(load => load > 0), grower.standing == :unplaced) {
+      (false, false, _) => "which is its nearest."
+      (false, true, false) => "since the nearer ones chose other carts."
+      (false, true, true) => "since every mill in reach chose other carts."
+      (true, false, _) => "since {leak}."
+      (true, true, false) => "since {leak}, and the other nearer ones chose other carts."
+      (true, true, true) => "since {leak}, and every other mill in reach chose other carts."
+    }
+
+    expect about_field(world, id).cut_text(", ").1 == since
   }
 }
