@@ -82,7 +82,9 @@ These hold for the world at every moment, whatever the viewer changes and whenev
   again until the next year.
 - The status line says "Settled", "The carts roll" or "The harvest is in" exactly when offers have
   settled, and the tally counts each grower once. A field's card says that mills "chose other carts"
-  only if each mill that it would rather have is full ([report.stet](site/src/report.stet)).
+  only if each mill that it would rather have is full, and one of them holds a cart. If another holds
+  none, it also says that a leak has closed that mill's only place
+  ([report.stet](site/src/report.stet)).
 - After each step, paused or not, the record that a field is painted from has its present mill, or
   says that it's unplaced or applying.
 

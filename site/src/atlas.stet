@@ -12,6 +12,9 @@ pub type Atlas { ways: List<Ways> }
 pub fn Atlas.new(land: Valley, plan: Layout) -> Atlas {
   require plan.is_road.size == land.network.lanes.size
   claim result.measures(land, plan)
+  claim every mill in 0..mill_count {
+    if plan.sites[mill] is none { result.ways[mill].costs.all(cost => cost is none) }
+  }
 
   ways = List.filled_by(mill_count, mill => {
     land.network.ways_to(doors(plan, mill), lane => road_meters(land, plan, lane))

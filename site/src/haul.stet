@@ -84,6 +84,11 @@ pub fn Haul.begin(market: Market, route_of: fn(Size, MillId) -> Route) -> Haul {
 }
 
 pub fn Haul.step(edit self, seconds: F32) {
+  claim @carts.size == old @carts.size
+    and every k, was in old @carts { identical(@carts[k], Cart { ..was, age: was.age + seconds }) }
+
+  claim if seconds.is_finite() and seconds >= 0 { @keeps_loads_of(old self) }
+
   for edit cart in @carts { cart.age += seconds }
 }
 

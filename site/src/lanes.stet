@@ -84,6 +84,7 @@ pub type Ways { pub readonly costs: List<Int?>, next: List<Size?> }
 // This is Dijkstra's search. `cost_of` is given a lane, and returns none if it can't be used.
 pub fn Network.ways_to(self, goals: [Size], cost_of: fn(Size) -> Int?) -> Ways {
   claim @has_best_ways(result, goals, cost_of)
+  claim if goals.is_empty() { result.costs.all(cost => cost is none) }
 
   var ways = Ways {
     costs: List.filled(@corners.size, none),

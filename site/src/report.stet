@@ -1,4 +1,5 @@
 // What the page says about the world, in words and figures.
+import ./growers { Grower }
 import ./liveries
 import ./tastes { MillId, mill_count }
 import ./world { World }
@@ -68,8 +69,7 @@ pub fn about_field(world: World, id: Size) -> Text {
     }
   }
 
-  // Only a mill that holds a cart can have chosen it, and one that a leak has shut is named as
-  // such.
+  // A mill that holds nothing can't have chosen other carts, and the card says what happened to it.
   claim if result.ends_with("carts.") {
     any mill in 0..mill_count {
       world.market.growers[id].waits_for(mill) and world.market.held_at(mill) > 0
@@ -92,11 +92,33 @@ pub fn about_field(world: World, id: Size) -> Text {
     :held(mill) if mill == first_choice =>
       "It goes to {liveries.of(mill).title} Mill, which is its nearest."
     :held(mill) if with_room is some(nearer) => "It goes to {liveries.of(mill).title} Mill for now, but {liveries.of(nearer).title} Mill is nearer and has room."
-    :held(mill) =>
-      "It goes to {liveries.of(mill).title} Mill, since the nearer ones chose other carts."
+    :held(mill) => {
+      reason = why_turned_away(world, grower, "the nearer ones", "the other nearer ones")
+      "It goes to {liveries.of(mill).title} Mill, since {reason}"
+    }
     :applying(mill) => "It's waiting to hear from {liveries.of(mill).title} Mill."
     :unplaced if with_room is some(mill) =>
       "It's unplaced for now, but {liveries.of(mill).title} Mill has room."
-    :unplaced => "It's unplaced, since every mill in reach chose other carts."
+    :unplaced => {
+      reason = why_turned_away(world, grower, "every mill in reach", "every other mill in reach")
+      "It's unplaced, since {reason}"
+    }
   }
+}
+
+// Why the mills that a grower waits for have no room. They're called `all`, or `the_rest` if a leak
+// has shut one of them.
+fn why_turned_away(world: World, grower: Grower, all: Str, the_rest: Str) -> Text {
+  if world.leak is some(shut) and world.market.mills[shut].places == 0 and grower.waits_for(shut) {
+    leak = "a leak has closed {liveries.of(shut).title} Mill's only place"
+    for mill in 0..mill_count {
+      if mill != shut and grower.waits_for(mill) {
+        return "{leak}, and {the_rest} chose other carts."
+      }
+    }
+
+    return "{leak}."
+  }
+
+  "{all} chose other carts."
 }

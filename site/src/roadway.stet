@@ -6,7 +6,8 @@ import ./valley { Valley }
 // A road on land ends this far from the middle of the river, and only a bridge goes on from there.
 const bridge_reach: F32 = 2.1
 
-// A straight piece of the road along `lane`. If it's over the water, `bridge` is the river's corner.
+// A straight piece of the road along `lane`. If it's over the water, `bridge` is the river's
+// corner.
 pub data Stretch { from: Vec2, to: Vec2, lane: Size, bridge: Size? = none }
 
 pub fn stretches(land: Valley, plan: Layout) -> List<Stretch> {

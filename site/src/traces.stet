@@ -89,6 +89,9 @@ pub spec fn Traces.shows(self, market: Market) -> Bool {
 }
 
 pub fn Traces.step(edit self, market: Market, harvest: Haul, seconds: F32) {
+  claim @coats.size == old @coats.size
+  claim if @coats.size == market.growers.size { @shows(market) }
+
   @repaint(market, seconds)
   @follow_harvest(harvest, seconds)
   for edit slip in @slips { slip.age += seconds }

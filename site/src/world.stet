@@ -58,6 +58,11 @@ pub type World {
     @market.mills[mill].favorite == @layout.mills()[mill].favorite
   }
   claim if @leak is some(mill) { @layout.sites[mill] is not none }
+  claim every grower in @market.growers {
+    every mill in 0..mill_count {
+      if grower.farm.reaches(mill) { @layout.sites[mill] is not none }
+    }
+  }
   // Only bargaining has offers that are still open, and the carts wait until it's over.
   claim @season == :bargaining or @market.is_settled()
   claim match @season {
@@ -121,6 +126,7 @@ pub fn World.step(edit self, seconds: F32) {
   @darkness =
     saturate(@darkness + (if @season is :night(_) { seconds } else { -seconds }) / twilight_seconds)
   @haul.step(seconds)
+  spec driven = @haul
   match copy @season {
     :bargaining => @carry_letters(seconds)
     :settled(waited) if waited < pause_seconds => @season = :settled(waited + seconds)
@@ -134,6 +140,7 @@ pub fn World.step(edit self, seconds: F32) {
     :night(_) => @begin_year()
   }
 
+  prove @year > old @year or old @haul.carts.is_empty() or identical(@haul, driven)
   @traces.step(@market, @haul, seconds)
 }
 
