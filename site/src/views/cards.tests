@@ -98,3 +98,14 @@ test "in a window of any shape, the longest cards stay inside it and clear of th
     expect not tab.bounding_boxes(css(".buttons")).any(buttons => buttons.overlaps(card))
   }
 }
+
+test "one place more and then one fewer leaves no step to undo, and spares the step before it" {
+  set_time_limit(8m)
+  tab = Stage.open(width: 1280, height: 800).tab
+  for button in ["Poppy Mill", "One place more", "One place fewer"] { tab.click(button) }
+  expect tab.is_disabled("Undo") and tab.is_disabled("Redo")
+
+  for button in ["Favor oats", "One place more", "One place fewer", "Undo"] { tab.click(button) }
+  expect tab.attribute("Favor wheat", "aria-pressed") == "true" and tab.value("Places") == "33"
+  expect tab.is_disabled("Undo")
+}
