@@ -45,6 +45,9 @@ until its offers first settle, which can be at once. Undo and redo are changes l
 
 A leak lasts until a year begins by itself, unless its mill is pulled down.
 
+A run of changes to one mill's size is one step to undo. If it ends where it began it's no step at all,
+and whatever could be redone before it still can.
+
 A click on a road cuts it, except at a fork of three roads or more. Over the water, a click or a stroke
 cuts the whole bridge. Roads that reach the river from one side alone stop on the bank. If two meet
 there they're still joined, and a cart that turns from one to the other wades in to do it.

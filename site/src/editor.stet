@@ -13,8 +13,10 @@ pub var history = History<Layout>.new(200)
 var pointers = Pointers.new()
 var chosen: Subject? = none
 
-// The mill that the latest step resized, if that's what it did.
-var last_resized: MillId? = none
+// A run of changes to one mill's size, with the layout and the history from before it began.
+data Resizing { mill: MillId, plan: Layout, history: History<Layout> }
+
+var resizing: Resizing? = none
 
 pub live is_pointer_down = @pointers.count() > 0
 
@@ -40,7 +42,7 @@ pub fn choose(tool: Tool) {
   select(none)
 }
 
-pub fn select(subject: Subject?) { (@chosen, @last_resized) = (subject, none) }
+pub fn select(subject: Subject?) { (@chosen, @resizing) = (subject, none) }
 
 pub fn start_over() {
   @history.clear()
@@ -105,17 +107,26 @@ fn change_to(plan: Layout) {
 }
 
 fn adopt(plan: Layout) {
-  @last_resized = none
+  @resizing = none
   session.rebuild(plan)
 }
 
-// A run of changes to one mill's size, as from its slider, is undone in one step.
+// A run of changes to one mill's size, as from its slider, is undone in one step. One that's back
+// where it began leaves the history as it found it.
 pub fn resize(mill: MillId, places: Int) {
   var plan = copy session.world.layout
   if edit plan.sites[mill] is some(site) { site.places = Places.of(places) else return }
   if plan == session.world.layout { return }
-  if @last_resized == mill { adopt(plan) } else { change_to(plan) }
-  @last_resized = mill
+  start = if @resizing is some(run) and run.mill == mill {
+    copy run
+  } else {
+    Resizing { mill, plan: session.world.layout, history: @history }
+  }
+
+  @history = start.history
+  if plan != start.plan { @history.record(start.plan) }
+  adopt(plan)
+  @resizing = start
 }
 
 pub fn favor(mill: MillId, grain: Grain) {
