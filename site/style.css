@@ -55,8 +55,8 @@ hgroup.paper p { margin: 0; font-size: 0.85rem; line-height: 1.3; color: inherit
   cursor: pointer;
 }
 
-/* Labels would hide the roads that are being worked on. */
-.tool-road .label, .tool-shears .label { opacity: 0.3; }
+/* A road that's being worked on shows through a label, and a stroke goes through it too. */
+.tool-road .label, .tool-shears .label { background: #2b2620b8; }
 main:not(.tool-look) .label { pointer-events: none; }
 main:not(.tool-look) canvas { cursor: crosshair; }
 

@@ -326,3 +326,13 @@ test "a road that reaches the river from one side stops short, with open water b
   expect is_cream(stage.color_at(middle - vec2(2.5, 0)))
   for x in [-0.7, 0, 0.7] { expect is_water(stage.color_at(middle + vec2(F32(x), 0))) }
 }
+
+test "a stroke that begins on a mill's label works on the valley under it" {
+  set_time_limit(8m)
+  stage = Stage.open(width: 1280, height: 800)
+  stage.tab.click(each("Draw roads", "Cut roads"))
+  label = stage.tab.bounding_box("Heather Mill")
+  start = stage.place_of(vec2(F32(label.x + 5), F32(label.y + label.height / 2)))
+  stage.drag([start, start + vec2(16, 0)])
+  expect not stage.tab.is_disabled("Undo") and stage.tab.count(css("aside")) == 0
+}
