@@ -149,3 +149,14 @@ test "whatever sizes a run goes through, it's one step if it ends elsewhere, and
     }
   }
 }
+
+test "in a window 390 pixels wide, Pull it down is well clear of the grain buttons" {
+  set_time_limit(8m)
+  tab = Stage.open(width: 390, height: 800).tab
+  tab.click("Poppy Mill")
+  (grains, demolish) = (tab.bounding_box(css(".segmented")), tab.bounding_box("Pull it down"))
+  expect demolish.y >= grains.y + grains.height + 12 and demolish.x == grains.x
+  card = tab.bounding_box(css("aside"))
+  expect card.x >= 0 and card.x + card.width <= 390 and card.y >= 0 and card.y + card.height <= 800
+  expect demolish.y + demolish.height <= card.y + card.height
+}
