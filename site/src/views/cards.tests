@@ -160,3 +160,16 @@ test "in a window 390 pixels wide, Pull it down is well clear of the grain butto
   expect card.x >= 0 and card.x + card.width <= 390 and card.y >= 0 and card.y + card.height <= 800
   expect demolish.y + demolish.height <= card.y + card.height
 }
+
+test "in a window of any width, Pull it down has a row to itself, clear of every other control" {
+  set_time_limit(8m)
+  tab = Stage.open().tab
+  tab.click("Poppy Mill")
+  for width in [320, 360, 390, 430, 568, 700, 701, 1280] {
+    tab.resize(width, 800)
+    demolish = tab.bounding_box("Pull it down")
+    others = tab.bounding_boxes(css("aside :is(button, input, .segmented):not(.demolish)"))
+    expect others.size == 8
+    expect (width, others.count(it => it.y + it.height + 12 > demolish.y)) == (width, 0)
+  }
+}
