@@ -6,6 +6,7 @@ written in Stet, and drawn in the browser by WebGPU.
     stet run     # serves it at http://127.0.0.1:8080
     stet prove   # proves the claims
     stet test    # runs the tests, some of them in Chromium on a software GPU
+                 # with --scripts, it also measures the labels' contrast, which takes python3
 
 Offers travel out along the roads, mills hold their favorites, and rejected growers try their next
 choice. Each field takes its mill's color. Once offers settle the carts roll, night falls, and the
@@ -129,7 +130,8 @@ Tests check that:
 - The tools, undo and zoom do what they say, by mouse or by keyboard. A tap that slips a little is
   still a tap, and presses nothing on the card that it opens.
 - The shears cut any bridge whole, and no road lies over the river where it can't be crossed.
-- Cards fit the window, Tab keeps the focus in sight, and leaving a changed valley asks first.
+- Cards fit the window, with "Pull it down" set apart. Labels can be read with every tool, and a stroke
+  goes through them. Tab keeps the focus in sight, and leaving a changed valley asks first.
 
 It has been run only on Chromium's software GPU, so its frame rate on a real one hasn't been measured.
 

@@ -96,7 +96,7 @@ aside h3 { margin: 8px 0 3px; font: 600 0.8rem var(--font-sans); }
 aside p { margin: 4px 0 0; line-height: 1.35; }
 .places { display: flex; align-items: center; gap: 8px; }
 .places input { flex: 1; min-width: 0; }
-.demolish { margin-top: 10px; }
+.demolish { display: flex; margin-top: 16px; }
 
 .choices { margin: 6px 0 0; padding: 0; list-style: none; font-size: 0.8rem; }
 .choices li { display: grid; grid-template-columns: 14px 5.2em 4.2em 1fr; align-items: center; gap: 7px; margin: 0 -5px; padding: 1px 5px; border-radius: 5px; }
