@@ -126,6 +126,17 @@ test "the help opens and closes, and a valley that has been changed isn't left w
   expect tab.count(css(".label")) == 6 and tab.is_disabled("Undo")
 }
 
+test "in a window that's too low for the help, it opens at its top" {
+  set_time_limit(8m)
+  tab = Stage.open().tab
+  for (width, height) in [(360, 640), (390, 700), (740, 300)] {
+    tab.resize(width, height)
+    tab.click("How it works")
+    expect tab.bounding_box(css("dialog h2")).y > tab.bounding_box(css("dialog")).y
+    tab.press("escape")
+  }
+}
+
 test "on a phone, the bars and a card fit the screen" {
   set_time_limit(8m)
   tab = Stage.open().tab
