@@ -106,6 +106,7 @@ aside p { margin: 4px 0 0; line-height: 1.35; }
 
 dialog { background: var(--paper); color: var(--ink); }
 .help { width: 36rem; font-size: 0.9rem; user-select: text; }
+.help h2 { outline: none; }
 .help p { color: inherit; }
 .grain { display: flex; align-items: center; gap: 6px; margin-right: 1em; }
 .grain .swatch { width: 22px; height: 22px; }

@@ -8,7 +8,8 @@ import ./labels { Swatch }
 
 pub view Help(on.close) {
   <Dialog class="help" aria-label="How it works" on.close={on.close()}>
-    <h2>"How it works"</h2>
+    // Otherwise the focus would go to Keys, and scroll a low window down to it.
+    <h2 tabindex="-1" autofocus>"How it works"</h2>
     <p>
       "Each grower has one cart, and wants the nearest mill by road. Each mill wants near farms too, "
       "but will look a kilometer farther for its favorite grain, which is shown on its label."
