@@ -104,7 +104,7 @@ These hold for any roads ([shortest.stet](site/src/shortest.stet)).
 - They take the land as given: its fields, gates and lanes, and the lanes' lengths.
 - They begin at the layout that the tools hand to the world, and end at the values that the page draws
   from. They don't say how long anything takes, so a world that never left one season would
-  satisfy them.
+  satisfy them. That a load stays in assumes that the page's clock runs forward.
 - Only the market's settling is proved to end without a panic. The other claims are about calls that
   return. That a route exists when one is asked for is checked at run time, as is any index, sum or
   range that the compiler can't prove safe.
@@ -127,8 +127,8 @@ Tests check that:
   and has arrived when night falls.
 - The picture shows each field in its mill's color, or gray with a sign if it's unplaced, and shows
   the roads, mills, letters, chains, carts and night. The figures and cards are read back too.
-- The tools, undo and zoom do what they say, by mouse or by keyboard. A tap that slips a little is
-  still a tap, and presses nothing on the card that it opens.
+- The tools, undo and zoom do what they say, by mouse or by keyboard. A run of resizing is one step, or
+  none. A tap that slips a little is still a tap, and presses nothing on the card that it opens.
 - The shears cut any bridge whole, and no road lies over the river where it can't be crossed.
 - Cards fit the window, with "Pull it down" set apart. Labels can be read with every tool, and a stroke
   goes through them. Tab keeps the focus in sight, and leaving a changed valley asks first.
