@@ -15,7 +15,8 @@ closes one place in one mill, and strings of beads trace who displaces whom.
 
 - **Click a mill** to resize it, change its favorite grain or pull it down. **Drag it** to move it.
 - **Build mills,** up to nine. **Draw roads** along the hedges and over the river, or **cut** them.
-- **Click a field** to see its route, and what each mill said to it.
+- **Click a field** to see its farm's name, its route, and what each mill said to it.
+- **Click "moved",** or press M, to read and replay what a change or a leak did, and see if it helped.
 - Undo, zoom, pause, speed up, settle at once, or go to a new valley. `?` explains the marks and keys.
 - **With a keyboard,** Tab to the valley. Arrows move a cursor, Enter clicks, Space starts and ends a
   drag, and + and - zoom.
@@ -52,6 +53,34 @@ and whatever could be redone before it still can.
 A click on a road cuts it, except at a fork of three roads or more. Over the water, a click or a stroke
 cuts the whole bridge. Roads that reach the river from one side alone stop on the bank. If two meet
 there they're still joined, and a cart that turns from one to the other wades in to do it.
+
+### The story
+
+Once offers settle after a change or a leak, "moved" opens the story. It starts where that figure
+starts counting, takes in further changes until offers settle, and lasts as long as the figure does.
+Each farm has a name that's unique in its valley and never changes. The steps are, in order:
+
+- **A change, or the leak.** It says what changed, who lost or gave up a place, and who was unplaced
+  and tries again. Changes with no other step between them are one step, but the leak is always its
+  own. A grower that's left with no road to any mill is unplaced in this step.
+- **A mill taking a grower,** by offer or from the waiting list, with the mill that the grower left. If
+  another is displaced it gives both distances, and if the winner is no nearer, it says that the
+  favorite grain decided.
+- **A grower being unplaced** because its last mill turned it away. Until that step it counts as
+  applying, even if it was turned out of that very mill. Other refusals aren't steps.
+
+Above them are the growers placed, the growers at their nearest mill and the placed growers' total
+kilometers one way, before and after. Of two mills that tie for nearest, either counts. A grower is
+better off if its trip is shorter, whether or not it moved, and any mill beats none.
+
+The story opens at its last step, with the whole valley in sight and the moved fields marked. A click
+on a marked field goes to the first step that names it. At each step the map is as it then stood, by
+day, and beads trace the chain that led there. Where a mill has several free places, it's taken to
+fill the oldest first. Replay goes on from the present step, or from "Before" if that's the last, and
+gives a longer step more time.
+
+Time stands still while the story is open, and the map can't be edited. Closing it brings back the
+moment, the zoom, the tool and any card. A tool, undo, redo or a new valley closes it first.
 
 ### What's proved
 
