@@ -3,6 +3,7 @@ import icons { Icon }
 import ../editor
 import ../layout { Site, most_places }
 import ../liveries
+import ../names
 import ../report
 import ../session
 import ../subjects { Subject, choices_of }
@@ -81,7 +82,8 @@ view FieldCard(id: Size) {
   live grain = session.world.crops[id]
   live choices = choices_of(session.world.market, id)
 
-  <h2><Swatch grain={@grain}/>"A field of {@grain.name}"</h2>
+  <h2><Swatch grain={@grain}/>{names.of_farm(id)}</h2>
+  <h3>"A field of {@grain.name}"</h3>
   <p>{report.about_field(session.world, id)}</p>
   <ol class="choices">
     for choice in @choices {

@@ -45,7 +45,8 @@ test "an island's card tells which mills turned it away, and its route is drawn"
     else panic("no island")
   mill = growers[id].standing.mill() else panic("it's held")
   stage.drag([stage.world.valley.fields[id].house])
-  expect stage.tab.texts(css("aside h2")) == ["A field of {growers[id].farm.grain.name}"]
+  expect stage.tab.texts(css("aside h2")) == [names.of_farm(id)]
+  expect stage.tab.texts(css("aside h3")) == ["A field of {growers[id].farm.grain.name}"]
   expect stage.tab.texts(css("aside p"))
     == ["It goes to {liveries.of(mill).title} Mill, since the nearer ones chose other carts."]
   expect stage.tab.texts(css(".choices i"))
