@@ -152,6 +152,43 @@ pub fn Market.call(edit self, mill: MillId, id: Size) -> Bool {
   true
 }
 
+// What came of an offer or a call.
+pub type News =
+  | held(field: Size, mill: MillId)
+  | refused(field: Size, mill: MillId)
+  | displaced(field: Size, mill: MillId, by: Size)
+  | called(field: Size, mill: MillId, left: MillId?)
+
+// These do as `answer` and `call` do, and are none where those do nothing.
+pub fn Market.hear_offer(edit self, id: Size) -> News? {
+  :applying(mill) = @growers[id].standing else return none
+  match try @answer(id) {
+    :held => :held(id, mill)
+    :refused => :refused(id, mill)
+    :held_in_place_of(rival) => :displaced(rival, mill, id)
+  }
+}
+
+pub fn Market.hear_call(edit self, mill: MillId, id: Size) -> News? {
+  left = if @growers[id].standing is :held(own) { some(own) } else { none }
+  if @call(mill, id) { :called(id, mill, left) } else { none }
+}
+
+// Makes the next call, or if there's none, answers the first open offer.
+pub fn Market.advance(edit self) -> News? {
+  claim (result is none) == old @is_settled()
+  claim @has_parties_of(old self)
+  claim if result is none { identical(self, old self) } else { @work_left() < old @work_left() }
+
+  if @growers.find_where(grower => grower.standing is :applying(_)) is some(id)
+      and @hear_offer(id) is some(news) {
+    return news
+  }
+
+  (mill, id) = try @next_call()
+  @hear_call(mill, id)
+}
+
 // Makes every call and answers every offer, without waiting for any of them to travel.
 pub fn Market.settle(edit self) {
   claim terminates
@@ -159,19 +196,8 @@ pub fn Market.settle(edit self) {
   claim @is_settled() and @has_parties_of(old self)
   claim if old @is_settled() { identical(self, old self) }
 
-  while @next_call() is some((mill, id)) {
-    decreases @regret()
-
-    _ = @call(mill, id)
-  }
-
-  while @growers.find_where(grower => grower.standing is :applying(_)) is some(id) {
-    decreases @hope()
-
-    // An answer never frees a place, so there are no more calls from here on.
-    invariant not @has_calls_to_make()
-
-    _ = @answer(id)
+  while @advance() is not none {
+    decreases @work_left()
   }
 }
 
@@ -201,6 +227,13 @@ pub spec fn Market.has_parties_of(self, other: Market) -> Bool {
   @mills == other.mills
     and @growers.size == other.growers.size
     and every id, grower in @growers { grower.farm == other.growers[id].farm }
+}
+
+// The calls come first, and outweigh all the offers that could follow. An answer never frees a
+// place, so there are no more calls after one.
+pub spec fn Market.work_left(self) -> Int {
+  most_hope = @growers.size * (tastes.rank_of_no_mill + 1)
+  if @has_calls_to_make() { most_hope + 1 + @regret() } else { @hope() }
 }
 
 // Each call moves a grower up its list, so this falls, and the calls have to end.

@@ -216,3 +216,20 @@ test "after any change, the same growers are unplaced as in a fresh start" (seed
   expect after.standings().map(it => it == :unplaced)
     == textbook(mills, farms).map(it => it == :unplaced)
 }
+
+test "a market advances by its calls and then its offers, and tells what came of each" {
+  farms = [farm(:wheat, [1, 9]), farm(:wheat, [2, 3]), farm(:oats, [9, 8]), farm(:maize, [7, 9])]
+  before = settled([one_for_wheat, Mill { places: 2, favorite: :oats }], farms)
+  expect before.standings() == [:held(0), :held(1), :held(1), :unplaced]
+
+  // The first mill gains a place, and the second loses one and changes its taste.
+  two_for_wheat = Mill { places: 2, favorite: :wheat }
+  var market =
+    before.revised(with_unbuilt([two_for_wheat, Mill { places: 1, favorite: :maize }]), farms)
+  expect market.standings() == [:held(0), :held(1), :applying(0), :applying(1)]
+  expect market.advance() == :called(1, 0, 1)
+  expect market.advance() == :called(2, 1, none)
+  expect market.advance() == :displaced(2, 1, 3)
+  expect market.advance() == :refused(2, 0)
+  expect market.advance() is none and market.is_settled()
+}

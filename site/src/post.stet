@@ -1,7 +1,7 @@
 // Letters on the roads. The market hears an offer or a call only when its letter arrives.
 import shading { Vec2, random, smoothstep }
 import ./atlas { Route }
-import ./market { Market }
+import ./market { Market, News }
 import ./tastes { MillId, mill_count }
 
 // A grower writes again once a refusal has had this long to come home.
@@ -23,12 +23,6 @@ pub fn Letter.position(self, ago: F32 = 0) -> Vec2 {
 }
 
 fn Letter.has_arrived(self) -> Bool { @age >= @travel_seconds() }
-
-pub type News =
-  | held(field: Size, mill: MillId)
-  | refused(field: Size, mill: MillId)
-  | displaced(field: Size, mill: MillId, by: Size)
-  | called(field: Size, mill: MillId, left: MillId?)
 
 pub type Post { pub readonly letters: List<Letter> = [] }
 
@@ -89,14 +83,8 @@ pub fn Post.step(edit self, edit market: Market, seconds: F32) -> List<News> {
 }
 
 fn Letter.deliver(self, edit market: Market) -> News? {
-  if @errand == :call {
-    left = if market.growers[@field].standing is :held(mill) { some(mill) } else { none }
-    return if market.call(@mill, @field) { :called(@field, @mill, left) } else { none }
-  }
-
-  match try market.answer(@field) {
-    :held => :held(@field, @mill)
-    :refused => :refused(@field, @mill)
-    :held_in_place_of(rival) => :displaced(rival, @mill, @field)
+  match @errand {
+    :offer => market.hear_offer(@field)
+    :call => market.hear_call(@mill, @field)
   }
 }

@@ -2,8 +2,8 @@
 import math { tau }
 import ./growers { Standing }
 import ./haul { Haul }
-import ./market { Market }
-import ./post { News, refusal_seconds }
+import ./market { Market, News }
+import ./post { refusal_seconds }
 import ./tastes { MillId, mill_count }
 
 pub const thread_seconds: F32 = 14
