@@ -2,6 +2,7 @@
 import shading { Vec2, random, smoothstep }
 import ./atlas { Route }
 import ./market { Market, News }
+import ./story { Story }
 import ./tastes { MillId, mill_count }
 
 // A grower writes again once a refusal has had this long to come home.
@@ -64,7 +65,7 @@ pub fn Post.drop_strays(edit self, is_stray: fn(Letter) -> Bool) {
 
 // Moves the letters on, and hands the market those that have arrived. One that the market isn't
 // ready for waits where it is. If there's any news, `send` has to be called before this is again.
-pub fn Post.step(edit self, edit market: Market, seconds: F32) -> List<News> {
+pub fn Post.step(edit self, edit market: Market, edit story: Story?, seconds: F32) -> List<News> {
   claim market.has_parties_of(old market)
 
   var news = List<News>()
@@ -75,7 +76,9 @@ pub fn Post.step(edit self, edit market: Market, seconds: F32) -> List<News> {
       return true
     }
 
-    news.push(letter.deliver(edit market) else return true)
+    item = letter.deliver(edit market) else return true
+    if edit story is some(it) { it.note(item, market) }
+    news.push(item)
     false
   })
 

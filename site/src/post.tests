@@ -33,8 +33,8 @@ test "no offer is answered while a call is on the road, however long the frame" 
 
   // The call is put ahead of the offers, so that they would find the market ready for them.
   var post = Post { letters: world.post.letters.sorted_by(letter => letter.errand == :offer) }
-  var market = copy world.market
-  news = post.step(edit market, 60)
+  var market = copy world.market, story = copy world.story
+  news = post.step(edit market, edit story, 60)
   expect news.size == 1 and news[0] is :called(_, 0, _)
   expect not market.has_calls_to_make() and not post.letters.is_empty()
 }

@@ -3,13 +3,14 @@ import random { Rng }
 import shading { Vec2, saturate }
 import ./atlas { Atlas }
 import ./founding
-import ./growers { Standing }
 import ./haul { Cart, Haul }
 import ./layout { Layout }
 import ./leaks
 import ./market { Market }
 import ./post { Post }
 import ./sowing { sow }
+import ./stills { Setting, Still }
+import ./story { Story }
 import ./tastes { Grain, MillId, mill_count }
 import ./traces { Traces }
 import ./valley { Valley }
@@ -26,7 +27,7 @@ pub type Season = bargaining | settled(seconds: F32) | hauling | night(seconds: 
 
 // `darkness` runs from 0.0 by day to 1.0 by night. `leak` is the mill that's one place short this
 // year. A year `is_quiet` if it followed a night by itself, and the viewer has changed nothing in
-// it. `before_change` is where the growers had settled when this year's latest disturbance began,
+// it. `story` tells of this year's latest disturbance, from where the growers had settled before it,
 // and `change_began_year` is whether that disturbance is the one that began the year.
 pub type World {
   pub readonly valley: Valley,
@@ -43,7 +44,7 @@ pub type World {
   pub readonly time: F64 = 0.0,
   pub readonly leak: MillId? = none,
   pub readonly is_quiet: Bool = false,
-  before_change: List<Standing>? = none,
+  pub readonly story: Story? = none,
   change_began_year: Bool = false,
   rng: Rng,
 }
@@ -170,7 +171,7 @@ fn World.begin_year(edit self) {
   @market = Market.new(@layout.mills(), @atlas.farms(@valley, @crops))
   @post = Post.open(@market, (field, mill) => @atlas.route(@valley, field, mill))
   @haul = Haul {}
-  (@before_change, @change_began_year, @leak, @is_quiet) = (none, false, none, true)
+  (@story, @change_began_year, @leak, @is_quiet) = (none, false, none, true)
   @season = :bargaining
 }
 
@@ -178,7 +179,7 @@ fn World.carry_letters(edit self, seconds: F32) {
   proved require @season == :bargaining
 
   is_busy = @post.letters.size > few_letters
-  news = @post.step(edit @market, seconds)
+  news = @post.step(edit @market, edit @story, seconds)
   for item in news { @traces.note(item, is_busy) }
   if not news.is_empty() { @send_letters() }
   if @market.is_settled() { @season = :settled(0) }
@@ -223,11 +224,19 @@ fn World.revise(edit self, take plan: Layout, leak: MillId?) {
   claim @keeps_or_ends_haul_of(old self)
   claim if @market.has_parties_of(old @market) { @market == old @market }
 
+  if @market.is_settled() {
+    @story = Story.new(Still.new(Setting.new(@layout, @leak, @market), @market))
+    @change_began_year = false
+  }
+
   if plan != @layout { @atlas = Atlas.new(@valley, plan) }
   (@layout, @leak) = (plan, leak)
   before = @market.standings()
-  if @market.is_settled() { (@before_change, @change_began_year) = (before, false) }
   @market = @market.revised(leaks.with_leak(@layout.mills(), @leak), @atlas.farms(@valley, @crops))
+  if edit @story is some(story) {
+    story.note_revision(Setting.new(@layout, @leak, @market), @market)
+  }
+
   @traces.note_revision(before, @market)
   @post.drop_strays(letter => @atlas.find_route(@valley, letter.field, letter.mill) != letter.route)
   @post.send(@market, (field, mill) => @atlas.route(@valley, field, mill))
@@ -264,7 +273,7 @@ spec fn World.keeps_or_ends_haul_of(self, before: World) -> Bool {
 }
 
 // How many growers stand somewhere else since the latest disturbance, if there has been one.
-pub fn World.moved_count(self) -> Int? { @market.moved_since(try @before_change) }
+pub fn World.moved_count(self) -> Int? { @story.map(story => story.moved().size) }
 
 // Whether a change began this year, and its offers have yet to settle for the first time.
 pub fn World.is_opening_with_change(self) -> Bool {
@@ -273,8 +282,14 @@ pub fn World.is_opening_with_change(self) -> Bool {
 
 // Settles the market without waiting for the letters.
 pub fn World.hurry(edit self) {
+  claim terminates
   claim @market.is_settled() and @has_map_of(old self)
 
-  @market.settle()
+  while @market.advance() is some(news) {
+    decreases @market.work_left()
+
+    if edit @story is some(story) { story.note(news, @market) }
+  }
+
   @send_letters()
 }

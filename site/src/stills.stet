@@ -1,0 +1,40 @@
+// The valley as it stood at one step of a story.
+import ./growers { Standing }
+import ./layout { Layout }
+import ./market { Market }
+import ./tastes { Farm, Mill, MillId, mill_count }
+
+// Most refusals aren't steps, so a still doesn't say which mill a grower is applying to.
+pub type Place = applying | held(MillId) | unplaced
+
+pub fn place_of(standing: Standing) -> Place {
+  match standing {
+    :applying(_) => :applying
+    :held(mill) => :held(mill)
+    :unplaced => :unplaced
+  }
+}
+
+// What only a change or a leak alters. `mills` have the places that a leak has left open.
+pub data Setting { layout: Layout, leak: MillId?, mills: [Mill; mill_count], farms: List<Farm> }
+
+pub fn Setting.new(layout: Layout, leak: MillId?, market: Market) -> Setting {
+  Setting { layout, leak, mills: market.mills, farms: market.growers.map(grower => grower.farm) }
+}
+
+// Each grower has one place. The stills from one change to the next share their setting.
+pub data Still { setting: Frozen<Setting>, places: List<Place> }
+
+pub fn Still.new(take setting: Setting, market: Market) -> Still {
+  Still {
+    setting: Frozen.of(setting),
+    places: market.growers.map(grower => place_of(grower.standing)),
+  }
+}
+
+pub fn Still.held_at(self, mill: MillId) -> Int { @places.count(place => place == :held(mill)) }
+
+// The growers that stand somewhere else than they did.
+pub fn Still.moved_since(self, before: Still) -> List<Size> {
+  List.filled_by(@places.size, id => Size(id)).filter(id => @places[id] != before.places[id])
+}
