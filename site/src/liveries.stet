@@ -19,3 +19,5 @@ const colors = Livery.all.map(livery => srgb(livery.hex))
 pub fn of(mill: MillId) -> Livery { Livery.all[mill] }
 
 pub fn color_of(mill: MillId) -> Rgb { colors[mill] }
+
+pub fn name_of(mill: MillId) -> Text { "{of(mill).title} Mill" }
