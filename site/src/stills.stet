@@ -34,6 +34,10 @@ pub fn Still.new(take setting: Setting, market: Market) -> Still {
 
 pub fn Still.held_at(self, mill: MillId) -> Int { @places.count(place => place == :held(mill)) }
 
+pub fn Still.meters(self, field: Size, mill: MillId) -> Int {
+  @setting.farms[field].distances[mill] else panic("no road leads to that mill")
+}
+
 // The growers that stand somewhere else than they did.
 pub fn Still.moved_since(self, before: Still) -> List<Size> {
   List.filled_by(@places.size, id => Size(id)).filter(id => @places[id] != before.places[id])

@@ -1,0 +1,192 @@
+import random
+import ./liveries
+import ./trials {
+  change, cornflower, demolish, draw_shortcut, favor, field_at, first_valley, leaking_valley,
+  marigold, meddle, mint, poppy, resize, story_of, watch,
+}
+import ./world { World }
+
+fn told(world: World) -> List<Text> {
+  story = story_of(world)
+  List.filled_by(story.steps.size, k => words_for(story, world.valley, k + 1))
+}
+
+fn name_at(world: World, x: F32, y: F32) -> Text { names.of_farm(field_at(world, x, y)) }
+
+test "a call says which mill the grower leaves, or that it was unplaced" {
+  var world = first_valley()
+  resize(edit world, poppy, 1)
+  world.hurry()
+  from = "From its waiting list,"
+  expect told(world) == [
+    "Poppy Mill goes from 33 places to 34. Nobody loses a place.",
+    "{from} Poppy Mill calls {name_at(world, 933, 410)}, which leaves Cornflower Mill.",
+    "{from} Cornflower Mill calls {name_at(world, 656, 368)}, which leaves Marigold Mill.",
+    "{from} Marigold Mill calls {name_at(world, 1046, 631)}, which leaves Mint Mill.",
+    "{from} Mint Mill calls {name_at(world, 908, 364)}, which was unplaced.",
+  ]
+
+  expect List.filled_by(6, number => mills_of(story_of(world), world.valley, number))
+    == [[], [poppy], [poppy], [cornflower], [marigold], [mint]]
+}
+
+test "an offer that displaces a farther grower gives both distances, and no word of grain" {
+  var world = first_valley()
+  resize(edit world, poppy, -1)
+  world.hurry()
+  (ousted, rival) = (name_at(world, 1080, 230), name_at(world, 1151, 266))
+  expect told(world)[..2] == [
+    "Poppy Mill goes from 33 places to 32. {ousted} loses its place at Poppy Mill.",
+    "Mint Mill takes an offer from {ousted}, which had left Poppy Mill. {ousted}, at 4.71 km, displaces {rival}, at 4.77 km.",
+  ]
+
+  expect told(world)[2..]
+    == ["{rival} is unplaced, since its last choice, Mint Mill, has turned it away."]
+}
+
+test "where the winner is no nearer, the favorite grain decided" {
+  var world = first_valley()
+  favor(edit world, marigold, :maize)
+  if each(true, false) { world.hurry() } else { watch(edit world) }
+  steps = told(world)
+  expect steps[0].contains(" give up their places at Mint Mill, to try for better ones.")
+  contests = steps.filter(words => words.contains("displaces {name_at(world, 1053, 589)},"))
+  expect contests.size == 1 and contests[0].starts_with("Marigold Mill takes an offer")
+  expect contests[0].contains("The favorite grain decided") and contests[0].ends_with("maize.")
+}
+
+test "a tie goes to the favorite grain, and a near thing is given to the meter" {
+  var world = first_valley()
+  resize(edit world, poppy, 1)
+  var setting = copy story_of(world).first().setting.value
+  (setting.farms[0].grain, setting.farms[0].distances[poppy]) = (:wheat, 1231)
+  (meters, words) = each(
+    (
+      1231,
+      "Ashby, at 1.23 km, displaces Bramcroft, at 1.23 km. The favorite grain decided: Ashby grows wheat.",
+    ),
+    (1232, "Ashby, at 1.231 km, displaces Bramcroft, at 1.232 km."),
+  )
+
+  setting.farms[1].distances[poppy] = u32(meters)
+  expect about_contest(Still.new(setting, world.market), poppy, 0, 1) == words
+}
+
+test "a change and its undoing are told together, and so is a road that moves nobody" {
+  var world = first_valley()
+  resize(edit world, poppy, -1)
+  resize(edit world, poppy, 1)
+  world.hurry()
+  ousted = name_at(world, 1080, 230)
+  expect told(world) == [
+    "Poppy Mill goes from 33 places to 32, then to 33. {ousted} loses its place at Poppy Mill.",
+    "From its waiting list, Poppy Mill calls {ousted}, which had left Poppy Mill.",
+  ]
+
+  draw_shortcut(edit world)
+  expect told(world) == ["0.24 km of road is laid. Nobody loses a place."]
+}
+
+test "a leak is told, and so is what a later change does to it" {
+  var world = leaking_valley()
+  ousted = name_at(world, 481, 481)
+  expect told(world)
+    == ["A leak closes one place at Cornflower Mill. {ousted} loses its place at Cornflower Mill."]
+  resize(edit world, cornflower, 1)
+  expect told(world)[1]
+    == "Cornflower Mill goes from 29 places to 30. The leak still closes one place at Cornflower Mill. Nobody loses a place."
+  demolish(edit world, cornflower)
+  expect told(world)[1].contains("is pulled down. The leak at Cornflower Mill is gone.")
+  expect mills_of(story_of(world), world.valley, 2).is_empty()
+}
+
+test "growers with no mill left are unplaced by the change itself" {
+  var world = first_valley()
+  change(edit world, (edit plan) => plan.sites.fill(none))
+  steps = told(world)
+  expect steps.size == 1 and steps[0].ends_with("are cut off from every mill, and are unplaced.")
+}
+
+// The farms and the mills that a sentence names, in order.
+fn named_in(sentence: Str, farms: Map<Text, Size>) -> (List<Size>, List<MillId>) {
+  var fields = List<Size>(), mills = List<MillId>()
+  for word in sentence.replace(",", "").replace(".", "").words() {
+    if farms.get(word) is some(id) { fields.push(id) }
+    if liveries.Livery.all.find_where(it => it.title == word) is some(mill) {
+      mills.push(MillId(mill))
+    }
+  }
+
+  (fields, mills)
+}
+
+// Keeps track of the growers as a reader would, from one sentence alone, and checks it against
+// what's known so far.
+fn follow(edit places: List<Place>, sentence: Str, farms: Map<Text, Size>, truth: Still) {
+  (fields, mills) = named_in(sentence, farms)
+  if sentence.contains("takes an offer") or sentence.contains("waiting list") {
+    was: Place = if sentence.contains("which leaves") { :held(mills[1]) } else { places[fields[0]] }
+    expect places[fields[0]] == was and (was is :held(_)) == sentence.contains("which leaves")
+    expect was == :applying or sentence.contains("waiting list")
+    places[fields[0]] = :held(mills[0])
+  } else if sentence.contains("displaces") {
+    expect places[fields[1]] == places[fields[0]]
+    places[fields[1]] = :applying
+  } else if sentence.contains("its place at") or sentence.contains("their places at") {
+    for id in fields {
+      expect places[id] == :held(mills[0])
+      places[id] = :applying
+    }
+  } else if sentence.contains("unplaced, and tr") {
+    for id in fields {
+      expect places[id] == :unplaced
+      places[id] = :applying
+    }
+  } else if sentence.contains("is unplaced") or sentence.contains("are unplaced") {
+    for id in fields {
+      expect places[id] == :applying
+      places[id] = :unplaced
+    }
+  } else if sentence.contains("favorite grain decided") {
+    :held(mill) = places[fields[0]] else panic("the winner has a place")
+    expect sentence.contains("grows {truth.setting.mills[mill].favorite.name}")
+  } else {
+    expect fields.is_empty()
+  }
+}
+
+fn places_in(world: World) -> List<Place> { world.market.standings().map(stills.place_of) }
+
+test "whatever is changed and whenever, the words alone lead from how it stood to how it settled" (
+  seed: u32,
+) {
+  set_time_limit(8m)
+  var rng = random.new(seed), world = World.new(1 + rng.below(1000), 0.5 + F32(rng.float()) * 1.7)
+  world.hurry()
+  var before = copy world
+  for _ in 0..1 + rng.below(5) {
+    stood = copy world
+    meddle(edit world, edit rng)
+    if stood.market.is_settled() and world.layout != stood.layout { before = stood }
+    for _ in 0..rng.below(3) * 8 {
+      if not world.market.is_settled() { world.step(0.25) }
+    }
+  }
+
+  if rng.chance(0.5) { world.hurry() } else { watch(edit world) }
+  story = world.story else return
+  farms = Map.of(List.filled_by(world.crops.size, id => Size(id)), id => (names.of_farm(id), id))
+  var places = places_in(before)
+  expect story.first().places == places and story.first().setting.layout == before.layout
+  for k, words in told(world) {
+    still = story.stills[k + 1]
+    for sentence in words.split_text(". ") { follow(edit places, sentence, farms, still) }
+    expect (words, places == still.places) == (words, true)
+    expect Set.of(named_in(words, farms).0) == Set.of(story.fields_of(k + 1))
+    for mill in 0..mill_count {
+      expect still.held_at(mill) <= still.setting.layout.mills()[mill].places
+    }
+  }
+
+  expect places == places_in(world) and story.last().setting.layout == world.layout
+}
