@@ -1,0 +1,69 @@
+import random
+import ./trials {
+  demolish, field_at, first_valley, heather, leaking_valley, meddle, poppy, resize, story_of, watch,
+}
+import ./world { World }
+
+fn chains_of(world: World) -> List<List<Link>> {
+  story = story_of(world)
+  List.filled_by(story.stills.size, number => leading_to(story, number))
+}
+
+fn links_through(world: World, pixels: [(F32, F32)]) -> List<Link> {
+  fields = pixels.map(((x, y)) => field_at(world, x, y))
+  List.filled_by(fields.size - 1, k => Link { from: fields[k], to: fields[k + 1] })
+}
+
+test "a chain of calls runs from each grower that leaves a place to the one that's called to it" {
+  var world = first_valley()
+  resize(edit world, poppy, 1)
+  world.hurry()
+  links = links_through(world, [(933, 410), (656, 368), (1046, 631), (908, 364)])
+  expect chains_of(world) == [[], [], [], links[..1], links[..2], links]
+}
+
+test "a chain of offers runs from each grower to the one that it displaces, and is kept to the end" {
+  var world = leaking_valley()
+  watch(edit world)
+  links = links_through(world, [(481, 481), (506, 454), (964, 564), (1046, 631)])
+  expect chains_of(world) == [[], [], links[..1], links[..2], links, links]
+}
+
+test "a grower that's called back to its own place makes no link" {
+  var world = first_valley()
+  for by in [-1, 1] { resize(edit world, poppy, by) }
+  world.hurry()
+  expect chains_of(world) == [[], [], []]
+}
+
+test "where many chains run at once, a step has only its own, which goes back to the change" {
+  var world = first_valley()
+  demolish(edit world, poppy)
+  watch(edit world)
+  story = story_of(world)
+  for number, chain in chains_of(world) {
+    if chain.first() is some(link) { expect story.fields_of(1).has(link.from) }
+    if number > 0 and story.steps[number - 1] is :offer_taken(from, _, some(to)) {
+      expect chain.last() == Link { from, to }
+    }
+  }
+}
+
+test "whatever is changed, each chain is unbroken, and ends at a grower that its step names" (
+  seed: u32,
+) {
+  set_time_limit(8m)
+  var rng = random.new(seed), world = World.new(1 + rng.below(1000), 1.8)
+  world.hurry()
+  for _ in 0..3 {
+    for _ in 0..rng.below(10) { world.step(0.25) }
+    meddle(edit world, edit rng)
+  }
+
+  world.hurry()
+  story = world.story else return
+  for number, chain in chains_of(world) {
+    for k in 1..chain.size { expect chain[k].from == chain[k - 1].to }
+    if chain.last() is some(link) { expect story.fields_of(number).has(link.to) }
+  }
+}
