@@ -10,7 +10,13 @@
 html, body { height: 100%; overflow: hidden; background: #1f3a2e; }
 
 /* With `hidden`, the browser would still scroll to a label that got the focus outside the window. */
-main { position: fixed; inset: 0; overflow: clip; color: var(--ink); user-select: none; }
+.page, main { overflow: clip; }
+.page { position: fixed; inset: 0; display: flex; color: var(--ink); user-select: none; }
+.page.tall { flex-direction: column; }
+
+/* The map and its bars fill the window, or all of it that the story leaves. */
+main { position: relative; flex: 1; container-type: size; }
+main.reading { flex: none; width: var(--width); height: var(--height); }
 .map, canvas { position: absolute; inset: 0; width: 100%; height: 100%; touch-action: none; }
 
 .paper { background: var(--paper); border-radius: 10px; box-shadow: 0 2px 10px #0007; pointer-events: auto; }
@@ -30,6 +36,9 @@ hgroup.paper p { margin: 0; font-size: 0.85rem; line-height: 1.3; color: inherit
 .tally li { min-width: 4.2rem; margin: 0; line-height: 1.3; }
 .tally b { display: block; font-size: 1.2rem; font-variant-numeric: tabular-nums; }
 .tally .moved { color: #a8321f; }
+.moved button { display: block; width: 100%; border-radius: 6px; background: #a8321f; box-shadow: 0 1px 2px #0008; color: var(--paper); font: inherit; text-align: center; cursor: pointer; }
+.moved button:is(:hover, [aria-expanded="true"]) { background: var(--ink); }
+.moved svg { display: inline; width: 0.85em; height: 0.85em; margin-right: 0.25em; vertical-align: -0.08em; }
 
 .hint { flex: 100%; margin: 0 0 -3px; font-size: 0.8rem; text-align: center; }
 .hint span { padding: 2px 10px; border-radius: 6px; background: #14241ddd; color: var(--paper); box-decoration-break: clone; }
@@ -58,7 +67,8 @@ hgroup.paper p { margin: 0; font-size: 0.85rem; line-height: 1.3; color: inherit
 /* A road that's being worked on shows through a label, and a stroke goes through it too. */
 .tool-road .label, .tool-shears .label { background: #2b2620b8; }
 main:not(.tool-look) .label { pointer-events: none; }
-main:not(.tool-look) canvas { cursor: crosshair; }
+main:not(.tool-look, .reading) canvas { cursor: crosshair; }
+.reading .label { opacity: 1; pointer-events: none; }
 
 /* The keyboard's cursor shows that the valley has the focus. */
 canvas:focus-visible { outline: none; }
@@ -104,6 +114,21 @@ aside p { margin: 4px 0 0; line-height: 1.35; }
 .choices .is-holding, .choices .is-asking { background: color-mix(in srgb, var(--livery) 35%, var(--paper)); }
 .choices .is-not_asked { opacity: 0.55; }
 
+.story { flex: 1; display: flex; flex-direction: column; gap: 6px; min-width: 0; min-height: 0; padding: 10px 10px 0; background: var(--paper); font-size: 0.85rem; }
+.story header { display: flex; flex-wrap: wrap; align-items: center; gap: 4px; }
+.story h2 { flex: 1; margin: 0; font-size: 1.1rem; white-space: nowrap; }
+.figures { display: flex; flex-wrap: wrap; justify-content: space-between; gap: 2px 10px; margin: 0; }
+.figures dt { font-size: 0.72rem; font-weight: normal; line-height: 1.3; }
+.figures dd { margin: 0; font-variant-numeric: tabular-nums; line-height: 1.3; white-space: nowrap; }
+.verdict { margin: 0; color: inherit; font-weight: 600; line-height: 1.3; }
+
+.steps { flex: 1; min-height: 0; overflow-y: auto; margin: 0 -10px; padding: 4px 6px; scroll-padding: 4px; border-top: 1px solid #0003; outline: none; list-style: none; }
+.steps li { display: grid; grid-template-columns: minmax(1.4em, auto) 1fr; gap: 6px; margin: 0; padding: 4px 6px; border-radius: 6px; line-height: 1.35; cursor: pointer; }
+.steps b { font-variant-numeric: tabular-nums; text-align: right; }
+.steps li:hover { background: #0001; }
+.steps li[aria-selected="true"] { background: var(--ink); color: var(--paper); }
+.steps:focus-visible li[aria-selected="true"] { box-shadow: 0 0 0 1px var(--paper), 0 0 0 3px #a8321f; }
+
 dialog { background: var(--paper); color: var(--ink); }
 .help { width: 36rem; font-size: 0.9rem; user-select: text; }
 .help h2 { outline: none; }
@@ -116,11 +141,14 @@ dialog { background: var(--paper); color: var(--ink); }
   aside { --bottom: 88px; }
 }
 
-@media (max-width: 700px) {
+@container (max-width: 700px) {
+  .wide-only { display: none; }
   main > header { flex-direction: column; align-items: stretch; gap: 4px; }
   h1 { font-size: 1rem; }
   hgroup.paper p { font-size: 0.75rem; }
-  .tally { justify-content: space-evenly; padding: 3px; }
+  .reading :is(hgroup.paper, .hint) { display: none; }
+  .tally { justify-content: space-evenly; align-items: center; padding: 3px; }
+  .moved button { padding: 5px 8px; white-space: nowrap; }
   .tally b { display: inline; font-size: inherit; }
   main > footer { inset-inline: 4px; gap: 6px 4px; }
   .buttons { gap: 0; padding: 3px; }

@@ -5,16 +5,19 @@ import graphics
 import widgets/dialog { ConfirmDialog }
 import widgets/shortcuts
 import widgets/tooltips { Tooltips }
+import ./camera
 import ./commands
 import ./draw/scene
 import ./draw/scenery { Scenery }
 import ./editor
+import ./reader
 import ./session
 import ./steering
 import ./views/bars { BottomBar, TopBar }
 import ./views/cards { Card }
 import ./views/help { Help }
 import ./views/labels { Labels }
+import ./views/story { StoryPanel }
 
 var screen: HTMLCanvasElement? = none
 var has_gpu: Bool? = none
@@ -53,22 +56,31 @@ task play {
 view Page() {
   var keys = shortcuts.Listener()
 
-  <main
-    class="light tool-{editor.hand.tool.name}"
+  <div
+    class="light page"
+    class.tall={camera.is_tall(session.window)}
     on.keydown={if @keys.press(event, commands.all) is some(order) { commands.run(order) }}
   >
-    <Landscape/>
-    if @has_gpu == false {
-      <p class="paper notice">"This page needs WebGPU."</p>
-    } else {
-      <TopBar/>
-      <BottomBar/>
-      if editor.selected is some(subject) { <Card subject={subject}/> }
-    }
+    <main
+      class="tool-{editor.hand.tool.name}"
+      class.reading={session.is_reading}
+      style.--width="{session.camera.window.x}px"
+      style.--height="{session.camera.window.y}px"
+    >
+      <Landscape/>
+      if @has_gpu == false {
+        <p class="paper notice">"This page needs WebGPU."</p>
+      } else {
+        <TopBar/>
+        <BottomBar/>
+        if editor.selected is some(subject) and not session.is_reading { <Card subject={subject}/> }
+      }
+    </main>
+    if reader.story is some(story) { <StoryPanel story={story}/> }
     if commands.shows_help { <Help on.close={commands.close_help()}/> }
     <ConfirmDialog/>
     <Tooltips/>
-  </main>
+  </div>
 }
 
 // A touch sends no click here, since that would land on any card that had opened under the finger.

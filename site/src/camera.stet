@@ -6,20 +6,37 @@ const most_zoom = 6.0
 
 // `window` is in CSS pixels, and `subject` is the size of the valley. Before `zoom` is applied, the
 // valley just fits between the page's bars.
-pub data Camera { window: Vec2, subject: Vec2, zoom: Placement = Placement {} }
+pub data Camera {
+  window: Vec2,
+  subject: Vec2,
+  zoom: Placement = Placement {},
+  is_by_story: Bool = false,
+}
 
-// The bars take more lines in a narrow window.
-fn clear_part(window: Vec2) -> Vec2 {
-  bars_height: F32 = if window.x > 700 { 140 } else { 200 }
+// The bars take more lines in a narrow window, unless the story is open and they're cut short.
+fn clear_part(window: Vec2, is_by_story: Bool = false) -> Vec2 {
+  bars_height: F32 = if window.x > 700 { 140 } else if is_by_story { 104 } else { 200 }
   vec2(max(window.x, 1), max(window.y - bars_height, window.y / 2 + 1))
 }
 
 // The shape of valley that best fills a window.
 pub fn best_aspect(window: Vec2) -> F32 { clear_part(window).x / clear_part(window).y }
 
-// How many pixels a unit of the valley takes.
+// The story goes under the map in a tall window, and beside it in a wide one.
+pub fn is_tall(window: Vec2) -> Bool { window.y > window.x }
+
+// The camera for the part of a window that the story leaves to the map.
+pub fn Camera.by_story(window: Vec2, subject: Vec2, zoom: Placement = Placement {}) -> Camera {
+  size = (window * 0.42).map(part => part.round()).min(vec2(370, 310))
+  taken = if is_tall(window) { vec2(0, size.y) } else { vec2(size.x, 0) }
+  Camera { window: window - taken, subject, zoom, is_by_story: true }
+}
+
+// How many pixels a unit of the valley takes. The outermost fields overhang its edge, and beside
+// the story there's room for all of each.
 fn Camera.scale(self) -> F32 {
-  room = clear_part(@window) / (@subject + 6)
+  margin: F32 = if @is_by_story { 11 } else { 6 }
+  room = clear_part(@window, is_by_story: @is_by_story) / (@subject + margin)
   min(room.x, room.y) * F32(@zoom.scale)
 }
 

@@ -1,3 +1,6 @@
+import random
+import ./valley { Valley }
+
 const whole = Camera { window: vec2(1000, 640), subject: vec2(194, 94) }
 
 test "at first the valley is centered, and fits between the bars" {
@@ -12,4 +15,12 @@ test "a zoom keeps what's under the pointer there, and no drag loses the valley"
   dragged = Camera { ..near, zoom: near.zoom_after(Motion { x: 0, y: 0, dx: 9999, dy: 9999 }) }
   expect dragged.view().top_left == whole.view().top_left
   expect dragged.zoom_after(Motion { x: 300, y: 300, scale: 0.01 }) == whole.zoom
+}
+
+test "beside the story, every field of any valley is wholly in sight" {
+  var rng = random.new(each(1..60))
+  window = each(vec2(1280, 800), vec2(390, 800))
+  land = Valley.new(best_aspect(window), edit rng)
+  camera = Camera.by_story(window, land.size)
+  expect land.fields.all(field => field.outline.all(corner => camera.shows(corner)))
 }

@@ -4,6 +4,7 @@ import router
 import widgets/dialog
 import widgets/shortcuts { Command }
 import ./editor
+import ./reader
 import ./session
 
 pub table Order | label: Str        | keys: Str     | icon: Drawing {
@@ -17,6 +18,9 @@ pub table Order | label: Str        | keys: Str     | icon: Drawing {
   speed_up      | "Triple speed"    | "f"           | icons.fast_forward
   hurry         | "Settle at once"  | "s"           | icons.skip_forward
   next_valley   | "New valley"      | "n"           | icons.dices
+  story         | "The story"       | "m"           | icons.book_open
+  back          | "Step back"       | "left"        | icons.chevron_left
+  next          | "Next step"       | "right"       | icons.chevron_right
   help          | "How it works"    | "?"           | icons.circle_question_mark
   close         | "Put things down" | "escape"      | icons.x
 }
@@ -32,7 +36,9 @@ pub fn is_possible(order: Order) -> Bool {
     :mill => session.world.layout.unbuilt() is not none
     :undo => editor.history.can_undo()
     :redo => editor.history.can_redo()
-    :hurry => session.world.season == :bargaining
+    :hurry => session.world.season == :bargaining and not session.is_reading
+    :story => reader.can_open()
+    :back | :next => session.is_reading
     else => true
   }
 }
@@ -51,6 +57,7 @@ pub fn is_on(order: Order) -> Bool? {
 }
 
 pub fn run(order: Order) {
+  if order is :look | :mill | :road | :shears | :undo | :redo | :next_valley { reader.close() }
   match order {
     :look => editor.choose(:look)
     :mill => editor.choose(:mill)
@@ -62,9 +69,24 @@ pub fn run(order: Order) {
     :speed_up => session.toggle_pace()
     :hurry => session.hurry()
     :next_valley => move_on()
+    :story | :close if session.is_reading => leave_story()
+    :story => open_story()
+    :back => reader.go_to(reader.number - 1)
+    :next => reader.go_to(reader.number + 1)
     :help => @shows_help = true
     :close => editor.choose(:look)
   }
+}
+
+// Any stroke that's under way is given up.
+fn open_story() {
+  editor.leave()
+  reader.open()
+}
+
+fn leave_story() {
+  reader.close()
+  Window.focus("moved")
 }
 
 pub fn close_help() { @shows_help = false }

@@ -77,11 +77,16 @@ pub fn turn_wheel(event: PointerEvent) {
 
 pub fn lift(event: PointerEvent) { let_go(@pointers.lift(event)) }
 
-pub fn take_hold(at: Vec2) { @hand.press(session.world.valley, session.world.layout, at) }
+// The past can't be edited, so while the story is open the hand takes hold of nothing.
+pub fn take_hold(at: Vec2) {
+  if session.is_reading { return move_hand(at) }
+  @hand.press(session.world.valley, session.world.layout, at)
+}
 
 pub fn move_hand(to: Vec2) { @hand.move(session.world.valley, session.world.layout, to) }
 
 pub fn let_go(is_tap: Bool) {
+  if session.is_reading { return }
   if is_tap and @hand.tool == :look { select(@hovered) }
   unbuilt = session.world.layout.unbuilt()
   change_to(@hand.release(session.world.valley, session.world.layout))

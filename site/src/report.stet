@@ -48,7 +48,9 @@ pub fn tally(world: World) -> Tally {
   }
 }
 
-pub fn kilometers(meters: Int, digits: Int = 2) -> Text { "{(F64(meters) / 1000).to_fixed(digits)} km" }
+pub fn kilometers(meters: Int, digits: Int = 2) -> Text {
+  "{(F64(meters) / 1000).to_fixed(digits)} km"
+}
 
 pub fn about_mill(world: World, mill: MillId) -> Text {
   favorite = world.market.mills[mill].favorite

@@ -7,8 +7,11 @@ import ./world { World }
 
 const fast_pace: F32 = 3
 
-var window = window_size()
+pub var window = window_size()
 var zoom = Placement {}
+
+// The story has a zoom of its own, so that the valley comes back as it was left.
+var story_zoom = Placement {}
 
 // Each valley is made from its number, so everyone begins in the same one.
 pub var valley_number = 1
@@ -16,7 +19,14 @@ pub var world = World.new(1, best_aspect(window_size()))
 pub var is_paused = false
 pub var is_fast = false
 
-pub live camera = Camera { window: @window, subject: @world.valley.size, zoom: @zoom }
+// Time stands still while the story is open.
+pub var is_reading = false
+
+pub live camera = if @is_reading {
+  Camera.by_story(@window, @world.valley.size, zoom: @story_zoom)
+} else {
+  Camera { window: @window, subject: @world.valley.size, zoom: @zoom }
+}
 
 fn window_size() -> Vec2 {
   (width, height) = Window.size()
@@ -26,21 +36,29 @@ fn window_size() -> Vec2 {
 task follow_window {
   loop {
     await Window.wait_for(["resize"])
-    (@window, @zoom) = (window_size(), Placement {})
+    (@window, @zoom, @story_zoom) = (window_size(), Placement {}, Placement {})
   }
 }
 
-pub fn move_camera(motion: Motion) { @zoom = @camera.zoom_after(motion) }
+pub fn move_camera(motion: Motion) {
+  after = @camera.zoom_after(motion)
+  if @is_reading { @story_zoom = after } else { @zoom = after }
+}
 
 pub fn center_on(at: Vec2) { move_camera(@camera.motion_to_center(at)) }
 
 pub fn pass_time(seconds: F32) {
+  if @is_reading { return }
   if @is_paused {
     @world.stand_still(seconds)
   } else {
     @world.step(if @is_fast { seconds * fast_pace } else { seconds })
   }
 }
+
+pub fn begin_reading() { (@is_reading, @story_zoom) = (true, Placement {}) }
+
+pub fn end_reading() { @is_reading = false }
 
 pub fn toggle_pause() { @is_paused = not @is_paused }
 

@@ -10,7 +10,7 @@ import ./tastes { MillId }
 import ./world { World }
 
 // `world` is made from the same seed as the page's.
-pub data Stage { tab: BrowserTab, world: World, window: Vec2 }
+pub data Stage { tab: BrowserTab, world: World, window: Vec2, is_reading: Bool = false }
 
 // The software GPU is slow, so it draws only when a test looks.
 pub fn Stage.open(width: Int = 960, height: Int = 640) -> Stage {
@@ -62,13 +62,14 @@ pub fn Stage.look_once_settled(edit self) {
   @look_when(world => world.season is :settled(seconds) and seconds > 1.5)
 }
 
-pub fn Stage.pixel_of(self, at: Vec2) -> Vec2 {
-  Camera { window: @window, subject: @world.valley.size }.to_window(at)
+fn Stage.camera(self) -> Camera {
+  if @is_reading { return Camera.by_story(@window, @world.valley.size) }
+  Camera { window: @window, subject: @world.valley.size }
 }
 
-pub fn Stage.place_of(self, pixel: Vec2) -> Vec2 {
-  Camera { window: @window, subject: @world.valley.size }.to_valley(pixel)
-}
+pub fn Stage.pixel_of(self, at: Vec2) -> Vec2 { @camera().to_window(at) }
+
+pub fn Stage.place_of(self, pixel: Vec2) -> Vec2 { @camera().to_valley(pixel) }
 
 pub fn Stage.color_at(self, at: Vec2) -> TestColor {
   pixel = @pixel_of(at)
@@ -195,3 +196,37 @@ pub fn Stage.furrow_depth(self, id: Size) -> F32 {
     List.filled_by(12, k => @color_at(middle + direction(F32(k) * 2.4) * (F32(k) * 0.06 + 0.2)).g)
   1 - F32(greens.min() else 0) / F32(greens.max() else 1)
 }
+
+// The first valley in a window of 1280 by 800, once Year 1 has settled.
+pub fn Stage.settled() -> Stage {
+  var stage = Stage.open(width: 1280, height: 800)
+  stage.settle()
+  stage
+}
+
+// Gives Poppy Mill one place more or fewer, by its card.
+pub fn Stage.resize_poppy(edit self, by: Int) {
+  @tab.click("Poppy Mill")
+  @tab.click(if by > 0 { "One place more" } else { "One place fewer" })
+  @mirror((edit plan) => if edit plan.sites[0] is some(site) { site.places += by })
+}
+
+pub fn Stage.open_story(edit self) {
+  @tab.click(css(".moved button"))
+  @is_reading = true
+}
+
+pub fn Stage.close_story(edit self) {
+  @tab.click("Close the story")
+  @is_reading = false
+}
+
+pub fn Stage.has_story_open(self) -> Bool { @tab.count(css(".story")) == 1 }
+
+// The number of the step that the story is at, which is 0 for "Before".
+pub fn Stage.step_number(self) -> Int {
+  number = @tab.texts(css(".steps [aria-selected=true] b")).join("")
+  if number.is_empty() { 0 } else { number.to_int() else panic("that's no number") }
+}
+
+pub fn Stage.turn_to(self, number: Int) { @tab.click(css("#step-{number}")) }

@@ -41,6 +41,8 @@ pub fn press(event: KeyEvent) {
     else => return
   }
 
+  // Otherwise an arrow would also turn to another step of the story.
+  event.stop_propagation()
   event.prevent_default()
 }
 

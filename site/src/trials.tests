@@ -54,7 +54,9 @@ pub fn resize(edit world: World, mill: MillId, by: Int) {
 }
 
 pub fn favor(edit world: World, mill: MillId, grain: Grain) {
-  change(edit world, (edit plan) => if edit plan.sites[mill] is some(site) { site.favorite = grain })
+  change(edit world, (edit plan) => if edit plan.sites[mill] is some(site) {
+    site.favorite = grain
+  })
 }
 
 pub fn demolish(edit world: World, mill: MillId) {
@@ -78,9 +80,8 @@ pub fn meddle(edit world: World, edit rng: Rng) {
   (mill, spot) = (MillId(rng.below(mill_count)), land.fields[rng.below(land.fields.size)])
   match (rng.below(9), plan.sites[mill]) {
     (0, _) => plan.cut(List.filled_by(12, _ => Size(rng.below(plan.is_road.size))))
-    (1, _) => plan.pave(
-      plan.plan_road(land, spot.gates[0], land.fields[rng.below(land.fields.size)].gates)
-    )
+    (1, _) =>
+      plan.pave(plan.plan_road(land, spot.gates[0], land.fields[rng.below(land.fields.size)].gates))
     (_, none) => {
       corner = plan.free_corner_near(land, mill, spot.house)
       plan.sites[mill] = Site { corner, places: 20, favorite: Grain.all[rng.below(3)] }

@@ -27,8 +27,8 @@ pub type Season = bargaining | settled(seconds: F32) | hauling | night(seconds: 
 
 // `darkness` runs from 0.0 by day to 1.0 by night. `leak` is the mill that's one place short this
 // year. A year `is_quiet` if it followed a night by itself, and the viewer has changed nothing in
-// it. `story` tells of this year's latest disturbance, from where the growers had settled before it,
-// and `change_began_year` is whether that disturbance is the one that began the year.
+// it. `story` tells of this year's latest disturbance, from where the growers had settled before
+// it, and `change_began_year` is whether that disturbance is the one that began the year.
 pub type World {
   pub readonly valley: Valley,
   pub readonly crops: List<Grain>,

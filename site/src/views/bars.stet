@@ -3,6 +3,7 @@ import icons { Icon }
 import ../commands { Order }
 import ../editor
 import ../hand { Tool }
+import ../reader
 import ../report
 import ../session
 import ../steering
@@ -16,12 +17,30 @@ pub view TopBar() {
       <p role="status">{report.headline(session.world)}</p>
     </hgroup>
     <ul class="paper tally">
-      if @tally.moved is some(moved) { <li class="moved"><b>{moved}</b>" moved"</li> }
+      if @tally.moved is some(moved) { <li class="moved"><Moved count={moved}/></li> }
       <li><b>{@tally.placed}</b>" placed"</li>
       <li><b>{@tally.applying}</b>" applying"</li>
       <li><b>{@tally.unplaced}</b>" unplaced"</li>
     </ul>
   </header>
+}
+
+// Once offers have settled, this figure opens the story.
+view Moved(count: Int) {
+  if reader.can_open() {
+    <button
+      id="moved"
+      class="plain"
+      aria-expanded={session.is_reading}
+      data-tip={if session.is_reading { "Close the story" } else { "Read the story" }}
+      data-tip-keys={Order.story.keys.upper_ascii()}
+      on.click={commands.run(:story)}
+    >
+      <b><Icon name={Order.story.icon}/>{count}</b>" moved"
+    </button>
+  } else {
+    <b>{count}</b>" moved"
+  }
 }
 
 pub view BottomBar() {

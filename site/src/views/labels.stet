@@ -12,6 +12,7 @@ pub view Labels() {
     <button
       class="plain label"
       aria-label="{liveries.of(mill).title} Mill"
+      disabled={session.is_reading}
       on.click={editor.select(:mill(mill))}
       on.keyup={if event.key == "Tab" { session.center_on(session.world.position_of(mill)) }}
       style.left="{at.x}px"

@@ -1,0 +1,35 @@
+// The open story, and the step that the viewer has turned to. Nothing here changes the world.
+import ./session
+import ./story { Story }
+import ./telling
+
+// Steps are numbered from 1, and 0 is "Before".
+pub var number: Size = 0
+
+pub live story: Story? = if session.is_reading { session.world.story } else { none }
+
+// What each step says, by its number.
+pub live lines: List<Text> = if @story is some(it) {
+  land = session.world.valley
+  ["Before"] + List.filled_by(it.steps.size, k => telling.words_for(it, land, k + 1))
+} else {
+  []
+}
+
+pub live is_at_end = @number == @lines.size - 1
+
+pub fn can_open() -> Bool {
+  session.world.story is not none and session.world.market.is_settled()
+}
+
+pub fn open() {
+  session.begin_reading()
+  @number = @lines.size - 1
+}
+
+pub fn close() { session.end_reading() }
+
+// There's nothing beyond either end.
+pub fn go_to(wanted: Int) {
+  if 0 <= wanted < @lines.size { @number = wanted }
+}

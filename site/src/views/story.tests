@@ -1,0 +1,205 @@
+import shading { vec2 }
+import test_tabs { css, wait }
+import ../stage { Stage }
+
+with test_tabs
+
+fn Stage.figures(self) -> List<Text> { @tab.texts(css(".figures dd, .verdict")) }
+
+// The name on the card of the field at this point of the window.
+fn Stage.name_at(self, x: F32, y: F32) -> Text {
+  @drag([@place_of(vec2(x, y))])
+  @tab.texts(css("aside h2")).join("")
+}
+
+test "once offers settle, moved opens a story that has the figures and the cards' names" {
+  set_time_limit(8m)
+  var stage = Stage.settled()
+  tab = stage.tab
+  tab.press("m")
+  expect not stage.has_story_open()
+  (ousted, rival) = (stage.name_at(1080, 230), stage.name_at(1151, 266))
+  stage.resize_poppy(-1)
+  tab.press("m")
+  expect stage.tally()[0] == "1 moved" and tab.count(css(".moved button")) == 0
+  expect not stage.has_story_open()
+
+  stage.run_until(world => world.market.is_settled())
+  stage.open_story()
+  expect stage.figures() == [
+    "169 → 168",
+    "151 → 150",
+    "129.44 km → 128.74 km",
+    "2 moved. 0 ended better off, and 2 worse off.",
+  ]
+
+  expect tab.texts(css(".steps li")) == [
+    "Before",
+    "1 Poppy Mill goes from 33 places to 32. {ousted} loses its place at Poppy Mill.",
+    "2 Mint Mill takes an offer from {ousted}, which had left Poppy Mill. {ousted}, at 4.71 km, displaces {rival}, at 4.77 km.",
+    "3 {rival} is unplaced, since its last choice, Mint Mill, has turned it away.",
+  ]
+
+  var visited: List<Int> = [stage.step_number()]
+  for button in ["Back", "Back", "Back", "Next"] {
+    tab.click(button)
+    visited.push(stage.step_number())
+  }
+
+  stage.turn_to(3)
+  expect visited == [3, 2, 1, 0, 1] and stage.step_number() == 3
+}
+
+test "a change that's undone during a pause has its story once offers settle, and moves nobody" {
+  set_time_limit(8m)
+  var stage = Stage.settled()
+  tab = stage.tab
+  tab.click("Pause")
+  stage.resize_poppy(-1)
+  tab.click("Undo")
+  tab.press("m")
+  expect not stage.has_story_open()
+  tab.click("Pause")
+  wait(5s)
+  stage.open_story()
+  expect tab.count(css(".steps li")) == 3
+  expect stage.figures() == [
+    "169 → 169",
+    "151 → 151",
+    "129.44 km → 129.44 km",
+    "Nobody moved. 0 ended better off, and 0 worse off.",
+  ]
+}
+
+test "while the story is open, no tool edits the map, and no card opens" {
+  set_time_limit(8m)
+  var stage = Stage.settled()
+  tab = stage.tab
+  tab.click("Draw roads")
+  stage.drag([stage.place_of(vec2(839, 471)), stage.place_of(vec2(770, 458))])
+  for tool in ["Look", "Build a mill", "Cut roads", "Draw roads"] {
+    tab.click(tool)
+    stage.open_story()
+    stage.drag([stage.world.position_of(0), vec2(0, 0), vec2(-30, 20)])
+    stage.drag([stage.world.position_of(1)])
+    stage.drag([stage.middle_of(stage.open_lane(true))])
+    for key in ["enter", "space", "left", "left", "left", "left", "space"] {
+      tab.press_in(css("canvas"), key)
+    }
+
+    expect stage.figures()[2..]
+      == ["129.44 km → 128.73 km", "Nobody moved. 2 ended better off, and 0 worse off."]
+    expect stage.step_number() == 1 and tab.count(css("aside")) == 0
+    tab.press("escape")
+    expect not stage.has_story_open() and tab.attribute(tool, "aria-pressed") == "true"
+    expect tab.count(css("aside")) == 0
+    stage.is_reading = false
+  }
+
+  tab.click("Undo")
+  expect tab.is_disabled("Undo")
+}
+
+test "a tool, undo, redo or a new valley closes the story first" {
+  set_time_limit(8m)
+  var stage = Stage.settled()
+  tab = stage.tab
+  tab.click("Poppy Mill")
+  tab.click("Pull it down")
+  for (button, mills) in [
+    ("Look", 5), ("Cut roads", 5), ("Undo", 6), ("Redo", 5), ("New valley", 5),
+  ] {
+    tab.press("s")
+    stage.open_story()
+    tab.click(button)
+    expect not stage.has_story_open() and tab.count(css(".label")) == mills
+  }
+
+  tab.click("Leave")
+  expect tab.count(css(".moved")) == 0
+}
+
+test "closing the story brings back the zoom, the card and the pause" {
+  set_time_limit(8m)
+  var stage = Stage.settled()
+  tab = stage.tab
+  stage.resize_poppy(1)
+  stage.settle()
+  tab.click("Pause")
+  tab.scroll_by(css("canvas"), 0, -300)
+  zoomed = tab.bounding_boxes(css(".label, aside"))
+  stage.open_story()
+  map = tab.bounding_box(css("canvas"))
+  expect tab.bounding_boxes(css(".label")).all(label => label.overlaps(map))
+  tab.scroll_by(css("canvas"), 0, -900)
+  stage.close_story()
+  expect tab.bounding_boxes(css(".label, aside")) == zoomed
+  expect tab.attribute("Pause", "aria-pressed") == "true" and tab.is_focused(css(".moved button"))
+
+  // The run of resizing goes on too, and so leaves nothing to undo.
+  tab.click("One place fewer")
+  expect tab.is_disabled("Undo")
+}
+
+test "in a window of any shape, the story is clear of the map, and the valley of the bars" {
+  set_time_limit(8m)
+  var stage = Stage.settled()
+  tab = stage.tab
+  stage.resize_poppy(1)
+  stage.settle()
+  stage.open_story()
+  for (width, height) in [
+    (1920, 1080), (1280, 800), (1000, 700), (768, 1024), (844, 390), (360, 640),
+  ] {
+    stage.resize(width, height)
+    (story, map) = (tab.bounding_box(css(".story")), tab.bounding_box(css("canvas")))
+    expect not story.overlaps(map)
+    expect (story.x + story.width, story.y + story.height) == (F64(width), F64(height))
+    expect not tab.overflows_horizontally(css(".story"))
+    expect_valley_in_sight(stage)
+    expect_step_in_sight(stage)
+  }
+}
+
+fn expect_valley_in_sight(stage: Stage) {
+  map = stage.tab.bounding_box(css("canvas"))
+  top = stage.tab.bounding_box(css("main > header"))
+  bottom = stage.tab.bounding_boxes(css(".buttons"))[0]
+  for field in stage.world.valley.fields {
+    for corner in field.outline {
+      at = stage.pixel_of(corner)
+      expect 0 <= F64(at.x) <= map.width and top.y + top.height <= F64(at.y) <= bottom.y
+    }
+  }
+}
+
+fn expect_step_in_sight(stage: Stage) {
+  list = stage.tab.bounding_box(css(".steps"))
+  step = stage.tab.bounding_box(css(".steps [aria-selected=true]"))
+  expect list.y <= step.y and step.y + step.height <= min(list.y + list.height, F64(stage.window.y))
+}
+
+test "in a window 390 pixels wide, keys alone open the story, go through it and close it" {
+  set_time_limit(8m)
+  var stage = Stage.open(width: 390, height: 800)
+  tab = stage.tab
+  for key in ["s", "tab", "tab", "enter"] { tab.press(key) }
+  while not tab.is_focused("One place fewer") { tab.press("tab") }
+  for key in ["enter", "s", "m"] { tab.press(key) }
+  stage.is_reading = true
+  expect stage.step_number() == 4
+  for (key, number) in [
+    ("left", 3), ("up", 2), ("home", 0), ("left", 0), ("right", 1), ("down", 2), ("right", 3),
+    ("end", 4), ("right", 4),
+  ] {
+    tab.press(key)
+    expect (key, stage.step_number()) == (key, number)
+    expect_valley_in_sight(stage)
+    expect_step_in_sight(stage)
+  }
+
+  tab.press("escape")
+  expect not stage.has_story_open()
+  tab.press("enter")
+  expect stage.has_story_open()
+}
