@@ -48,8 +48,12 @@ task play {
     session.pass_time(F32(min(now - last_frame, 250.0) / 1000))
     last_frame = now
     graphics.resize_to_display(canvas)
-    subjects = [editor.selected, editor.hovered].filter_map(subject => subject)
-    scene.draw(canvas, session.camera, land, session.world, editor.hand, subjects)
+    if reader.still is some(still) {
+      scene.draw_past(canvas, session.camera, land, session.world, still)
+    } else {
+      subjects = [editor.selected, editor.hovered].filter_map(subject => subject)
+      scene.draw(canvas, session.camera, land, session.world, editor.hand, subjects)
+    }
   }
 }
 

@@ -16,6 +16,7 @@ pub live lines: List<Text> = if @story is some(it) {
   []
 }
 
+pub live still = @story.map(it => it.stills[@number])
 pub live is_at_end = @number == @lines.size - 1
 
 pub fn can_open() -> Bool {

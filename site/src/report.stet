@@ -1,6 +1,7 @@
 // What the page says about the world, in words and figures.
 import ./growers { Grower }
 import ./liveries
+import ./story { Story }
 import ./tastes { MillId, mill_count }
 import ./world { World }
 
@@ -45,6 +46,17 @@ pub fn tally(world: World) -> Tally {
     applying: standings.count(standing => standing is :applying(_)),
     unplaced: standings.count(standing => standing == :unplaced),
     moved: world.moved_count(),
+  }
+}
+
+// The tally as it stood at a step of a story.
+pub fn tally_at(story: Story, number: Size) -> Tally {
+  still = story.stills[number]
+  Tally {
+    placed: still.places.count(place => place is :held(_)),
+    applying: still.places.count(place => place == :applying),
+    unplaced: still.places.count(place => place == :unplaced),
+    moved: still.moved_since(story.first()).size,
   }
 }
 

@@ -57,6 +57,13 @@ pub fn Stage.look_when(edit self, is_ready: fn(World) -> Bool) {
 
 pub fn Stage.look(edit self) { @look_when(_ => true) }
 
+// Has a frame of the story drawn, which takes none of the world's time.
+pub fn Stage.look_back(self) {
+  @tab.set_gpu_drawing(true)
+  wait(200ms)
+  @tab.set_gpu_drawing(false)
+}
+
 // Looks once offers have settled, and every field has had time to take its color.
 pub fn Stage.look_once_settled(edit self) {
   @look_when(world => world.season is :settled(seconds) and seconds > 1.5)

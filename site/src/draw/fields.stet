@@ -4,8 +4,8 @@ import graphics { RenderPass }
 import shading {
   Quad, Rgb, Rgba, Vec2, abs, floor, fract, noise, random, sin, smoothstep, srgb, vec2, vec4,
 }
-import ../growers { Standing }
 import ../liveries
+import ../stills { Place, Still, place_of }
 import ../tastes { Grain }
 import ../world { World }
 import ./ink { Ink, cream, outside_box, shadow_direction, shadow_of, soot }
@@ -19,6 +19,7 @@ const verge: F32 = 0.45
 
 // A new color spreads out from the house at this many units a second.
 const spreading_speed: F32 = 11
+const full_spread: F32 = 20
 
 // `color` reaches as far as `spread` from the house, and `old_color` is beyond that.
 data Plot {
@@ -35,17 +36,20 @@ data Plot {
   is_unplaced: Bool,
 }
 
-fn color_for(standing: Standing) -> Rgb {
-  match standing {
-    :applying(_) => straw
+// Each field has a shade of its own.
+fn color_for(id: Size, place: Place) -> Rgb {
+  color = match place {
+    :applying => straw
     :held(mill) => liveries.color_of(mill).mix(straw, 0.09) * 0.9
     :unplaced => ash
   }
+
+  color * (0.86 + random(id) * 0.2)
 }
 
 fn plot_of(world: World, id: Size) -> Plot {
   field = world.valley.fields[id]
-  (coat, shade) = (world.traces.coats[id], 0.86 + random(id) * 0.2)
+  coat = world.traces.coats[id]
   corners = List.filled_by(4, k => field.outline[(k + id) % 4])
   Plot {
     a: corners[0],
@@ -54,16 +58,32 @@ fn plot_of(world: World, id: Size) -> Plot {
     d: corners[3],
     house: field.house,
     grain: world.crops[id],
-    color: color_for(coat.now) * shade,
-    old_color: color_for(coat.before) * shade,
-    spread: min(coat.age * spreading_speed, 20),
+    color: color_for(id, place_of(coat.now)),
+    old_color: color_for(id, place_of(coat.before)),
+    spread: min(coat.age * spreading_speed, full_spread),
     mown: world.traces.mown[id],
     is_unplaced: coat.now == :unplaced,
   }
 }
 
 pub fn draw(edit pass: RenderPass, world: World, pen: Ink) {
-  plots = gpu.Buffer.of(List.filled_by(world.crops.size, id => plot_of(world, id)))
+  paint(edit pass, List.filled_by(world.crops.size, id => plot_of(world, id)), pen)
+}
+
+pub fn draw_still(edit pass: RenderPass, world: World, still: Still, pen: Ink) {
+  plots = List.filled_by(world.crops.size, id => Plot {
+    ..plot_of(world, id),
+    color: color_for(id, still.places[id]),
+    spread: full_spread,
+    mown: 0,
+    is_unplaced: still.places[id] == :unplaced,
+  })
+
+  paint(edit pass, plots, pen)
+}
+
+fn paint(edit pass: RenderPass, all: [Plot], pen: Ink) {
+  plots = gpu.Buffer.of(all)
   pass.draw_quads(
     plots,
     :alpha,

@@ -13,7 +13,11 @@ const lamplight = rgb(1, 0.6, 0.18)
 data Lamp { at: Vec2, radius: F32 }
 
 pub fn draw(edit pass: RenderPass, world: World, pen: Ink) {
-  darkness = world.darkness
+  draw_sky(edit pass, world.darkness, pen)
+  if world.darkness > 0 { draw_lamps(edit pass, world) }
+}
+
+pub fn draw_sky(edit pass: RenderPass, darkness: F32, pen: Ink) {
   sky = white
     .mix(sunset, smoothstep(0, 0.45, darkness))
     .mix(moonlight, smoothstep(0.3, 1, darkness))
@@ -22,8 +26,6 @@ pub fn draw(edit pass: RenderPass, world: World, pen: Ink) {
     cloud = smoothstep(0.58, 0.72, noise(at * 0.022) * 0.75 + noise(at * 0.09) * 0.25)
     (sky * white.mix(cloud_shade, cloud)).opaque()
   })
-
-  if darkness > 0 { draw_lamps(edit pass, world) }
 }
 
 fn draw_lamps(edit pass: RenderPass, world: World) {

@@ -5,6 +5,7 @@ import math { tau }
 import shading { Quad, Rgb, Rgba, Vec2, abs, direction, floor, fract, srgb, vec2 }
 import ../layout { Layout, Site }
 import ../liveries
+import ../stills { Still }
 import ../tastes { MillId }
 import ../world { World }
 import ./ink { Ink, cream, outside_box, shadow_direction, shadow_of, soot }
@@ -38,6 +39,16 @@ fn windmill(world: World, id: MillId, site: Site) -> Windmill {
 
 pub fn draw(edit pass: RenderPass, world: World, pen: Ink) {
   paint(edit pass, world.layout.built().map(((id, site)) => windmill(world, id, site)), 1, pen)
+}
+
+pub fn draw_still(edit pass: RenderPass, world: World, still: Still, pen: Ink) {
+  standing = still.setting.layout.built().map(((id, site)) => Windmill {
+    ..windmill(world, id, site),
+    held: F32(still.held_at(id)),
+    delivered: 0,
+  })
+
+  paint(edit pass, standing, 1, pen)
 }
 
 // Draws a ghost of each mill that a sketch would build or move.

@@ -2,8 +2,9 @@
 import gpu
 import graphics { RenderPass }
 import shading { Quad, Vec2, noise, srgb }
+import ../layout { Layout }
 import ../roadway
-import ../world { World }
+import ../valley { Valley }
 import ./ink { Ink, distance_to_line }
 
 const dust = srgb(0xf6ebcd)
@@ -14,9 +15,9 @@ const half_width: F32 = 0.42
 
 data Road { from: Vec2, to: Vec2 }
 
-pub fn draw(edit pass: RenderPass, world: World, pen: Ink) {
+pub fn draw(edit pass: RenderPass, land: Valley, plan: Layout, pen: Ink) {
   var roads = List<Road>(), bridges = List<Road>()
-  for stretch in roadway.stretches(world.valley, world.layout) {
+  for stretch in roadway.stretches(land, plan) {
     road = Road { from: stretch.from, to: stretch.to }
     roads.push(road)
     if stretch.bridge is not none { bridges.push(road) }

@@ -8,13 +8,21 @@ import ../report
 import ../session
 import ../steering
 
+const reading_words = "Time stands still, and the map shows the step that you're reading."
+
 pub view TopBar() {
-  live tally = report.tally(session.world)
+  live tally = if reader.story is some(story) {
+    report.tally_at(story, reader.number)
+  } else {
+    report.tally(session.world)
+  }
 
   <header>
     <hgroup class="paper">
       <h1>"Where the Harvest Goes " <small>"Year {session.world.year}"</small></h1>
-      <p role="status">{report.headline(session.world)}</p>
+      <p role="status">
+        {if session.is_reading { reading_words } else { report.headline(session.world) }}
+      </p>
     </hgroup>
     <ul class="paper tally">
       if @tally.moved is some(moved) { <li class="moved"><Moved count={moved}/></li> }

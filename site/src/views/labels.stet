@@ -2,28 +2,53 @@
 // sight.
 import shading { vec2 }
 import ../editor
+import ../layout { Site }
 import ../liveries
+import ../reader
 import ../session
-import ../tastes { Grain }
+import ../tastes { Grain, MillId }
 
 pub view Labels() {
-  for (mill, site) in session.world.layout.built() key mill {
-    at = session.camera.to_window(session.world.position_of(mill) + vec2(0, site.radius()))
-    <button
-      class="plain label"
-      aria-label="{liveries.of(mill).title} Mill"
-      disabled={session.is_reading}
-      on.click={editor.select(:mill(mill))}
-      on.keyup={if event.key == "Tab" { session.center_on(session.world.position_of(mill)) }}
-      style.left="{at.x}px"
-      style.top="{at.y}px"
-      style.--livery={liveries.of(mill).css}
-    >
-      <Swatch grain={site.favorite}/>
-      <span class="wide-only">"{liveries.of(mill).title} "</span>
-      <b>"{session.world.market.held_at(mill)}/{session.world.market.mills[mill].places}"</b>
-    </button>
+  if reader.still is some(still) {
+    for (mill, site) in still.setting.layout.built() key mill {
+      <Label
+        mill={mill}
+        site={site}
+        held={still.held_at(mill)}
+        places={still.setting.mills[mill].places}
+      />
+    }
+  } else {
+    for (mill, site) in session.world.layout.built() key mill {
+      market = session.world.market
+      <Label
+        mill={mill}
+        site={site}
+        held={market.held_at(mill)}
+        places={market.mills[mill].places}
+      />
+    }
   }
+}
+
+view Label(mill: MillId, site: Site, held: Int, places: Int) {
+  live door = session.world.valley.network.corners[site.corner]
+  live at = session.camera.to_window(@door + vec2(0, site.radius()))
+
+  <button
+    class="plain label"
+    aria-label="{liveries.of(mill).title} Mill"
+    disabled={session.is_reading}
+    on.click={editor.select(:mill(mill))}
+    on.keyup={if event.key == "Tab" { session.center_on(@door) }}
+    style.left="{@at.x}px"
+    style.top="{@at.y}px"
+    style.--livery={liveries.of(mill).css}
+  >
+    <Swatch grain={site.favorite}/>
+    <span class="wide-only">"{liveries.of(mill).title} "</span>
+    <b>"{held}/{places}"</b>
+  </button>
 }
 
 // A patch of the pattern that this grain makes in a field.

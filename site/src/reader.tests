@@ -1,0 +1,126 @@
+import shading { vec2 }
+import test_tabs { css, wait }
+import ./stage { Stage, is_cream, livery_of }
+import ./trials { cornflower, draw_shortcut, poppy }
+import ./subjects
+
+with test_tabs
+
+fn Stage.counts(self) -> List<Text> { @tab.texts(css(".label b")) }
+
+// The mills whose colors a field has beside its house. Beads or a mill may hide some of it.
+fn Stage.liveries_in(self, id: Size) -> List<Int> {
+  house = @world.valley.fields[id].house
+  [vec2(1.3, 0), vec2(-1.3, 0), vec2(0, 1.1)].filter_map(by => livery_of(@color_at(house + by)))
+}
+
+test "at each step the labels, the tally and the fields are as they then stood" {
+  set_time_limit(8m)
+  var stage = Stage.settled()
+  stage.resize_poppy(1)
+  stage.settle()
+  stage.open_story()
+  first = trials.field_at(stage.world, 933, 410)
+  for (number, counts, tally, mill) in [
+    (0, ["33/33", "29/29"], ["0 moved", "169 placed", "0 applying", "2 unplaced"], cornflower),
+    (1, ["33/34", "29/29"], ["0 moved", "169 placed", "0 applying", "2 unplaced"], cornflower),
+    (2, ["34/34", "28/29"], ["1 moved", "169 placed", "0 applying", "2 unplaced"], poppy),
+    (5, ["34/34", "29/29"], ["4 moved", "170 placed", "0 applying", "1 unplaced"], poppy),
+  ] {
+    stage.turn_to(number)
+    stage.look_back()
+    expect stage.counts()[..2] == counts.map(it => Text(it))
+      and stage.tally() == tally.map(it => Text(it))
+    expect stage.liveries_in(first).count(it => it == mill) >= 2
+  }
+}
+
+test "a mill that was pulled down stands among its fields at Before, and is gone from step 1" {
+  set_time_limit(8m)
+  var stage = Stage.settled()
+  before = copy stage.world
+  stage.tab.click("Poppy Mill")
+  stage.tab.click("Pull it down")
+  stage.settle()
+  stage.open_story()
+  expect stage.tally() == ["44 moved", "136 placed", "0 applying", "35 unplaced"]
+  territory = subjects.Subject.mill(poppy).fields(before.market)
+  in_the_open = territory.filter(id => stage.is_clear_of_mills(before.valley.fields[id].house))
+  expect territory.size == 33 and in_the_open.size > 28
+  for number in [0, 1, stage.step_number()] {
+    stage.turn_to(number)
+    stage.look_back()
+    expect stage.tab.count(css(".label")) == 5 + Int(number == 0)
+    expect (livery_of(stage.place_color(poppy, 16)) == poppy) == (number == 0)
+    for id in in_the_open { expect stage.liveries_in(id).has(poppy) == (number == 0) }
+  }
+}
+
+test "a new road isn't on the map at Before, which is by day though the story is opened at night" {
+  set_time_limit(8m)
+  var stage = Stage.settled()
+  before = copy stage.world.layout
+  stage.tab.click("Draw roads")
+  stage.drag([stage.place_of(vec2(839, 471)), stage.place_of(vec2(770, 458))])
+  draw_shortcut(edit stage.world)
+  lanes = List.filled_by(before.is_road.size, lane => Size(lane))
+  laid = lanes.filter(lane => stage.world.layout.is_road[lane] != before.is_road[lane])
+  stage.run_until(world => world.darkness == 1)
+  stage.open_story()
+  expect not laid.is_empty()
+  for number in [1, 0] {
+    stage.turn_to(number)
+    stage.look_back()
+    for lane in laid {
+      expect is_cream(stage.color_at(stage.middle_of(lane))) == (number == 1)
+    }
+  }
+}
+
+// How many of the loaded carts on the open road are drawn where the test's own world has them, and
+// how many there are.
+fn Stage.carts_seen(self) -> (Int, Int) {
+  rolling = @world.haul.carts.filter(cart => cart.is_out())
+  in_the_clear = rolling.filter(cart => {
+    is_alone = rolling.count(other => (other.position() - cart.position()).length() < 4) == 1
+    is_alone
+      and not cart.has_delivered()
+      and cart.distance() > 7
+      and @is_clear_of_mills(cart.position())
+  })
+
+  seen = in_the_clear.count(
+    cart => livery_of(@color_at(cart.position() - cart.heading() * 0.3)) == Int(cart.mill)
+  )
+
+  (seen, in_the_clear.size)
+}
+
+test "two minutes of reading in the middle of a haul leave the year and each cart where they were" {
+  set_time_limit(8m)
+  var stage = Stage.open(width: 1280, height: 800)
+  tab = stage.tab
+  stage.run_until(world => world.year == 2)
+  stage.run_until(world => world.haul.delivered_to(poppy) > 15)
+  stage.open_story()
+  expect tab.texts(css(".figures dd, .verdict")) == [
+    "169 → 168",
+    "152 → 151",
+    "126.75 km → 122.91 km",
+    "4 moved. 0 ended better off, and 4 worse off.",
+  ]
+
+  stage.turn_to(1)
+  stage.look_back()
+  expect stage.counts()[cornflower] == "28/28" and stage.carts_seen().0 == 0
+  wait(2m)
+  stage.close_story()
+  stage.look()
+  (seen, rolling) = stage.carts_seen()
+  expect seen == rolling >= 3 and tab.texts(css("h1 small")) == ["Year 2"]
+
+  stage.run_until(world => world.year == 3)
+  tab.press("m")
+  expect tab.texts(css("h1 small")) == ["Year 3"] and tab.count(css(".moved")) == 0
+  expect not stage.has_story_open()
+}
