@@ -48,8 +48,8 @@ task play {
     session.pass_time(F32(min(now - last_frame, 250.0) / 1000))
     last_frame = now
     graphics.resize_to_display(canvas)
-    if reader.still is some(still) {
-      scene.draw_past(canvas, session.camera, land, session.world, still)
+    if reader.still is some(still) and reader.spotlight is some(spotlight) {
+      scene.draw_past(canvas, session.camera, land, session.world, still, spotlight)
     } else {
       subjects = [editor.selected, editor.hovered].filter_map(subject => subject)
       scene.draw(canvas, session.camera, land, session.world, editor.hand, subjects)

@@ -4,6 +4,7 @@ import extra/gestures { Pointers }
 import extra/undo { History }
 import ./hand { Hand, Tool }
 import ./layout { Layout, Places }
+import ./reader
 import ./session
 import ./subjects { Subject, subject_at }
 import ./tastes { Grain, MillId }
@@ -86,7 +87,11 @@ pub fn take_hold(at: Vec2) {
 pub fn move_hand(to: Vec2) { @hand.move(session.world.valley, session.world.layout, to) }
 
 pub fn let_go(is_tap: Bool) {
-  if session.is_reading { return }
+  if session.is_reading {
+    if is_tap and @hand.at is some(at) { reader.click(at) }
+    return
+  }
+
   if is_tap and @hand.tool == :look { select(@hovered) }
   unbuilt = session.world.layout.unbuilt()
   change_to(@hand.release(session.world.valley, session.world.layout))

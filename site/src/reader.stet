@@ -1,5 +1,7 @@
 // The open story, and the step that the viewer has turned to. Nothing here changes the world.
+import shading { Vec2 }
 import ./session
+import ./spotlight { Spotlight }
 import ./story { Story }
 import ./telling
 
@@ -17,6 +19,7 @@ pub live lines: List<Text> = if @story is some(it) {
 }
 
 pub live still = @story.map(it => it.stills[@number])
+pub live spotlight = @story.map(it => Spotlight.new(it, session.world.valley, @number))
 pub live is_at_end = @number == @lines.size - 1
 
 pub fn can_open() -> Bool {
@@ -33,4 +36,12 @@ pub fn close() { session.end_reading() }
 // There's nothing beyond either end.
 pub fn go_to(wanted: Int) {
   if 0 <= wanted < @lines.size { @number = wanted }
+}
+
+// A click on a marked field goes to the first step that names it.
+pub fn click(at: Vec2) {
+  field = session.world.valley.field_at(at) else return
+  if @story is some(it) and @spotlight is some(light) and light.marks(field) {
+    go_to(it.first_to_name(field) else panic("a step names each marked field"))
+  }
 }

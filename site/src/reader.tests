@@ -1,8 +1,11 @@
 import shading { vec2 }
-import test_tabs { css, wait }
+import test_tabs { TestColor, css, wait }
+import ./draw/letters { arc }
+import ./patchwork { center_of }
 import ./stage { Stage, is_cream, livery_of }
-import ./trials { cornflower, draw_shortcut, poppy }
+import ./trials { cornflower, draw_shortcut, field_at, marigold, poppy }
 import ./subjects
+import ./tastes
 
 with test_tabs
 
@@ -20,7 +23,7 @@ test "at each step the labels, the tally and the fields are as they then stood" 
   stage.resize_poppy(1)
   stage.settle()
   stage.open_story()
-  first = trials.field_at(stage.world, 933, 410)
+  first = field_at(stage.world, 933, 410)
   for (number, counts, tally, mill) in [
     (0, ["33/33", "29/29"], ["0 moved", "169 placed", "0 applying", "2 unplaced"], cornflower),
     (1, ["33/34", "29/29"], ["0 moved", "169 placed", "0 applying", "2 unplaced"], cornflower),
@@ -123,4 +126,73 @@ test "two minutes of reading in the middle of a haul leave the year and each car
   tab.press("m")
   expect tab.texts(css("h1 small")) == ["Year 3"] and tab.count(css(".moved")) == 0
   expect not stage.has_story_open()
+}
+
+// The marks are drawn over the clouds' shadows, so they alone are exactly these colors.
+const white = TestColor { r: 255, g: 255, b: 255, a: 255 }
+const yellow = TestColor { r: 255, g: 242, b: 0, a: 255 }
+const bead = TestColor { r: 255, g: 246, b: 223, a: 255 }
+
+// Beads may hide a corner or two of a border.
+fn Stage.border_of(self, id: Size) -> TestColor? {
+  outline = @world.valley.fields[id].outline
+  colors = outline.map(corner => @color_at(corner.mix(center_of(outline), 0.28)))
+  colors.first_where(color => color == white or color == yellow)
+}
+
+fn Stage.is_ringed(self, mill: tastes.MillId) -> Bool {
+  site = @world.layout.sites[mill] else panic("it isn't built")
+  @color_at(@world.position_of(mill) - vec2(0, site.radius() + 0.9)) == yellow
+}
+
+fn Stage.has_beads(self, from: Size, to: Size) -> Bool {
+  (start, end) = (@world.valley.fields[from].house, @world.valley.fields[to].house)
+  List.filled_by(24, k => arc(start, end, 0.5 + F32(k) / 100)).count(at => @color_at(at) == bead)
+    > 6
+}
+
+test "moved fields are marked, a step's own stand out, and its chain's beads don't fade" {
+  set_time_limit(8m)
+  var stage = Stage.settled()
+  stage.resize_poppy(1)
+  stage.settle()
+  stage.open_story()
+  moved = [(933, 410), (656, 368), (1046, 631), (908, 364)].map(
+    ((x, y)) => field_at(stage.world, F32(x), F32(y))
+  )
+  stage.look_back()
+  expect moved.map(id => stage.border_of(id)) == [white, white, white, yellow]
+  expect stage.border_of(0) is none and stage.has_beads(moved[2], moved[3])
+
+  stage.turn_to(4)
+  wait(20s)
+  stage.look_back()
+  expect moved.map(id => stage.border_of(id)) == [white, white, yellow, white]
+  expect stage.is_ringed(marigold) and not stage.is_ringed(poppy)
+  expect List.filled_by(3, k => stage.has_beads(moved[k], moved[k + 1])) == [true, true, false]
+
+  stage.turn_to(0)
+  stage.look_back()
+  expect moved.all(id => stage.border_of(id) == white) and not stage.has_beads(moved[0], moved[1])
+}
+
+test "a click on a marked field goes to the first step that names it, by mouse or by keys" {
+  set_time_limit(8m)
+  var stage = Stage.settled()
+  tab = stage.tab
+  stage.resize_poppy(1)
+  stage.settle()
+  tab.click("Cut roads")
+  stage.open_story()
+  houses = stage.world.valley.fields.map(field => field.house)
+  stage.drag([houses[field_at(stage.world, 1046, 631)]])
+  expect stage.step_number() == 4
+  stage.drag([houses[0]])
+  stage.drag([houses[0], houses[field_at(stage.world, 933, 410)]])
+  expect stage.step_number() == 4
+
+  // The cursor begins in the middle of the valley, and the field that Cornflower took is just
+  // above.
+  for key in ["up", "up", "right", "enter"] { tab.press_in(css("canvas"), key) }
+  expect stage.step_number() == 3
 }

@@ -1,17 +1,25 @@
-// Marks for the viewer, over the world: what a stroke is about to do, and where a subject's grain
-// goes.
+// Marks for the viewer, over the world: what a stroke is about to do, where a subject's grain goes,
+// and what a step of the story is about.
 import gpu
 import graphics { RenderPass }
-import shading { Quad, Rgb, Vec2, srgb, white }
+import math { tau }
+import shading { Quad, Rgb, Vec2, direction, srgb, white }
 import ../hand { Hand }
+import ../layout { Layout }
 import ../liveries
 import ../patchwork { center_of }
+import ../spotlight { Spotlight }
 import ../subjects { Subject }
+import ../valley { Valley }
 import ../world { World }
 import ./ink { Ink, distance_to_line, soot }
 import ./mills
 
 const warning_red = srgb(0xff2e1f)
+const limelight = srgb(0xfff200)
+
+// A story's borders are this far inside their fields, so that they hide no road.
+const border_inset: F32 = 0.28
 
 // A line, or a dot if its ends meet.
 data Mark { from: Vec2, to: Vec2, radius: F32, color: Rgb }
@@ -38,9 +46,7 @@ pub fn draw_sketch(edit pass: RenderPass, world: World, viewer: Hand, pen: Ink) 
 pub fn draw_routes(edit pass: RenderPass, world: World, subject: Subject, pen: Ink) {
   var marks = List<Mark>()
   if subject is :field(id) {
-    outline = world.valley.fields[id].outline
-    inner = outline.map(corner => corner.mix(center_of(outline), 0.16))
-    add_path(edit marks, inner + [inner[0]], 0.14, white)
+    add_path(edit marks, border_of(world.valley, id, 0.16), 0.14, white)
   }
 
   for id in subject.fields(world.market) {
@@ -51,6 +57,36 @@ pub fn draw_routes(edit pass: RenderPass, world: World, subject: Subject, pen: I
   }
 
   draw_marks(edit pass, marks, pen)
+}
+
+// A moved field has a thin white border. A step's own fields and mills have thick yellow ones.
+pub fn draw_spotlight(
+  edit pass: RenderPass,
+  land: Valley,
+  plan: Layout,
+  spotlight: Spotlight,
+  pen: Ink,
+) {
+  var marks = List<Mark>()
+  for id in spotlight.moved { add_path(edit marks, border_of(land, id, border_inset), 0.24, white) }
+  for id in spotlight.fields {
+    add_path(edit marks, border_of(land, id, border_inset), 0.42, limelight)
+  }
+
+  for (mill, site) in plan.built() {
+    if not spotlight.mills.has(mill) { continue }
+    ring = List.filled_by(33, k => direction(F32(k) / 32 * tau) * (site.radius() + 0.9))
+    add_path(edit marks, ring.map(at => land.network.corners[site.corner] + at), 0.42, limelight)
+  }
+
+  draw_marks(edit pass, marks, pen)
+}
+
+// A closed path round a field, this part of the way in from its edge.
+fn border_of(land: Valley, id: Size, inset: F32) -> List<Vec2> {
+  outline = land.fields[id].outline
+  inner = outline.map(corner => corner.mix(center_of(outline), inset))
+  inner + [inner[0]]
 }
 
 fn add_path(edit marks: List<Mark>, points: [Vec2], radius: F32, color: Rgb) {

@@ -2,6 +2,7 @@
 import gpu
 import graphics { RenderPass }
 import shading { Quad, Rgb, Rgba, Vec2, abs, fract, saturate, smoothstep, transparent, vec2 }
+import ../chains { Link }
 import ../liveries
 import ../post { Letter, refusal_seconds }
 import ../traces { Thread, thread_seconds }
@@ -40,6 +41,20 @@ pub fn draw(edit pass: RenderPass, world: World, pen: Ink) {
     tokens.push(Token { shape: :cross, at, size: 1, color: liveries.color_of(slip.mill) })
   }
 
+  paint(edit pass, tokens, pen)
+}
+
+// A story's beads are held as they are once a thread has reached its end, so they never fade.
+pub fn draw_chain(edit pass: RenderPass, world: World, chain: [Link], pen: Ink) {
+  var tokens = List<Token>()
+  for link in chain {
+    add_thread(edit tokens, world, Thread { from: link.from, to: link.to, age: 1 })
+  }
+
+  paint(edit pass, tokens, pen)
+}
+
+fn paint(edit pass: RenderPass, tokens: [Token], pen: Ink) {
   pass.draw_quads(
     gpu.Buffer.of(tokens.filter(token => token.size > 0.01)),
     :premultiplied,

@@ -4,6 +4,7 @@ import graphics { Frame, RenderPass }
 import shading { black }
 import ../camera { Camera }
 import ../hand { Hand }
+import ../spotlight { Spotlight }
 import ../stills { Still }
 import ../subjects { Subject }
 import ../world { World }
@@ -47,6 +48,7 @@ pub fn draw_past(
   land: Scenery,
   world: World,
   still: Still,
+  spotlight: Spotlight,
 ) {
   render(canvas, camera, world.time, (edit pass, pen) => {
     land.draw_ground(edit pass, pen)
@@ -56,6 +58,8 @@ pub fn draw_past(
     roads.draw(edit pass, world.valley, still.setting.layout, pen)
     mills.draw_still(edit pass, world, still, pen)
     light.draw_sky(edit pass, 0, pen)
+    guides.draw_spotlight(edit pass, world.valley, still.setting.layout, spotlight, pen)
+    letters.draw_chain(edit pass, world, spotlight.chain, pen)
   })
 }
 

@@ -55,7 +55,15 @@ pub view BottomBar() {
   <footer>
     <p class="hint">
       <span>
-        {if steering.is_on { keys_hint } else { hint_for(editor.hand.tool) }}
+        {
+          if session.is_reading {
+            story_hint
+          } else if steering.is_on {
+            keys_hint
+          } else {
+            hint_for(editor.hand.tool)
+          }
+        }
       </span>
     </p>
     <div class="paper buttons" role="group" aria-label="Tools">
@@ -72,6 +80,8 @@ pub view BottomBar() {
 
 pub const keys_hint =
   "Arrows move the cursor, and + and - zoom. Enter clicks. Space starts a drag, and ends it."
+
+const story_hint = "Fields with a white border moved. Click one to find it in the story."
 
 table hint_for(tool: Tool) -> Str {
   :look   => "Click a mill to resize it, or drag it somewhere else. Click a field to hear its story."
