@@ -117,6 +117,9 @@ aside p { margin: 4px 0 0; line-height: 1.35; }
 .story { flex: 1; display: flex; flex-direction: column; gap: 6px; min-width: 0; min-height: 0; padding: 10px 10px 0; background: var(--paper); font-size: 0.85rem; }
 .story header { display: flex; flex-wrap: wrap; align-items: center; gap: 4px; }
 .story h2 { flex: 1; margin: 0; font-size: 1.1rem; white-space: nowrap; }
+.story header button { gap: 3px; }
+.story header button:not(.icon) { padding-inline: 7px; }
+.story [aria-pressed="true"] { background: var(--ink); color: var(--paper); }
 .figures { display: flex; flex-wrap: wrap; justify-content: space-between; gap: 2px 10px; margin: 0; }
 .figures dt { font-size: 0.72rem; font-weight: normal; line-height: 1.3; }
 .figures dd { margin: 0; font-variant-numeric: tabular-nums; line-height: 1.3; white-space: nowrap; }

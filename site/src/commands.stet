@@ -21,6 +21,7 @@ pub table Order | label: Str        | keys: Str     | icon: Drawing {
   story         | "The story"       | "m"           | icons.book_open
   back          | "Step back"       | "left"        | icons.chevron_left
   next          | "Next step"       | "right"       | icons.chevron_right
+  replay        | "Replay"          | "r"           | icons.play
   help          | "How it works"    | "?"           | icons.circle_question_mark
   close         | "Put things down" | "escape"      | icons.x
 }
@@ -38,7 +39,7 @@ pub fn is_possible(order: Order) -> Bool {
     :redo => editor.history.can_redo()
     :hurry => session.world.season == :bargaining and not session.is_reading
     :story => reader.can_open()
-    :back | :next => session.is_reading
+    :back | :next | :replay => session.is_reading
     else => true
   }
 }
@@ -73,6 +74,7 @@ pub fn run(order: Order) {
     :story => open_story()
     :back => reader.go_to(reader.number - 1)
     :next => reader.go_to(reader.number + 1)
+    :replay => reader.toggle_replay()
     :help => @shows_help = true
     :close => editor.choose(:look)
   }

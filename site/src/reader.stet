@@ -31,10 +31,14 @@ pub fn open() {
   @number = @lines.size - 1
 }
 
-pub fn close() { session.end_reading() }
+pub fn close() {
+  replay.stop()
+  session.end_reading()
+}
 
-// There's nothing beyond either end.
+// This stops a replay. There's nothing beyond either end.
 pub fn go_to(wanted: Int) {
+  replay.stop()
   if 0 <= wanted < @lines.size { @number = wanted }
 }
 
@@ -43,5 +47,22 @@ pub fn click(at: Vec2) {
   field = session.world.valley.field_at(at) else return
   if @story is some(it) and @spotlight is some(light) and light.marks(field) {
     go_to(it.first_to_name(field) else panic("a step names each marked field"))
+  }
+}
+
+pub live is_replaying = replay.running
+
+pub fn toggle_replay() {
+  if replay.running { replay.stop() } else { replay() }
+}
+
+// Each step stays for a glance at the map, and then for as long as its words take to read.
+action replay() {
+  skip if running
+
+  if @is_at_end { @number = 0 }
+  while not @is_at_end {
+    await sleep(1s + 200ms * @lines[@number].words().list().size)
+    @number += 1
   }
 }

@@ -68,7 +68,10 @@ pub fn draw_spotlight(
   pen: Ink,
 ) {
   var marks = List<Mark>()
-  for id in spotlight.moved { add_path(edit marks, border_of(land, id, border_inset), 0.24, white) }
+  for id in spotlight.moved {
+    add_path(edit marks, border_of(land, id, border_inset), 0.24, white)
+  }
+
   for id in spotlight.fields {
     add_path(edit marks, border_of(land, id, border_inset), 0.42, limelight)
   }

@@ -18,6 +18,9 @@ pub view StoryPanel(story: Story) {
       <button class="small" aria-disabled={reader.is_at_end} on.click={commands.run(:next)}>
         "Next"<Icon name={icons.chevron_right}/>
       </button>
+      <button class="small" aria-pressed={reader.is_replaying} on.click={commands.run(:replay)}>
+        <Icon name={if reader.is_replaying { icons.square } else { icons.play }}/>"Replay"
+      </button>
       <button class="ghost icon small" aria-label="Close the story" on.click={commands.run(:close)}>
         <Icon name={icons.x}/>
       </button>

@@ -203,3 +203,57 @@ test "in a window 390 pixels wide, keys alone open the story, go through it and 
   tab.press("enter")
   expect stage.has_story_open()
 }
+
+test "Replay goes from Before to the end of a long story, slowly, and the list follows it" {
+  set_time_limit(8m)
+  var stage = Stage.settled()
+  tab = stage.tab
+  tab.click("Poppy Mill")
+  tab.click("Pull it down")
+  stage.settle()
+  stage.open_story()
+  expect stage.figures() == [
+    "169 → 136",
+    "151 → 119",
+    "129.44 km → 103.42 km",
+    "44 moved. 0 ended better off, and 44 worse off.",
+  ]
+
+  last = stage.step_number()
+  expect last > 40
+  expect_step_in_sight(stage)
+  tab.set_frame_rate(1)
+  tab.click("Replay")
+  var number = stage.step_number()
+  expect number == 0
+
+  // Only "Before" is gone in less than three seconds.
+  wait(1s)
+  while number < last {
+    wait(3s)
+    expect stage.step_number() - number <= 1 and tab.count(css(".story")) == 1
+    number = stage.step_number()
+    expect_step_in_sight(stage)
+    expect tab.attribute("Replay", "aria-pressed") == "{number < last}"
+  }
+
+  tab.click("Undo")
+  expect not stage.has_story_open() and tab.is_visible("Poppy Mill")
+}
+
+test "a replay stops at its button, at a turn to another step, or when the story closes" {
+  set_time_limit(8m)
+  var stage = Stage.settled()
+  tab = stage.tab
+  stage.resize_poppy(1)
+  stage.settle()
+  stage.open_story()
+  for (keys, number) in [("r", 2), ("left", 1), ("escape m", 5)] {
+    stage.turn_to(1)
+    tab.press("r")
+    wait(5s)
+    for key in keys.words() { tab.press(key) }
+    wait(10s)
+    expect stage.step_number() == number and tab.attribute("Replay", "aria-pressed") == "false"
+  }
+}
