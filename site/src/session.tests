@@ -113,6 +113,7 @@ test "the help opens and closes, and a valley that has been changed isn't left w
   tab.click("How it works")
   expect tab.has_text(css("dialog"), "deferred acceptance")
   expect tab.has_text(css("dialog"), "A load that's in is never taken back.")
+  expect tab.has_text(css("dialog"), "press moved, or M, to read the story")
   tab.click("Back to the valley")
   expect tab.count(css("dialog")) == 0
 

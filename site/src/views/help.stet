@@ -38,6 +38,17 @@ pub view Help(on.close) {
       "once with your change, the same crops and any leak. Undo and redo never turn the year back."
     </p>
     <p>
+      "Once offers settle after a change or a leak, press " <b>"moved"</b> ", or M, to read "
+      <b>"the story"</b>
+      ": who moved, why, and whether it helped. The map shows each step as it then "
+      "stood. Fields that moved have a white border, and a click on one finds it in the story. The "
+      "step's own fields and mill are ringed in yellow, and beads trace the chain that led there."
+    </p>
+    <p>
+      "Go through it with Back and Next, the arrow keys or a click on a step, or let Replay (R) do it. "
+      "Time stands still and the map can't be edited until you close the story or press Escape."
+    </p>
+    <p>
       "Try taking one place from a mill, cutting a bridge, or building a mill on an island of color. Scroll or pinch to zoom."
     </p>
     <details>

@@ -257,3 +257,13 @@ test "a replay stops at its button, at a turn to another step, or when the story
     expect stage.step_number() == number and tab.attribute("Replay", "aria-pressed") == "false"
   }
 }
+
+test "Escape closes the help, and leaves the story under it open" {
+  set_time_limit(8m)
+  var stage = Stage.settled()
+  stage.resize_poppy(1)
+  stage.settle()
+  stage.open_story()
+  for key in ["?", "left", "escape"] { stage.tab.press(key) }
+  expect stage.tab.count(css("dialog")) == 0 and stage.step_number() == 5
+}
