@@ -57,6 +57,13 @@ pub spec fn all_fit(mills: [Mill; mill_count], growers: [Grower]) -> Bool {
   every mill in 0..mill_count { held_count(growers, mill) <= mills[mill].places }
 }
 
+// Whoever has a place had that place before.
+pub spec fn seats_nobody_new(growers: [Grower], before: [Grower]) -> Bool {
+  growers.size == before.size and every id, grower in growers {
+    if grower.standing is :held(_) { before[id].standing == grower.standing }
+  }
+}
+
 // Nobody deals with a mill that no road leads to.
 pub spec fn all_have_roads(growers: [Grower]) -> Bool {
   every grower in growers {

@@ -1,11 +1,18 @@
 // In a year when the viewer leaves things alone, a leak closes one place in one mill. That shows
 // what a single rejected cart can do.
+import ./layout { Layout }
 import ./market { Market }
 import ./tastes { Mill, MillId, mill_count }
 
 pub fn with_leak(take mills: [Mill; mill_count], leak: MillId?) -> [Mill; mill_count] {
   if leak is some(mill) { mills[mill].places -= 1 }
   mills
+}
+
+// The places that the viewer gave a mill, less the one that a leak has closed.
+pub spec fn open_places(plan: Layout, leak: MillId?, mill: MillId) -> Int {
+  site = plan.sites[mill] else return 0
+  site.places - Int(leak == mill)
 }
 
 // The mill where one place fewer would move the most growers. It's none if nobody would move.

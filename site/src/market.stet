@@ -3,6 +3,7 @@
 // call growers back from their waiting lists before any more offers are answered.
 import ./growers {
   Grower, Standing, all_fit, all_have_roads, apply_to, held_count, is_treated_fairly, least_wanted,
+  seats_nobody_new,
 }
 import ./revision
 import ./tastes { Farm, Mill, MillId, mill_count, rank_at }
@@ -159,8 +160,39 @@ pub type News =
   | displaced(field: Size, mill: MillId, by: Size)
   | called(field: Size, mill: MillId, left: MillId?)
 
+// Whether this is all that happened between two markets.
+pub spec fn News.tells(self, before: Market, after: Market) -> Bool {
+  (was, now) = (before.growers, after.growers)
+  after.has_parties_of(before) and match self {
+    :held(field, mill) => after.differs_only_in(before, field, field)
+      and was[field].standing == :applying(mill)
+      and now[field].standing == :held(mill)
+    :refused(field, mill) => after.differs_only_in(before, field, field)
+      and was[field].standing == :applying(mill)
+      and now[field].standing is not :held(_)
+    :displaced(field, mill, by) => after.differs_only_in(before, field, by)
+      and was[by].standing == :applying(mill)
+      and now[by].standing == :held(mill)
+      and was[field].standing == :held(mill)
+      and now[field].standing is not :held(_)
+      and rank_at(before.mills, mill, was[by].farm) < rank_at(before.mills, mill, was[field].farm)
+    :called(field, mill, _) => after.differs_only_in(before, field, field)
+      and was[field].standing != :held(mill)
+      and now[field].standing == :held(mill)
+  }
+}
+
+pub spec fn Market.differs_only_in(self, before: Market, one: Size, other: Size) -> Bool {
+  one < @growers.size and other < @growers.size and every id, grower in @growers {
+    id == one or id == other or before.growers.get(id) == grower
+  }
+}
+
 // These do as `answer` and `call` do, and are none where those do nothing.
 pub fn Market.hear_offer(edit self, id: Size) -> News? {
+  require id < @growers.size
+  claim if result is some(news) { news.tells(old self, self) } else { identical(self, old self) }
+
   :applying(mill) = @growers[id].standing else return none
   match try @answer(id) {
     :held => :held(id, mill)
@@ -170,6 +202,9 @@ pub fn Market.hear_offer(edit self, id: Size) -> News? {
 }
 
 pub fn Market.hear_call(edit self, mill: MillId, id: Size) -> News? {
+  require id < @growers.size
+  claim if result is some(news) { news.tells(old self, self) } else { identical(self, old self) }
+
   left = if @growers[id].standing is :held(own) { some(own) } else { none }
   if @call(mill, id) { :called(id, mill, left) } else { none }
 }
@@ -177,8 +212,8 @@ pub fn Market.hear_call(edit self, mill: MillId, id: Size) -> News? {
 // Makes the next call, or if there's none, answers the first open offer.
 pub fn Market.advance(edit self) -> News? {
   claim (result is none) == old @is_settled()
-  claim @has_parties_of(old self)
-  claim if result is none { identical(self, old self) } else { @work_left() < old @work_left() }
+  claim if result is some(news) { news.tells(old self, self) } else { identical(self, old self) }
+  claim if result is not none { @work_left() < old @work_left() }
 
   if @growers.find_where(grower => grower.standing is :applying(_)) is some(id)
       and @hear_offer(id) is some(news) {
@@ -217,6 +252,7 @@ fn Market.next_call(self) -> (MillId, Size)? {
 pub fn Market.revised(self, mills: [Mill; mill_count], farms: [Farm]) -> Market {
   require farms.size == @growers.size
   claim result.mills == mills and result.growers.map(grower => grower.farm) == farms
+  claim seats_nobody_new(result.growers, @growers)
   claim if mills == @mills and farms == @growers.map(grower => grower.farm) { result == self }
 
   Market { mills, growers: revision.carry_over(mills, farms, @growers) }

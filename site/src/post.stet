@@ -2,7 +2,7 @@
 import shading { Vec2, random, smoothstep }
 import ./atlas { Route }
 import ./market { Market, News }
-import ./story { Story }
+import ./story { Story, keeps_up }
 import ./tastes { MillId, mill_count }
 
 // A grower writes again once a refusal has had this long to come home.
@@ -66,12 +66,15 @@ pub fn Post.drop_strays(edit self, is_stray: fn(Letter) -> Bool) {
 // Moves the letters on, and hands the market those that have arrived. One that the market isn't
 // ready for waits where it is. If there's any news, `send` has to be called before this is again.
 pub fn Post.step(edit self, edit market: Market, edit story: Story?, seconds: F32) -> List<News> {
-  claim market.has_parties_of(old market)
+  proved require if story is some(it) { it.last().shows(market) }
+  claim market.has_parties_of(old market) and keeps_up(story, old story, market)
 
   var news = List<News>()
   for edit letter in @letters { letter.age += seconds }
   are_offers_heard = @letters.all(letter => letter.errand == :offer)
   @letters.retain(letter => {
+    invariant market.has_parties_of(old market) and keeps_up(story, old story, market)
+
     if not letter.has_arrived() or (letter.errand == :offer and not are_offers_heard) {
       return true
     }
@@ -86,6 +89,12 @@ pub fn Post.step(edit self, edit market: Market, edit story: Story?, seconds: F3
 }
 
 fn Letter.deliver(self, edit market: Market) -> News? {
+  claim if result is some(news) {
+    news.tells(old market, market)
+  } else {
+    identical(market, old market)
+  }
+
   match @errand {
     :offer => market.hear_offer(@field)
     :call => market.hear_call(@mill, @field)

@@ -2,6 +2,7 @@
 // share none of the ranks that the market works with.
 import ./growers { Grower }
 import ./market { Market }
+import ./story { Story }
 import ./tastes { Farm, MillId, mill_count }
 import ./world { World }
 
@@ -90,5 +91,33 @@ pub proof fn each_harvest_goes_once(world: World, field: Size) {
   claim if world.season is :hauling | :night(_) { sent == Int(standing is :held(_)) }
   claim every cart in world.haul.carts {
     if cart.field == field { standing == :held(cart.mill) }
+  }
+}
+
+// At no step of a story does a mill hold more carts than the viewer had then given it places, less
+// a leak. One that wasn't standing holds none.
+pub proof fn no_step_overfills_a_mill(story: Story, number: Size, mill: MillId) {
+  require number < story.stills.size
+
+  spec still = story.stills[number]
+  spec held = still.places.count(place => place == :held(mill))
+  claim match still.setting.layout.sites[mill] {
+    some(site) => held <= site.places - Int(still.setting.leak == mill)
+    none => held == 0
+  }
+}
+
+// Where a story has a grower displace one that's no farther, it was the favorite grain that
+// decided.
+pub proof fn only_grain_beats_nearness(story: Story, k: Size) {
+  require k < story.steps.size
+
+  spec setting = story.stills[k + 1].setting
+  claim if story.steps[k] is :offer_taken(field, mill, some(rival))
+      and setting.farms[field].distances[mill] is some(own)
+      and setting.farms[rival].distances[mill] is some(other)
+      and own >= other {
+    setting.farms[field].grain == setting.mills[mill].favorite
+      and setting.farms[rival].grain != setting.mills[mill].favorite
   }
 }

@@ -51,6 +51,9 @@ pub fn tally(world: World) -> Tally {
 
 // The tally as it stood at a step of a story.
 pub fn tally_at(story: Story, number: Size) -> Tally {
+  require number < story.stills.size
+  claim result.placed + result.applying + result.unplaced == story.stills[number].places.size
+
   still = story.stills[number]
   Tally {
     placed: still.places.count(place => place is :held(_)),

@@ -1,13 +1,14 @@
 // Carries the growers' standings over a change to the mills, the roads or the crops.
 import ./growers {
   Grower, Standing, all_fit, all_have_roads, apply_to, held_count, is_treated_fairly, least_wanted,
+  seats_nobody_new,
 }
 import ./tastes { Farm, Mill, MillId, mill_count, rank_at }
 
 pub fn carry_over(mills: [Mill; mill_count], farms: [Farm], before: [Grower]) -> List<Grower> {
   require farms.size == before.size
   claim result.map(grower => grower.farm) == farms
-  claim all_fit(mills, result) and all_have_roads(result)
+  claim all_fit(mills, result) and all_have_roads(result) and seats_nobody_new(result, before)
   claim every waiter in result { is_treated_fairly(mills, result, waiter) }
   claim if needs_no_change(mills, farms, before) { result == before }
 
@@ -43,7 +44,7 @@ fn resumed(farm: Farm, standing: Standing) -> Grower {
 // A mill that has shrunk turns out the carts that it wants least.
 fn turn_out_extras(mills: [Mill; mill_count], edit all: List<Grower>) {
   proved require all_have_roads(all)
-  claim all_fit(mills, all) and all_have_roads(all)
+  claim all_fit(mills, all) and all_have_roads(all) and seats_nobody_new(all, old all)
   claim all.map(grower => grower.farm) == old all.map(grower => grower.farm)
   claim if all_fit(mills, old all) { all == old all }
 

@@ -1,6 +1,7 @@
 // The valley as it stood at one step of a story.
 import ./growers { Standing }
 import ./layout { Layout }
+import ./leaks { open_places }
 import ./market { Market }
 import ./tastes { Farm, Mill, MillId, mill_count }
 
@@ -41,4 +42,30 @@ pub fn Still.meters(self, field: Size, mill: MillId) -> Int {
 // The growers that stand somewhere else than they did.
 pub fn Still.moved_since(self, before: Still) -> List<Size> {
   List.filled_by(@places.size, id => Size(id)).filter(id => @places[id] != before.places[id])
+}
+
+// Whether this is the market just as it stands.
+pub spec fn Still.shows(self, market: Market) -> Bool {
+  @has_parties_of(market)
+    and every id, grower in market.growers { @places[id] == place_of(grower.standing) }
+}
+
+pub spec fn Still.has_parties_of(self, market: Market) -> Bool {
+  @places.size == market.growers.size and @setting.has_parties_of(market)
+}
+
+pub spec fn Setting.has_parties_of(self, market: Market) -> Bool {
+  @mills == market.mills
+    and @farms.size == market.growers.size
+    and every id, grower in market.growers { @farms[id] == grower.farm }
+}
+
+// Each mill has the places that the viewer had given it, less a leak.
+pub spec fn Setting.has_true_places(self) -> Bool {
+  every mill in 0..mill_count { @mills[mill].places == open_places(@layout, @leak, mill) }
+}
+
+pub spec fn Still.fits(self) -> Bool {
+  @setting.has_true_places()
+    and every mill in 0..mill_count { @held_at(mill) <= @setting.mills[mill].places }
 }

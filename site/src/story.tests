@@ -5,7 +5,7 @@ import ./trials {
 }
 import ./world { World }
 
-fn settle(edit world: World, is_hurried: Bool) {
+fn let_settle(edit world: World, is_hurried: Bool) {
   if is_hurried { world.hurry() } else { watch(edit world) }
 }
 
@@ -13,7 +13,7 @@ test "one place more is a change and four calls, whether it's watched or settled
   var world = first_valley()
   expect world.story is none
   resize(edit world, poppy, 1)
-  settle(edit world, each(false, true))
+  let_settle(edit world, each(false, true))
   story = story_of(world)
   expect story.steps == [
     :changed([world.layout], []),
@@ -33,7 +33,7 @@ test "one place more is a change and four calls, whether it's watched or settled
 test "one place fewer turns out a grower, which displaces another, which is then unplaced" {
   var world = first_valley()
   resize(edit world, poppy, -1)
-  settle(edit world, each(false, true))
+  let_settle(edit world, each(false, true))
   (story, ousted, rival) = (story_of(world), field_at(world, 1080, 230), field_at(world, 1151, 266))
   expect story.steps
     == [:changed([world.layout], []), :offer_taken(ousted, mint, rival), :unplaced(rival)]
@@ -45,7 +45,7 @@ test "one place fewer turns out a grower, which displaces another, which is then
 test "a new taste has five growers give up their places, and moves two in the end" {
   var world = first_valley()
   favor(edit world, marigold, :maize)
-  settle(edit world, each(false, true))
+  let_settle(edit world, each(false, true))
   (story, winner, loser) = (story_of(world), field_at(world, 1041, 216), field_at(world, 1053, 589))
   :changed(_, quitters) = story.steps[0] else panic("it begins with the change")
   expect quitters.size == 5 and quitters.has(winner)
@@ -71,7 +71,7 @@ test "a change and its undoing are one step, and then the mill calls its grower 
   resize(edit world, poppy, -1)
   smaller = copy world.layout
   resize(edit world, poppy, 1)
-  settle(edit world, each(false, true))
+  let_settle(edit world, each(false, true))
   (story, ousted) = (story_of(world), field_at(world, 1080, 230))
   expect story.steps == [:changed([smaller, world.layout], []), :called(ousted, poppy)]
   expect story.fields_of(1) == [ousted] and story.last() == story.first()

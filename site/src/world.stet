@@ -5,7 +5,7 @@ import ./atlas { Atlas }
 import ./founding
 import ./haul { Cart, Haul }
 import ./layout { Layout }
-import ./leaks
+import ./leaks { open_places }
 import ./market { Market }
 import ./post { Post }
 import ./sowing { sow }
@@ -74,15 +74,32 @@ pub type World {
     @atlas.find_route(@valley, cart.field, cart.mill) is some(route)
       and (identical(route, cart.route) or route == cart.route)
   }
+  // A story always ends with the valley as it is now.
+  claim if @story is some(story) { @is_shown_by(story.last()) }
+  // It keeps its start, unless a new one begins from a settled valley, just as that stood.
+  claim every pub method {
+    @story is none or @keeps_story_of(old self) or @begins_story_from(old self)
+  }
   // Years come one at a time, and within one, a load that's in stays in. So what's claimed above
   // of the haul on show holds for the whole year. `step` claims as much for time that runs forward.
   claim every pub method { old @year <= @year <= old @year + 1 }
   claim every pub method except [step] { @year > old @year or @haul.keeps_loads_of(old @haul) }
 
-// The places that the viewer gave a mill, less the one that a leak has closed.
-spec fn open_places(plan: Layout, leak: MillId?, mill: MillId) -> Int {
-  site = plan.sites[mill] else return 0
-  site.places - Int(leak == mill)
+pub spec fn World.is_shown_by(self, still: Still) -> Bool {
+  still.shows(@market) and still.setting.layout == @layout and still.setting.leak == @leak
+}
+
+spec fn World.keeps_story_of(self, before: World) -> Bool {
+  @story.map(story => story.first()) == before.story.map(story => story.first())
+}
+
+spec fn World.begins_story_from(self, before: World) -> Bool {
+  before.market.is_settled() and @story is some(story) and before.is_shown_by(story.first())
+}
+
+// A disturbance to a settled valley begins a story, and any other joins the one that there may be.
+spec fn World.carries_story_on_from(self, before: World) -> Bool {
+  if before.market.is_settled() { @begins_story_from(before) } else { @keeps_story_of(before) }
 }
 
 pub fn World.new(seed: Int, aspect: F32) -> World {
@@ -109,6 +126,9 @@ pub fn World.position_of(self, mill: MillId) -> Vec2 {
 
 pub fn World.step(edit self, seconds: F32) {
   claim @traces.shows(@market) and @has_map_of(old self)
+  claim @year > old @year
+    or if @leak == old @leak { @keeps_story_of(old self) } else { @begins_story_from(old self) }
+
   claim if seconds.is_finite() and seconds >= 0 {
     @year > old @year or @haul.keeps_loads_of(old @haul)
   }
@@ -195,6 +215,7 @@ pub fn World.rebuild(edit self, take plan: Layout) {
   claim @layout == plan and @crops == old @crops
   claim if plan == old @layout { identical(self, old self) }
   claim if plan != old @layout { @keeps_or_ends_haul_of(old self) and not @is_quiet }
+  claim if plan != old @layout { @carries_story_on_from(old self) }
   claim if @market.has_parties_of(old @market) { @market == old @market }
   claim identical(@valley, old @valley)
   claim @is_opening_with_change()
@@ -221,7 +242,9 @@ pub fn World.rebuild(edit self, take plan: Layout) {
 
 fn World.revise(edit self, take plan: Layout, leak: MillId?) {
   proved require if leak is some(mill) { plan.sites[mill] is not none }
-  claim @keeps_or_ends_haul_of(old self)
+  claim @keeps_or_ends_haul_of(old self) and @carries_story_on_from(old self)
+  claim @layout == plan and @leak == leak and @crops == old @crops
+  claim identical(@valley, old @valley)
   claim if @market.has_parties_of(old @market) { @market == old @market }
 
   if @market.is_settled() {
@@ -282,14 +305,8 @@ pub fn World.is_opening_with_change(self) -> Bool {
 
 // Settles the market without waiting for the letters.
 pub fn World.hurry(edit self) {
-  claim terminates
-  claim @market.is_settled() and @has_map_of(old self)
+  claim @market.is_settled() and @has_map_of(old self) and @keeps_story_of(old self)
 
-  while @market.advance() is some(news) {
-    decreases @market.work_left()
-
-    if edit @story is some(story) { story.note(news, @market) }
-  }
-
+  story.settle(edit @market, edit @story)
   @send_letters()
 }
