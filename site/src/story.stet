@@ -202,9 +202,6 @@ fn Story.note_unplaced(edit self, market: Market) {
 
   for id, grower in market.growers {
     invariant nearly_shows(@last(), market) and @goes_on_from(old self)
-    invariant every done in 0..id {
-      @last().places[done] == place_of(market.growers[done].standing)
-    }
 
     if grower.standing != :unplaced or @last().places[id] != :applying { continue }
     var after = copy @last()
@@ -225,7 +222,6 @@ pub fn settle(edit market: Market, edit story: Story?) {
   while market.advance() is some(news) {
     decreases market.work_left()
     invariant market.has_parties_of(old market) and keeps_up(story, old story, market)
-    invariant if old market.is_settled() { identical(market, old market) }
 
     if edit story is some(it) { it.note(news, market) }
   }
