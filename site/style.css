@@ -68,7 +68,9 @@ hgroup.paper p { margin: 0; font-size: 0.85rem; line-height: 1.3; color: inherit
 .tool-road .label, .tool-shears .label { background: #2b2620b8; }
 main:not(.tool-look) .label { pointer-events: none; }
 main:not(.tool-look, .reading) canvas { cursor: crosshair; }
-.reading .label { opacity: 1; pointer-events: none; }
+
+/* A marked field shows through a label, and a click goes through it too. */
+.reading .label { background: #2b2620b8; opacity: 1; pointer-events: none; }
 
 /* The keyboard's cursor shows that the valley has the focus. */
 canvas:focus-visible { outline: none; }
@@ -115,9 +117,9 @@ aside p { margin: 4px 0 0; line-height: 1.35; }
 .choices .is-not_asked { opacity: 0.55; }
 
 .story { flex: 1; display: flex; flex-direction: column; gap: 6px; min-width: 0; min-height: 0; padding: 10px 10px 0; background: var(--paper); font-size: 0.85rem; }
-.story header { display: flex; flex-wrap: wrap; align-items: center; gap: 4px; }
-.story h2 { flex: 1; margin: 0; font-size: 1.1rem; white-space: nowrap; }
-.story header button { gap: 3px; }
+.story header { display: flex; align-items: center; gap: 4px; }
+.story h2 { flex: 1; min-width: 0; overflow: hidden; margin: 0; font-size: 1.1rem; text-overflow: ellipsis; white-space: nowrap; }
+.story header button { flex: none; gap: 3px; }
 .story header button:not(.icon) { padding-inline: 7px; }
 .story [aria-pressed="true"] { background: var(--ink); color: var(--paper); }
 .figures { display: flex; flex-wrap: wrap; justify-content: space-between; gap: 2px 10px; margin: 0; }

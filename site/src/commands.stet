@@ -86,7 +86,9 @@ fn open_story() {
   reader.open()
 }
 
+// The map slides back under the pointer, which is then no longer where the hand was.
 fn leave_story() {
+  editor.leave()
   reader.close()
   Window.focus("moved")
 }

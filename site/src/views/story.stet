@@ -19,7 +19,7 @@ pub view StoryPanel(story: Story) {
         "Next"<Icon name={icons.chevron_right}/>
       </button>
       <button class="small" aria-pressed={reader.is_replaying} on.click={commands.run(:replay)}>
-        <Icon name={if reader.is_replaying { icons.square } else { icons.play }}/>"Replay"
+        <Icon name={if reader.is_replaying { icons.circle_stop } else { icons.play }}/>"Replay"
       </button>
       <button class="ghost icon small" aria-label="Close the story" on.click={commands.run(:close)}>
         <Icon name={icons.x}/>
@@ -63,6 +63,9 @@ view Steps() {
     aria-activedescendant="step-{reader.number}"
     on.keydown={
       move = list_keys.move_for(event.key, :column) else return
+
+      // The page keys are left to scroll, since one step can be taller than the list.
+      if move is :next_page | :previous_page { return }
       event.prevent_default()
       next = list_keys.item_after(move, reader.number, reader.lines.size, :stop, _ => true)
       reader.go_to(next else return)

@@ -1,5 +1,5 @@
 import shading { vec2 }
-import test_tabs { css, wait }
+import test_tabs { becomes_true, css, wait }
 import ../stage { Stage }
 
 with test_tabs
@@ -266,4 +266,20 @@ test "Escape closes the help, and leaves the story under it open" {
   stage.open_story()
   for key in ["?", "left", "escape"] { stage.tab.press(key) }
   expect stage.tab.count(css("dialog")) == 0 and stage.step_number() == 5
+}
+
+test "a step that's taller than the list can be scrolled through by the page keys" {
+  set_time_limit(8m)
+  var stage = Stage.settled()
+  tab = stage.tab
+  tab.click("Poppy Mill")
+  tab.click("Pull it down")
+  stage.settle()
+  stage.resize(320, 568)
+  for key in ["m", "home", "down"] { tab.press(key) }
+  (list, step) = (tab.bounding_box(css(".steps")), tab.bounding_box(css("#step-1")))
+  expect step.height > list.height
+  tab.press("pagedown")
+  expect becomes_true(5s, () => tab.bounding_box(css("#step-1")).y < step.y)
+  expect stage.step_number() == 1
 }
