@@ -75,9 +75,10 @@ better off if its trip is shorter, whether or not it moved, and any mill beats n
 
 The story opens at its last step, with the whole valley in sight and the moved fields marked. A click
 on a marked field goes to the first step that names it. At each step the map is as it then stood, by
-day, and beads trace the chain that led there. Where a mill has several free places, it's taken to
-fill the oldest first. Replay goes on from the present step, or from "Before" if that's the last, and
-gives a longer step more time.
+day, and beads trace the chain that led there, from each grower to the one that it made move. Where a
+mill has several free places, it's taken to fill the oldest first. The year shown stays the present one.
+Replay goes on from the present step, or from "Before" if that's the last, and gives a longer step more
+time. The arrows turn a step, Home and End go to the ends, and R starts or stops a replay.
 
 Time stands still while the story is open, and the map can't be edited. Closing it brings back the
 moment, the zoom, the tool and any card. A tool, undo, redo or a new valley closes it first.
@@ -113,13 +114,27 @@ These hold for the world at every moment, whatever the viewer changes and whenev
   even when it begins a year.
 - Time alone changes no mill or road. Once the carts roll, it moves no grower and sends no cart out
   again until the next year.
-- The status line says "Settled", "The carts roll" or "The harvest is in" exactly when offers have
-  settled, and the tally counts each grower once. A field's card says that mills "chose other carts"
-  only if each mill that it would rather have is full, and one of them holds a cart. If another holds
-  none, it also says that a leak has closed that mill's only place
+- With the story closed, the status line says "Settled", "The carts roll" or "The harvest is in"
+  exactly when offers have settled, and the tally counts each grower once. A field's card says that
+  mills "chose other carts" only if each mill that it would rather have is full, and one of them holds
+  a cart. If another holds none, it also says that a leak has closed that mill's only place
   ([report.stet](site/src/report.stet)).
 - After each step, paused or not, the record that a field is painted from has its present mill, or
   says that it's unplaced or applying.
+
+These hold for every story, whether it's watched or settled at once. They're claims on `Story` in
+[story.stet](site/src/story.stet) and on `World`, about the record that the story is told from. Putting
+that record into words, figures and pictures is only tested.
+
+- A change or a leak in a settled valley begins a story, with the roads, mills, leak and growers just as
+  they stood. Until offers settle, later changes keep that start. The last step is always the valley
+  as it is now.
+- An offer, a call or an unplacing moves just the growers that it records, as it records, and alters no
+  road or mill. A change or a leak gives nobody a place.
+- At no step does a mill hold more carts than it then had places. A step records one place for each
+  grower, so none can have two mills.
+- A grower that displaces another and is no nearer grows the mill's favorite grain, and the other
+  doesn't.
 
 These hold for any roads ([shortest.stet](site/src/shortest.stet)).
 
@@ -152,6 +167,13 @@ Tests check that:
   carts keep to the roads, and letters do get delivered, so that the valley settles as you watch.
 - A year that a change begins shows that change's chain, springs no leak, and has its own status line
   until its offers first settle. The year after it is sown afresh.
+- After random changes at random times, a reader who follows just the story's sentences has every
+  grower where the record does, at every step. What changed, the figures and the chains are checked on
+  chosen cases, and that each chain is unbroken on random ones. Farms' names are unique.
+- Keeping a story doesn't alter where offers settle, and after two minutes of reading each cart is
+  where it was. The page's map, labels and tally follow the step, and no tool edits the past.
+- The story opens, turns, replays and closes by mouse or keys. It's clear of the map, with the whole
+  valley and the present step in sight, in windows from 360 to 1920 pixels wide.
 - The seasons follow one another. A cart drives along its route, counts as delivered only at the mill,
   and has arrived when night falls.
 - The picture shows each field in its mill's color, or gray with a sign if it's unplaced, and shows
@@ -174,11 +196,14 @@ It's all in site/src.
 | The land | patchwork, lanes, valley, sowing |
 | Mills, roads and distances | layout, founding, roadway, atlas, and its proof in shortest |
 | What happens over time | world, which is the place to start, then post, haul, leaks and traces |
-| The viewer | hand, camera, subjects, report, liveries |
-| The page | app, session, editor, steering, commands, and views/ |
+| The story | story and stills record it. telling, alterations, figures, chains and spotlight read it |
+| The viewer | hand, camera, subjects, report, liveries, names |
+| The page | app, session, editor, reader, steering, commands, and views/ |
 | The shaders | draw/, starting with scene. There are no images: each shape is cut out of a quad |
 
-The page uses Stet's look, icons, dialogs, tooltips, shortcuts, gestures and undo. It leaves out
-extra/zoomable, which scales markup, since the GPU has to redraw the valley at each zoom. It also
-leaves out extra/data_table, since a field's choices are a short ranked list whose order is the
-point, and toasts, since the one status line already tells what has happened.
+The page uses Stet's look, icons, dialogs, tooltips, shortcuts, list keys, gestures and undo. It leaves
+out extra/zoomable, which scales markup, since the GPU has to redraw the valley at each zoom. It also
+leaves out extra/data_table, since a field's choices and a story's steps are lists whose order is the
+point, and the story's three figures are one line with nothing to sort. It leaves out extra/panes,
+since the story takes a fixed share of the window that the camera fits the valley beside, and toasts,
+since the one status line already tells what has happened.
