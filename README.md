@@ -15,7 +15,7 @@ closes one place in one mill, and strings of beads trace who displaces whom.
 
 - **Click a mill** to resize it, change its favorite grain or pull it down. **Drag it** to move it.
 - **Build mills,** up to nine. **Draw roads** along the hedges and over the river, or **cut** them.
-- **Click a field** to see its farm's name, its route, and what each mill said to it.
+- **Click a field** to choose its crop, and see its farm's name, its route and what each mill said to it.
 - **Click "moved",** or press M, to read and replay what a change or a leak did, and see if it helped.
 - Undo, zoom, pause, speed up, settle at once, or go to a new valley. `?` explains the marks and keys.
 - **With a keyboard,** Tab to the valley. Arrows move a cursor, Enter clicks, Space starts and ends a
@@ -54,6 +54,21 @@ A click on a road cuts it, except at a fork of three roads or more. Over the wat
 cuts the whole bridge. Roads that reach the river from one side alone stop on the bank. If two meet
 there they're still joined, and a cart that turns from one to the other wades in to do it.
 
+### Choosing a crop
+
+A field's card has four buttons: wheat, maize, oats and Rotate. Exactly one is on. Every field starts on
+Rotate, where it grows whatever the year has sown in it. A field that isn't on Rotate has a small flag.
+
+**A field grows the grain that you chose,** at once and in every later year, until you choose otherwise.
+Going back to Rotate gives it, at once, the crop that this year sowed there. **Choosing for one field
+never changes what another grows.**
+
+A choice is a change like any other, even if it's of the grain that the field already grows. So it's one
+step to undo, offers go on from where they stand, and no leak springs later that year. If it alters no
+cart's trip, the haul goes on, even if that field's load is in. If it begins a year, the other fields keep
+their crops for that year, as after any change, and the rotation then goes on from where it was. Undo
+brings back the earlier choice, and not an earlier year's crop. The button that's on does nothing.
+
 ### The story
 
 Once offers settle after a change or a leak, "moved" opens the story. It starts where that figure
@@ -62,7 +77,8 @@ Each farm has a name that's unique in its valley and never changes. The steps ar
 
 - **A change, or the leak.** It says what changed, who lost or gave up a place, and who was unplaced
   and tries again. Changes with no other step between them are one step, but the leak is always its
-  own. A grower that's left with no road to any mill is unplaced in this step.
+  own. A grower that's left with no road to any mill is unplaced in this step. A choice of crop names
+  the farm and what was chosen, and gives both grains if the crop changed.
 - **A mill taking a grower,** by offer or from the waiting list, with the mill that the grower left. If
   another is displaced it gives both distances, and if the winner is no nearer, it says that the
   favorite grain decided.
@@ -75,8 +91,9 @@ better off if its trip is shorter, whether or not it moved, and any mill beats n
 
 The story opens at its last step, with the whole valley in sight and the moved fields marked. A click
 on a marked field goes to the first step that names it. At each step the map is as it then stood, by
-day, and beads trace the chain that led there, from each grower to the one that it made move. Where a
-mill has several free places, it's taken to fill the oldest first. The year shown stays the present one.
+day, with that step's crops and flags. A field whose crop was chosen is picked out at that step, even if
+it never moves. Beads trace the chain that led there, from each grower to the one that it made move. Where
+a mill has several free places, it's taken to fill the oldest first. The year shown stays the present one.
 Replay goes on from the present step, or from "Before" if that's the last, and gives a longer step more
 time. The arrows turn a step, Home and End go to the ends, and R starts or stops a replay.
 
