@@ -1,4 +1,4 @@
-// What the viewer can change: where the roads run, and where the mills stand.
+// What the viewer can change: where the roads run, where the mills stand, and what fields grow.
 import shading { Vec2 }
 import ./tastes { Grain, Mill, MillId, mill_count }
 import ./valley { Valley }
@@ -17,11 +17,21 @@ pub data Site { corner: Size, places: Places, favorite: Grain }
 // A mill with more places has a wider yard.
 pub fn Site.radius(self) -> F32 { 3.3 + F32(@places) * 0.035 }
 
-// `is_road` has an item for each of the valley's lanes.
-pub data Layout { is_road: List<Bool>, sites: [Site?; mill_count] }
+// `is_road` has an item for each of the valley's lanes. `chosen_crops` has one for each field, which
+// is none if the field is on Rotate.
+pub data Layout { is_road: List<Bool>, sites: [Site?; mill_count], chosen_crops: List<Grain?> }
 
 pub fn Layout.empty(land: Valley) -> Layout {
-  Layout { is_road: List.filled(land.network.lanes.size, false), sites: [none; mill_count] }
+  Layout {
+    is_road: List.filled(land.network.lanes.size, false),
+    sites: [none; mill_count],
+    chosen_crops: List.filled(land.fields.size, none),
+  }
+}
+
+// What each field grows, given what the year has sown in it.
+pub fn Layout.crops(self, sown: [Grain]) -> List<Grain> {
+  List.filled_by(sown.size, field => @chosen_crops[field] else sown[field])
 }
 
 pub fn Layout.built(self) -> List<(MillId, Site)> {

@@ -1,4 +1,4 @@
-// What each field grows.
+// What a year sows in each field. It knows nothing of the viewer's choices, so they can't alter it.
 import random { Rng }
 import shading { noise, vec2 }
 import ./tastes { Grain }

@@ -4,6 +4,7 @@ import shading { Vec2, vec2 }
 import ./camera { Camera, best_aspect }
 import ./hand { Hand }
 import ./layout { Layout, Site }
+import ./names
 import ./story { Story }
 import ./tastes { Grain, MillId, mill_count }
 import ./world { World }
@@ -57,6 +58,15 @@ pub fn favor(edit world: World, mill: MillId, grain: Grain) {
   change(edit world, (edit plan) => if edit plan.sites[mill] is some(site) {
     site.favorite = grain
   })
+}
+
+pub fn choose_crop(edit world: World, field: Size, choice: Grain?) {
+  change(edit world, (edit plan) => plan.chosen_crops[field] = choice)
+}
+
+// The field of the farm that has this name.
+pub fn farm(name: Str) -> Size {
+  List.filled_by(200, id => names.of_farm(id)).find(name) else panic("no farm has that name")
 }
 
 pub fn demolish(edit world: World, mill: MillId) {

@@ -25,12 +25,15 @@ const twilight_seconds: F32 = 3.5
 // A year goes through these in order. The seconds are how long it has been in that part.
 pub type Season = bargaining | settled(seconds: F32) | hauling | night(seconds: F32)
 
-// `darkness` runs from 0.0 by day to 1.0 by night. `leak` is the mill that's one place short this
-// year. A year `is_quiet` if it followed a night by itself, and the viewer has changed nothing in
-// it. `story` tells of this year's latest disturbance, from where the growers had settled before
-// it, and `change_began_year` is whether that disturbance is the one that began the year.
+// `sown` is what the year has sown in each field, and `crops` is what grows there, given the
+// viewer's choices. `darkness` runs from 0.0 by day to 1.0 by night. `leak` is the mill that's one
+// place short this year. A year `is_quiet` if it followed a night by itself, and the viewer has
+// changed nothing in it. `story` tells of this year's latest disturbance, from where the growers
+// had settled before it, and `change_began_year` is whether that disturbance is the one that began
+// the year.
 pub type World {
   pub readonly valley: Valley,
+  pub readonly sown: List<Grain>,
   pub readonly crops: List<Grain>,
   pub readonly layout: Layout,
   pub readonly atlas: Atlas,
@@ -105,13 +108,15 @@ spec fn World.carries_story_on_from(self, before: World) -> Bool {
 pub fn World.new(seed: Int, aspect: F32) -> World {
   var rng = random.new(seed)
   land = Valley.new(aspect, edit rng)
-  (plan, crops) = (founding.found(land, edit rng), sow(land, edit rng))
+  (plan, sown) = (founding.found(land, edit rng), sow(land, edit rng))
+  crops = plan.crops(sown)
   map = Atlas.new(land, plan)
   opening = Market.new(plan.mills(), map.farms(land, crops))
   World {
     post: Post.open(opening, (field, mill) => map.route(land, field, mill)),
     traces: Traces.new(opening),
     valley: land,
+    sown,
     crops,
     layout: plan,
     atlas: map,
@@ -187,7 +192,8 @@ fn World.begin_haul(edit self) {
 // The crops are rotated, and every grower starts again from its nearest mill.
 fn World.begin_year(edit self) {
   @year += 1
-  @crops = sow(@valley, edit @rng)
+  @sown = sow(@valley, edit @rng)
+  @crops = @layout.crops(@sown)
   @market = Market.new(@layout.mills(), @atlas.farms(@valley, @crops))
   @post = Post.open(@market, (field, mill) => @atlas.route(@valley, field, mill))
   @haul = Haul {}
@@ -209,10 +215,10 @@ fn World.send_letters(edit self) {
   @post.send(@market, (field, mill) => @atlas.route(@valley, field, mill))
 }
 
-// Changes the roads and the mills, and has the market take it from there. A leak lasts out the
-// year, and any year that a change begins, unless its mill is pulled down.
+// Changes the roads, the mills and the chosen crops, and has the market take it from there. A leak
+// lasts out the year, and any year that a change begins, unless its mill is pulled down.
 pub fn World.rebuild(edit self, take plan: Layout) {
-  claim @layout == plan and @crops == old @crops
+  claim @layout == plan and @sown == old @sown
   claim if plan == old @layout { identical(self, old self) }
   claim if plan != old @layout { @keeps_or_ends_haul_of(old self) and not @is_quiet }
   claim if plan != old @layout { @carries_story_on_from(old self) }
@@ -221,7 +227,7 @@ pub fn World.rebuild(edit self, take plan: Layout) {
   claim @is_opening_with_change()
     == (not @market.is_settled() and (@year > old @year or old @is_opening_with_change()))
 
-  // If the viewer alters no mill's grain or places, and no distance, then nobody moves.
+  // If the viewer alters no mill's grain or places, no crop and no distance, then nobody moves.
   claim if plan.mills() == old @layout.mills()
       and @atlas.farms(@valley, @crops) == old @atlas.farms(@valley, @crops) {
     @market == old @market
@@ -243,7 +249,7 @@ pub fn World.rebuild(edit self, take plan: Layout) {
 fn World.revise(edit self, take plan: Layout, leak: MillId?) {
   proved require if leak is some(mill) { plan.sites[mill] is not none }
   claim @keeps_or_ends_haul_of(old self) and @carries_story_on_from(old self)
-  claim @layout == plan and @leak == leak and @crops == old @crops
+  claim @layout == plan and @leak == leak and @sown == old @sown
   claim identical(@valley, old @valley)
   claim if @market.has_parties_of(old @market) { @market == old @market }
 
@@ -254,6 +260,7 @@ fn World.revise(edit self, take plan: Layout, leak: MillId?) {
 
   if plan != @layout { @atlas = Atlas.new(@valley, plan) }
   (@layout, @leak) = (plan, leak)
+  @crops = @layout.crops(@sown)
   before = @market.standings()
   @market = @market.revised(leaks.with_leak(@layout.mills(), @leak), @atlas.farms(@valley, @crops))
   if edit @story is some(story) {
@@ -275,7 +282,7 @@ fn World.revise(edit self, take plan: Layout, leak: MillId?) {
   (@season, @haul) = (:bargaining, Haul {})
 }
 
-// Only the viewer changes the mills and the roads, and nothing changes the land.
+// Only the viewer changes the mills, the roads and the chosen crops, and nothing changes the land.
 spec fn World.has_map_of(self, before: World) -> Bool {
   @layout == before.layout and identical(@valley, before.valley)
 }

@@ -344,6 +344,10 @@ fn tinker(edit plan: Layout, edit rng: Rng) {
     site.places = (site.places + rng.below(3) - 1).clamp(1, layout.most_places)
     if rng.chance(0.3) { site.favorite = Grain.all[rng.below(3)] }
   }
+
+  if rng.chance(0.4) {
+    plan.chosen_crops[rng.below(plan.chosen_crops.size)] = Grain.all.get(rng.below(4))
+  }
 }
 
 // The longest frame is a quarter of a second at triple speed.
