@@ -1,11 +1,13 @@
-// What the viewer did to the mills and the roads, worked out from the layouts that it made.
+// What the viewer did to the mills, roads and crops, worked out from the layouts that it made.
 import ./layout { Layout, Site }
 import ./liveries
+import ./names
 import ./report { kilometers }
 import ./tastes { Grain, MillId, mill_count }
 import ./valley { Valley }
 
-// A run of changes to one mill's size keeps the sizes where it began, turned back and ended.
+// A run of changes to one mill's size keeps the sizes where it began, turned back and ended. A
+// choice of crop is none for Rotate.
 pub type Alteration =
   | built(mill: MillId, site: Site)
   | pulled_down(mill: MillId)
@@ -14,6 +16,7 @@ pub type Alteration =
   | favored(mill: MillId, from: Grain, to: Grain)
   | paved(meters: Int)
   | cut(meters: Int)
+  | chose(field: Size, from: Grain?, to: Grain?)
 
 pub fn through(land: Valley, first: Layout, plans: [Layout]) -> List<Alteration> {
   var all = List<Alteration>()
@@ -56,6 +59,11 @@ fn between(land: Valley, before: Layout, after: Layout) -> List<Alteration> {
   (paved, cut) = (meters_only_in(land, after, before), meters_only_in(land, before, after))
   if paved > 0 { all.push(:paved(paved)) }
   if cut > 0 { all.push(:cut(cut)) }
+  for field, choice in after.chosen_crops {
+    was = before.chosen_crops[field]
+    if choice != was { all.push(:chose(field, was, choice)) }
+  }
+
   all
 }
 
@@ -72,11 +80,12 @@ pub fn Alteration.mill(self) -> MillId? {
   match self {
     :built(mill, _) | :pulled_down(mill) | :moved(mill) => mill
     :resized(mill, _) | :favored(mill, _, _) => mill
-    :paved(_) | :cut(_) => none
+    :paved(_) | :cut(_) | :chose(_, _, _) => none
   }
 }
 
-pub fn Alteration.words(self) -> Text {
+// `sown` is what the year has sown in each field.
+pub fn Alteration.words(self, sown: [Grain]) -> Text {
   match self {
     :built(mill, site) => {
       places = site.places.with_noun("place", "places")
@@ -92,5 +101,11 @@ pub fn Alteration.words(self) -> Text {
       "{liveries.name_of(mill)} changes its taste from {from.name} to {to.name}."
     :paved(meters) => "{kilometers(meters)} of road is laid."
     :cut(meters) => "{kilometers(meters)} of road is cut."
+    :chose(field, from, to) => {
+      (was, now) = ((from else sown[field]).name, (to else sown[field]).name)
+      crop = if was == now { "still grows {now}" } else { "changes from {was} to {now}" }
+      choice = if to is none { "Rotate" } else { "grow {now} every year" }
+      "{names.of_farm(field)} {crop}, and is set to {choice}."
+    }
   }
 }

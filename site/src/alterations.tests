@@ -1,7 +1,7 @@
 import ./trials { first_valley, marigold, poppy }
 
 fn told(land: Valley, first: Layout, plans: [Layout]) -> List<Text> {
-  through(land, first, plans).map(it => it.words())
+  through(land, first, plans).map(it => it.words(List.filled(land.fields.size, Grain.oats)))
 }
 
 fn with_places(take plan: Layout, mill: MillId, places: layout.Places) -> Layout {
@@ -46,6 +46,23 @@ test "each kind of change is told, in the order that they were made" {
   plan.cut([3])
   meters = land.network.lanes.map(lane => lane.meters)
   expect through(land, first, [plan]) == [:paved(meters[1] + meters[2]), :cut(meters[3])]
-  expect [Alteration.paved(1234), :cut(90)].map(it => it.words())
+  expect [Alteration.paved(1234), :cut(90)].map(it => it.words([]))
     == ["1.23 km of road is laid.", "0.09 km of road is cut."]
+}
+
+test "a choice of crop says what was chosen, and gives both grains if the crop changed" {
+  world = first_valley()
+  var plan = copy world.layout, plans = List<Layout>()
+  for choice in [some(Grain.oats), none, :wheat, :maize, none] {
+    plan.chosen_crops[1] = choice
+    plans.push(plan)
+  }
+
+  expect told(world.valley, world.layout, plans) == [
+    "Bramcroft still grows oats, and is set to grow oats every year.",
+    "Bramcroft still grows oats, and is set to Rotate.",
+    "Bramcroft changes from oats to wheat, and is set to grow wheat every year.",
+    "Bramcroft changes from wheat to maize, and is set to grow maize every year.",
+    "Bramcroft changes from maize to oats, and is set to Rotate.",
+  ]
 }

@@ -12,8 +12,8 @@ pub live story: Story? = if session.is_reading { session.world.story } else { no
 
 // What each step says, by its number.
 pub live lines: List<Text> = if @story is some(it) {
-  land = session.world.valley
-  ["Before"] + List.filled_by(it.steps.size, k => telling.words_for(it, land, k + 1))
+  (land, sown) = (session.world.valley, session.world.sown)
+  ["Before"] + List.filled_by(it.steps.size, k => telling.words_for(it, land, sown, k + 1))
 } else {
   []
 }

@@ -1,8 +1,8 @@
 import ./figures
 import ./report { kilometers }
 import ./trials {
-  choose_crop, cornflower, farm, field_at, first_valley, marigold, meddle, mint, poppy, story_of,
-  watch,
+  choose_crop, cornflower, farm, field_at, first_valley, marigold, meddle_with_map, mint, poppy,
+  story_of, watch,
 }
 import ./world { World }
 import ./growers
@@ -114,7 +114,7 @@ test "whatever is changed and whenever, a field grows its choice, or else what i
       choose_crop(edit world, field, choice)
       if choice is some(grain) { book[field] = grain } else { _ = book.swap_remove(field) }
     } else {
-      meddle(edit world, edit rng)
+      meddle_with_map(edit world, edit rng)
     }
 
     if rng.chance(0.7) { world.hurry() }

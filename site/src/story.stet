@@ -242,9 +242,21 @@ pub fn Story.moved(self) -> List<Size> { @last().moved_since(@first()) }
 // The growers that a step names. Steps are numbered from 1, and 0 is the time before them.
 pub fn Story.fields_of(self, number: Size) -> List<Size> {
   if number == 0 { return [] }
-  @stills[number].moved_since(@stills[number - 1])
+  List.filled_by(@first().places.size, id => Size(id)).filter(id => @names(number, id))
 }
 
 pub fn Story.first_to_name(self, field: Size) -> Size? {
-  @stills.find_where(still => still.places[field] != @first().places[field])
+  for number in 1..=@steps.size {
+    if @names(number, field) { return number }
+  }
+
+  none
+}
+
+// A step names each grower that it moves, and each whose crop it chooses.
+fn Story.names(self, number: Size, field: Size) -> Bool {
+  before = @stills[number - 1]
+  if @stills[number].places[field] != before.places[field] { return true }
+  @steps[number - 1] is :changed(plans, _)
+    and plans.any(plan => plan.chosen_crops[field] != before.setting.layout.chosen_crops[field])
 }

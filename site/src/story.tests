@@ -1,7 +1,7 @@
 import random
 import ./trials {
-  cornflower, demolish, draw_shortcut, favor, field_at, first_valley, heather, leaking_valley,
-  marigold, meddle, mint, poppy, resize, story_of, watch,
+  choose_crop, cornflower, demolish, draw_shortcut, farm, favor, field_at, first_valley, heather,
+  leaking_valley, marigold, meddle, mint, poppy, resize, story_of, watch,
 }
 import ./world { World }
 
@@ -138,6 +138,19 @@ test "a grower that's turned out of its last mill is unplaced in the next step" 
   ousted = story.moved()[0]
   expect story.steps == [:changed([world.layout], []), :unplaced(ousted)]
   expect story.stills.map(it => it.places[ousted]) == [:held(poppy), :applying, :unplaced]
+}
+
+test "a choice names its field, though that moves only later, or the choice is taken back" {
+  var world = first_valley()
+  (elmstead, yewholt) = (farm("Elmstead"), farm("Yewholt"))
+  choose_crop(edit world, elmstead, :oats)
+  for choice in [some(world.crops[yewholt]), none] { choose_crop(edit world, yewholt, choice) }
+  world.hurry()
+  story = story_of(world)
+  expect story.stills[1].places[elmstead] == :held(poppy) and not story.moved().has(yewholt)
+  for field in [elmstead, yewholt] {
+    expect story.fields_of(1).has(field) and story.first_to_name(field) == 1
+  }
 }
 
 test "keeping a story doesn't alter where settling at once ends" (seed: u32) {

@@ -5,15 +5,15 @@ import ./names
 import ./report { kilometers }
 import ./stills { Place, Still }
 import ./story { Story }
-import ./tastes { Farm, MillId, mill_count }
+import ./tastes { Farm, Grain, MillId, mill_count }
 import ./valley { Valley }
 
-// Steps are numbered from 1.
-pub fn words_for(story: Story, land: Valley, number: Size) -> Text {
+// Steps are numbered from 1. `sown` is what the year has sown in each field.
+pub fn words_for(story: Story, land: Valley, sown: [Grain], number: Size) -> Text {
   (before, after) = (story.stills[number - 1], story.stills[number])
   sentences: List<Text> = match story.steps[number - 1] {
     :changed(plans, quitters) => alterations.through(land, before.setting.layout, plans)
-        .map(it => it.words())
+        .map(it => it.words(sown))
       + about_leak(before, after)
       + about_upsets(before, after, quitters)
     :leaked(mill) =>

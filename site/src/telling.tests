@@ -1,14 +1,14 @@
 import random
 import ./liveries
 import ./trials {
-  change, cornflower, demolish, draw_shortcut, favor, field_at, first_valley, leaking_valley,
-  marigold, meddle, mint, poppy, resize, story_of, watch,
+  change, choose_crop, cornflower, demolish, draw_shortcut, farm, favor, field_at, first_valley,
+  leaking_valley, marigold, meddle, mint, poppy, resize, story_of, watch,
 }
 import ./world { World }
 
 fn told(world: World) -> List<Text> {
   story = story_of(world)
-  List.filled_by(story.steps.size, k => words_for(story, world.valley, k + 1))
+  List.filled_by(story.steps.size, k => words_for(story, world.valley, world.sown, k + 1))
 }
 
 fn name_at(world: World, x: F32, y: F32) -> Text { names.of_farm(field_at(world, x, y)) }
@@ -107,6 +107,36 @@ test "growers with no mill left are unplaced by the change itself" {
   expect steps.size == 1 and steps[0].ends_with("are cut off from every mill, and are unplaced.")
 }
 
+test "a new crop is told, and so is the place that it wins" {
+  var world = first_valley()
+  choose_crop(edit world, farm("Foxholt"), :wheat)
+  watch(edit world)
+  expect told(world) == [
+    "Foxholt changes from oats to wheat, and is set to grow wheat every year. Nobody loses a place. Foxholt was unplaced, and tries again.",
+    "Poppy Mill takes an offer from Foxholt, which was unplaced. Foxholt, at 0.72 km, displaces Ivyfold, at 0.64 km. The favorite grain decided: Foxholt grows wheat.",
+    "Mint Mill takes an offer from Ivyfold, which had left Poppy Mill. Ivyfold, at 4.71 km, displaces Wrencombe, at 4.77 km.",
+    "Wrencombe is unplaced, since its last choice, Mint Mill, has turned it away.",
+  ]
+}
+
+test "a grain can win a place at a far mill, by a few meters" {
+  var world = first_valley()
+  choose_crop(edit world, farm("Foxholt"), :maize)
+  world.hurry()
+  expect told(world)[1..] == [
+    "Mint Mill takes an offer from Foxholt, which was unplaced. Foxholt, at 4.79 km, displaces Wrencombe, at 4.77 km. The favorite grain decided: Foxholt grows maize.",
+    "Wrencombe is unplaced, since its last choice, Mint Mill, has turned it away.",
+  ]
+}
+
+test "choosing the grain that a field already grows is a story of one step" {
+  var world = first_valley()
+  choose_crop(edit world, farm("Ivyfold"), :maize)
+  expect world.market.is_settled() and world.moved_count() == 0
+  expect told(world)
+    == ["Ivyfold still grows maize, and is set to grow maize every year. Nobody loses a place."]
+}
+
 // The farms and the mills that a sentence names, in order.
 fn named_in(sentence: Str, farms: Map<Text, Size>) -> (List<Size>, List<MillId>) {
   var fields = List<Size>(), mills = List<MillId>()
@@ -151,8 +181,17 @@ fn follow(edit places: List<Place>, sentence: Str, farms: Map<Text, Size>, truth
     :held(mill) = places[fields[0]] else panic("the winner has a place")
     expect sentence.contains("grows {truth.setting.mills[mill].favorite.name}")
   } else {
-    expect fields.is_empty()
+    expect fields.size == Int(sentence.contains(", and is set to "))
   }
+}
+
+// Keeps track of the crops as a reader would.
+fn follow_crops(edit crops: List<Grain>, sentence: Str, farms: Map<Text, Size>) {
+  (news, some(_)) = sentence.cut_text(", and is set to ") else return
+  field = named_in(news, farms).0[0]
+  grains = news.words().list().filter_map(word => Grain.from_name(word))
+  expect grains[0] == crops[field] and grains.size == 1 + Int(news.contains("changes from"))
+  crops[field] = grains[grains.size - 1]
 }
 
 fn places_in(world: World) -> List<Place> { world.market.standings().map(stills.place_of) }
@@ -176,11 +215,16 @@ test "whatever is changed and whenever, the words alone lead from how it stood t
   if rng.chance(0.5) { world.hurry() } else { watch(edit world) }
   story = world.story else return
   farms = Map.of(List.filled_by(world.crops.size, id => Size(id)), id => (names.of_farm(id), id))
-  var places = places_in(before)
+  var places = places_in(before), crops = copy before.crops
   expect story.first().places == places and story.first().setting.layout == before.layout
   for k, words in told(world) {
     still = story.stills[k + 1]
-    for sentence in words.split_text(". ") { follow(edit places, sentence, farms, still) }
+    for sentence in words.split_text(". ") {
+      follow(edit places, sentence, farms, still)
+      follow_crops(edit crops, sentence, farms)
+    }
+
+    expect crops == still.setting.farms.map(it => it.grain)
     expect (words, places == still.places) == (words, true)
     expect Set.of(named_in(words, farms).0) == Set.of(story.fields_of(k + 1))
     for mill in 0..mill_count {

@@ -85,6 +85,12 @@ pub fn story_of(world: World) -> Story { world.story else panic("there's no stor
 
 // Makes any one change that a viewer could.
 pub fn meddle(edit world: World, edit rng: Rng) {
+  if rng.chance(0.7) { return meddle_with_map(edit world, edit rng) }
+  choose_crop(edit world, rng.below(world.crops.size), Grain.all.get(rng.below(4)))
+}
+
+// Makes any one change to the mills or the roads.
+pub fn meddle_with_map(edit world: World, edit rng: Rng) {
   var plan = copy world.layout
   land = world.valley
   (mill, spot) = (MillId(rng.below(mill_count)), land.fields[rng.below(land.fields.size)])
