@@ -110,6 +110,10 @@ aside p { margin: 4px 0 0; line-height: 1.35; }
 .places input { flex: 1; min-width: 0; }
 .demolish { display: flex; margin-top: 16px; }
 
+/* In a window that's too low for the card, these stay in sight while the rest of it scrolls. */
+.crops { position: sticky; bottom: 0; display: flex; box-shadow: 0 8px 0 8px var(--paper); }
+.crops button { flex: auto; gap: 4px; padding-inline: 3px; font-size: 0.8rem; }
+
 .choices { margin: 6px 0 0; padding: 0; list-style: none; font-size: 0.8rem; }
 .choices li { display: grid; grid-template-columns: 14px 5.2em 4.2em 1fr; align-items: center; gap: 7px; margin: 0 -5px; padding: 1px 5px; border-radius: 5px; }
 .choices i { font-style: normal; text-align: right; white-space: nowrap; }

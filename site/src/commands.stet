@@ -109,7 +109,7 @@ action move_on() {
   skip if running
 
   if editor.has_work {
-    detail = "The mills and roads that you've changed here will be lost."
+    detail = "The mills, roads and crops that you've changed here will be lost."
     if not await dialog.confirm(leaving_question, detail: detail, accept: "Leave") { return }
   }
 

@@ -145,6 +145,13 @@ pub fn favor(mill: MillId, grain: Grain) {
   change_to(plan)
 }
 
+// A choice of none puts the field on Rotate.
+pub fn choose_crop(field: Size, choice: Grain?) {
+  var plan = copy session.world.layout
+  plan.chosen_crops[field] = choice
+  change_to(plan)
+}
+
 pub fn demolish(mill: MillId) {
   var plan = copy session.world.layout
   plan.sites[mill] = none

@@ -17,8 +17,8 @@ pub data Site { corner: Size, places: Places, favorite: Grain }
 // A mill with more places has a wider yard.
 pub fn Site.radius(self) -> F32 { 3.3 + F32(@places) * 0.035 }
 
-// `is_road` has an item for each of the valley's lanes. `chosen_crops` has one for each field, which
-// is none if the field is on Rotate.
+// `is_road` has an item for each of the valley's lanes. `chosen_crops` has one for each field,
+// which is none if the field is on Rotate.
 pub data Layout { is_road: List<Bool>, sites: [Site?; mill_count], chosen_crops: List<Grain?> }
 
 pub fn Layout.empty(land: Valley) -> Layout {

@@ -6,7 +6,8 @@ import ./draw/letters { arc }
 import ./layout { Layout }
 import ./liveries
 import ./patchwork { center_of }
-import ./tastes { MillId }
+import ./tastes { Grain, MillId }
+import ./trials
 import ./world { World }
 
 // `world` is made from the same seed as the page's.
@@ -216,6 +217,16 @@ pub fn Stage.resize_poppy(edit self, by: Int) {
   @tab.click("Poppy Mill")
   @tab.click(if by > 0 { "One place more" } else { "One place fewer" })
   @mirror((edit plan) => if edit plan.sites[0] is some(site) { site.places += by })
+}
+
+// Opens the card of the farm that has this name.
+pub fn Stage.visit(self, name: Str) { @drag([@world.valley.fields[trials.farm(name)].house]) }
+
+// Chooses a farm's crop by its card, which is left open.
+pub fn Stage.choose_crop(edit self, name: Str, choice: Grain?) {
+  @visit(name)
+  @tab.click(if choice is some(grain) { "Grow {grain.name}" } else { "Rotate" })
+  trials.choose_crop(edit @world, trials.farm(name), choice)
 }
 
 pub fn Stage.open_story(edit self) {

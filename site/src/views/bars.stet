@@ -84,7 +84,7 @@ pub const keys_hint =
 const story_hint = "Fields with a white border moved. Click one to find it in the story."
 
 table hint_for(tool: Tool) -> Str {
-  :look   => "Click a mill to resize it, or drag it somewhere else. Click a field to hear its story."
+  :look   => "Click a mill to resize it, or drag it somewhere else. Click a field to choose its crop."
   :mill   => "Click where the new mill should stand."
   :road   => "Drag along the hedges to lay a road. Cross the river to build a bridge."
   :shears => "Click a road, or drag across several, to cut them."

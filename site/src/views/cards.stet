@@ -95,4 +95,27 @@ view FieldCard(id: Size) {
       </li>
     }
   </ol>
+  <CropButtons id={id}/>
+}
+
+// These come last, since a card grows upward and its words change as offers go on.
+view CropButtons(id: Size) {
+  live chosen = session.world.layout.chosen_crops[id]
+
+  <h3>"Crop"</h3>
+  <div class="segmented crops" role="group" aria-label="Crop">
+    for grain in Grain.all {
+      <button
+        class="small"
+        aria-label="Grow {grain.name}"
+        aria-pressed={@chosen == grain}
+        on.click={editor.choose_crop(id, grain)}
+      >
+        <Swatch grain={grain}/>{grain.name}
+      </button>
+    }
+    <button class="small" aria-pressed={@chosen is none} on.click={editor.choose_crop(id, none)}>
+      "Rotate"
+    </button>
+  </div>
 }

@@ -1,7 +1,9 @@
 import shading { vec2 }
-import test_tabs { BrowserTab, css }
+import test_tabs { BrowserTab, css, wait }
+import ../camera { best_aspect }
 import ../growers { Grower }
 import ../stage { Stage, livery_of }
+import ../world { World }
 
 with test_tabs
 
@@ -46,7 +48,7 @@ test "an island's card tells which mills turned it away, and its route is drawn"
   mill = growers[id].standing.mill() else panic("it's held")
   stage.drag([stage.world.valley.fields[id].house])
   expect stage.tab.texts(css("aside h2")) == [names.of_farm(id)]
-  expect stage.tab.texts(css("aside h3")) == ["A field of {growers[id].farm.grain.name}"]
+  expect stage.tab.texts(css("aside h3")) == ["A field of {growers[id].farm.grain.name}", "Crop"]
   expect stage.tab.texts(css("aside p"))
     == ["It goes to {liveries.of(mill).title} Mill, since the nearer ones chose other carts."]
   expect stage.tab.texts(css(".choices i"))
@@ -173,4 +175,151 @@ test "in a window of any width, Pull it down has a row to itself, clear of every
     expect others.size == 8
     expect (width, others.count(it => it.y + it.height + 12 > demolish.y)) == (width, 0)
   }
+}
+
+// The crop that a field's card gives, and the buttons that are on.
+fn crop_on_card(tab: BrowserTab) -> Text {
+  "{tab.texts(css("aside h3"))[0]}: {tab.texts(css("aside [aria-pressed=true]")).join(", ")}"
+}
+
+test "a field's card chooses its crop and stays open, and the choice is one step to undo" {
+  set_time_limit(8m)
+  var stage = Stage.settled()
+  tab = stage.tab
+  expect tab.has_text(css(".hint"), "Click a field to choose its crop.")
+  stage.visit("Foxholt")
+  expect tab.texts(css(".crops button")) == ["wheat", "maize", "oats", "Rotate"]
+  tab.click("Rotate")
+  expect crop_on_card(tab) == "A field of oats: Rotate" and tab.is_disabled("Undo")
+
+  row = tab.bounding_box(css(".crops"))
+  stage.choose_crop("Foxholt", :wheat)
+  expect crop_on_card(tab) == "A field of wheat: wheat" and tab.bounding_box(css(".crops")) == row
+  stage.run_until(world => world.market.is_settled())
+  stage.run(1)
+  tab.click("Pause")
+  expect stage.tally() == ["3 moved", "169 placed", "0 applying", "2 unplaced"]
+  expect tab.texts(css("aside p")) == ["It goes to Poppy Mill, which is its nearest."]
+  tab.click("Poppy Mill")
+  expect tab.has_text(css("aside p"), "It holds 33 carts, 16 of wheat,")
+
+  stage.visit("Foxholt")
+  tab.click("Undo")
+  tab.click("Settle at once")
+  expect crop_on_card(tab) == "A field of oats: Rotate" and tab.is_disabled("Undo")
+  expect tab.has_text(css("aside p"), "It's unplaced")
+  tab.click("Redo")
+  expect crop_on_card(tab) == "A field of wheat: wheat"
+}
+
+test "the grain that a field already grows can be chosen, and pressing it again does nothing" {
+  set_time_limit(8m)
+  var stage = Stage.settled()
+  tab = stage.tab
+  stage.choose_crop("Ivyfold", :maize)
+  tab.click("Grow maize")
+  expect crop_on_card(tab) == "A field of maize: maize"
+  stage.open_story()
+  expect tab.count(css(".steps li")) == 2 and tab.has_text(css(".verdict"), "Nobody moved.")
+  tab.click("Undo")
+  expect crop_on_card(tab) == "A field of maize: Rotate" and tab.is_disabled("Undo")
+  tab.click("Rotate")
+  expect not tab.is_disabled("Redo")
+}
+
+test "a choice lasts into the next year, and undo brings back choices but not last year's crop" {
+  set_time_limit(8m)
+  var stage = Stage.settled()
+  tab = stage.tab
+  stage.choose_crop("Ivyfold", :maize)
+  stage.run_until(world => world.year == 2)
+  stage.run(1)
+  tab.click("Pause")
+  for (name, crop) in [
+    ("Greenley", "oats: Rotate"),
+    ("Yewholt", "wheat: Rotate"),
+    ("Elmstead", "maize: Rotate"),
+    ("Ivyfold", "maize: maize"),
+  ] {
+    stage.visit(name)
+    expect crop_on_card(tab) == "A field of {crop}"
+  }
+
+  for (button, crop) in [
+    ("Rotate", "wheat: Rotate"), ("Undo", "maize: maize"), ("Undo", "wheat: Rotate"),
+  ] {
+    tab.click(button)
+    expect crop_on_card(tab) == "A field of {crop}" and tab.texts(css("h1 small")) == ["Year 2"]
+  }
+}
+
+// The four buttons are in one row, in the part of the card that shows, which is in the window.
+fn expect_crops_in_sight(stage: Stage) {
+  card = stage.tab.bounding_box(css("aside"))
+  expect card.x >= 0 and card.x + card.width <= F64(stage.window.x)
+  expect card.y >= 0 and card.y + card.height <= F64(stage.window.y)
+  buttons = stage.tab.bounding_boxes(css(".crops button"))
+  expect buttons.size == 4 and not stage.tab.overflows_horizontally(css(".crops"))
+  for button in buttons {
+    expect button.x >= card.x and button.x + button.width <= card.x + card.width
+    expect card.y <= button.y == buttons[0].y and button.y + button.height <= card.y + card.height
+  }
+}
+
+test "in a window 390 pixels wide, keys alone choose a crop, and a new valley is all on Rotate" {
+  set_time_limit(8m)
+  stage = Stage.open(width: 390, height: 800)
+  tab = stage.tab
+  for key in ["s", "tab", "left", "left", "left", "enter"] { tab.press(key) }
+  expect_crops_in_sight(stage)
+  name = tab.texts(css("aside h2"))
+  grain = if crop_on_card(tab) == "A field of oats: Rotate" { "wheat" } else { "oats" }
+  while not tab.is_focused("Grow {grain}") { tab.press("tab") }
+  tab.press(each("enter", "space"))
+  wait(1s)
+  expect crop_on_card(tab) == "A field of {grain}: {grain}" and tab.is_focused("Grow {grain}")
+  expect_crops_in_sight(stage)
+
+  tab.press("n")
+  expect tab.has_text(css("dialog"), "roads and crops that you've changed here will be lost")
+  while not tab.is_focused("Leave") { tab.press("tab") }
+  tab.press("enter")
+  next = World.new(2, best_aspect(stage.window))
+  expect next.layout.chosen_crops.all(choice => choice is none) and tab.is_disabled("Undo")
+  Stage { ..stage, world: next }.visit(name[0])
+  expect tab.texts(css("aside h2")) == name and crop_on_card(tab).ends_with(": Rotate")
+}
+
+test "in a window of any shape, the crop buttons are in sight on the longest card" {
+  set_time_limit(8m)
+  var stage = Stage.open()
+  for x in [-50, -15, 20] {
+    stage.tab.press("2")
+    stage.drag([vec2(F32(x), 0)])
+  }
+
+  stage.drag([stage.world.valley.fields[40].house])
+  expect stage.tab.count(css(".choices li")) == 9
+  for (width, height) in [(320, 480), (390, 800), (568, 220), (740, 300), (1280, 720)] {
+    stage.resize(width, height)
+    expect_crops_in_sight(stage)
+  }
+}
+
+test "on a phone, a tap on a field presses none of the crop buttons that open under the finger" {
+  set_time_limit(8m)
+  stage = Stage.open(width: 390, height: 800)
+  tab = stage.tab
+  tab.scroll_by(css("canvas"), 0, -900)
+  stage.tap(vec2(-6, 0), vec2(0, 0))
+  var opened = 0
+  for button in tab.bounding_boxes(css(".crops button")) {
+    tab.press("escape")
+    tab.finger_down(css("canvas"), button.x + button.width / 2, button.y + button.height / 2)
+    tab.finger_up()
+    opened += tab.count(css(".crops"))
+    expect tab.is_disabled("Undo")
+  }
+
+  expect opened >= 2
 }
