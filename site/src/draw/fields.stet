@@ -71,15 +71,18 @@ pub fn draw(edit pass: RenderPass, world: World, pen: Ink) {
 }
 
 pub fn draw_still(edit pass: RenderPass, world: World, still: Still, pen: Ink) {
-  plots = List.filled_by(world.crops.size, id => Plot {
+  paint(edit pass, List.filled_by(world.crops.size, id => past_plot_of(world, still, id)), pen)
+}
+
+fn past_plot_of(world: World, still: Still, id: Size) -> Plot {
+  Plot {
     ..plot_of(world, id),
+    grain: still.setting.farms[id].grain,
     color: color_for(id, still.places[id]),
     spread: full_spread,
     mown: 0,
     is_unplaced: still.places[id] == :unplaced,
-  })
-
-  paint(edit pass, plots, pen)
+  }
 }
 
 fn paint(edit pass: RenderPass, all: [Plot], pen: Ink) {

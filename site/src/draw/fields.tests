@@ -1,3 +1,5 @@
+import ../trials { choose_crop, farm, first_valley, story_of }
+
 // Whether a walk along the rows, this far across them, is always in a furrow or always out of one.
 fn is_even_along(grain: Grain, across: F32) -> Bool {
   in_furrow = List.filled_by(40, k => outside_furrows(grain, vec2(across, F32(k) / 10)) < 0)
@@ -13,4 +15,12 @@ test "wheat is in straight rows, maize in hills with paths between, and oats in 
 test "each field is drawn with this year's grain" {
   world = World.new(1, 1.8)
   expect List.filled_by(world.crops.size, id => plot_of(world, id).grain) == world.crops
+}
+
+test "a field is drawn with its chosen grain at once, and in the story with the one that it had" {
+  var world = first_valley()
+  id = farm("Foxholt")
+  choose_crop(edit world, id, :wheat)
+  expect plot_of(world, id).grain == :wheat
+  expect story_of(world).stills.map(it => past_plot_of(world, it, id).grain) == [:oats, :wheat]
 }

@@ -10,6 +10,7 @@ import ../subjects { Subject }
 import ../world { World }
 import ./carts
 import ./fields
+import ./flags
 import ./guides
 import ./ink { Ink }
 import ./letters
@@ -36,6 +37,7 @@ pub fn draw(
     carts.draw(edit pass, world, pen)
     mills.draw(edit pass, world, pen)
     light.draw(edit pass, world, pen)
+    flags.draw(edit pass, world.valley, world.layout, pen)
     guides.draw_sketch(edit pass, world, viewer, pen)
     letters.draw(edit pass, world, pen)
   })
@@ -59,6 +61,7 @@ pub fn draw_past(
     mills.draw_still(edit pass, world, still, pen)
     light.draw_sky(edit pass, 0, pen)
     guides.draw_spotlight(edit pass, world.valley, still.setting.layout, spotlight, pen)
+    flags.draw(edit pass, world.valley, still.setting.layout, pen)
     letters.draw_chain(edit pass, world, spotlight.chain, pen)
   })
 }
