@@ -114,6 +114,8 @@ test "the help opens and closes, and a valley that has been changed isn't left w
   expect tab.has_text(css("dialog"), "deferred acceptance")
   expect tab.has_text(css("dialog"), "A load that's in is never taken back.")
   expect tab.has_text(css("dialog"), "press moved, or M, to read the story")
+  expect tab.has_text(css("dialog"), "On Rotate, it grows whatever each year sows in it.")
+  expect tab.has_text(css("dialog"), "A white flag marks a field whose grain you chose.")
   tab.click("Back to the valley")
   expect tab.count(css("dialog")) == 0
 

@@ -31,7 +31,13 @@ pub view Help(on.close) {
       <li>
         "A " <b>"pale field"</b> " awaits an answer, and a " <b>"gray field"</b> " is unplaced."
       </li>
+      <li>"A " <b>"white flag"</b> " marks a field whose grain you chose."</li>
     </ul>
+    <p>
+      "Click a field to choose its crop. On " <b>"Rotate"</b> ", it grows whatever each year sows in "
+      "it. Choose a grain, and it grows that at once and in every later year, and the mills judge it by "
+      "that. Go back to Rotate, and it has this year's crop again."
+    </p>
     <p>
       "A load that's in is never taken back. Once the first has arrived, a change that would alter the "
       "haul ends the year instead, and carts on their way count as delivered. The next year begins at "
@@ -54,6 +60,7 @@ pub view Help(on.close) {
     <details>
       <summary>"Keys"</summary>
       <p>"Tab to the valley to work on it with the keyboard. {keys_hint}"</p>
+      <p>"Once a card is open, Tab on past the bottom bar to reach its buttons."</p>
       <shortcuts.Sheet commands={commands.all}/>
     </details>
     <footer><button class="primary" on.click={on.close()}>"Back to the valley"</button></footer>
