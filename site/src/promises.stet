@@ -79,6 +79,14 @@ pub proof fn no_mill_is_sent_too_many(world: World, mill: MillId) {
   prove world.market.standings().count(it => it == :held(mill)) == carts_at(world.market, mill)
 }
 
+// The mills judge a field by the grain that the viewer chose for it, whatever the year has sown.
+pub proof fn a_chosen_grain_is_grown(world: World, field: Size) {
+  require field < world.valley.fields.size
+  claim if world.layout.chosen_crops[field] is some(grain) {
+    world.crops[field] == grain and world.market.growers[field].farm.grain == grain
+  }
+}
+
 // No cart is about while an offer is open. Once they roll, each placed field has one cart, which is
 // bound for its own mill, and an unplaced field has none.
 pub proof fn each_harvest_goes_once(world: World, field: Size) {

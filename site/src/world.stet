@@ -51,6 +51,15 @@ pub type World {
   change_began_year: Bool = false,
   rng: Rng,
 }
+  // A field grows the grain that was chosen for it, or else what the year has sown there.
+  claim @crops.size == @sown.size == @layout.chosen_crops.size
+  claim every field, crop in @crops {
+    if @layout.chosen_crops[field] is some(grain) { crop == grain } else { crop == @sown[field] }
+  }
+  // Only a year that begins by itself is sown afresh, so a story has one sowing throughout.
+  claim every pub method {
+    @has_sowing_of(old self) or (@year > old @year and @story is none)
+  }
   // The market always deals with the valley as it is now.
   claim @market.growers.size == @valley.fields.size == @crops.size == @traces.coats.size
   claim @atlas == Atlas.new(@valley, @layout)
@@ -92,6 +101,17 @@ pub spec fn World.is_shown_by(self, still: Still) -> Bool {
   still.shows(@market) and still.setting.layout == @layout and still.setting.leak == @leak
 }
 
+// The same was sown this year, and will be in the years to come.
+spec fn World.has_sowing_of(self, before: World) -> Bool {
+  @sown == before.sown and identical(@rng, before.rng)
+}
+
+// What the next year to begin by itself will sow. No choice of the viewer's comes into it.
+spec fn World.next_sowing(self) -> List<Grain> {
+  var rng = @rng
+  sow(@valley, edit rng)
+}
+
 spec fn World.keeps_story_of(self, before: World) -> Bool {
   @story.map(story => story.first()) == before.story.map(story => story.first())
 }
@@ -106,6 +126,8 @@ spec fn World.carries_story_on_from(self, before: World) -> Bool {
 }
 
 pub fn World.new(seed: Int, aspect: F32) -> World {
+  claim result.layout.chosen_crops.all(choice => choice is none)
+
   var rng = random.new(seed)
   land = Valley.new(aspect, edit rng)
   (plan, sown) = (founding.found(land, edit rng), sow(land, edit rng))
@@ -131,6 +153,7 @@ pub fn World.position_of(self, mill: MillId) -> Vec2 {
 
 pub fn World.step(edit self, seconds: F32) {
   claim @traces.shows(@market) and @has_map_of(old self)
+  claim if @year > old @year { @sown == old @next_sowing() }
   claim @year > old @year
     or if @leak == old @leak { @keeps_story_of(old self) } else { @begins_story_from(old self) }
 
@@ -218,7 +241,8 @@ fn World.send_letters(edit self) {
 // Changes the roads, the mills and the chosen crops, and has the market take it from there. A leak
 // lasts out the year, and any year that a change begins, unless its mill is pulled down.
 pub fn World.rebuild(edit self, take plan: Layout) {
-  claim @layout == plan and @sown == old @sown
+  require plan.chosen_crops.size == @crops.size
+  claim @layout == plan and @has_sowing_of(old self)
   claim if plan == old @layout { identical(self, old self) }
   claim if plan != old @layout { @keeps_or_ends_haul_of(old self) and not @is_quiet }
   claim if plan != old @layout { @carries_story_on_from(old self) }
@@ -226,6 +250,11 @@ pub fn World.rebuild(edit self, take plan: Layout) {
   claim identical(@valley, old @valley)
   claim @is_opening_with_change()
     == (not @market.is_settled() and (@year > old @year or old @is_opening_with_change()))
+
+  // A field's crop changes only with its own choice.
+  claim every field, crop in old @crops {
+    if plan.chosen_crops[field] == old @layout.chosen_crops[field] { @crops[field] == crop }
+  }
 
   // If the viewer alters no mill's grain or places, no crop and no distance, then nobody moves.
   claim if plan.mills() == old @layout.mills()
@@ -248,8 +277,9 @@ pub fn World.rebuild(edit self, take plan: Layout) {
 
 fn World.revise(edit self, take plan: Layout, leak: MillId?) {
   proved require if leak is some(mill) { plan.sites[mill] is not none }
+  proved require plan.chosen_crops.size == @crops.size
   claim @keeps_or_ends_haul_of(old self) and @carries_story_on_from(old self)
-  claim @layout == plan and @leak == leak and @sown == old @sown
+  claim @layout == plan and @leak == leak and @has_sowing_of(old self)
   claim identical(@valley, old @valley)
   claim if @market.has_parties_of(old @market) { @market == old @market }
 
