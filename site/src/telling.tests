@@ -234,3 +234,13 @@ test "whatever is changed and whenever, the words alone lead from how it stood t
 
   expect places == places_in(world) and story.last().setting.layout == world.layout
 }
+
+test "a grain can be chosen for every field in one step, and each choice is told" {
+  var world = first_valley()
+  resize(edit world, poppy, 1)
+  for field in 0..world.crops.size { choose_crop(edit world, field, :oats) }
+  world.hurry()
+  expect world.crops.all(crop => crop == :oats)
+  expect told(world).join(" ").split_text("is set to grow oats").list().size == 171 + 1
+  expect story_of(world).fields_of(1).size == 171
+}

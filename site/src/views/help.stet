@@ -34,11 +34,9 @@ pub view Help(on.close) {
       <li>"A " <b>"white flag"</b> " marks a field whose grain you chose."</li>
     </ul>
     <p>
-      "Click a field to choose its crop. On "
-      <b>"Rotate"</b>
-      ", it grows whatever each year sows in "
-      "it. Choose a grain, and it grows that at once and in every later year, and the mills judge it by "
-      "that. Go back to Rotate, and it has this year's crop again."
+      "Click a field to choose its crop. On " <b>"Rotate"</b> ", it grows whatever each year sows "
+      "in it. Choose a grain, and it grows that at once and in every later year, and the mills "
+      "judge it by that. Go back to Rotate, and it has this year's crop again."
     </p>
     <p>
       "A load that's in is never taken back. Once the first has arrived, a change that would alter the "
