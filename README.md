@@ -41,9 +41,10 @@ are called back, and roll again that year once offers have settled.
 
 **A load that's in is never taken back.** Once the first is in, such a change ends the year instead.
 That harvest stands as it was settled, and carts on their way count as delivered. The next year begins
-at once with the change, even during a pause. It has the same crops and any leak that there was, and
-springs no new one. Growers carry on from where they stand, and the status line tells of the new year
-until its offers first settle, which can be at once. Undo and redo are changes like any other.
+at once with the change, even during a pause. It has the same crops, but for any that the change
+chose, and any leak that there was, and springs no new one. Growers carry on from where they stand, and
+the status line tells of the new year until its offers first settle, which can be at once. Undo and redo
+are changes like any other.
 
 A leak lasts until a year begins by itself, unless its mill is pulled down.
 
@@ -64,10 +65,10 @@ Going back to Rotate gives it, at once, the crop that this year sowed there. **C
 never changes what another grows.**
 
 A choice is a change like any other, even if it's of the grain that the field already grows. So it's one
-step to undo, offers go on from where they stand, and no leak springs later that year. If it alters no
-cart's trip, the haul goes on, even if that field's load is in. If it begins a year, the other fields keep
-their crops for that year, as after any change, and the rotation then goes on from where it was. Undo
-brings back the earlier choice, and not an earlier year's crop. The button that's on does nothing.
+step to undo, offers go on from where they stand, and no leak springs later that year. If it moves nobody
+and unsettles no offer, the haul goes on, even if that field's load is in. If it begins a year, the other
+fields keep their crops for that year, as after any change, and the rotation then goes on from where it
+was. Undo brings back the earlier choice, and not an earlier year's crop. The button that's on does nothing.
 
 ### The story
 
@@ -116,8 +117,12 @@ change. The first four are in [promises.stet](site/src/promises.stet), and the r
 These hold for the world at every moment, whatever the viewer changes and whenever. They're claims on
 `World` in [world.stet](site/src/world.stet), and promises.stet restates the main ones.
 
-- The market has a grower for each field, with this year's crop and the distances that were measured
-  on the present roads. Each mill has the grain and the places that the viewer gave it, less a leak.
+- A field whose grain was chosen grows that grain, and any other grows what the year has sown in it.
+  Every field of a new valley is on Rotate.
+- A change alters no field's crop unless it alters that field's own choice. Nor does it alter what this
+  year sowed, or what the next year that begins by itself will sow, which no choice comes into.
+- The market has a grower for each field, with the crop that it grows and the distances that were
+  measured on the present roads. Each mill has the grain and the places that the viewer gave it, less a leak.
 - The market is settled in every season but bargaining, and there are no carts until it is.
 - In a haul, each placed field has exactly one cart, bound for its own mill, and an unplaced field has
   none. No mill is sent more carts than it has places.
@@ -125,12 +130,12 @@ These hold for the world at every moment, whatever the viewer changes and whenev
 - Within a year, a load that's in stays in. So in a whole year no mill takes more loads than it has
   places, and no grower delivers twice.
 - The year never goes back, and one change advances it by one at most.
-- A change leaves a haul just as it was, calls it back or begins a new year, by the rules above, and
-  keeps the crops. One that alters no mill's grain or places, and no distance, moves nobody.
+- A change leaves a haul just as it was, calls it back or begins a new year, by the rules above. One
+  that alters no mill's grain or places, no crop and no distance moves nobody.
 - A change gives or takes just the places that the viewer did, even at a mill that has a leak, and
   even when it begins a year.
-- Time alone changes no mill or road. Once the carts roll, it moves no grower and sends no cart out
-  again until the next year.
+- Time alone changes no mill, road or choice of crop. Once the carts roll, it moves no grower and sends
+  no cart out again until the next year.
 - With the story closed, the status line says "Settled", "The carts roll" or "The harvest is in"
   exactly when offers have settled, and the tally counts each grower once. A field's card says that
   mills "chose other carts" only if each mill that it would rather have is full, and one of them holds
@@ -185,8 +190,8 @@ Tests check that:
 - A year that a change begins shows that change's chain, springs no leak, and has its own status line
   until its offers first settle. The year after it is sown afresh.
 - After random changes at random times, a reader who follows just the story's sentences has every
-  grower where the record does, at every step. What changed, the figures and the chains are checked on
-  chosen cases, and that each chain is unbroken on random ones. Farms' names are unique.
+  grower and crop as the record does, at every step. What changed, the figures and the chains are
+  checked on chosen cases, and that each chain is unbroken on random ones. Farms' names are unique.
 - Keeping a story doesn't alter where offers settle, and after two minutes of reading each cart is
   where it was. The page's map, labels and tally follow the step, and no tool edits the past.
 - The story opens, turns, replays and closes by mouse or keys. It's clear of the map, with the whole
@@ -197,6 +202,11 @@ Tests check that:
   the roads, mills, letters, chains, carts and night. The figures and cards are read back too.
 - The tools, undo and zoom do what they say, by mouse or by keyboard. A run of resizing is one step, or
   none. A tap that slips a little is still a tap, and presses nothing on the card that it opens.
+- A crop button chooses for its own field alone, by mouse or keys, as one step to undo. The four stay in
+  sight in windows from 320 pixels wide or 220 high. Over years of random changes, each field on Rotate
+  grows what it does in a twin valley that's left alone, counting only years that begin by themselves.
+- A flag shows by day and by night while a field is off Rotate, and follows the story's step. No label
+  hides one in the first valley, at three sizes of window. In a much smaller map, a label could.
 - The shears cut any bridge whole, and no road lies over the river where it can't be crossed.
 - Cards fit the window, with "Pull it down" set apart. Labels can be read with every tool, and a stroke
   goes through them. Tab keeps the focus in sight, and leaving a changed valley asks first.
@@ -211,7 +221,7 @@ It's all in site/src.
 |-|-|
 | The market | tastes, growers, market, revision, promises |
 | The land | patchwork, lanes, valley, sowing |
-| Mills, roads and distances | layout, founding, roadway, atlas, and its proof in shortest |
+| Mills, roads, chosen crops and distances | layout, founding, roadway, atlas, and its proof in shortest |
 | What happens over time | world, which is the place to start, then post, haul, leaks and traces |
 | The story | story and stills record it. telling, alterations, figures, chains and spotlight read it |
 | The viewer | hand, camera, subjects, report, liveries, names |
