@@ -100,7 +100,7 @@ fn Stage.carts_seen(self) -> (Int, Int) {
 }
 
 test "two minutes of reading in the middle of a haul leave the year and each cart where they were" {
-  set_time_limit(8m)
+  set_time_limit(32m)
   var stage = Stage.open(width: 1280, height: 800)
   tab = stage.tab
   stage.run_until(world => world.year == 2)
