@@ -103,77 +103,79 @@ moment, the zoom, the tool and any card. A tool, undo, redo or a new valley clos
 
 ### What's proved
 
-These hold for any distances, grains and places, for offers that arrive in any order, and after any
-change. The first four are in [promises.stet](site/src/promises.stet), and the rest are in
-[market.stet](site/src/market.stet).
+**Offers,** for any distances, grains and places, in whatever order they arrive, and after any change
+([promises.stet](site/src/promises.stet) and [market.stet](site/src/market.stet)):
 
 - Once offers settle, no grower and mill would both rather have each other than what they got.
 - No mill ever holds more carts than it has places, even while offers are on their way.
 - Once offers settle, each grower has exactly one mill, which it has a road to, or is unplaced.
 - Once offers settle, nobody is unplaced while a mill that they can reach has a free place.
 - Left alone, offers can't go on forever, and "Settle at once" always ends with them settled.
-- An offer displaces at most one cart, and only one that the mill ranks strictly lower.
+- An offer displaces at most one cart, and only one that the mill likes less.
 
-These hold for the world at every moment, whatever the viewer changes and whenever. They're claims on
-`World` in [world.stet](site/src/world.stet), and promises.stet restates the main ones.
+The rest hold whatever you change, and whenever. Their claims are in [world.stet](site/src/world.stet),
+or in the file that's named.
 
-- A field whose grain was chosen grows that grain, and any other grows what the year has sown in it.
-  Every field of a new valley is on Rotate.
-- A change alters no field's crop unless it alters that field's own choice. Nor does it alter what this
-  year sowed, or what the next year that begins by itself will sow, which no choice comes into.
-- The market has a grower for each field, with the crop that it grows and the distances that were
-  measured on the present roads. Each mill has the grain and the places that the viewer gave it, less a leak.
-- The market is settled in every season but bargaining, and there are no carts until it is.
-- In a haul, each placed field has exactly one cart, bound for its own mill, and an unplaced field has
-  none. No mill is sent more carts than it has places.
-- Each cart's route is the one that was found for it on the present roads.
+**Crops, mills and changes:**
+
+- A field grows the grain that you chose for it, or else what the year has sown in it. Every field of
+  a new valley is on Rotate.
+- A change alters no field's crop, unless it's a choice for that field.
+- A change alters neither this year's sowing nor the next one. But a year that a change begins repeats
+  this year's, so the other fields get their next crops a year later than they would have.
+- Mills judge each field by the crop that it grows now, and by its distance on the present roads.
+- Each mill has the favorite grain and the places that you gave it, less a leak. Resizing gives or takes
+  just the places that you asked for, even during a leak, and even when it begins a year.
+- A change that alters no mill's grain or places, no crop and no distance moves nobody.
+- Apart from a leak, time alone changes no mill, road or choice of crop.
+
+**The harvest** (promises.stet):
+
+- No cart sets out until offers have settled. Then each placed field has exactly one cart, which has the
+  route to its own mill on the present roads. An unplaced field has none.
+- Once the carts roll, time alone moves no grower, and sends no cart out again, until the next year.
+- A change that moves nobody, unsettles no offer and alters no route lets the carts go on. Any other
+  calls them back, or begins the next year if a load is in.
 - Within a year, a load that's in stays in. So in a whole year no mill takes more loads than it has
   places, and no grower delivers twice.
 - The year never goes back, and one change advances it by one at most.
-- A change leaves a haul just as it was, calls it back or begins a new year, by the rules above. One
-  that alters no mill's grain or places, no crop and no distance moves nobody.
-- A change gives or takes just the places that the viewer did, even at a mill that has a leak, and
-  even when it begins a year.
-- Time alone changes no mill, road or choice of crop. Once the carts roll, it moves no grower and sends
-  no cart out again until the next year.
-- With the story closed, the status line says "Settled", "The carts roll" or "The harvest is in"
-  exactly when offers have settled, and the tally counts each grower once. A field's card says that
-  mills "chose other carts" only if each mill that it would rather have is full, and one of them holds
-  a cart. If another holds none, it also says that a leak has closed that mill's only place
-  ([report.stet](site/src/report.stet)).
-- After each step, paused or not, the record that a field is painted from has its present mill, or
-  says that it's unplaced or applying.
 
-These hold for every story, whether it's watched or settled at once. They're claims on `Story` in
-[story.stet](site/src/story.stet) and on `World`, about the record that the story is told from. Putting
-that record into words, figures and pictures is only tested.
+**What the page is given to show,** with the story closed ([report.stet](site/src/report.stet)):
+
+- The status line is one of "Settled", "The carts roll" and "The harvest is in" exactly when offers have
+  settled. The tally counts each grower once.
+- A field's card says that mills "chose other carts" only if each mill that it would rather have is full,
+  and one of them holds a cart. If a leak has closed another's only place, it says that too.
+- Paused or not, the map is told each field's present mill, or that it's unplaced or applying.
+
+**The story's record,** whether you watch or settle at once ([story.stet](site/src/story.stet)):
 
 - A change or a leak in a settled valley begins a story, with the roads, mills, leak and growers just as
-  they stood. Until offers settle, later changes keep that start. The last step is always the valley
-  as it is now.
-- An offer, a call or an unplacing moves just the growers that it records, as it records, and alters no
-  road or mill. A change or a leak gives nobody a place.
-- At no step does a mill hold more carts than it then had places. A step records one place for each
-  grower, so none can have two mills.
-- A grower that displaces another and is no nearer grows the mill's favorite grain, and the other
-  doesn't.
+  they stood. Until offers settle, later changes keep that start. The last step is the valley as it is now.
+- A step in which a mill takes a grower, or a grower is unplaced, moves just the growers that it records,
+  and alters no road or mill. A change or a leak gives nobody a place.
+- At no step does a mill hold more carts than it then had places, or a grower have two mills.
+- A grower that displaces another and is no nearer grows the mill's favorite grain, and the other doesn't.
 
-These hold for any roads ([shortest.stet](site/src/shortest.stet)).
+So a story starts and ends truly, and each step follows from the one before. That its steps are all that
+happened in between is only tested, and so are its sentences, figures and pictures.
 
-- No trip by road from a field to a mill is shorter than the distance that the market is given, and no
-  mill that a road leads to is missed.
-- Wherever the market is given a distance, the route goes from that field's house through one of its
-  gates, and then by road to that mill, and is no longer than that.
+**Distances,** for any roads ([shortest.stet](site/src/shortest.stet)):
+
+- No trip by road from a field to a mill is shorter than the distance that's used, and no mill that a
+  road leads to is missed.
+- Each distance has a route that's no longer. It goes straight from the farm's house to a corner of its
+  field, and then by road to the mill.
 
 ### Where the proofs stop
 
-- They take the land as given: its fields, gates and lanes, and the lanes' lengths.
-- They begin at the layout that the tools hand to the world, and end at the values that the page draws
-  from. They don't say how long anything takes, so a world that never left one season would
-  satisfy them. That a load stays in assumes that the page's clock runs forward.
-- Only the market's settling is proved to end without a panic. The other claims are about calls that
-  return. That a route exists when one is asked for is checked at run time, as is any index, sum or
-  range that the compiler can't prove safe.
+- They take the land as given: its fields, where roads can run, and how long each stretch is.
+- They don't cover the tools, buttons, undo or drawing. So it's only tested that a click makes the change
+  that you meant and no other, and that the screen shows what it's given.
+- They don't say when anything happens. That letters and carts arrive, that a year ends, and when a leak
+  springs or is mended are only tested. That a load stays in assumes that the page's clock runs forward.
+- Only the settling of offers is proved never to crash or hang. Elsewhere, what the compiler can't prove
+  safe is checked as the page runs, such as that a route exists when one is asked for.
 - They rely on Stet's libraries doing what they say.
 
 ### What's only tested
@@ -206,7 +208,7 @@ Tests check that:
   sight in windows from 320 pixels wide or 220 high. Over years of random changes, each field on Rotate
   grows what it does in a twin valley that's left alone, counting only years that begin by themselves.
 - A flag shows by day and by night while a field is off Rotate, and follows the story's step. No label
-  hides one in the first valley, at three sizes of window. In a much smaller map, a label could.
+  hides one in the first valley, at three sizes of window. On a phone, a label can hide one.
 - The shears cut any bridge whole, and no road lies over the river where it can't be crossed.
 - Cards fit the window, with "Pull it down" set apart. Labels can be read with every tool, and a stroke
   goes through them. Tab keeps the focus in sight, and leaving a changed valley asks first.
