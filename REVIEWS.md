@@ -47,3 +47,57 @@ Unless it says otherwise, each case starts in the first valley, at 1280 by 800, 
    nor the help gives the limit.
 5. **Should the night still say "Next year, the crops will be different"?** It does with oats chosen for
    every field, and then no crop changes.
+
+## 2027-01-09, of 419c4c9
+
+The code is as it was for the review above, so its bugs stand, and I looked elsewhere. In Chromium, on a
+software GPU, I tried pinches, keys after clicks, keys in dialogs and during a stroke, and the story in
+over 30 sizes of window, some with a touch screen or large type. I tried dark mode, losing the GPU with
+the story open, and 73 years left alone, in which the script's memory stayed level. Off the page, I moved
+each mill to every dry corner of the first valley, and built one at each. I checked that 900 valleys are
+joined up, and made and undid 11,641 single changes in 12 valleys. Nothing panicked or hung, and the
+slowest of those moves settled in 31 seconds of watching. Touch was emulated: I had no real phone or GPU.
+
+Unless it says otherwise, each case starts in the first valley, at 1280 by 800, once Year 1 has settled.
+
+### Bugs
+
+1. **A pinch with a finger on a label doesn't zoom, and moves any mill that's under the other finger.**
+   - Input: on a touch screen of 390 by 800, with Look in hand, put one finger on Poppy Mill, at
+     (112, 431), and one on Cornflower's label, at (289, 482). Spread them to (62, 417) and (339, 496).
+   - Right: the map zooms and nothing in the valley changes, as happens if the second finger starts just
+     below the label, at (289, 520). The help says "pinch to zoom".
+   - Seen: no zoom. Poppy is moved, and offers settle with 6 moved and 22 worse off. At night, the same
+     pinch also begins Year 2, and undo never turns a year back. With the first finger on a field, the
+     pinch does nothing.
+
+2. **After a click on a marked field, the arrows, Home and End no longer turn the story.**
+   - Input: give Poppy one place more, let offers settle, and click "moved". Click Mossby, at (464, 381),
+     as the hint invites, which goes to step 3. Press Right, Left, Down, Home and End.
+   - Right: steps 4, 3, 4, "Before" and 5. README.md says "The arrows turn a step, Home and End go to the
+     ends", and the help gives the arrows too. The viewer never tabbed to the valley.
+   - Seen: it stays at step 3, and the keyboard's cursor appears on the map. After a click on Back or
+     Next, Left and Right work, but Up, Down, Home and End do nothing.
+
+3. **In a small window that's wider than it's tall, the story's buttons run off the screen.**
+   - Input: on a touch screen of 568 by 320, which is a small phone held sideways, give Poppy one place
+     fewer, settle at once, and open the story. Then do the same at 412 by 400, as in a split screen.
+   - Right: Replay, Close and the whole valley are in sight. README.md says that the story replays and
+     closes, with the whole valley in sight, "in windows from 360 to 1920 pixels wide".
+   - Seen: at 568, over half of Close is off the screen, and the bottom bar takes two rows and covers
+     fields and two labels. At 412, all of Close is off, and so are most of Replay and the word
+     "unplaced". With a mouse, Close is wholly off at 420 by 400. "Moved" still closes the story.
+
+### For the owner to decide
+
+1. **Should undo put every grower back?** Go to the third valley and let it settle. Choose wheat for
+   Ashcombe, at (162, 278), let offers settle, undo, and let them settle again. There's nothing left to
+   undo, but Ashby, Larkford and Hazelcombe are at other mills than they began at. Ashby's trip was 0.55 km,
+   and is now 4.23 km. It ties with Larkford at Poppy, so both results are stable. This came of 5 of the
+   11,641 changes, all in that valley. README.md tells of ties, but not that undo can end elsewhere.
+2. **Should beads join growers that only got their own places back?** Pause, give Poppy three places fewer,
+   undo, go on, and open the story. Nobody moved, but step 2's beads say that Crowby made Foxley move, and
+   step 3's that Foxley made Crowby move. README.md's rule of the oldest free place allows this.
+3. **May a card hide the valley on a phone that's held sideways?** At 640 by 360 or 667 by 375, a mill's card
+   takes the window's whole width and covers most of the valley, so the chain that a resize starts can't be
+   watched until the card is closed. At 844 by 390, it takes a third of the width.
