@@ -93,6 +93,33 @@ test "once a load is in, a choice that moves nobody leaves the haul, and any oth
   expect (world.year, world.season) == (2, :bargaining) and world.crops == crops
 }
 
+test "a new crop begins the next year once any load is in, though it moves nobody" {
+  var world = first_valley()
+  ivyfold = farm("Ivyfold")
+  is_night = each(false, true)
+  run_until(edit world, it => if is_night {
+    it.season is :night(_)
+  } else {
+    it.haul.has_a_load_in()
+  })
+
+  expect world.haul.carts.any(cart => cart.field == ivyfold and cart.has_delivered()) == is_night
+  choose_crop(edit world, ivyfold, :wheat)
+  expect (world.year, world.moved_count()) == (2, some(0)) and world.market.is_settled()
+  expect world.haul.carts.is_empty()
+  expect ["Ivyfold", "Greenley", "Yewholt", "Elmstead"].map(name => world.crops[farm(name)])
+    == [:wheat, :maize, :oats, :wheat]
+}
+
+test "a new crop calls the carts back if no load is in, and they roll again that year" {
+  var world = first_valley()
+  run_until(edit world, it => it.season == :hauling)
+  choose_crop(edit world, farm("Ivyfold"), :wheat)
+  expect world.haul.carts.is_empty() and world.moved_count() == 0
+  run_until(edit world, it => it.season == :hauling)
+  expect world.year == 1 and world.haul.carts.size == 169
+}
+
 test "choosing the grain that a field already grows is a change, so that year has no leak" {
   var world = first_valley()
   run_until(edit world, it => it.year == 2)

@@ -253,6 +253,49 @@ test "a choice lasts into the next year, and undo brings back choices but not la
   }
 }
 
+// The year, and what Poppy Mill's card says that it holds.
+fn harvest_at_poppy(tab: BrowserTab) -> Text {
+  tab.click("Poppy Mill")
+  holding = tab.texts(css("aside p"))[0].cut_text(", and has").0
+  "{tab.texts(css("h1 small"))[0]}: {holding}"
+}
+
+test "the night's harvest stands as delivered, and a new crop is the next year's" {
+  set_time_limit(8m)
+  var stage = Stage.settled()
+  tab = stage.tab
+  stage.run_until(world => world.season is :night(_))
+  tab.click("Pause")
+  stage.choose_crop("Ivyfold", :maize)
+  expect harvest_at_poppy(tab) == "Year 1: It holds 33 carts, 15 of wheat"
+  expect stage.headline().starts_with("The harvest is in.")
+
+  stage.choose_crop("Ivyfold", :wheat)
+  expect harvest_at_poppy(tab) == "Year 2: It holds 33 carts, 16 of wheat"
+  expect stage.headline().starts_with("Settled:") and stage.tally()[0] == "0 moved"
+
+  stage.visit("Ivyfold")
+  for _ in 0..2 { tab.click("Undo") }
+  expect crop_on_card(tab) == "A field of maize: Rotate"
+  expect harvest_at_poppy(tab) == "Year 2: It holds 33 carts, 15 of wheat"
+}
+
+test "undo and redo of a crop each end a year whose harvest is in" {
+  set_time_limit(8m)
+  var stage = Stage.settled()
+  tab = stage.tab
+  stage.choose_crop("Ivyfold", :wheat)
+  tab.click("Triple speed")
+  for (button, harvest) in [
+    ("Undo", "Year 2: It holds 33 carts, 15 of wheat"),
+    ("Redo", "Year 3: It holds 33 carts, 16 of wheat"),
+  ] {
+    while not stage.headline().starts_with("The harvest is in.") { wait(1s) }
+    tab.click(button)
+    expect harvest_at_poppy(tab) == harvest
+  }
+}
+
 // The four buttons are in one row, in the part of the card that shows, which is in the window.
 fn expect_crops_in_sight(stage: Stage) {
   card = stage.tab.bounding_box(css("aside"))
