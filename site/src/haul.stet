@@ -4,7 +4,7 @@ import shading { Vec2, random, saturate }
 import ./atlas { Route }
 import ./growers { Standing }
 import ./market { Market }
-import ./tastes { MillId, mill_count }
+import ./tastes { Grain, MillId, mill_count }
 
 const mowing_seconds: F32 = 2.5
 const unloading_seconds: F32 = 0.8
@@ -13,7 +13,7 @@ const unloading_seconds: F32 = 0.8
 const departure_seconds: F32 = 20
 
 // `age` is the seconds since it set out, and is negative before that.
-pub data Cart { field: Size, mill: MillId, route: Route, age: F32 }
+pub data Cart { field: Size, mill: MillId, grain: Grain, route: Route, age: F32 }
 
 // A cart with far to go hurries.
 fn Cart.trip_seconds(self) -> F32 { min(@route.length / 4.5, 9 + @route.length / 25) }
@@ -57,13 +57,14 @@ pub spec fn Haul.carries_out(self, standings: [Standing]) -> Bool {
     }
 }
 
-// Each cart that had delivered is still there, and has still delivered to the same mill.
+// Each cart that had delivered is still there, and has still delivered the same grain to the same mill.
 pub spec fn Haul.keeps_loads_of(self, before: Haul) -> Bool {
   every k, was in before.carts {
     if was.has_delivered() {
       @carts.get(k) is some(cart)
         and cart.field == was.field
         and cart.mill == was.mill
+        and cart.grain == was.grain
         and cart.has_delivered()
     }
   }
@@ -72,12 +73,13 @@ pub spec fn Haul.keeps_loads_of(self, before: Haul) -> Bool {
 pub fn Haul.begin(market: Market, route_of: fn(Size, MillId) -> Route) -> Haul {
   claim result.carries_out(market.standings())
   claim every cart in result.carts { identical(cart.route, route_of(cart.field, cart.mill)) }
+  claim every cart in result.carts { cart.grain == market.growers[cart.field].farm.grain }
 
   var carts = List<Cart>()
   for field, grower in market.growers {
     :held(mill) = grower.standing else continue
     age = -mowing_seconds - random(field) * departure_seconds
-    carts.push(Cart { field, mill, route: route_of(field, mill), age })
+    carts.push(Cart { field, mill, grain: grower.farm.grain, route: route_of(field, mill), age })
   }
 
   Haul { carts }

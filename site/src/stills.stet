@@ -27,6 +27,8 @@ pub fn Setting.new(layout: Layout, leak: MillId?, market: Market) -> Setting {
 pub data Still { setting: Frozen<Setting>, places: List<Place> }
 
 pub fn Still.new(take setting: Setting, market: Market) -> Still {
+  claim every mill in 0..mill_count { result.held_at(mill) == market.held_at(mill) }
+
   Still {
     setting: Frozen.of(setting),
     places: market.growers.map(grower => place_of(grower.standing)),

@@ -86,6 +86,8 @@ pub type World {
     @atlas.find_route(@valley, cart.field, cart.mill) is some(route)
       and (identical(route, cart.route) or route == cart.route)
   }
+  // A cart carries what its field grows, which is the grain that its mill judges and counts.
+  claim every cart in @haul.carts { @crops.get(cart.field) == cart.grain }
   // A story always ends with the valley as it is now.
   claim if @story is some(story) { @is_shown_by(story.last()) }
   // It keeps its start, unless a new one begins from a settled valley, just as that stood.
