@@ -36,8 +36,8 @@ they fairly can, mills with room call back growers that they had turned away, an
 So one cart can start a chain, and the result, though stable, may differ from a fresh start's.
 
 A change can also come while the carts roll, or in the night after they're in. If it moves no grower,
-unsettles no offer and alters no route, the haul goes on. Otherwise, if no load is in yet, the carts
-are called back, and roll again that year once offers have settled.
+unsettles no offer and alters no cart's route or crop, the haul goes on. Otherwise, if no load is in yet,
+the carts are called back, and roll again that year once offers have settled.
 
 **A load that's in is never taken back.** Once the first is in, such a change ends the year instead.
 That harvest stands as it was settled, and carts on their way count as delivered. The next year begins
@@ -65,10 +65,13 @@ Going back to Rotate gives it, at once, the crop that this year sowed there. **C
 never changes what another grows.**
 
 A choice is a change like any other, even if it's of the grain that the field already grows. So it's one
-step to undo, offers go on from where they stand, and no leak springs later that year. If it moves nobody
-and unsettles no offer, the haul goes on, even if that field's load is in. If it begins a year, the other
-fields keep their crops for that year, as after any change, and the rotation then goes on from where it
-was. Undo brings back the earlier choice, and not an earlier year's crop. The button that's on does nothing.
+step to undo, offers go on from where they stand, and no leak springs later that year. Undo brings back the
+earlier choice, and not an earlier year's crop. The button that's on does nothing.
+
+**A load keeps its grain.** From the moment that the carts roll, a new crop in any placed field stops the
+haul, even if nobody moves and that field's cart is still at home. A choice that leaves the crop as it is
+lets the haul go on. If a choice begins a year, the other fields keep their crops for that year, as after
+any change, and the rotation then goes on from where it was.
 
 ### The story
 
@@ -132,12 +135,12 @@ or in the file that's named.
 **The harvest** (promises.stet):
 
 - No cart sets out until offers have settled. Then each placed field has exactly one cart, which has the
-  route to its own mill on the present roads. An unplaced field has none.
+  field's crop, and the route to its own mill on the present roads. An unplaced field has none.
 - Once the carts roll, time alone moves no grower, and sends no cart out again, until the next year.
-- A change that moves nobody, unsettles no offer and alters no route lets the carts go on. Any other
-  calls them back, or begins the next year if a load is in.
-- Within a year, a load that's in stays in. So in a whole year no mill takes more loads than it has
-  places, and no grower delivers twice.
+- A change that moves nobody, unsettles no offer and alters no cart's route or crop lets the carts go on.
+  Any other calls them back, or begins the next year if a load is in.
+- Within a year, a load that's in stays in, at the same mill and as the same grain. So in a whole year no
+  mill takes more loads than it has places, and no grower delivers twice.
 - The year never goes back, and one change advances it by one at most.
 
 **What the page is given to show,** with the story closed ([report.stet](site/src/report.stet)):

@@ -1,8 +1,8 @@
 import ./figures
 import ./report { kilometers }
 import ./trials {
-  choose_crop, cornflower, farm, field_at, first_valley, marigold, meddle_with_map, mint, poppy,
-  story_of, watch,
+  choose_crop, cornflower, demolish, farm, field_at, first_valley, marigold, meddle_with_map, mint,
+  poppy, story_of, watch,
 }
 import ./world { World }
 import ./growers
@@ -79,12 +79,12 @@ test "a chosen grain stays while the others rotate, and Rotate gives this year's
   expect world.crops[ivyfold] == :wheat and world.crops == untouched.crops and world.year == 2
 }
 
-test "once a load is in, a choice that moves nobody leaves the haul, and any other begins a year" {
+test "once a load is in, a choice that keeps the crop leaves the haul, and a new crop begins a year" {
   var world = first_valley()
   run_until(edit world, it => it.season is :night(_))
   before = copy world
-  choose_crop(edit world, farm("Ivyfold"), :wheat)
-  expect (before.crops[farm("Ivyfold")], world.crops[farm("Ivyfold")]) == (:maize, :wheat)
+  choose_crop(edit world, farm("Ivyfold"), :maize)
+  expect world.layout != before.layout and world.crops == before.crops
   expect (world.year, world.season) == (1, before.season) and world.haul == before.haul
 
   var crops = copy world.crops
@@ -118,6 +118,16 @@ test "a new crop calls the carts back if no load is in, and they roll again that
   expect world.haul.carts.is_empty() and world.moved_count() == 0
   run_until(edit world, it => it.season == :hauling)
   expect world.year == 1 and world.haul.carts.size == 169
+}
+
+test "a field that has no cart can change its crop, and leave the night as it was" {
+  var world = first_valley()
+  demolish(edit world, mint)
+  run_until(edit world, it => it.season is :night(_))
+  before = copy world
+  choose_crop(edit world, farm("Wrencombe"), :maize)
+  expect standing_of(before, "Wrencombe") == :unplaced and world.crops != before.crops
+  expect (world.year, world.season) == (1, before.season) and world.haul == before.haul
 }
 
 test "choosing the grain that a field already grows is a change, so that year has no leak" {

@@ -307,6 +307,7 @@ fn World.revise(edit self, take plan: Layout, leak: MillId?) {
   is_harmless = @market.is_settled()
     and @market.standings() == before
     and @haul.carts.all(cart => @atlas.route(@valley, cart.field, cart.mill) == cart.route)
+    and @haul.carts.all(cart => @crops[cart.field] == cart.grain)
   if is_harmless { return }
 
   // A load can't be taken back, so once one is in, the harvest stands and the next year begins.
@@ -326,7 +327,9 @@ spec fn World.keeps_or_ends_haul_of(self, before: World) -> Bool {
     @atlas.find_route(@valley, cart.field, cart.mill) == cart.route
   }
 
-  if @market.is_settled() and @market.standings() == before.market.standings() and has_same_routes {
+  has_same_crops = every cart in before.haul.carts { @crops[cart.field] == before.crops[cart.field] }
+  moves_nobody = @market.is_settled() and @market.standings() == before.market.standings()
+  if moves_nobody and has_same_routes and has_same_crops {
     identical(@season, before.season) and identical(@haul, before.haul) and @year == before.year
   } else {
     was_any_in = any cart in before.haul.carts { cart.has_delivered() }
