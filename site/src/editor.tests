@@ -94,6 +94,48 @@ test "two fingers zoom in without cutting the road under them, and the labels fo
   expect tab.bounding_box("Mint Mill") == before
 }
 
+// Puts two fingers down in turn, slides each to the second of its points, and lifts them.
+fn pinch(tab: BrowserTab, first: (Vec2, Vec2), second: (Vec2, Vec2)) {
+  (whole, strokes) = (css("main"), [first, second])
+  for k, (from, _) in strokes {
+    tab.finger_down(whole, F64(from.x), F64(from.y), finger: k + 1)
+  }
+
+  for k, (_, to) in strokes { tab.finger_move(whole, F64(to.x), F64(to.y), finger: k + 1) }
+  for k in 0..2 { tab.finger_up(finger: k + 1) }
+}
+
+// How far apart two mills' labels are, which grows with the zoom.
+fn spread(tab: BrowserTab) -> F64 {
+  (tab.bounding_box("Poppy Mill").x - tab.bounding_box("Cornflower Mill").x).abs()
+}
+
+test "a pinch on a mill and a label zooms in, and leaves the night as it was" {
+  set_time_limit(8m)
+  var stage = Stage.open(width: 390, height: 800, is_touch: true)
+  tab = stage.tab
+  stage.settle()
+  stage.run_until(world => world.season is :night(_))
+  tab.click("Pause")
+  on_mill = (vec2(112, 431), vec2(62, 417))
+  on_label = (vec2(289, 482), vec2(339, 496))
+  before = spread(tab)
+  for tool in ["1", "2", "3", "4"] {
+    for (first, second) in [(on_mill, on_label), (on_label, on_mill)] {
+      tab.press(tool)
+      pinch(tab, first, second)
+      expect tab.is_disabled("Undo") and tab.count(css("aside")) == 0
+      expect spread(tab) > before * 1.5 and stage.headline().starts_with("The harvest is in.")
+      tab.scroll_by(css("canvas"), 0, 900)
+    }
+  }
+
+  tab.press("1")
+  tab.tap("Cornflower Mill")
+  expect tab.texts(css("aside h2")) == ["Cornflower Mill"]
+  expect tab.texts(css("h1 small")) == ["Year 1"]
+}
+
 test "a change that's made during a pause still shows who is unplaced" {
   set_time_limit(8m)
   var stage = Stage.open()

@@ -14,8 +14,9 @@ import ./world { World }
 pub data Stage { tab: BrowserTab, world: World, window: Vec2, is_reading: Bool = false }
 
 // The software GPU is slow, so it draws only when a test looks.
-pub fn Stage.open(width: Int = 960, height: Int = 640) -> Stage {
+pub fn Stage.open(width: Int = 960, height: Int = 640, is_touch: Bool = false) -> Stage {
   tab = open_blank_tab()
+  if is_touch { tab.add_touch_screen() }
   tab.add_gpu()
   tab.resize(width, height, pixel_ratio: 2.0)
   tab.set_frame_rate(5)
