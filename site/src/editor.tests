@@ -105,9 +105,15 @@ fn pinch(tab: BrowserTab, first: (Vec2, Vec2), second: (Vec2, Vec2)) {
   for k in 0..2 { tab.finger_up(finger: k + 1) }
 }
 
+fn center_of(box: BoundingBox) -> Vec2 {
+  vec2(F32(box.x + box.width / 2), F32(box.y + box.height / 2))
+}
+
 // How far apart two mills' labels are, which grows with the zoom.
-fn spread(tab: BrowserTab) -> F64 {
-  (tab.bounding_box("Poppy Mill").x - tab.bounding_box("Cornflower Mill").x).abs()
+fn spread(tab: BrowserTab) -> F32 {
+  (
+    center_of(tab.bounding_box("Poppy Mill")).x - center_of(tab.bounding_box("Cornflower Mill")).x
+  ).abs()
 }
 
 test "a pinch on a mill and a label zooms in, and leaves the night as it was" {
@@ -134,6 +140,35 @@ test "a pinch on a mill and a label zooms in, and leaves the night as it was" {
   tab.tap("Cornflower Mill")
   expect tab.texts(css("aside h2")) == ["Cornflower Mill"]
   expect tab.texts(css("h1 small")) == ["Year 1"]
+}
+
+test "with any tool, wherever two fingers land, they change nothing, and on the map they zoom" {
+  set_time_limit(16m)
+  stage = Stage.open(is_touch: true)
+  tab = stage.tab
+  tab.click("Pause")
+  tab.press(each("1", "2", "3", "4"))
+  (labels, before) = (tab.bounding_boxes(css(".label")), spread(tab))
+  on_map = [
+    stage.pixel_of(far_from_labels(stage, true)),
+    stage.pixel_of(stage.world.position_of(2)),
+    center_of(labels[0]),
+    center_of(labels[1]),
+  ]
+
+  spots = on_map[..] + [center_of(tab.bounding_box(css(".tally")))]
+  for first in spots {
+    for second in spots {
+      if first == second { continue }
+      outward = (second - first) / 8
+      pinch(tab, (first, first - outward), (second, second + outward))
+      expect (first, second, tab.is_disabled("Undo"), tab.count(css("aside")))
+        == (first, second, true, 0)
+      if on_map.has(first) and on_map.has(second) { expect (spread(tab) - before * 1.25).abs() < 2 }
+      tab.scroll_by(css("canvas"), 0, 900)
+      expect tab.bounding_boxes(css(".label")) == labels
+    }
+  }
 }
 
 test "a change that's made during a pause still shows who is unplaced" {
