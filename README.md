@@ -51,6 +51,9 @@ A leak lasts until a year begins by itself, unless its mill is pulled down.
 A run of changes to one mill's size is one step to undo. If it ends where it began it's no step at all,
 and whatever could be redone before it still can.
 
+**Zooming never changes the valley.** With any tool, two fingers on the map, its mills or its labels zoom
+it. A second finger anywhere on the page gives up the stroke that the first began.
+
 A click on a road cuts it, except at a fork of three roads or more. Over the water, a click or a stroke
 cuts the whole bridge. Roads that reach the river from one side alone stop on the bank. If two meet
 there they're still joined, and a cart that turns from one to the other wades in to do it.
@@ -207,6 +210,8 @@ Tests check that:
   the roads, mills, letters, chains, carts and night. The figures and cards are read back too.
 - The tools, undo and zoom do what they say, by mouse or by keyboard. A run of resizing is one step, or
   none. A tap that slips a little is still a tap, and presses nothing on the card that it opens.
+- With each tool, a pinch from any two of a road, a mill, a label and a bar changes nothing, and on the
+  map it zooms by what the fingers spread.
 - A crop button chooses for its own field alone, by mouse or keys, as one step to undo. The four stay in
   sight in windows from 320 pixels wide or 220 high. Over years of random changes, each field on Rotate
   grows what it does in a twin valley that's left alone, counting only years that begin by themselves.

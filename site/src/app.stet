@@ -64,6 +64,9 @@ view Page() {
     class="light page"
     class.tall={camera.is_tall(session.window)}
     on.keydown={if @keys.press(event, commands.all) is some(order) { commands.run(order) }}
+    on.pointerdown={editor.press_anywhere(event)}
+    on.pointerup={editor.lift_anywhere(event)}
+    on.pointercancel={editor.lift_anywhere(event)}
   >
     <main
       class="tool-{editor.hand.tool.name}"
@@ -111,7 +114,10 @@ view Landscape() {
       on.pointerleave={if not steering.is_on { editor.leave() }}
       on.touchend.prevent={}
     ></canvas>
-    if @has_gpu == true { <Labels/> }
+    // A label that heard moves as well as presses would capture the mouse, and so click after a drag.
+    <div on.pointermove={editor.move_on_label(event)}>
+      if @has_gpu == true { <Labels/> }
+    </div>
     if steering.is_on {
       at = session.camera.to_window(steering.cursor)
       <div class="cursor" style.left="{at.x}px" style.top="{at.y}px"></div>

@@ -1,4 +1,5 @@
 // The viewer's changes to the valley: the pointer, the tool in hand, and the steps to undo.
+import browser
 import shading { Vec2, vec2 }
 import extra/gestures { Pointers }
 import extra/undo { History }
@@ -54,12 +55,35 @@ fn point_of(event: PointerEvent) -> Vec2 {
   session.camera.to_valley(vec2(F32(event.x), F32(event.y)))
 }
 
-// A second finger gives up the stroke that the first began.
+// A second pointer gives up the stroke that the first began.
 pub fn press(event: PointerEvent) {
   if event.button != 0 { return }
   @pointers.press(event)
   if @pointers.count() > 1 { @hand.withdraw() } else { take_hold(point_of(event)) }
 }
+
+// Two fingers never make a stroke, even if one of them is on a bar or a card.
+pub fn press_anywhere(event: PointerEvent) {
+  if browser.event_of(event.handle)?.as<browser.PointerEvent>()?.is_primary == false {
+    @hand.withdraw()
+  }
+}
+
+// A finger on a label can be part of a pinch. Alone, it's left to the label.
+pub fn press_label(event: PointerEvent) {
+  if event.touch {
+    @pointers.press(PointerEvent { ..event, x: event.client_x, y: event.client_y })
+  }
+}
+
+pub fn move_on_label(event: PointerEvent) {
+  if @pointers.move(event) is some(motion) and motion.pointer_count > 1 {
+    session.move_camera(motion)
+  }
+}
+
+// A label may have gone by the time that its finger lifts, so the whole page listens for that.
+pub fn lift_anywhere(event: PointerEvent) { @pointers.cancel(event) }
 
 // A drag that isn't a stroke moves the camera. While a press may still be a tap, the hand stays
 // put.

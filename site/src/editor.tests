@@ -105,6 +105,10 @@ fn pinch(tab: BrowserTab, first: (Vec2, Vec2), second: (Vec2, Vec2)) {
   for k in 0..2 { tab.finger_up(finger: k + 1) }
 }
 
+fn zoom_out(tab: BrowserTab) {
+  for _ in 0..3 { tab.scroll_by(css("canvas"), 0, 400) }
+}
+
 fn center_of(box: BoundingBox) -> Vec2 {
   vec2(F32(box.x + box.width / 2), F32(box.y + box.height / 2))
 }
@@ -132,7 +136,7 @@ test "a pinch on a mill and a label zooms in, and leaves the night as it was" {
       pinch(tab, first, second)
       expect tab.is_disabled("Undo") and tab.count(css("aside")) == 0
       expect spread(tab) > before * 1.5 and stage.headline().starts_with("The harvest is in.")
-      tab.scroll_by(css("canvas"), 0, 900)
+      zoom_out(tab)
     }
   }
 
@@ -156,7 +160,7 @@ test "with any tool, wherever two fingers land, they change nothing, and on the 
     center_of(labels[1]),
   ]
 
-  spots = on_map[..] + [center_of(tab.bounding_box(css(".tally")))]
+  spots = on_map[..] + [center_of(tab.bounding_box(css(".tally"))) + vec2(-90, 20)]
   for first in spots {
     for second in spots {
       if first == second { continue }
@@ -165,9 +169,33 @@ test "with any tool, wherever two fingers land, they change nothing, and on the 
       expect (first, second, tab.is_disabled("Undo"), tab.count(css("aside")))
         == (first, second, true, 0)
       if on_map.has(first) and on_map.has(second) { expect (spread(tab) - before * 1.25).abs() < 2 }
-      tab.scroll_by(css("canvas"), 0, 900)
+      zoom_out(tab)
       expect tab.bounding_boxes(css(".label")) == labels
     }
+  }
+}
+
+test "on a label, a press that slips opens its card, and a drag does nothing, by mouse or finger" {
+  set_time_limit(8m)
+  tab = Stage.open(is_touch: true).tab
+  (whole, is_finger) = (css("main"), each(false, true))
+  tab.scroll_by(css("canvas"), 0, -100)
+  labels = tab.bounding_boxes(css(".label"))
+  (x, y) = (labels[2].x + 10, labels[2].y + 9)
+  for (slip, cards) in [(200.0, 0), (12.0, 1)] {
+    if is_finger {
+      tab.finger_down(whole, x, y)
+      tab.finger_move(whole, x + slip, y)
+      tab.finger_up()
+    } else {
+      tab.point_at(whole, x, y)
+      tab.pointer_down()
+      tab.point_at(whole, x + slip, y)
+      tab.pointer_up()
+    }
+
+    expect tab.count(css("aside")) == cards and tab.is_disabled("Undo")
+    expect tab.bounding_boxes(css(".label")) == labels
   }
 }
 

@@ -40,6 +40,7 @@ view Label(mill: MillId, site: Site, held: Int, places: Int) {
     aria-label="{liveries.of(mill).title} Mill"
     disabled={session.is_reading}
     on.click={editor.select(:mill(mill))}
+    on.pointerdown={editor.press_label(event)}
     on.keyup={if event.key == "Tab" { session.center_on(@door) }}
     style.left="{@at.x}px"
     style.top="{@at.y}px"
