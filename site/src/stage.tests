@@ -3,7 +3,7 @@ import shading { Vec2, Vec3, direction, vec2, vec3 }
 import test_tabs { BrowserTab, TestColor, css, open_blank_tab, wait }
 import ./camera { Camera, best_aspect }
 import ./draw/letters { arc }
-import ./layout { Layout }
+import ./layout { Layout, most_places }
 import ./liveries
 import ./patchwork { center_of }
 import ./tastes { Grain, MillId }
@@ -218,6 +218,37 @@ pub fn Stage.resize_poppy(edit self, by: Int) {
   @tab.click("Poppy Mill")
   @tab.click(if by > 0 { "One place more" } else { "One place fewer" })
   @mirror((edit plan) => if edit plan.sites[0] is some(site) { site.places += by })
+}
+
+// A press on the open card's slider, by the mouse or a finger. `x` is pixels from its left end.
+pub data SliderPress { tab: BrowserTab, is_finger: Bool, x: F64 }
+
+const thumb_pixels = 16.0
+
+pub fn Stage.press_slider(self, is_finger: Bool = false) -> SliderPress {
+  travel = @tab.bounding_box("Places").width - thumb_pixels
+  x = thumb_pixels / 2 + travel * F64(places_on(@tab) - 1) / F64(most_places - 1)
+  if is_finger {
+    @tab.finger_down("Places", x, 8)
+  } else {
+    @tab.point_at("Places", x, 8)
+    @tab.pointer_down()
+  }
+
+  SliderPress { tab: @tab, is_finger, x }
+}
+
+fn places_on(tab: BrowserTab) -> Int { tab.value("Places").to_int() else panic("that's no number") }
+
+pub fn SliderPress.slide_to(edit self, places: Int) {
+  while places_on(@tab) != places {
+    @x += if places_on(@tab) < places { 1.5 } else { -1.5 }
+    if @is_finger { @tab.finger_move("Places", @x, 8) } else { @tab.point_at("Places", @x, 8) }
+  }
+}
+
+pub fn SliderPress.release(self) {
+  if @is_finger { @tab.finger_up() } else { @tab.pointer_up() }
 }
 
 // Opens the card of the farm that has this name.

@@ -283,3 +283,56 @@ test "a step that's taller than the list can be scrolled through by the page key
   expect becomes_true(5s, () => tab.bounding_box(css("#step-1")).y < step.y)
   expect stage.step_number() == 1
 }
+
+test "a drag of a slider is one story, though offers settle at each notch" {
+  set_time_limit(8m)
+  var stage = Stage.settled()
+  tab = stage.tab
+  tab.click("Pause")
+  tab.click("Mint Mill")
+  var press = stage.press_slider()
+  for places in reverse 25..29 {
+    press.slide_to(places)
+    wait(1s)
+  }
+
+  press.release()
+  expect stage.tally()[0] == "4 moved"
+  stage.open_story()
+  expect stage.figures()[0] == "169 → 165"
+  expect stage.figures()[2..]
+    == ["129.44 km → 109.99 km", "4 moved. 0 ended better off, and 4 worse off."]
+  for farm in ["Dunmead", "Foxton", "Mossacre", "Wrencombe"] {
+    expect tab.has_text(css(".steps"), "{farm} loses its place at Mint Mill.")
+  }
+
+  tab.click("Undo")
+  expect tab.value("Places") == "29" and tab.is_disabled("Undo")
+}
+
+test "separate drags, and presses of buttons or keys, each have their own story" {
+  set_time_limit(8m)
+  stage = Stage.settled()
+  tab = stage.tab
+  tab.click("Pause")
+  tab.click("Mint Mill")
+  for places in reverse 27..29 {
+    var press = stage.press_slider()
+    press.slide_to(places)
+
+    // It's let go far from the slider.
+    tab.point_at("Places", press.x, -300)
+    press.release()
+    expect stage.tally()[0] == "1 moved"
+  }
+
+  for _ in 0..2 {
+    tab.press_in("Places", "left")
+    expect stage.tally()[0] == "1 moved"
+  }
+
+  tab.click("Undo")
+  tab.click("Settle at once")
+  for _ in 0..4 { tab.click("One place fewer") }
+  expect stage.tally()[..2] == ["1 moved", "165 placed"]
+}
