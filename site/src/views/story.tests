@@ -1,5 +1,7 @@
+import random
 import shading { vec2 }
 import test_tabs { becomes_true, css, wait }
+import ../liveries
 import ../stage { Stage }
 
 with test_tabs
@@ -335,4 +337,41 @@ test "separate drags, and presses of buttons or keys, each have their own story"
   tab.click("Settle at once")
   for _ in 0..4 { tab.click("One place fewer") }
   expect stage.tally()[..2] == ["1 moved", "165 placed"]
+}
+
+// What the labels and the tally say of the growers, apart from how many moved.
+fn Stage.standing(self) -> List<Text> { @tab.texts(css(".label b, .tally li:not(.moved)")) }
+
+test "whatever happens during a drag, its story runs from the press to the release" {
+  set_time_limit(16m)
+  var stage = Stage.settled(), rng = random.new(each(1..=4))
+  tab = stage.tab
+  for drag in 0..3 {
+    tab.click(liveries.name_of(rng.below(6)))
+    (before, start) = (stage.standing(), tab.value("Places").to_int() else 0)
+    var press = stage.press_slider(is_finger: drag == 1)
+    for by in [-3 - rng.below(3), rng.below(5) - 2, 3 + rng.below(3)] {
+      press.slide_to(start + by)
+
+      // The longest wait can bring a load in, so that the next notch begins a year.
+      match rng.below(4) {
+        0 => tab.press("p")
+        1 => wait(1s)
+        2 => tab.press("s")
+        else => {
+          tab.press("s")
+          wait(9s)
+        }
+      }
+    }
+
+    press.release()
+    tab.press("s")
+    after = stage.standing()
+    stage.open_story()
+    expect stage.standing() == after
+    stage.turn_to(0)
+    expect stage.standing() == before
+    stage.close_story()
+  }
 }
