@@ -80,6 +80,11 @@ any change, and the rotation then goes on from where it was.
 
 Once offers settle after a change or a leak, "moved" opens the story. It starts where that figure
 starts counting, takes in further changes until offers settle, and lasts as long as the figure does.
+
+**One drag of a slider is one story and one count,** from press to release, even if offers settle on the
+way or the drag begins a year. Only a year that begins by itself cuts it short, and the rest of it is then
+told as a new drag. A drag whose first notch comes during a year's first offers has no story at all.
+
 Each farm has a name that's unique in its valley and never changes. The steps are, in order:
 
 - **A change, or the leak.** It says what changed, who lost or gave up a place, and who was unplaced
@@ -158,6 +163,8 @@ or in the file that's named.
 
 - A change or a leak in a settled valley begins a story, with the roads, mills, leak and growers just as
   they stood. Until offers settle, later changes keep that start. The last step is the valley as it is now.
+- The later notches of a drag keep that start too, until a year begins by itself. That the page can tell
+  where a drag begins and ends is only tested.
 - A step in which a mill takes a grower, or a grower is unplaced, moves just the growers that it records,
   and alters no road or mill. A change or a leak gives nobody a place.
 - At no step does a mill hold more carts than it then had places, or a grower have two mills.

@@ -20,6 +20,11 @@ data Resizing { mill: MillId, plan: Layout, history: History<Layout> }
 
 var resizing: Resizing? = none
 
+// The pointer that holds a slider, and whether anything has changed since it was pressed.
+data SliderDrag { pointer: Int, has_changed: Bool = false }
+
+var slider_drag: SliderDrag? = none
+
 pub live is_pointer_down = @pointers.count() > 0
 
 // Whether leaving the valley would lose anything of the viewer's.
@@ -82,8 +87,15 @@ pub fn move_on_label(event: PointerEvent) {
   }
 }
 
-// A label may have gone by the time that its finger lifts, so the whole page listens for that.
-pub fn lift_anywhere(event: PointerEvent) { @pointers.cancel(event) }
+pub fn press_slider(event: PointerEvent) {
+  if event.button == 0 { @slider_drag = SliderDrag { pointer: event.id } }
+}
+
+// A label or a slider may have gone by the time that it's let go, so the whole page listens.
+pub fn lift_anywhere(event: PointerEvent) {
+  @pointers.cancel(event)
+  if @slider_drag?.pointer == event.id { @slider_drag = none }
+}
 
 // A drag that isn't a stroke moves the camera. While a press may still be a tap, the hand stays
 // put.
@@ -142,7 +154,8 @@ fn change_to(plan: Layout) {
 
 fn adopt(plan: Layout) {
   @resizing = none
-  session.rebuild(plan)
+  session.rebuild(plan, @slider_drag?.has_changed else false)
+  if edit @slider_drag is some(drag) { drag.has_changed = true }
 }
 
 // A run of changes to one mill's size, as from its slider, is undone in one step. One that's back

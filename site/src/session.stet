@@ -69,7 +69,7 @@ pub fn hurry() {
   @is_paused = false
 }
 
-pub fn rebuild(plan: Layout) { @world.rebuild(plan) }
+pub fn rebuild(plan: Layout, is_mid_drag: Bool) { @world.rebuild(plan, is_mid_drag: is_mid_drag) }
 
 pub fn next_valley() {
   @valley_number += 1

@@ -90,6 +90,42 @@ test "a change joins a story whose offers are open, and begins a new one once th
   expect story_of(world).steps.size == 1 and story_of(world).first() == settled
 }
 
+// Takes a place from Mint Mill, as a later notch of a drag does.
+fn drag_on(edit world: World) {
+  var plan = copy world.layout
+  if edit plan.sites[mint] is some(site) { site.places -= 1 }
+  world.rebuild(plan, is_mid_drag: true)
+}
+
+test "a drag keeps its story through a year that it begins, but not one that begins by itself" {
+  var world = first_valley()
+  resize(edit world, mint, -1)
+  while not world.haul.has_a_load_in() { world.step(0.25) }
+  drag_on(edit world)
+  expect world.year == 2 and story_of(world).first().held_at(mint) == 29
+  expect world.moved_count() == 2
+
+  while world.leak is none { world.step(0.25) }
+  watch(edit world)
+  settled = copy story_of(world).last()
+  for _ in 0..2 {
+    drag_on(edit world)
+    world.hurry()
+    expect world.year == 3 and story_of(world).first() == settled
+  }
+}
+
+test "a drag that begins during a year's first offers has no story, rather than part of one" {
+  var world = World.new(1, 1.8)
+  resize(edit world, mint, -1)
+  world.hurry()
+  drag_on(edit world)
+  expect world.story is none
+  world.hurry()
+  resize(edit world, mint, -1)
+  expect world.story is not none
+}
+
 test "a mill that's pulled down holds nothing from the first step on" {
   var world = first_valley()
   demolish(edit world, poppy)

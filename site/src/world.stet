@@ -28,9 +28,9 @@ pub type Season = bargaining | settled(seconds: F32) | hauling | night(seconds: 
 // `sown` is what the year has sown in each field, and `crops` is what grows there, given the
 // viewer's choices. `darkness` runs from 0.0 by day to 1.0 by night. `leak` is the mill that's one
 // place short this year. A year `is_quiet` if it followed a night by itself, and the viewer has
-// changed nothing in it. `story` tells of this year's latest disturbance, from where the growers
-// had settled before it, and `change_began_year` is whether that disturbance is the one that began
-// the year.
+// changed nothing in it. `story` tells of the latest disturbance, from where the growers had
+// settled before it, and `change_began_year` is whether a change since they last settled began the
+// year.
 pub type World {
   pub readonly valley: Valley,
   pub readonly sown: List<Grain>,
@@ -122,9 +122,14 @@ spec fn World.begins_story_from(self, before: World) -> Bool {
   before.market.is_settled() and @story is some(story) and before.is_shown_by(story.first())
 }
 
-// A disturbance to a settled valley begins a story, and any other joins the one that there may be.
-spec fn World.carries_story_on_from(self, before: World) -> Bool {
-  if before.market.is_settled() { @begins_story_from(before) } else { @keeps_story_of(before) }
+// A disturbance to a settled valley begins a story, unless it's more of a drag. Any other joins the
+// one that there may be.
+spec fn World.carries_story_on_from(self, before: World, is_mid_drag: Bool) -> Bool {
+  if before.market.is_settled() and not is_mid_drag {
+    @begins_story_from(before)
+  } else {
+    @keeps_story_of(before)
+  }
 }
 
 pub fn World.new(seed: Int, aspect: F32) -> World {
@@ -159,6 +164,9 @@ pub fn World.step(edit self, seconds: F32) {
   claim @year > old @year
     or if @leak == old @leak { @keeps_story_of(old self) } else { @begins_story_from(old self) }
 
+  // Once the viewer has changed something, time leaves the story alone until the year ends.
+  claim if @year == old @year and not old @is_quiet { @keeps_story_of(old self) and not @is_quiet }
+
   claim if seconds.is_finite() and seconds >= 0 {
     @year > old @year or @haul.keeps_loads_of(old @haul)
   }
@@ -182,7 +190,7 @@ pub fn World.step(edit self, seconds: F32) {
     :bargaining => @carry_letters(seconds)
     :settled(waited) if waited < pause_seconds => @season = :settled(waited + seconds)
     :settled(_) => if @due_leak() is some(mill) {
-      @revise(copy @layout, mill)
+      @revise(copy @layout, mill, false)
     } else {
       @begin_haul()
     }
@@ -242,12 +250,15 @@ fn World.send_letters(edit self) {
 
 // Changes the roads, the mills and the chosen crops, and has the market take it from there. A leak
 // lasts out the year, and any year that a change begins, unless its mill is pulled down.
-pub fn World.rebuild(edit self, take plan: Layout) {
+//
+// A change `is_mid_drag` if the viewer hasn't let go since the last one. They then share a story,
+// unless a year has begun by itself in between.
+pub fn World.rebuild(edit self, take plan: Layout, is_mid_drag: Bool = false) {
   require plan.chosen_crops.size == @crops.size
   claim @layout == plan and @has_sowing_of(old self)
   claim if plan == old @layout { identical(self, old self) }
   claim if plan != old @layout { @keeps_or_ends_haul_of(old self) and not @is_quiet }
-  claim if plan != old @layout { @carries_story_on_from(old self) }
+  claim if plan != old @layout { @carries_story_on_from(old self, is_mid_drag and not old @is_quiet) }
   claim if @market.has_parties_of(old @market) { @market == old @market }
   claim identical(@valley, old @valley)
   claim @is_opening_with_change()
@@ -272,21 +283,24 @@ pub fn World.rebuild(edit self, take plan: Layout) {
   }
 
   if plan == @layout { return }
-  @is_quiet = false
+  was_quiet = replace(edit @is_quiet, false)
   leak = if @leak is some(mill) and plan.sites[mill] is none { none } else { @leak }
-  @revise(plan, leak)
+  @revise(plan, leak, is_mid_drag and not was_quiet)
 }
 
-fn World.revise(edit self, take plan: Layout, leak: MillId?) {
+fn World.revise(edit self, take plan: Layout, leak: MillId?, is_mid_drag: Bool) {
   proved require if leak is some(mill) { plan.sites[mill] is not none }
   proved require plan.chosen_crops.size == @crops.size
-  claim @keeps_or_ends_haul_of(old self) and @carries_story_on_from(old self)
+  claim @keeps_or_ends_haul_of(old self) and @carries_story_on_from(old self, is_mid_drag)
   claim @layout == plan and @leak == leak and @has_sowing_of(old self)
   claim identical(@valley, old @valley)
   claim if @market.has_parties_of(old @market) { @market == old @market }
 
   if @market.is_settled() {
-    @story = Story.new(Still.new(Setting.new(@layout, @leak, @market), @market))
+    if not is_mid_drag {
+      @story = Story.new(Still.new(Setting.new(@layout, @leak, @market), @market))
+    }
+
     @change_began_year = false
   }
 

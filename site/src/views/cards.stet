@@ -49,6 +49,7 @@ view MillCard(mill: MillId, site: Site) {
       min="1"
       max={most_places}
       value={Int(site.places)}
+      on.pointerdown={editor.press_slider(event)}
       on.input={editor.resize(mill, value)}
     />
     <button
