@@ -1,8 +1,9 @@
 import random
+import ./figures
 import ./liveries
 import ./trials {
-  change, choose_crop, cornflower, demolish, draw_shortcut, farm, favor, field_at, first_valley,
-  leaking_valley, marigold, meddle, mint, poppy, resize, story_of, watch,
+  change, choose_crop, cornflower, cut_at, demolish, draw_shortcut, farm, favor, field_at,
+  first_valley, leaking_valley, marigold, meddle, mint, poppy, resize, story_of, watch,
 }
 import ./world { World }
 
@@ -105,6 +106,29 @@ test "growers with no mill left are unplaced by the change itself" {
   change(edit world, (edit plan) => plan.sites.fill(none))
   steps = told(world)
   expect steps.size == 1 and steps[0].ends_with("are cut off from every mill, and are unplaced.")
+}
+
+test "a cut is said to cut farms off, unless it's undone in the same step" {
+  var world = first_valley()
+  before = copy world
+  cut_at(edit world, 1113, 301)
+  is_undone = each(false, true)
+  if is_undone { world.rebuild(before.layout) }
+  world.hurry()
+  (steps, story) = (told(world), story_of(world))
+  expect steps[0].contains(
+    "Elmstead loses its place at Poppy Mill. Wrencombe and Yewbank lose their places at Mint Mill."
+  )
+  if is_undone {
+    expect not steps.any(words => words.contains("cut off"))
+    expect world.market == before.market
+  } else {
+    expect steps[0].ends_with(
+      " Elmstead, Wrencombe and Yewbank are cut off from every mill, and are unplaced."
+    )
+    after = figures.compare(story.first(), story.last()).after
+    expect (after.placed, kilometers(after.meters)) == (168, "125.46 km")
+  }
 }
 
 test "a new crop is told, and so is the place that it wins" {

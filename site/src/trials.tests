@@ -81,6 +81,13 @@ pub fn draw_shortcut(edit world: World) {
   world.rebuild(pen.release(world.valley, world.layout))
 }
 
+// Clicks this point of the window with the shears.
+pub fn cut_at(edit world: World, x: F32, y: F32) {
+  var shears = Hand.new(:shears)
+  shears.press(world.valley, world.layout, under(world, vec2(x, y)))
+  world.rebuild(shears.release(world.valley, world.layout))
+}
+
 pub fn story_of(world: World) -> Story { world.story else panic("there's no story") }
 
 // Makes any one change that a viewer could.
