@@ -218,6 +218,22 @@ fn follow_crops(edit crops: List<Grain>, sentence: Str, farms: Map<Text, Size>) 
   crops[field] = grains[grains.size - 1]
 }
 
+// The farms that a step says are cut off.
+fn said_to_be_cut_off(words: Str, farms: Map<Text, Size>) -> List<Size> {
+  sentences = words.split_text(". ").list().filter(sentence => sentence.contains("cut off"))
+  sentences.flat_map(sentence => named_in(sentence, farms).0).sorted()
+}
+
+// The farms that had a road to some mill, and no longer have.
+fn left_with_no_road(before: Still, after: Still) -> List<Size> {
+  List
+    .filled_by(before.places.size, id => Size(id))
+    .filter(
+      id => before.setting.farms[id].distances.any(it => it is not none)
+        and after.setting.farms[id].distances.all(it => it is none)
+    )
+}
+
 fn places_in(world: World) -> List<Place> { world.market.standings().map(stills.place_of) }
 
 test "whatever is changed and whenever, the words alone lead from how it stood to how it settled" (
@@ -231,6 +247,11 @@ test "whatever is changed and whenever, the words alone lead from how it stood t
     stood = copy world
     meddle(edit world, edit rng)
     if stood.market.is_settled() and world.layout != stood.layout { before = stood }
+    if rng.chance(0.3) {
+      if world.market.is_settled() and world.layout != stood.layout { before = copy world }
+      world.rebuild(stood.layout)
+    }
+
     for _ in 0..rng.below(3) * 8 {
       if not world.market.is_settled() { world.step(0.25) }
     }
@@ -250,6 +271,8 @@ test "whatever is changed and whenever, the words alone lead from how it stood t
 
     expect crops == still.setting.farms.map(it => it.grain)
     expect (words, places == still.places) == (words, true)
+    expect (words, said_to_be_cut_off(words, farms))
+      == (words, left_with_no_road(story.stills[k], still))
     expect Set.of(named_in(words, farms).0) == Set.of(story.fields_of(k + 1))
     for mill in 0..mill_count {
       expect still.held_at(mill) <= still.setting.layout.mills()[mill].places
