@@ -89,8 +89,10 @@ Each farm has a name that's unique in its valley and never changes. The steps ar
 
 - **A change, or the leak.** It says what changed, who lost or gave up a place, and who was unplaced
   and tries again. Changes with no other step between them are one step, but the leak is always its
-  own. A grower that's left with no road to any mill is unplaced in this step. A choice of crop names
-  the farm and what was chosen, and gives both grains if the crop changed.
+  own. It says "cut off" of just the farms that had a road to a mill before it and have none after it,
+  and those are unplaced in this step. One whose road is cut and laid again within the step may be left
+  unplaced, to wait for a mill's call. A choice of crop names the farm and what was chosen, and gives
+  both grains if the crop changed.
 - **A mill taking a grower,** by offer or from the waiting list, with the mill that the grower left. If
   another is displaced it gives both distances, and if the winner is no nearer, it says that the
   favorite grain decided.
@@ -204,9 +206,10 @@ Tests check that:
   carts keep to the roads, and letters do get delivered, so that the valley settles as you watch.
 - A year that a change begins shows that change's chain, springs no leak, and has its own status line
   until its offers first settle. The year after it is sown afresh.
-- After random changes at random times, a reader who follows just the story's sentences has every
-  grower and crop as the record does, at every step. What changed, the figures and the chains are
-  checked on chosen cases, and that each chain is unbroken on random ones. Farms' names are unique.
+- After random changes and undos at random times, a reader who follows just the story's sentences has
+  every grower and crop as the record does, at every step, and knows just who was cut off. What changed,
+  the figures and the chains are checked on chosen cases, and that each chain is unbroken on random
+  ones. Farms' names are unique.
 - Keeping a story doesn't alter where offers settle, and after two minutes of reading each cart is
   where it was. The page's map, labels and tally follow the step, and no tool edits the past.
 - The story opens, turns, replays and closes by mouse or keys. It's clear of the map, with the whole

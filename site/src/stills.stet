@@ -46,6 +46,12 @@ pub fn Still.moved_since(self, before: Still) -> List<Size> {
   List.filled_by(@places.size, id => Size(id)).filter(id => @places[id] != before.places[id])
 }
 
+// Whether a grower has lost its last road to any mill.
+pub fn Still.is_cut_off_since(self, before: Still, field: Size) -> Bool {
+  before.setting.farms[field].first_choice() is not none
+    and @setting.farms[field].first_choice() is none
+}
+
 // Whether this is the market just as it stands.
 pub spec fn Still.shows(self, market: Market) -> Bool {
   @has_parties_of(market)

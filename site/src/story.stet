@@ -253,10 +253,10 @@ pub fn Story.first_to_name(self, field: Size) -> Size? {
   none
 }
 
-// A step names each grower that it moves, and each whose crop it chooses.
+// A step names each grower that it moves or cuts off, and each whose crop it chooses.
 fn Story.names(self, number: Size, field: Size) -> Bool {
-  before = @stills[number - 1]
-  if @stills[number].places[field] != before.places[field] { return true }
+  (before, after) = (@stills[number - 1], @stills[number])
+  if after.places[field] != before.places[field] or after.is_cut_off_since(before, field) { return true }
   @steps[number - 1] is :changed(plans, _)
     and plans.any(plan => plan.chosen_crops[field] != before.setting.layout.chosen_crops[field])
 }

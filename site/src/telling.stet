@@ -116,8 +116,18 @@ fn about_upsets(before: Still, after: Still, quitters: [Size]) -> List<Text> {
     "were unplaced, and try again",
   )
 
+  // A grower stays unplaced if one change cuts it off, and another in the same step gives it a
+  // road.
+  everyone = List.filled_by(before.places.size, id => Size(id))
+  cut_off = everyone.filter(id => after.is_cut_off_since(before, id))
+  sentences += about_all(
+    upset.filter(id => after.places[id] == :unplaced and not cut_off.has(id)),
+    "is unplaced, and waits for a mill to call it",
+    "are unplaced, and wait for a mill to call them",
+  )
+
   sentences + about_all(
-    upset.filter(id => after.places[id] == :unplaced),
+    cut_off,
     "is cut off from every mill, and is unplaced",
     "are cut off from every mill, and are unplaced",
   )

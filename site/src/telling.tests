@@ -106,6 +106,9 @@ test "growers with no mill left are unplaced by the change itself" {
   change(edit world, (edit plan) => plan.sites.fill(none))
   steps = told(world)
   expect steps.size == 1 and steps[0].ends_with("are cut off from every mill, and are unplaced.")
+
+  // The two that were unplaced already are cut off too.
+  expect steps[0].contains("Foxholt") and story_of(world).fields_of(1).size == 171
 }
 
 test "a cut is said to cut farms off, unless it's undone in the same step" {
@@ -121,6 +124,7 @@ test "a cut is said to cut farms off, unless it's undone in the same step" {
   )
   if is_undone {
     expect not steps.any(words => words.contains("cut off"))
+    expect steps[0].ends_with(" Wrencombe is unplaced, and waits for a mill to call it.")
     expect world.market == before.market
   } else {
     expect steps[0].ends_with(
@@ -195,6 +199,11 @@ fn follow(edit places: List<Place>, sentence: Str, farms: Map<Text, Size>, truth
     for id in fields {
       expect places[id] == :unplaced
       places[id] = :applying
+    }
+  } else if sentence.contains("cut off") {
+    for id in fields {
+      expect places[id] is not :held(_)
+      places[id] = :unplaced
     }
   } else if sentence.contains("is unplaced") or sentence.contains("are unplaced") {
     for id in fields {
