@@ -206,6 +206,29 @@ test "in a window 390 pixels wide, keys alone open the story, go through it and 
   expect stage.has_story_open()
 }
 
+// The steps that Right, Left, Down, Up, Home and End go to, in turn.
+fn Stage.steps_by_keys(self) -> List<Int> {
+  var numbers = List<Int>()
+  for key in ["right", "left", "down", "up", "home", "end"] {
+    @tab.press(key)
+    numbers.push(@step_number())
+  }
+
+  numbers
+}
+
+test "the keys turn the story after a click on a marked field, or on Back" {
+  set_time_limit(8m)
+  var stage = Stage.settled()
+  stage.resize_poppy(1)
+  stage.settle()
+  stage.open_story()
+  stage.drag([stage.place_of(vec2(464, 381))])
+  expect stage.step_number() == 3 and stage.steps_by_keys() == [4, 3, 4, 3, 0, 5]
+  for _ in 0..2 { stage.tab.click("Back") }
+  expect stage.step_number() == 3 and stage.steps_by_keys() == [4, 3, 4, 3, 0, 5]
+}
+
 test "Replay goes from Before to the end of a long story, slowly, and the list follows it" {
   set_time_limit(8m)
   var stage = Stage.settled()
