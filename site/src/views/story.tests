@@ -229,6 +229,46 @@ test "the keys turn the story after a click on a marked field, or on Back" {
   expect stage.step_number() == 3 and stage.steps_by_keys() == [4, 3, 4, 3, 0, 5]
 }
 
+test "wherever a click or a tap lands, all six keys turn the story, until Tab goes to the valley" {
+  set_time_limit(16m)
+  var stage = Stage.settled()
+  (tab, page, is_finger) = (stage.tab, css(".page"), each(false, true))
+  stage.resize_poppy(1)
+  stage.settle()
+  stage.open_story()
+
+  // This is every kind of thing on the page, but for the buttons that close or cover the story.
+  boxes = tab.bounding_boxes(
+    css(
+      "canvas, .label:last-child, hgroup, .tally li:last-child, .hint, [aria-label=Pause], .story :is(h2, button:not(.icon), dl, p, ol, #step-2)"
+    )
+  )
+  expect boxes.size == 14
+  for box in boxes {
+    (x, y) = (box.x + box.width / 2, box.y + box.height / 2)
+    if is_finger {
+      tab.finger_down(page, x, y)
+      tab.finger_up()
+    } else {
+      tab.point_at(page, x, y)
+      tab.pointer_down()
+      tab.pointer_up()
+    }
+
+    tab.press("home")
+    expect (box, stage.steps_by_keys()) == (box, [1, 0, 1, 0, 0, 5])
+    expect tab.count(css(".cursor")) == 0
+  }
+
+  while not tab.is_focused(css("canvas")) { tab.press("shift+tab") }
+  for key in ["left", "up"] {
+    cursor = tab.bounding_box(css(".cursor"))
+    stage.point_at(vec2(9, 9))
+    tab.press(key)
+    expect tab.bounding_box(css(".cursor")) != cursor and stage.step_number() == 5
+  }
+}
+
 test "Replay goes from Before to the end of a long story, slowly, and the list follows it" {
   set_time_limit(8m)
   var stage = Stage.settled()
