@@ -109,7 +109,8 @@ day, with that step's crops and flags. A field whose crop was chosen is picked o
 it never moves. Beads trace the chain that led there, from each grower to the one that it made move. Where
 a mill has several free places, it's taken to fill the oldest first. The year shown stays the present one.
 Replay goes on from the present step, or from "Before" if that's the last, and gives a longer step more
-time. The arrows turn a step, Home and End go to the ends, and R starts or stops a replay.
+time. The arrows turn a step, Home and End go to the ends, and R starts or stops a replay, whatever was
+last clicked. If you Tab to the valley, or bring up its cursor with Enter, + or -, the arrows move that.
 
 Time stands still while the story is open, and the map can't be edited. Closing it brings back the
 moment, the zoom, the tool and any card. A tool, undo, redo or a new valley closes it first.

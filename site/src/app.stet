@@ -63,7 +63,9 @@ view Page() {
   <div
     class="light page"
     class.tall={camera.is_tall(session.window)}
-    on.keydown={if @keys.press(event, commands.all) is some(order) { commands.run(order) }}
+    on.keydown={
+      if @keys.press(event, commands.all) is some(order) { commands.run(order) } else { reader.press(event) }
+    }
     on.pointerdown={editor.press_anywhere(event)}
     on.pointerup={editor.lift_anywhere(event)}
     on.pointercancel={editor.lift_anywhere(event)}
@@ -102,7 +104,7 @@ view Landscape() {
       on.keydown={steering.press(event)}
       on.blur={steering.stop()}
       on.pointerdown={
-        steering.stop()
+        steering.note_click()
         editor.press(event)
       }
       on.pointermove={

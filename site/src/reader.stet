@@ -1,5 +1,6 @@
 // The open story, and the step that the viewer has turned to. Nothing here changes the world.
 import shading { Vec2 }
+import widgets/list_keys
 import ./session
 import ./spotlight { Spotlight }
 import ./story { Story }
@@ -40,6 +41,17 @@ pub fn close() {
 pub fn go_to(wanted: Int) {
   replay.stop()
   if 0 <= wanted < @lines.size { @number = wanted }
+}
+
+// Up, Down, Home and End turn an open story, wherever the focus is.
+pub fn press(event: KeyEvent) {
+  if not session.is_reading { return }
+  move = list_keys.move_for(event.key, :column) else return
+
+  // The page keys are left to scroll, since one step can be taller than the list.
+  if move is :next_page | :previous_page { return }
+  event.prevent_default()
+  go_to(list_keys.item_after(move, @number, @lines.size, :stop, _ => true) else return)
 }
 
 // A click on a marked field goes to the first step that names it.

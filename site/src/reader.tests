@@ -193,6 +193,8 @@ test "a click on a marked field goes to the first step that names it, by mouse o
 
   // The cursor begins in the middle of the valley, and the field that Cornflower took is just
   // above.
-  for key in ["up", "up", "right", "enter"] { tab.press_in(css("canvas"), key) }
+  for key in ["tab", "shift+tab", "up", "up", "right"] { tab.press(key) }
+  expect stage.step_number() == 4
+  tab.press("enter")
   expect stage.step_number() == 3
 }

@@ -1,6 +1,5 @@
 // The story, which opens beside the map or under it.
 import icons { Icon }
-import widgets/list_keys
 import ../commands
 import ../figures { Verdict }
 import ../reader
@@ -61,15 +60,6 @@ view Steps() {
     autofocus
     aria-label="Steps"
     aria-activedescendant="step-{reader.number}"
-    on.keydown={
-      move = list_keys.move_for(event.key, :column) else return
-
-      // The page keys are left to scroll, since one step can be taller than the list.
-      if move is :next_page | :previous_page { return }
-      event.prevent_default()
-      next = list_keys.item_after(move, reader.number, reader.lines.size, :stop, _ => true)
-      reader.go_to(next else return)
-    }
   >
     for number, words in reader.lines key number {
       <li
