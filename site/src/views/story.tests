@@ -1,6 +1,6 @@
 import random
 import shading { vec2 }
-import test_tabs { becomes_true, css, wait }
+import test_tabs { BoundingBox, becomes_true, css, wait }
 import ../liveries
 import ../stage { Stage }
 
@@ -179,6 +179,49 @@ fn expect_step_in_sight(stage: Stage) {
   list = stage.tab.bounding_box(css(".steps"))
   step = stage.tab.bounding_box(css(".steps [aria-selected=true]"))
   expect list.y <= step.y and step.y + step.height <= min(list.y + list.height, F64(stage.window.y))
+}
+
+fn is_within(box: BoundingBox, frame: BoundingBox) -> Bool {
+  frame.x <= box.x
+    and box.x + box.width <= frame.x + frame.width
+    and frame.y <= box.y
+    and box.y + box.height <= frame.y + frame.height
+}
+
+// The story's buttons are in its panel, the bars are on the map, and no bar covers a label.
+fn expect_controls_in_sight(stage: Stage) {
+  (tab, window) = (stage.tab, stage.window)
+  (panel, map) = (tab.bounding_box(css(".story")), tab.bounding_box(css("canvas")))
+  buttons = tab.bounding_boxes(css(".story button"))
+  expect (window, buttons.count(button => is_within(button, panel))) == (window, 4)
+  labels = tab.bounding_boxes(css(".label"))
+  for part in tab.bounding_boxes(css(".tally li, main > footer button")) {
+    expect (window, is_within(part, map)) == (window, true)
+  }
+
+  for bar in tab.bounding_boxes(css(".tally, .buttons")) {
+    expect (window, labels.any(label => label.overlaps(bar))) == (window, false)
+  }
+}
+
+test "the story fits a small, wide window, by touch or by mouse" {
+  set_time_limit(8m)
+  (width, height, is_touch) = each((568, 320, true), (412, 400, true), (420, 400, false))
+  var stage = Stage.open(width: width, height: height, is_touch: is_touch)
+  stage.settle()
+  stage.resize_poppy(-1)
+  stage.tab.press("s")
+  stage.tab.press("m")
+  stage.is_reading = true
+  expect_controls_in_sight(stage)
+  expect_valley_in_sight(stage)
+  for _ in 0..stage.step_number() {
+    expect_step_in_sight(stage)
+    stage.tab.click("Back")
+  }
+
+  if is_touch { stage.tab.tap("Close the story") } else { stage.tab.click("Close the story") }
+  expect not stage.has_story_open()
 }
 
 test "in a window 390 pixels wide, keys alone open the story, go through it and close it" {
