@@ -143,21 +143,45 @@ test "closing the story brings back the zoom, the card and the pause" {
   expect tab.is_disabled("Undo")
 }
 
+// These lie on both sides of each size at which the story or the bars are laid out differently.
+const widths = [
+  412, 480, 567, 568, 642, 643, 700, 701, 768, 844, 1000, 1070, 1071, 1150, 1151, 1280, 1920,
+]
+
+const heights = [320, 390, 400, 413, 480, 560, 561, 700, 800, 1024, 1080]
+
+// The two smallest windows and larger ones, and two narrow phones.
+fn window_sizes() -> List<(Int, Int)> {
+  all = widths.flat_map(width => heights.map(height => (width, height)))
+  all.filter(((width, height)) => width >= 568 or height >= 400) + [(320, 568), (360, 640)]
+}
+
 test "in a window of any shape, the story is clear of the map, and the valley of the bars" {
-  set_time_limit(8m)
-  var stage = Stage.settled()
+  set_time_limit(16m)
+
+  // A valley keeps the shape of the window that it was made for.
+  (first_width, first_height, is_touch) =
+    each((1280, 800, false), (1280, 800, true), (390, 800, true))
+  var stage = Stage.open(width: first_width, height: first_height, is_touch: is_touch)
   tab = stage.tab
-  stage.resize_poppy(1)
   stage.settle()
+  tab.click("Poppy Mill")
+  tab.click("Favor oats")
+  tab.press("s")
   stage.open_story()
-  for (width, height) in [
-    (1920, 1080), (1280, 800), (1000, 700), (768, 1024), (844, 390), (360, 640),
-  ] {
+
+  // Only a change can have a longer step than a contest that the favorite grain decided.
+  contests =
+    tab.texts(css(".steps li")).map(words => if words.contains("decided") { words.size } else { 0 })
+  stage.turn_to(contests.find(contests.max() else 0) else 0)
+  expect tab.has_text(css(".steps [aria-selected=true]"), "The favorite grain decided")
+  for (width, height) in window_sizes() {
     stage.resize(width, height)
     (story, map) = (tab.bounding_box(css(".story")), tab.bounding_box(css("canvas")))
     expect not story.overlaps(map)
     expect (story.x + story.width, story.y + story.height) == (F64(width), F64(height))
     expect not tab.overflows_horizontally(css(".story"))
+    expect_controls_in_sight(stage)
     expect_valley_in_sight(stage)
     expect_step_in_sight(stage)
   }
@@ -166,11 +190,12 @@ test "in a window of any shape, the story is clear of the map, and the valley of
 fn expect_valley_in_sight(stage: Stage) {
   map = stage.tab.bounding_box(css("canvas"))
   top = stage.tab.bounding_box(css("main > header"))
-  bottom = stage.tab.bounding_boxes(css(".buttons"))[0]
+  bottom = stage.tab.bounding_box(css("main > footer"))
   for field in stage.world.valley.fields {
     for corner in field.outline {
       at = stage.pixel_of(corner)
-      expect 0 <= F64(at.x) <= map.width and top.y + top.height <= F64(at.y) <= bottom.y
+      is_clear = 0 <= F64(at.x) <= map.width and top.y + top.height <= F64(at.y) <= bottom.y
+      expect (stage.window, is_clear) == (stage.window, true)
     }
   }
 }
@@ -178,7 +203,9 @@ fn expect_valley_in_sight(stage: Stage) {
 fn expect_step_in_sight(stage: Stage) {
   list = stage.tab.bounding_box(css(".steps"))
   step = stage.tab.bounding_box(css(".steps [aria-selected=true]"))
-  expect list.y <= step.y and step.y + step.height <= min(list.y + list.height, F64(stage.window.y))
+  is_whole =
+    list.y <= step.y and step.y + step.height <= min(list.y + list.height, F64(stage.window.y))
+  expect (stage.window, is_whole) == (stage.window, true)
 }
 
 fn is_within(box: BoundingBox, frame: BoundingBox) -> Bool {
