@@ -112,6 +112,11 @@ Replay goes on from the present step, or from "Before" if that's the last, and g
 time. The arrows turn a step, Home and End go to the ends, and R starts or stops a replay, whatever was
 last clicked. If you Tab to the valley, or bring up its cursor with Enter, + or -, the arrows move that.
 
+The story fits a window of **568 by 320,** one of **412 by 400,** and any that's larger than either, with
+a mouse or a touch screen. It also fits an upright phone of 320 by 568. Its buttons, the tally, the whole
+valley and the present step are then in sight. A change that names many farms can be taller than the
+list, which then scrolls.
+
 Time stands still while the story is open, and the map can't be edited. Closing it brings back the
 moment, the zoom, the tool and any card. A tool, undo, redo or a new valley closes it first.
 
@@ -213,8 +218,9 @@ Tests check that:
   ones. Farms' names are unique.
 - Keeping a story doesn't alter where offers settle, and after two minutes of reading each cart is
   where it was. The page's map, labels and tally follow the step, and no tool edits the past.
-- The story opens, turns, replays and closes by mouse or keys. It's clear of the map, with the whole
-  valley and the present step in sight, in windows from 360 to 1920 pixels wide.
+- The story opens, turns, replays and closes by mouse or keys, and the keys work after a click or a tap
+  on each kind of thing in it. It fits 180 sizes of window, from the smallest up to 1920 by 1080, with no
+  bar over a field or a label.
 - The seasons follow one another. A cart drives along its route, counts as delivered only at the mill,
   and has arrived when night falls.
 - The picture shows each field in its mill's color, or gray with a sign if it's unplaced, and shows

@@ -12,7 +12,7 @@ html, body { height: 100%; overflow: hidden; background: #1f3a2e; }
 /* With `hidden`, the browser would still scroll to a label that got the focus outside the window. */
 .page, main { overflow: clip; }
 .page { position: fixed; inset: 0; display: flex; color: var(--ink); user-select: none; }
-.page.tall { flex-direction: column; }
+.page.stacked { flex-direction: column; }
 
 /* The map and its bars fill the window, or all of it that the story leaves. */
 main { position: relative; flex: 1; container-type: size; }
@@ -150,6 +150,23 @@ dialog { background: var(--paper); color: var(--ink); }
   aside { --bottom: 88px; }
 }
 
+/* In a low window, the story is set closer, to leave room for a step. */
+@media (max-height: 600px) {
+  .story { gap: 3px; padding-top: 4px; font-size: 0.78rem; }
+  .steps li { padding-block: 3px; line-height: 1.3; }
+}
+
+/* Beside a narrow map, the story's top row has room for only its buttons' words. */
+@media (max-width: 700px) {
+  .page:not(.stacked) .story :is(h2, button:not(.icon) svg) { display: none; }
+  .page:not(.stacked) .story header button:not(.icon) { flex: auto; }
+}
+
+/* While the story is open, the bars keep to the heights that camera.stet leaves for them. */
+@container (max-width: 780px) {
+  .reading .buttons .wide-only { display: none; }
+}
+
 @container (max-width: 700px) {
   .wide-only { display: none; }
   main > header { flex-direction: column; align-items: stretch; gap: 4px; }
@@ -162,5 +179,7 @@ dialog { background: var(--paper); color: var(--ink); }
   main > footer { inset-inline: 4px; gap: 6px 4px; }
   .buttons { gap: 0; padding: 3px; }
   .buttons button { min-width: 0; padding-inline: 6px; }
+  main.reading > footer { bottom: 2px; flex-wrap: nowrap; }
+  .reading .buttons, .reading .buttons button { flex: 0 1 auto; min-width: 0; }
   aside, aside.left { --bottom: 56px; inset-inline: 10px; width: auto; }
 }

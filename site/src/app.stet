@@ -62,7 +62,7 @@ view Page() {
 
   <div
     class="light page"
-    class.tall={camera.is_tall(session.window)}
+    class.stacked={camera.has_story_below(session.window)}
     on.keydown={
       if @keys.press(event, commands.all) is some(order) { commands.run(order) } else { reader.press(event) }
     }

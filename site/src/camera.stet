@@ -13,35 +13,59 @@ pub data Camera {
   is_by_story: Bool = false,
 }
 
-// The bars take more lines in a narrow window, unless the story is open and they're cut short.
-fn clear_part(window: Vec2, is_by_story: Bool = false) -> Vec2 {
-  bars_height: F32 = if window.x > 700 { 140 } else if is_by_story { 104 } else { 200 }
+// The bars take more lines in a narrow window.
+fn clear_part(window: Vec2) -> Vec2 {
+  bars_height: F32 = if window.x > 700 { 140 } else { 200 }
   vec2(max(window.x, 1), max(window.y - bars_height, window.y / 2 + 1))
+}
+
+// The pixels to leave above and below the valley while the story is open. A narrow map's bars are
+// cut short, and there's room below for the label of a mill at the valley's foot.
+fn margins_by_story(map: Vec2) -> (F32, F32) {
+  if map.x > 700 { (90, 90) } else { (43, 71) }
+}
+
+fn clear_part_by_story(map: Vec2) -> Vec2 {
+  (above, below) = margins_by_story(map)
+  vec2(max(map.x, 1), max(map.y - above - below, map.y / 3 + 1))
 }
 
 // The shape of valley that best fills a window.
 pub fn best_aspect(window: Vec2) -> F32 { clear_part(window).x / clear_part(window).y }
 
-// The story goes under the map in a tall window, and beside it in a wide one.
-pub fn is_tall(window: Vec2) -> Bool { window.y > window.x }
+// The story goes under the map in a tall window, or in one that only has room for it there.
+pub fn has_story_below(window: Vec2) -> Bool {
+  window.y > window.x or (window.x < 568 and window.y >= 400)
+}
 
 // The camera for the part of a window that the story leaves to the map.
 pub fn Camera.by_story(window: Vec2, subject: Vec2, zoom: Placement = Placement {}) -> Camera {
-  size = (window * 0.42).map(part => part.round()).min(vec2(370, 310))
-  taken = if is_tall(window) { vec2(0, size.y) } else { vec2(size.x, 0) }
+  size = (window * 0.42).map(part => part.round()).max(vec2(0, 184)).min(vec2(370, 310))
+  taken = if has_story_below(window) { vec2(0, size.y) } else { vec2(size.x, 0) }
   Camera { window: window - taken, subject, zoom, is_by_story: true }
 }
 
 // How many pixels a unit of the valley takes. The outermost fields overhang its edge, and beside
 // the story there's room for all of each.
 fn Camera.scale(self) -> F32 {
-  margin: F32 = if @is_by_story { 11 } else { 6 }
-  room = clear_part(@window, is_by_story: @is_by_story) / (@subject + margin)
+  room = if @is_by_story {
+    clear_part_by_story(@window) / (@subject + 11)
+  } else {
+    clear_part(@window) / (@subject + 6)
+  }
+
   min(room.x, room.y) * F32(@zoom.scale)
 }
 
+// Where the middle of the valley is, before `zoom` is applied.
+fn Camera.origin(self) -> Vec2 {
+  if not @is_by_story { return @window / 2 }
+  (above, below) = margins_by_story(@window)
+  (@window + vec2(0, above - below)) / 2
+}
+
 pub fn Camera.to_window(self, at: Vec2) -> Vec2 {
-  at * @scale() + @window / 2 * F32(@zoom.scale) + vec2(F32(@zoom.x), F32(@zoom.y))
+  at * @scale() + @origin() * F32(@zoom.scale) + vec2(F32(@zoom.x), F32(@zoom.y))
 }
 
 pub fn Camera.to_valley(self, pixel: Vec2) -> Vec2 { (pixel - @to_window(Vec2.zero())) / @scale() }

@@ -48,7 +48,7 @@ view Outcome(verdict: Verdict, moved: Int) {
 
 view Steps() {
   task keep_in_sight {
-    restart on reader.number, session.camera.window
+    restart on reader.number, session.window
 
     Window.scroll_into_view("step-{reader.number}")
   }

@@ -148,7 +148,7 @@ const widths = [
   412, 480, 567, 568, 642, 643, 700, 701, 768, 844, 1000, 1070, 1071, 1150, 1151, 1280, 1920,
 ]
 
-const heights = [320, 390, 400, 413, 480, 560, 561, 700, 800, 1024, 1080]
+const heights = [320, 390, 400, 413, 480, 600, 601, 700, 800, 1024, 1080]
 
 // The two smallest windows and larger ones, and two narrow phones.
 fn window_sizes() -> List<(Int, Int)> {
@@ -194,8 +194,7 @@ fn expect_valley_in_sight(stage: Stage) {
   for field in stage.world.valley.fields {
     for corner in field.outline {
       at = stage.pixel_of(corner)
-      is_clear = 0 <= F64(at.x) <= map.width and top.y + top.height <= F64(at.y) <= bottom.y
-      expect (stage.window, is_clear) == (stage.window, true)
+      expect 0 <= F64(at.x) <= map.width and top.y + top.height <= F64(at.y) <= bottom.y
     }
   }
 }
@@ -203,9 +202,7 @@ fn expect_valley_in_sight(stage: Stage) {
 fn expect_step_in_sight(stage: Stage) {
   list = stage.tab.bounding_box(css(".steps"))
   step = stage.tab.bounding_box(css(".steps [aria-selected=true]"))
-  is_whole =
-    list.y <= step.y and step.y + step.height <= min(list.y + list.height, F64(stage.window.y))
-  expect (stage.window, is_whole) == (stage.window, true)
+  expect list.y <= step.y and step.y + step.height <= min(list.y + list.height, F64(stage.window.y))
 }
 
 fn is_within(box: BoundingBox, frame: BoundingBox) -> Bool {
@@ -217,17 +214,17 @@ fn is_within(box: BoundingBox, frame: BoundingBox) -> Bool {
 
 // The story's buttons are in its panel, the bars are on the map, and no bar covers a label.
 fn expect_controls_in_sight(stage: Stage) {
-  (tab, window) = (stage.tab, stage.window)
+  tab = stage.tab
   (panel, map) = (tab.bounding_box(css(".story")), tab.bounding_box(css("canvas")))
   buttons = tab.bounding_boxes(css(".story button"))
-  expect (window, buttons.count(button => is_within(button, panel))) == (window, 4)
+  expect buttons.count(button => is_within(button, panel)) == 4
   labels = tab.bounding_boxes(css(".label"))
   for part in tab.bounding_boxes(css(".tally li, main > footer button")) {
-    expect (window, is_within(part, map)) == (window, true)
+    expect is_within(part, map)
   }
 
   for bar in tab.bounding_boxes(css(".tally, .buttons")) {
-    expect (window, labels.any(label => label.overlaps(bar))) == (window, false)
+    expect not labels.any(label => label.overlaps(bar))
   }
 }
 
