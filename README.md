@@ -120,6 +120,14 @@ list, which then scrolls.
 Time stands still while the story is open, and the map can't be edited. Closing it brings back the
 moment, the zoom, the tool and any card. A tool, undo, redo or a new valley closes it first.
 
+### Limits
+
+- Undo keeps 200 steps.
+- Where farms tie at a mill, undo can leave growers at other mills than they began at. Both results are
+  stable.
+- A change during a year's first offers has no story.
+- On a small phone held sideways, a card can hide the valley until you close it.
+
 ### What's proved
 
 **Offers,** for any distances, grains and places, in whatever order they arrive, and after any change
