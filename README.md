@@ -179,8 +179,8 @@ or in the file that's named.
 
 - A change or a leak in a settled valley begins a story, with the roads, mills, leak and growers just as
   they stood. Until offers settle, later changes keep that start. The last step is the valley as it is now.
-- The later notches of a drag keep that start too, until a year begins by itself. That the page can tell
-  where a drag begins and ends is only tested.
+- The one exception is a later notch of a drag. It keeps the story's start even in a settled valley, until
+  a year begins by itself. That the page can tell where a drag begins and ends is only tested.
 - A step in which a mill takes a grower, or a grower is unplaced, moves just the growers that it records,
   and alters no road or mill. A change or a leak gives nobody a place.
 - At no step does a mill hold more carts than it then had places, or a grower have two mills.
@@ -224,6 +224,8 @@ Tests check that:
   every grower and crop as the record does, at every step, and knows just who was cut off. What changed,
   the figures and the chains are checked on chosen cases, and that each chain is unbroken on random
   ones. Farms' names are unique.
+- A drag of a slider, by mouse or finger, has a story from its press to its release, through pauses and
+  settling at once. Separate drags, and presses of buttons or keys, each have their own.
 - Keeping a story doesn't alter where offers settle, and after two minutes of reading each cart is
   where it was. The page's map, labels and tally follow the step, and no tool edits the past.
 - The story opens, turns, replays and closes by mouse or keys, and the keys work after a click or a tap

@@ -64,7 +64,11 @@ view Page() {
     class="light page"
     class.stacked={camera.has_story_below(session.window)}
     on.keydown={
-      if @keys.press(event, commands.all) is some(order) { commands.run(order) } else { reader.press(event) }
+      if @keys.press(event, commands.all) is some(order) {
+        commands.run(order)
+      } else {
+        reader.press(event)
+      }
     }
     on.pointerdown={editor.press_anywhere(event)}
     on.pointerup={editor.lift_anywhere(event)}
@@ -116,7 +120,8 @@ view Landscape() {
       on.pointerleave={if not steering.is_on { editor.leave() }}
       on.touchend.prevent={}
     ></canvas>
-    // A label that heard moves as well as presses would capture the mouse, and so click after a drag.
+    // A label that heard moves as well as presses would capture the mouse, and so click after a
+    // drag.
     <div on.pointermove={editor.move_on_label(event)}>
       if @has_gpu == true { <Labels/> }
     </div>

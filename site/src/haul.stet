@@ -57,7 +57,8 @@ pub spec fn Haul.carries_out(self, standings: [Standing]) -> Bool {
     }
 }
 
-// Each cart that had delivered is still there, and has still delivered the same grain to the same mill.
+// Each cart that had delivered is still there, and has still delivered the same grain to the same
+// mill.
 pub spec fn Haul.keeps_loads_of(self, before: Haul) -> Bool {
   every k, was in before.carts {
     if was.has_delivered() {

@@ -256,7 +256,10 @@ pub fn Story.first_to_name(self, field: Size) -> Size? {
 // A step names each grower that it moves or cuts off, and each whose crop it chooses.
 fn Story.names(self, number: Size, field: Size) -> Bool {
   (before, after) = (@stills[number - 1], @stills[number])
-  if after.places[field] != before.places[field] or after.is_cut_off_since(before, field) { return true }
+  if after.places[field] != before.places[field] or after.is_cut_off_since(before, field) {
+    return true
+  }
+
   @steps[number - 1] is :changed(plans, _)
     and plans.any(plan => plan.chosen_crops[field] != before.setting.layout.chosen_crops[field])
 }

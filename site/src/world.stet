@@ -258,7 +258,10 @@ pub fn World.rebuild(edit self, take plan: Layout, is_mid_drag: Bool = false) {
   claim @layout == plan and @has_sowing_of(old self)
   claim if plan == old @layout { identical(self, old self) }
   claim if plan != old @layout { @keeps_or_ends_haul_of(old self) and not @is_quiet }
-  claim if plan != old @layout { @carries_story_on_from(old self, is_mid_drag and not old @is_quiet) }
+  claim if plan != old @layout {
+    @carries_story_on_from(old self, is_mid_drag and not old @is_quiet)
+  }
+
   claim if @market.has_parties_of(old @market) { @market == old @market }
   claim identical(@valley, old @valley)
   claim @is_opening_with_change()
@@ -341,7 +344,10 @@ spec fn World.keeps_or_ends_haul_of(self, before: World) -> Bool {
     @atlas.find_route(@valley, cart.field, cart.mill) == cart.route
   }
 
-  has_same_crops = every cart in before.haul.carts { @crops[cart.field] == before.crops[cart.field] }
+  has_same_crops = every cart in before.haul.carts {
+    @crops[cart.field] == before.crops[cart.field]
+  }
+
   moves_nobody = @market.is_settled() and @market.standings() == before.market.standings()
   if moves_nobody and has_same_routes and has_same_crops {
     identical(@season, before.season) and identical(@haul, before.haul) and @year == before.year
@@ -362,6 +368,7 @@ pub fn World.is_opening_with_change(self) -> Bool {
 // Settles the market without waiting for the letters.
 pub fn World.hurry(edit self) {
   claim @market.is_settled() and @has_map_of(old self) and @keeps_story_of(old self)
+  claim @is_quiet == old @is_quiet
 
   story.settle(edit @market, edit @story)
   @send_letters()
