@@ -407,7 +407,7 @@ test "a step that's taller than the list can be scrolled through by the page key
   tab.click("Poppy Mill")
   tab.click("Pull it down")
   stage.settle()
-  stage.resize(320, 568)
+  stage.resize(412, 400)
   for key in ["m", "home", "down"] { tab.press(key) }
   (list, step) = (tab.bounding_box(css(".steps")), tab.bounding_box(css("#step-1")))
   expect step.height > list.height
