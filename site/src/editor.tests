@@ -441,3 +441,57 @@ test "a stroke that begins on a mill's label works on the valley under it" {
   stage.drag([start, start + vec2(16, 0)])
   expect not stage.tab.is_disabled("Undo") and stage.tab.count(css("aside")) == 0
 }
+
+// Builds a mill at this point of the window, and returns what its card then says.
+fn build_at(stage: Stage, x: F32, y: F32) -> List<Text> {
+  stage.tab.click("Build a mill")
+  stage.drag([stage.place_of(vec2(x, y))])
+  stage.tab.texts(css("aside :is(h2, h3:first-of-type, [aria-pressed=true])"))
+}
+
+test "new mills take the free colors in turn, and there are never more than nine" {
+  set_time_limit(8m)
+  stage = Stage.settled()
+  tab = stage.tab
+  tab.click("Pause")
+  expect build_at(stage, 400, 300) == ["Sorrel Mill", "20 places", "wheat"]
+  expect build_at(stage, 640, 330) == ["Sloe Mill", "20 places", "maize"]
+  expect build_at(stage, 880, 300) == ["Chestnut Mill", "20 places", "oats"]
+  tab.press("2")
+  expect tab.is_disabled("Build a mill") and tab.attribute("Look", "aria-pressed") == "true"
+
+  tab.click("Marigold Mill")
+  tab.click("Pull it down")
+  expect build_at(stage, 880, 520) == ["Marigold Mill", "20 places", "oats"]
+}
+
+test "a second finger on a card gives up the drag of a mill, and doesn't zoom" {
+  set_time_limit(8m)
+  var stage = Stage.open(width: 1280, height: 800, is_touch: true)
+  tab = stage.tab
+  stage.settle()
+  tab.click("Pause")
+  tab.tap("Mint Mill")
+  labels = tab.bounding_boxes(css(".label"))
+  tab.finger_down(css("canvas"), 1078, 403, finger: 1)
+  tab.finger_move(css("canvas"), 1000, 403, finger: 1)
+  tab.finger_down(css("aside h2"), 60, 10, finger: 2)
+  for finger in each([1, 2], [2, 1]) { tab.finger_up(finger: finger) }
+  expect tab.bounding_boxes(css(".label")) == labels
+  expect tab.texts(css("aside h2")) == ["Mint Mill"] and tab.is_disabled("Undo")
+}
+
+test "Escape gives up a stroke and puts the tool down, so that letting go does nothing" {
+  set_time_limit(8m)
+  stage = Stage.settled()
+  tab = stage.tab
+  tab.click("Pause")
+  tab.click("Draw roads")
+  stage.point_at(stage.place_of(vec2(839, 471)))
+  tab.pointer_down()
+  stage.point_at(stage.place_of(vec2(770, 458)))
+  tab.press("escape")
+  tab.pointer_up()
+  expect tab.attribute("Look", "aria-pressed") == "true"
+  expect tab.count(css("aside")) == 0 and tab.is_disabled("Undo")
+}

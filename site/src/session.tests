@@ -231,3 +231,28 @@ test "each way of leaving a valley asks first if anything was changed there, and
     }
   }
 }
+
+test "settling at once also ends a pause" {
+  set_time_limit(8m)
+  var stage = Stage.settled()
+  tab = stage.tab
+  tab.click("Pause")
+  stage.resize_poppy(1)
+  stage.settle()
+  expect tab.attribute("Pause", "aria-pressed") == "false"
+  stage.run_until(world => world.season == :hauling)
+  expect stage.headline() == "The carts roll along the settled routes."
+  expect tab.texts(css("h1 small")) == ["Year 1"] and stage.tally()[1] == "170 placed"
+}
+
+test "resizing the window keeps the valley, and drops the zoom" {
+  set_time_limit(8m)
+  tab = Stage.settled().tab
+  tab.click("Pause")
+  (labels, words) = (tab.bounding_boxes(css(".label")), tab.texts(css(".label, .tally")))
+  tab.scroll_by(css("canvas"), 0, -300)
+  expect tab.bounding_boxes(css(".label")) != labels
+  tab.resize(1000, 700)
+  tab.resize(1280, 800)
+  expect tab.bounding_boxes(css(".label")) == labels and tab.texts(css(".label, .tally")) == words
+}

@@ -366,3 +366,51 @@ test "on a phone, a tap on a field presses none of the crop buttons that open un
 
   expect opened >= 2
 }
+
+test "a mill has from 1 place to 60, and its card says what each end leaves it" {
+  set_time_limit(8m)
+  stage = Stage.settled()
+  tab = stage.tab
+  tab.click("Poppy Mill")
+  is_largest = each(true, false)
+  tab.type("Places", if is_largest { "60" } else { "1" })
+  tab.click("Settle at once")
+  expect tab.is_disabled("One place more") == is_largest
+  expect tab.is_disabled("One place fewer") == not is_largest
+  if is_largest {
+    expect tab.texts(css(".label"))[0] == "Poppy 46/60"
+    expect stage.tally() == ["17 moved", "171 placed", "0 applying", "0 unplaced"]
+  } else {
+    expect stage.tally() == ["43 moved", "137 placed", "0 applying", "34 unplaced"]
+    expect tab.texts(css("aside h3"))[0] == "1 place"
+    expect tab.texts(css("aside p"))
+      == ["It holds 1 cart, 1 of wheat, and has 49 on its waiting list."]
+  }
+}
+
+test "a leak takes a place off a mill's label, while its card keeps the size that it was given" {
+  set_time_limit(8m)
+  var stage = Stage.settled()
+  tab = stage.tab
+  stage.run_until(world => world.leak is not none)
+  stage.settle()
+  tab.click("Cornflower Mill")
+  expect tab.texts(css("h1 small")) == ["Year 2"]
+  expect tab.texts(css(".label"))[1] == "Cornflower 28/28"
+  expect tab.texts(css("aside h3"))[0] == "29 places"
+  expect tab.texts(css("aside p")) == [
+    "It holds 28 carts, 3 of maize, and has 19 on its waiting list. A leak has closed one place.",
+  ]
+}
+
+test "undo keeps the last 200 steps" {
+  set_time_limit(16m)
+  tab = Stage.settled().tab
+  tab.click("Pause")
+  tab.click("Poppy Mill")
+  for step in 0..201 {
+    tab.click(if step % 2 == 0 { "Favor oats" } else { "Favor maize" })
+  }
+
+  expect walk(tab, "Undo").size == 200 and settings(tab) == "33 oats"
+}

@@ -505,3 +505,24 @@ test "whatever happens during a drag, its story runs from the press to the relea
     stage.close_story()
   }
 }
+
+test "a mill that's dragged elsewhere has a story, which begins with its move" {
+  set_time_limit(8m)
+  var stage = Stage.settled()
+  tab = stage.tab
+  tab.click("Pause")
+  stage.drag([stage.place_of(vec2(1078, 403)), stage.place_of(vec2(1000, 403))])
+  tab.click("Settle at once")
+  stage.open_story()
+  expect stage.step_number() == 10
+  expect tab.texts(css("#step-1 span")) == [
+    "Poppy Mill is moved. Greenley gives up its place at Cornflower Mill, to try for a better one. Foxholt was unplaced, and tries again.",
+  ]
+
+  expect stage.figures() == [
+    "169 → 169",
+    "151 → 152",
+    "129.44 km → 134.44 km",
+    "7 moved. 9 ended better off, and 29 worse off.",
+  ]
+}
