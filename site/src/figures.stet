@@ -1,4 +1,5 @@
 // Whether a change helped.
+import ./growers { every_field }
 import ./stills { Still }
 
 // `meters` is the total of the placed growers' trips, one way.
@@ -8,7 +9,7 @@ pub data Figures { placed: Int, at_nearest: Int, meters: Int }
 pub data Verdict { before: Figures, after: Figures, better_off: Int, worse_off: Int }
 
 pub fn compare(before: Still, after: Still) -> Verdict {
-  ids = List.filled_by(before.places.size, id => Size(id))
+  ids = every_field(before.places.size)
   Verdict {
     before: figures_of(before),
     after: figures_of(after),
@@ -18,7 +19,7 @@ pub fn compare(before: Still, after: Still) -> Verdict {
 }
 
 fn figures_of(still: Still) -> Figures {
-  ids = List.filled_by(still.places.size, id => Size(id))
+  ids = every_field(still.places.size)
   trips = ids.filter_map(id => trip_of(still, id))
   Figures {
     placed: trips.size,

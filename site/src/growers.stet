@@ -4,6 +4,9 @@ import ./tastes { Farm, Mill, MillId, mill_count, rank_at }
 pub type Standing = applying(MillId) | held(MillId) | unplaced
 pub data Grower { farm: Farm, standing: Standing }
 
+// Fields and their growers share their numbers, which run from 0.
+pub fn every_field(count: Size) -> List<Size> { List.filled_by(count, id => Size(id)) }
+
 // The mill that holds a grower, or that has yet to answer its offer.
 pub fn Standing.mill(self) -> MillId? {
   match self {

@@ -25,7 +25,7 @@ pub fn most_telling(market: Market) -> MillId? {
     var trial =
       market.revised(with_leak(market.mills, mill), market.growers.map(grower => grower.farm))
     trial.settle()
-    moved = trial.moved_since(market.standings())
+    moved = trial.count_moved_since(market.standings())
     if moved > most_moved { (best, most_moved) = (mill, moved) }
   }
 

@@ -28,7 +28,7 @@ pub fn Market.new(mills: [Mill; mill_count], farms: [Farm]) -> Market {
 pub fn Market.standings(self) -> List<Standing> { @growers.map(grower => grower.standing) }
 
 // How many growers stand somewhere else than they did.
-pub fn Market.moved_since(self, before: [Standing]) -> Int {
+pub fn Market.count_moved_since(self, before: [Standing]) -> Int {
   List
     .filled_by(before.size, id => @growers[id].standing != before[id])
     .count(has_moved => has_moved)

@@ -54,11 +54,11 @@ pub fn press(event: KeyEvent) {
   go_to(list_keys.item_after(move, @number, @lines.size, :stop, _ => true) else return)
 }
 
-// A click on a marked field goes to the first step that names it.
+// A click on a marked field goes to the first step that mentions it.
 pub fn click(at: Vec2) {
   field = session.world.valley.field_at(at) else return
   if @story is some(it) and @spotlight is some(light) and light.marks(field) {
-    go_to(it.first_to_name(field) else panic("a step names each marked field"))
+    go_to(it.first_to_mention(field) else panic("a step mentions each marked field"))
   }
 }
 

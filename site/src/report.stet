@@ -1,6 +1,6 @@
 // What the page says about the world, in words and figures.
 import ./growers { Grower }
-import ./liveries
+import ./liveries { name_of }
 import ./story { Story }
 import ./tastes { MillId, mill_count }
 import ./world { World }
@@ -21,7 +21,7 @@ pub fn headline(world: World) -> Text {
     :bargaining if world.market.is_settled() => settled_words
     :bargaining if world.is_opening_with_change() => new_year_words
     :bargaining if world.is_quiet and world.leak is some(mill) =>
-      "A leak closes one place at {liveries.of(mill).title} Mill. Watch where that cart goes."
+      "A leak closes one place at {name_of(mill)}. Watch where that cart goes."
     :bargaining if world.post.letters.any(letter => letter.errand == :call) =>
       "Mills with room are calling growers from their waiting lists."
     :bargaining if world.moved_count() is not none =>
@@ -97,7 +97,7 @@ pub fn about_field(world: World, id: Size) -> Text {
     if result.ends_with("carts.")
         and world.market.growers[id].waits_for(mill)
         and world.market.held_at(mill) == 0 {
-      result.contains("a leak has closed {liveries.of(mill).title} Mill's only place")
+      result.contains("a leak has closed {name_of(mill)}'s only place")
     }
   }
 
@@ -106,16 +106,15 @@ pub fn about_field(world: World, id: Size) -> Text {
     grower.farm.first_choice() else return "It's unplaced, since no road leads from it to a mill."
   with_room = world.market.nearest_with_room_for(grower)
   match grower.standing {
-    :held(mill) if mill == first_choice =>
-      "It goes to {liveries.of(mill).title} Mill, which is its nearest."
-    :held(mill) if with_room is some(nearer) => "It goes to {liveries.of(mill).title} Mill for now, but {liveries.of(nearer).title} Mill is nearer and has room."
+    :held(mill) if mill == first_choice => "It goes to {name_of(mill)}, which is its nearest."
+    :held(mill) if with_room is some(nearer) =>
+      "It goes to {name_of(mill)} for now, but {name_of(nearer)} is nearer and has room."
     :held(mill) => {
       reason = why_turned_away(world, grower, "the nearer ones", "the other nearer ones")
-      "It goes to {liveries.of(mill).title} Mill, since {reason}"
+      "It goes to {name_of(mill)}, since {reason}"
     }
-    :applying(mill) => "It's waiting to hear from {liveries.of(mill).title} Mill."
-    :unplaced if with_room is some(mill) =>
-      "It's unplaced for now, but {liveries.of(mill).title} Mill has room."
+    :applying(mill) => "It's waiting to hear from {name_of(mill)}."
+    :unplaced if with_room is some(mill) => "It's unplaced for now, but {name_of(mill)} has room."
     :unplaced => {
       reason = why_turned_away(world, grower, "every mill in reach", "every other mill in reach")
       "It's unplaced, since {reason}"
@@ -127,7 +126,7 @@ pub fn about_field(world: World, id: Size) -> Text {
 // has shut one of them.
 fn why_turned_away(world: World, grower: Grower, all: Str, the_rest: Str) -> Text {
   if world.leak is some(shut) and world.market.mills[shut].places == 0 and grower.waits_for(shut) {
-    leak = "a leak has closed {liveries.of(shut).title} Mill's only place"
+    leak = "a leak has closed {name_of(shut)}'s only place"
     for mill in 0..mill_count {
       if mill != shut and grower.waits_for(mill) {
         return "{leak}, and {the_rest} chose other carts."

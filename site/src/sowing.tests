@@ -38,7 +38,7 @@ test "wheat wins Foxholt a place at Poppy Mill, and undoing it puts every grower
   expect report.about_mill(world, poppy).starts_with("It holds 33 carts, 15 of wheat,")
   choose_crop(edit world, farm("Foxholt"), :wheat)
   expect world.crops[farm("Foxholt")] == :wheat
-  expect world.market.moved_since(before.market.standings()) == 1
+  expect world.market.count_moved_since(before.market.standings()) == 1
   watch(edit world)
   expect world.moved_count() == 3 and outcome(world) == (169, 151, "129.46 km", 1, 2)
   expect report.about_mill(world, poppy).starts_with("It holds 33 carts, 16 of wheat,")

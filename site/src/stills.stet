@@ -1,5 +1,5 @@
 // The valley as it stood at one step of a story.
-import ./growers { Standing }
+import ./growers { Standing, every_field }
 import ./layout { Layout }
 import ./leaks { open_places }
 import ./market { Market }
@@ -43,7 +43,7 @@ pub fn Still.meters(self, field: Size, mill: MillId) -> Int {
 
 // The growers that stand somewhere else than they did.
 pub fn Still.moved_since(self, before: Still) -> List<Size> {
-  List.filled_by(@places.size, id => Size(id)).filter(id => @places[id] != before.places[id])
+  every_field(@places.size).filter(id => @places[id] != before.places[id])
 }
 
 // Whether a grower has lost its last road to any mill.

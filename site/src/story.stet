@@ -1,6 +1,6 @@
 // The record of what a change or a leak did, step by step. It hears of all that the market does,
 // and never affects it.
-import ./growers { Grower }
+import ./growers { Grower, every_field }
 import ./layout { Layout }
 import ./market { Market, News }
 import ./stills { Place, Setting, Still, place_of }
@@ -110,7 +110,7 @@ pub fn Story.note_revision(edit self, take setting: Setting, market: Market) {
 
 // The growers that have left a mill for one that they'd rather have.
 fn quitters_of(before: Still, market: Market) -> List<Size> {
-  List.filled_by(before.places.size, id => Size(id)).filter(id => {
+  every_field(before.places.size).filter(id => {
     grower = market.growers[id]
     before.places[id] is :held(mill)
       and grower.farm.reaches(mill)
@@ -239,22 +239,22 @@ pub spec fn keeps_up(story: Story?, before: Story?, market: Market) -> Bool {
 // The growers that stand somewhere else at the end than at the start.
 pub fn Story.moved(self) -> List<Size> { @last().moved_since(@first()) }
 
-// The growers that a step names. Steps are numbered from 1, and 0 is the time before them.
+// The growers that a step mentions. Steps are numbered from 1, and 0 is the time before them.
 pub fn Story.fields_of(self, number: Size) -> List<Size> {
   if number == 0 { return [] }
-  List.filled_by(@first().places.size, id => Size(id)).filter(id => @names(number, id))
+  every_field(@first().places.size).filter(id => @mentions(number, id))
 }
 
-pub fn Story.first_to_name(self, field: Size) -> Size? {
+pub fn Story.first_to_mention(self, field: Size) -> Size? {
   for number in 1..=@steps.size {
-    if @names(number, field) { return number }
+    if @mentions(number, field) { return number }
   }
 
   none
 }
 
-// A step names each grower that it moves or cuts off, and each whose crop it chooses.
-fn Story.names(self, number: Size, field: Size) -> Bool {
+// A step mentions each grower that it moves or cuts off, and each whose crop it chooses.
+fn Story.mentions(self, number: Size, field: Size) -> Bool {
   (before, after) = (@stills[number - 1], @stills[number])
   if after.places[field] != before.places[field] or after.is_cut_off_since(before, field) {
     return true

@@ -27,7 +27,8 @@ test "one place more is a change and four calls, whether it's watched or settled
   expect story.stills[..3].map(it => (it.held_at(poppy), Int(it.setting.mills[poppy].places)))
     == [(33, 33), (33, 34), (34, 34)]
   expect story.stills[2].held_at(cornflower) == 28
-  expect story.first_to_name(field_at(world, 1046, 631)) == 4 and story.first_to_name(0) is none
+  expect story.first_to_mention(field_at(world, 1046, 631)) == 4
+    and story.first_to_mention(0) is none
 }
 
 test "one place fewer turns out a grower, which displaces another, which is then unplaced" {
@@ -185,7 +186,7 @@ test "a choice names its field, though that moves only later, or the choice is t
   story = story_of(world)
   expect story.stills[1].places[elmstead] == :held(poppy) and not story.moved().has(yewholt)
   for field in [elmstead, yewholt] {
-    expect story.fields_of(1).has(field) and story.first_to_name(field) == 1
+    expect story.fields_of(1).has(field) and story.first_to_mention(field) == 1
   }
 }
 

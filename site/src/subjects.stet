@@ -1,5 +1,6 @@
 // The mill or the field that the viewer is asking about, and what there is to tell of it.
 import shading { Vec2 }
+import ./growers { every_field }
 import ./market { Market }
 import ./tastes { MillId, mill_count }
 import ./world { World }
@@ -22,9 +23,8 @@ pub fn Subject.position(self, world: World) -> Vec2 {
 pub fn Subject.fields(self, market: Market) -> List<Size> {
   match self {
     :field(id) => [id]
-    :mill(mill) => List
-      .filled_by(market.growers.size, id => Size(id))
-      .filter(id => market.growers[id].standing == :held(mill))
+    :mill(mill) =>
+      every_field(market.growers.size).filter(id => market.growers[id].standing == :held(mill))
   }
 }
 

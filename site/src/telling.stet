@@ -1,5 +1,6 @@
 // A story's steps, in plain sentences.
 import ./alterations
+import ./growers { every_field }
 import ./liveries { name_of }
 import ./names
 import ./report { kilometers }
@@ -118,8 +119,7 @@ fn about_upsets(before: Still, after: Still, quitters: [Size]) -> List<Text> {
 
   // A grower stays unplaced if one change cuts it off, and another in the same step gives it a
   // road.
-  everyone = List.filled_by(before.places.size, id => Size(id))
-  cut_off = everyone.filter(id => after.is_cut_off_since(before, id))
+  cut_off = every_field(before.places.size).filter(id => after.is_cut_off_since(before, id))
   sentences += about_all(
     upset.filter(id => after.places[id] == :unplaced and not cut_off.has(id)),
     "is unplaced, and waits for a mill to call it",

@@ -27,7 +27,7 @@ test "a real valley has ties, so settling at once can end otherwise than waiting
   var waited = World.new(92, 1.94), hurried = copy waited
   hurried.hurry()
   _ = waited.run_until_settled()
-  expect hurried.market.moved_since(waited.market.standings()) == 3
+  expect hurried.market.count_moved_since(waited.market.standings()) == 3
 }
 
 test "a mill hears an offer only once its letter has arrived" {
@@ -135,7 +135,7 @@ test "growers that have moved are counted from where they last settled" {
   world.resize(1, -5)
   expect not world.market.is_settled()
   world.resize(2, -1)
-  expect world.moved_count() == 6 and world.market.moved_since(before) == 6
+  expect world.moved_count() == 6 and world.market.count_moved_since(before) == 6
 }
 
 // A road in the middle of nowhere, which is no use to anyone.

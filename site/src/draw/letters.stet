@@ -11,7 +11,7 @@ import ./ink { Ink, cream, outside_box, soot }
 
 const trail_beads = 7
 
-type Shape = envelope | lantern | cross | bead
+type Shape = envelope | diamond | cross | bead
 data Token { shape: Shape, at: Vec2, size: F32, color: Rgb, opacity: F32 = 1 }
 
 pub fn draw(edit pass: RenderPass, world: World, pen: Ink) {
@@ -22,7 +22,7 @@ pub fn draw(edit pass: RenderPass, world: World, pen: Ink) {
   // The last few letters are larger, so that they're easy to follow.
   full_size = 1 + 1 / F32(world.post.letters.size + 1)
   for letter in world.post.letters {
-    shape: Shape = if letter.errand == :offer { :envelope } else { :lantern }
+    shape: Shape = if letter.errand == :offer { :envelope } else { :diamond }
     color = liveries.color_of(letter.mill)
     tokens.push(Token {
       shape,
@@ -107,12 +107,12 @@ fn Token.color_at(self, pixel: Vec2, page_pen: Ink) -> Rgba {
       flap = max(paper + 0.1, at.y - 0.32 + abs(at.x) * 0.95)
       pen.paint(pen.paint(pen.paint(transparent, soot, paper - 0.18), cream, paper), @color, flap)
     }
-    :lantern => {
-      glass = (abs(at.x) + abs(at.y)) * 0.7 - 0.8
+    :diamond => {
+      edge = (abs(at.x) + abs(at.y)) * 0.7 - 0.8
       pen.paint(
-        pen.paint(pen.paint(transparent, soot, glass - 0.16), @color, glass),
+        pen.paint(pen.paint(transparent, soot, edge - 0.16), @color, edge),
         cream,
-        glass + 0.42,
+        edge + 0.42,
       )
     }
     :cross => pen.paint(

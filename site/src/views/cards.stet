@@ -30,7 +30,7 @@ pub view Card(subject: Subject) {
 
 view MillCard(mill: MillId, site: Site) {
   <h2 style.--livery={liveries.of(mill).css}>
-    <Swatch grain={site.favorite}/>"{liveries.of(mill).title} Mill"
+    <Swatch grain={site.favorite}/>{liveries.name_of(mill)}
   </h2>
   <p>{report.about_mill(session.world, mill)}</p>
   <h3>{site.places.with_noun("place", "places")}</h3>

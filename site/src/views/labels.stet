@@ -37,7 +37,7 @@ view Label(mill: MillId, site: Site, held: Int, places: Int) {
 
   <button
     class="plain label"
-    aria-label="{liveries.of(mill).title} Mill"
+    aria-label={liveries.name_of(mill)}
     disabled={session.is_reading}
     on.click={editor.select(:mill(mill))}
     on.pointerdown={editor.press_label(event)}

@@ -24,12 +24,15 @@ pub view StoryPanel(story: Story) {
         <Icon name={icons.x}/>
       </button>
     </header>
-    <Outcome verdict={figures.compare(story.first(), story.last())} moved={story.moved().size}/>
+    <BeforeAndAfter
+      verdict={figures.compare(story.first(), story.last())}
+      moved={story.moved().size}
+    />
     <Steps/>
   </section>
 }
 
-view Outcome(verdict: Verdict, moved: Int) {
+view BeforeAndAfter(verdict: Verdict, moved: Int) {
   (before, after) = (verdict.before, verdict.after)
   who_moved = if moved == 0 { "Nobody moved" } else { "{moved} moved" }
 
