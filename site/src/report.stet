@@ -20,7 +20,7 @@ pub fn headline(world: World) -> Text {
     // A change can settle at once, and the season catches up only when time moves on.
     :bargaining if world.market.is_settled() => settled_words
     :bargaining if world.is_opening_with_change() => new_year_words
-    :bargaining if world.is_quiet and world.leak is some(mill) =>
+    :bargaining if world.is_quiet() and world.leak is some(mill) =>
       "A leak closes one place at {name_of(mill)}. Watch where that cart goes."
     :bargaining if world.post.letters.any(letter => letter.errand == :call) =>
       "Mills with room are calling growers from their waiting lists."

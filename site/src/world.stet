@@ -3,6 +3,7 @@ import random { Rng }
 import shading { Vec2, saturate }
 import ./atlas { Atlas }
 import ./founding
+import ./growers { Standing }
 import ./haul { Cart, Haul }
 import ./layout { Layout }
 import ./leaks { open_places }
@@ -11,7 +12,7 @@ import ./post { Post }
 import ./sowing { sow }
 import ./stills { Setting, Still }
 import ./story { Story }
-import ./tastes { Grain, MillId, mill_count }
+import ./tastes { Farm, Grain, MillId, mill_count }
 import ./traces { Traces }
 import ./valley { Valley }
 
@@ -27,10 +28,9 @@ pub type Season = bargaining | settled(seconds: F32) | hauling | night(seconds: 
 
 // `sown` is what the year has sown in each field, and `crops` is what grows there, given the
 // viewer's choices. `darkness` runs from 0.0 by day to 1.0 by night. `leak` is the mill that's one
-// place short this year. A year `is_quiet` if it followed a night by itself, and the viewer has
-// changed nothing in it. `story` tells of the latest disturbance, from where the growers had
+// place short this year. `story` tells of the latest disturbance, from where the growers had
 // settled before it, and `change_began_year` is whether a change since they last settled began the
-// year.
+// year. `year_of_last_change` is the year that the viewer's last change left the valley in.
 pub type World {
   pub readonly valley: Valley,
   pub readonly sown: List<Grain>,
@@ -46,9 +46,9 @@ pub type World {
   pub readonly darkness: F32 = 0,
   pub readonly time: F64 = 0.0,
   pub readonly leak: MillId? = none,
-  pub readonly is_quiet: Bool = false,
   pub readonly story: Story? = none,
   change_began_year: Bool = false,
+  year_of_last_change: Int = 1,
   rng: Rng,
 }
   // A field grows the grain that was chosen for it, or else what the year has sown there.
@@ -98,6 +98,9 @@ pub type World {
   // of the haul on show holds for the whole year. `step` claims as much for time that runs forward.
   claim every pub method { old @year <= @year <= old @year + 1 }
   claim every pub method except [step] { @year > old @year or @haul.keeps_loads_of(old @haul) }
+  // Only a change counts as one, so any year since the last has begun by itself.
+  claim every pub method except [rebuild] { @year_of_last_change == old @year_of_last_change }
+  claim @year_of_last_change <= @year
 
 pub spec fn World.is_shown_by(self, still: Still) -> Bool {
   still.shows(@market) and still.setting.layout == @layout and still.setting.leak == @leak
@@ -122,10 +125,11 @@ spec fn World.begins_story_from(self, before: World) -> Bool {
   before.market.is_settled() and @story is some(story) and before.is_shown_by(story.first())
 }
 
-// A disturbance to a settled valley begins a story, unless it's more of a drag. Any other joins the
-// one that there may be.
+// A change to a settled valley begins a story, unless it's more of a drag, and no year has begun
+// since that drag's last notch. Any other joins the story that there may be.
 spec fn World.carries_story_on_from(self, before: World, is_mid_drag: Bool) -> Bool {
-  if before.market.is_settled() and not is_mid_drag {
+  is_same_drag = is_mid_drag and before.year_of_last_change == before.year
+  if before.market.is_settled() and not is_same_drag {
     @begins_story_from(before)
   } else {
     @keeps_story_of(before)
@@ -165,7 +169,9 @@ pub fn World.step(edit self, seconds: F32) {
     or if @leak == old @leak { @keeps_story_of(old self) } else { @begins_story_from(old self) }
 
   // Once the viewer has changed something, time leaves the story alone until the year ends.
-  claim if @year == old @year and not old @is_quiet { @keeps_story_of(old self) and not @is_quiet }
+  claim if @year == old @year and not old @is_quiet() {
+    @keeps_story_of(old self) and not @is_quiet()
+  }
 
   claim if seconds.is_finite() and seconds >= 0 {
     @year > old @year or @haul.keeps_loads_of(old @haul)
@@ -189,11 +195,7 @@ pub fn World.step(edit self, seconds: F32) {
   match copy @season {
     :bargaining => @carry_letters(seconds)
     :settled(waited) if waited < pause_seconds => @season = :settled(waited + seconds)
-    :settled(_) => if @due_leak() is some(mill) {
-      @revise(copy @layout, mill, false)
-    } else {
-      @begin_haul()
-    }
+    :settled(_) => if @due_leak() is some(mill) { @spring_leak(mill) } else { @begin_haul() }
     :hauling => if @haul.is_in() { @season = :night(0) }
     :night(waited) if waited < night_seconds => @season = :night(waited + seconds)
     :night(_) => @begin_year()
@@ -210,9 +212,25 @@ pub fn World.stand_still(edit self, seconds: F32) {
   @traces.repaint(@market, seconds)
 }
 
+// Whether this year followed a night by itself, and the viewer has changed nothing in it.
+pub fn World.is_quiet(self) -> Bool { @year > @year_of_last_change }
+
 // A quiet year has one leak.
 fn World.due_leak(self) -> MillId? {
-  if @is_quiet and @leak is none { leaks.most_telling(@market) } else { none }
+  if @is_quiet() and @leak is none { leaks.most_telling(@market) } else { none }
+}
+
+// A leak always moves someone, so bargaining begins again. No cart has set out yet.
+fn World.spring_leak(edit self, mill: MillId) {
+  proved require @season is :settled(_) and @layout.sites[mill] is not none
+  claim @leak == mill and @begins_story_from(old self)
+  claim @has_map_of(old self) and @has_sowing_of(old self)
+  claim @season == :bargaining and @year == old @year
+
+  @begin_story()
+  (@leak, @season) = (mill, :bargaining)
+  revise(edit @market, edit @story, edit @traces, @layout, @leak, @atlas.farms(@valley, @crops))
+  @send_letters()
 }
 
 fn World.begin_haul(edit self) {
@@ -230,7 +248,7 @@ fn World.begin_year(edit self) {
   @market = Market.new(@layout.mills(), @atlas.farms(@valley, @crops))
   @post = Post.open(@market, (field, mill) => @atlas.route(@valley, field, mill))
   @haul = Haul {}
-  (@story, @change_began_year, @leak, @is_quiet) = (none, false, none, true)
+  (@story, @change_began_year, @leak) = (none, false, none)
   @season = :bargaining
 }
 
@@ -248,22 +266,30 @@ fn World.send_letters(edit self) {
   @post.send(@market, (field, mill) => @atlas.route(@valley, field, mill))
 }
 
-// Changes the roads, the mills and the chosen crops, and has the market take it from there. A leak
-// lasts out the year, and any year that a change begins, unless its mill is pulled down.
-//
-// A change `is_mid_drag` if the viewer hasn't let go since the last one. They then share a story,
-// unless a year has begun by itself in between.
+// Changes the roads, the mills and the chosen crops, and has the market take it from there. A
+// change `is_mid_drag` if the viewer hasn't let go since the last one.
 pub fn World.rebuild(edit self, take plan: Layout, is_mid_drag: Bool = false) {
   require plan.chosen_crops.size == @crops.size
-  claim @layout == plan and @has_sowing_of(old self)
-  claim if plan == old @layout { identical(self, old self) }
-  claim if plan != old @layout { @keeps_or_ends_haul_of(old self) and not @is_quiet }
-  claim if plan != old @layout {
-    @carries_story_on_from(old self, is_mid_drag and not old @is_quiet)
-  }
 
-  claim if @market.has_parties_of(old @market) { @market == old @market }
+  // The change is made as it was asked for, and alters neither this year's sowing nor the next one.
+  claim @layout == plan and @has_sowing_of(old self)
+
+  // Nothing changes the land.
   claim identical(@valley, old @valley)
+
+  // Asking for what's there already is no change at all.
+  claim if plan == old @layout { identical(self, old self) }
+
+  // A change lets the haul go on, calls it back or ends the year.
+  claim if plan != old @layout { @keeps_or_ends_haul_of(old self) }
+
+  // No leak springs in the year of a change, and a drag's next notch can carry on from it.
+  claim if plan != old @layout { not @is_quiet() and @year_of_last_change == @year }
+
+  // A change begins a story or joins one, and one drag is one story.
+  claim if plan != old @layout { @carries_story_on_from(old self, is_mid_drag) }
+
+  // A year that a change begins is told of until its offers first settle.
   claim @is_opening_with_change()
     == (not @market.is_settled() and (@year > old @year or old @is_opening_with_change()))
 
@@ -271,6 +297,9 @@ pub fn World.rebuild(edit self, take plan: Layout, is_mid_drag: Bool = false) {
   claim every field, crop in old @crops {
     if plan.chosen_crops[field] == old @layout.chosen_crops[field] { @crops[field] == crop }
   }
+
+  // A change doesn't start the market over. If it has the same mills and farms, nobody moves.
+  claim if @market.has_parties_of(old @market) { @market == old @market }
 
   // If the viewer alters no mill's grain or places, no crop and no distance, then nobody moves.
   claim if plan.mills() == old @layout.mills()
@@ -286,50 +315,68 @@ pub fn World.rebuild(edit self, take plan: Layout, is_mid_drag: Bool = false) {
   }
 
   if plan == @layout { return }
-  was_quiet = replace(edit @is_quiet, false)
-  leak = if @leak is some(mill) and plan.sites[mill] is none { none } else { @leak }
-  @revise(plan, leak, is_mid_drag and not was_quiet)
-}
-
-fn World.revise(edit self, take plan: Layout, leak: MillId?, is_mid_drag: Bool) {
-  proved require if leak is some(mill) { plan.sites[mill] is not none }
-  proved require plan.chosen_crops.size == @crops.size
-  claim @keeps_or_ends_haul_of(old self) and @carries_story_on_from(old self, is_mid_drag)
-  claim @layout == plan and @leak == leak and @has_sowing_of(old self)
-  claim identical(@valley, old @valley)
-  claim if @market.has_parties_of(old @market) { @market == old @market }
-
   if @market.is_settled() {
-    if not is_mid_drag {
-      @story = Story.new(Still.new(Setting.new(@layout, @leak, @market), @market))
-    }
-
+    is_same_drag = is_mid_drag and @year_of_last_change == @year
+    if not is_same_drag { @begin_story() }
     @change_began_year = false
   }
 
-  if plan != @layout { @atlas = Atlas.new(@valley, plan) }
-  (@layout, @leak) = (plan, leak)
-  @crops = @layout.crops(@sown)
-  before = @market.standings()
-  @market = @market.revised(leaks.with_leak(@layout.mills(), @leak), @atlas.farms(@valley, @crops))
-  if edit @story is some(story) {
-    story.note_revision(Setting.new(@layout, @leak, @market), @market)
+  // The carts are called back, and go on as they were if the change makes no difference to them.
+  (season, haul) = (replace(edit @season, :bargaining), replace(edit @haul, Haul {}))
+  standings = @market.standings()
+  @adopt(plan)
+  if @can_go_on(haul, standings) {
+    (@season, @haul) = (season, haul)
+  } else if haul.has_a_load_in() {
+    // A load can't be taken back, so the harvest stands and the next year begins.
+    (@year, @change_began_year) = (@year + 1, true)
   }
 
-  @traces.note_revision(before, @market)
+  @year_of_last_change = @year
+}
+
+fn World.begin_story(edit self) {
+  @story = Story.new(Still.new(Setting.new(@layout, @leak, @market), @market))
+}
+
+// Puts a layout in place. A leak lasts through any change, unless its mill is pulled down.
+fn World.adopt(edit self, take plan: Layout) {
+  proved require @season == :bargaining and plan.chosen_crops.size == @crops.size
+
+  if @leak is some(mill) and plan.sites[mill] is none { @leak = none }
+  @atlas = Atlas.new(@valley, plan)
+  @layout = plan
+  @crops = @layout.crops(@sown)
+  revise(edit @market, edit @story, edit @traces, @layout, @leak, @atlas.farms(@valley, @crops))
   @post.drop_strays(letter => @atlas.find_route(@valley, letter.field, letter.mill) != letter.route)
-  @post.send(@market, (field, mill) => @atlas.route(@valley, field, mill))
+  @send_letters()
+}
 
-  // A change that makes no difference to any cart doesn't stop the harvest.
-  is_harmless = @market.is_settled()
-    and @market.standings() == before
-    and @haul.carts.all(cart => @atlas.route(@valley, cart.field, cart.mill) == cart.route)
-    and @haul.carts.all(cart => @crops[cart.field] == cart.grain)
-  if is_harmless { return }
+// Carries the market over a change or a leak, and has the story and the traces hear of it. It takes
+// a World's parts, since the World doesn't keep its claims until this is done.
+fn revise(
+  edit market: Market,
+  edit story: Story?,
+  edit traces: Traces,
+  plan: Layout,
+  leak: MillId?,
+  farms: [Farm],
+) {
+  proved require if story is some(it) { it.last().shows(market) }
+  proved require if leak is some(mill) { plan.sites[mill] is not none }
 
-  // A load can't be taken back, so once one is in, the harvest stands and the next year begins.
-  if @haul.has_a_load_in() { (@year, @change_began_year) = (@year + 1, true) }
-  (@season, @haul) = (:bargaining, Haul {})
+  before = market.standings()
+  market = market.revised(leaks.with_leak(plan.mills(), leak), farms)
+  if edit story is some(it) { it.note_revision(Setting.new(plan, leak, market), market) }
+  traces.note_revision(before, market)
+}
+
+// Whether growers are settled where they stood, and each cart still has its route and its crop.
+fn World.can_go_on(self, haul: Haul, standings: [Standing]) -> Bool {
+  @market.is_settled()
+    and @market.standings() == standings
+    and haul.carts.all(cart => @atlas.route(@valley, cart.field, cart.mill) == cart.route)
+    and haul.carts.all(cart => @crops[cart.field] == cart.grain)
 }
 
 // Only the viewer changes the mills, the roads and the chosen crops, and nothing changes the land.
@@ -368,7 +415,7 @@ pub fn World.is_opening_with_change(self) -> Bool {
 // Settles the market without waiting for the letters.
 pub fn World.hurry(edit self) {
   claim @market.is_settled() and @has_map_of(old self) and @keeps_story_of(old self)
-  claim @is_quiet == old @is_quiet
+  claim @is_quiet() == old @is_quiet()
 
   story.settle(edit @market, edit @story)
   @send_letters()

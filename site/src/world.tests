@@ -441,7 +441,7 @@ test "a mill that gains a place at night takes its next harvest in the next year
   world.run_until_night()
   expect (world.year, world.haul.delivered_to(0)) == (2, 34) and world.leak is none
   world.run_until(it => it.year == 3)
-  expect world.crops != crops and world.is_quiet
+  expect world.crops != crops and world.is_quiet()
   expect report.headline(world) == "Offers travel out, and each mill holds its favorites."
 }
 
