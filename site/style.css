@@ -22,7 +22,8 @@ main.reading { flex: none; width: var(--width); height: var(--height); }
 .paper { background: var(--paper); border-radius: 10px; box-shadow: 0 2px 10px #0007; pointer-events: auto; }
 .notice { position: absolute; inset: 40% auto auto 50%; translate: -50%; padding: 1rem 1.5rem; }
 
-/* The bars float over the forest, and the pointer passes between their parts. */
+/* The bars float over the forest, and the pointer passes between their parts. The table Bars in
+   framing.stet leaves room for them, and for a label, so change it if their heights change. */
 main > header, main > footer { position: absolute; display: flex; gap: 8px; pointer-events: none; }
 main > header { inset: 10px 10px auto; justify-content: space-between; align-items: start; }
 main > footer { inset: auto 10px 10px; justify-content: center; align-items: end; flex-wrap: wrap; }
@@ -120,6 +121,7 @@ aside p { margin: 4px 0 0; line-height: 1.35; }
 .choices .is-holding, .choices .is-asking { background: color-mix(in srgb, var(--livery) 35%, var(--paper)); }
 .choices .is-not_asked { opacity: 0.55; }
 
+/* The story fills what the map leaves. framing.stet decides its size, and which side it goes on. */
 .story { flex: 1; display: flex; flex-direction: column; gap: 6px; min-width: 0; min-height: 0; padding: 10px 10px 0; background: var(--paper); font-size: 0.85rem; }
 .story header { display: flex; align-items: center; gap: 4px; }
 .story h2 { flex: 1; min-width: 0; overflow: hidden; margin: 0; font-size: 1.1rem; text-overflow: ellipsis; white-space: nowrap; }
@@ -156,17 +158,19 @@ dialog { background: var(--paper); color: var(--ink); }
   .steps li { padding-block: 3px; line-height: 1.3; }
 }
 
-/* Beside a narrow map, the story's top row has room for only its buttons' words. */
+/* In a narrow window, a story that's beside the map has room at its top for only its buttons' words.
+   This is the window's width and not the map's, so it needn't match the 700 below. */
 @media (max-width: 700px) {
   .page:not(.stacked) .story :is(h2, button:not(.icon) svg) { display: none; }
   .page:not(.stacked) .story header button:not(.icon) { flex: auto; }
 }
 
-/* While the story is open, the bars keep to the heights that camera.stet leaves for them. */
+/* While the story is open, the bars keep to the heights that framing.stet leaves for them. */
 @container (max-width: 780px) {
   .reading .buttons .wide-only { display: none; }
 }
 
+/* These are the narrow bars. The width has to match narrow_map_width in framing.stet. */
 @container (max-width: 700px) {
   .wide-only { display: none; }
   main > header { flex-direction: column; align-items: stretch; gap: 4px; }

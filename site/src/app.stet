@@ -5,11 +5,11 @@ import graphics
 import widgets/dialog { ConfirmDialog }
 import widgets/shortcuts
 import widgets/tooltips { Tooltips }
-import ./camera
 import ./commands
 import ./draw/scene
 import ./draw/scenery { Scenery }
 import ./editor
+import ./framing
 import ./reader
 import ./session
 import ./steering
@@ -62,7 +62,7 @@ view Page() {
 
   <div
     class="light page"
-    class.stacked={camera.has_story_below(session.window)}
+    class.stacked={framing.has_story_below(session.window)}
     on.keydown={
       if @keys.press(event, commands.all) is some(order) {
         commands.run(order)

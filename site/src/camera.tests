@@ -1,7 +1,7 @@
 import random
 import ./valley { Valley }
 
-const whole = Camera { window: vec2(1000, 640), subject: vec2(194, 94) }
+const whole = Camera.new(framing.whole(vec2(1000, 640)), vec2(194, 94))
 
 test "at first the valley is centered, and fits between the bars" {
   expect whole.to_window(vec2(0, 0)) == vec2(500, 320)
@@ -20,7 +20,7 @@ test "a zoom keeps what's under the pointer there, and no drag loses the valley"
 test "beside the story, every field of any valley is wholly in sight" {
   var rng = random.new(each(1..60))
   window = each(vec2(1280, 800), vec2(390, 800))
-  land = Valley.new(best_aspect(window), edit rng)
-  camera = Camera.by_story(window, land.size)
+  land = Valley.new(framing.best_aspect(window), edit rng)
+  camera = Camera.new(framing.by_story(window), land.size)
   expect land.fields.all(field => field.outline.all(corner => camera.shows(corner)))
 }

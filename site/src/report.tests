@@ -1,5 +1,5 @@
 import shading { vec2 }
-import ./camera
+import ./framing
 import ./subjects
 
 test "a field's card says when it's unplaced, and why" {
@@ -51,7 +51,7 @@ test "a change that settles at once isn't told as new offers, even if time stand
 
 // Year 2 of the first valley, once its leak has closed a place at Cornflower Mill.
 fn leaking_at_cornflower() -> World {
-  var world = World.new(1, camera.best_aspect(vec2(1280, 800)))
+  var world = World.new(1, framing.best_aspect(vec2(1280, 800)))
   while world.leak is none { world.step(0.1) }
   expect world.year == 2 and world.leak == 1
   world

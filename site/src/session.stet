@@ -1,7 +1,8 @@
 // The page's state: the world, and how the viewer is watching it.
 import shading { Vec2, vec2 }
 import extra/gestures { Motion, Placement }
-import ./camera { Camera, best_aspect }
+import ./camera { Camera }
+import ./framing { best_aspect }
 import ./layout { Layout }
 import ./world { World }
 
@@ -23,9 +24,9 @@ pub var is_fast = false
 pub var is_reading = false
 
 pub live camera = if @is_reading {
-  Camera.by_story(@window, @world.valley.size, zoom: @story_zoom)
+  Camera.new(framing.by_story(@window), @world.valley.size, zoom: @story_zoom)
 } else {
-  Camera { window: @window, subject: @world.valley.size, zoom: @zoom }
+  Camera.new(framing.whole(@window), @world.valley.size, zoom: @zoom)
 }
 
 fn window_size() -> Vec2 {

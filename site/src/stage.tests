@@ -1,8 +1,9 @@
 // Opens the page for a test, and says where the things of its valley should be in the picture.
 import shading { Vec2, Vec3, direction, vec2, vec3 }
 import test_tabs { BrowserTab, TestColor, css, open_blank_tab, wait }
-import ./camera { Camera, best_aspect }
+import ./camera { Camera }
 import ./draw/letters { arc }
+import ./framing { best_aspect }
 import ./layout { Layout, most_places }
 import ./liveries
 import ./patchwork { center_of }
@@ -72,8 +73,8 @@ pub fn Stage.look_once_settled(edit self) {
 }
 
 fn Stage.camera(self) -> Camera {
-  if @is_reading { return Camera.by_story(@window, @world.valley.size) }
-  Camera { window: @window, subject: @world.valley.size }
+  frame = if @is_reading { framing.by_story(@window) } else { framing.whole(@window) }
+  Camera.new(frame, @world.valley.size)
 }
 
 pub fn Stage.pixel_of(self, at: Vec2) -> Vec2 { @camera().to_window(at) }

@@ -1,7 +1,8 @@
 // The changes that the story's tests try, in the valley that a window of 1280 by 800 opens on.
 import random { Rng }
 import shading { Vec2, vec2 }
-import ./camera { Camera, best_aspect }
+import ./camera { Camera }
+import ./framing { best_aspect }
 import ./hand { Hand }
 import ./layout { Layout, Site }
 import ./names
@@ -37,7 +38,7 @@ pub fn leaking_valley() -> World {
 }
 
 fn under(world: World, pixel: Vec2) -> Vec2 {
-  Camera { window, subject: world.valley.size }.to_valley(pixel)
+  Camera.new(framing.whole(window), world.valley.size).to_valley(pixel)
 }
 
 pub fn field_at(world: World, x: F32, y: F32) -> Size {

@@ -1,5 +1,5 @@
 import shading { vec2 }
-import ./camera { best_aspect }
+import ./framing { best_aspect }
 import ./report
 import ./tastes { mill_count }
 

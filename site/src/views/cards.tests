@@ -1,6 +1,6 @@
 import shading { vec2 }
 import test_tabs { BrowserTab, css, wait }
-import ../camera { best_aspect }
+import ../framing { best_aspect }
 import ../growers { Grower }
 import ../stage { Stage, livery_of }
 import ../world { World }
