@@ -11,6 +11,7 @@ import ./draw/scenery { Scenery }
 import ./editor
 import ./framing
 import ./reader
+import ./selection
 import ./session
 import ./steering
 import ./views/bars { BottomBar, TopBar }
@@ -51,7 +52,7 @@ task play {
     if reader.still is some(still) and reader.spotlight is some(spotlight) {
       scene.draw_past(canvas, session.camera, land, session.world, still, spotlight)
     } else {
-      subjects = [editor.selected, editor.hovered].filter_map(subject => subject)
+      subjects = [selection.subject, editor.hovered].filter_map(subject => subject)
       scene.draw(canvas, session.camera, land, session.world, editor.hand, subjects)
     }
   }
@@ -86,7 +87,9 @@ view Page() {
       } else {
         <TopBar/>
         <BottomBar/>
-        if editor.selected is some(subject) and not session.is_reading { <Card subject={subject}/> }
+        if selection.subject is some(subject) and not session.is_reading {
+          <Card subject={subject}/>
+        }
       }
     </main>
     if reader.story is some(story) { <StoryPanel story={story}/> }

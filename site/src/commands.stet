@@ -4,6 +4,7 @@ import router
 import widgets/dialog
 import widgets/shortcuts { Command }
 import ./editor
+import ./edits
 import ./reader
 import ./session
 
@@ -35,8 +36,8 @@ pub live all = Order.all
 pub fn is_possible(order: Order) -> Bool {
   match order {
     :mill => session.world.layout.unbuilt() is not none
-    :undo => editor.history.can_undo()
-    :redo => editor.history.can_redo()
+    :undo => edits.history.can_undo()
+    :redo => edits.history.can_redo()
     :hurry => session.world.season == :bargaining and not session.is_reading
     :story => reader.can_open()
     :back | :next | :replay => session.is_reading
@@ -64,8 +65,8 @@ pub fn run(order: Order) {
     :mill => editor.choose(:mill)
     :road => editor.choose(:road)
     :shears => editor.choose(:shears)
-    :undo => editor.step_back()
-    :redo => editor.step_forward()
+    :undo => edits.step_back()
+    :redo => edits.step_forward()
     :pause => session.toggle_pause()
     :speed_up => session.toggle_pace()
     :hurry => session.hurry()
@@ -99,7 +100,7 @@ const leaving_question = "Leave this valley?"
 
 // Nothing is saved, so the browser asks before the page is reloaded or closed.
 task guard_work {
-  run while editor.has_work
+  run while edits.has_work
 
   await router.ask_before_leaving(leaving_question)
 }
@@ -108,7 +109,7 @@ task guard_work {
 action move_on() {
   skip if running
 
-  if editor.has_work {
+  if edits.has_work {
     detail = "The mills, roads and crops that you've changed here will be lost."
     if not await dialog.confirm(leaving_question, detail: detail, accept: "Leave") { return }
   }

@@ -272,6 +272,8 @@ pub fn Stage.close_story(edit self) {
   @is_reading = false
 }
 
+pub fn Stage.figures(self) -> List<Text> { @tab.texts(css(".figures dd, .verdict")) }
+
 pub fn Stage.has_story_open(self) -> Bool { @tab.count(css(".story")) == 1 }
 
 // The number of the step that the story is at, which is 0 for "Before".

@@ -1,10 +1,12 @@
 // The card that opens for a mill or a field.
 import icons { Icon }
 import ../editor
+import ../edits
 import ../layout { Site, most_places }
 import ../liveries
 import ../names
 import ../report
+import ../selection
 import ../session
 import ../subjects { Subject, choices_of }
 import ../tastes { Grain, MillId }
@@ -22,7 +24,7 @@ pub view Card(subject: Subject) {
       }
       :field(id) => <FieldCard id={id}/>
     }
-    <button class="ghost icon small close" aria-label="Close" on.click={editor.select(none)}>
+    <button class="ghost icon small close" aria-label="Close" on.click={selection.select(none)}>
       <Icon name={icons.x}/>
     </button>
   </aside>
@@ -39,7 +41,7 @@ view MillCard(mill: MillId, site: Site) {
       class="icon small"
       aria-label="One place fewer"
       disabled={site.places == 1}
-      on.click={editor.resize(mill, site.places - 1)}
+      on.click={edits.resize(mill, site.places - 1)}
     >
       <Icon name={icons.minus}/>
     </button>
@@ -50,13 +52,13 @@ view MillCard(mill: MillId, site: Site) {
       max={most_places}
       value={Int(site.places)}
       on.pointerdown={editor.press_slider(event)}
-      on.input={editor.resize(mill, value)}
+      on.input={edits.resize(mill, value)}
     />
     <button
       class="icon small"
       aria-label="One place more"
       disabled={site.places == most_places}
-      on.click={editor.resize(mill, site.places + 1)}
+      on.click={edits.resize(mill, site.places + 1)}
     >
       <Icon name={icons.plus}/>
     </button>
@@ -68,13 +70,13 @@ view MillCard(mill: MillId, site: Site) {
         class="small"
         aria-label="Favor {grain.name}"
         aria-pressed={grain == site.favorite}
-        on.click={editor.favor(mill, grain)}
+        on.click={edits.favor(mill, grain)}
       >
         <Swatch grain={grain}/>{grain.name}
       </button>
     }
   </div>
-  <button class="small demolish" on.click={editor.demolish(mill)}>
+  <button class="small demolish" on.click={edits.demolish(mill)}>
     <Icon name={icons.trash_2}/>"Pull it down"
   </button>
 }
@@ -110,12 +112,12 @@ view CropButtons(id: Size) {
         class="small"
         aria-label="Grow {grain.name}"
         aria-pressed={@chosen == grain}
-        on.click={editor.choose_crop(id, grain)}
+        on.click={edits.choose_crop(id, grain)}
       >
         <Swatch grain={grain}/>{grain.name}
       </button>
     }
-    <button class="small" aria-pressed={@chosen is none} on.click={editor.choose_crop(id, none)}>
+    <button class="small" aria-pressed={@chosen is none} on.click={edits.choose_crop(id, none)}>
       "Rotate"
     </button>
   </div>

@@ -102,57 +102,6 @@ test "in a window of any shape, the longest cards stay inside it and clear of th
   }
 }
 
-test "one place more and then one fewer leaves no step to undo, and spares the step before it" {
-  set_time_limit(8m)
-  tab = Stage.open(width: 1280, height: 800).tab
-  for button in ["Poppy Mill", "One place more", "One place fewer"] { tab.click(button) }
-  expect tab.is_disabled("Undo") and tab.is_disabled("Redo")
-
-  for button in ["Favor oats", "One place more", "One place fewer", "Undo"] { tab.click(button) }
-  expect tab.attribute("Favor wheat", "aria-pressed") == "true" and tab.value("Places") == "33"
-  expect tab.is_disabled("Undo")
-}
-
-// The places and the grain on the open card.
-fn settings(tab: BrowserTab) -> Text {
-  "{tab.value("Places")} {tab.texts(css("aside [aria-pressed=true]")).join("")}"
-}
-
-// Presses Undo or Redo until it's disabled, and returns what the card showed after each press.
-fn walk(tab: BrowserTab, button: Str) -> List<Text> {
-  var seen = List<Text>()
-  while not tab.is_disabled(button) {
-    tab.click(button)
-    seen.push(settings(tab))
-  }
-
-  seen
-}
-
-test "whatever sizes a run goes through, it's one step if it ends elsewhere, and otherwise none" {
-  set_time_limit(8m)
-  tab = Stage.open(width: 1280, height: 800).tab
-  tab.click("Pause")
-  tab.click("Poppy Mill")
-  for length in 1..=3 {
-    for code in 0..3.pow(length) {
-      // There's a step before the run, and one that could be redone.
-      for button in ["Favor oats", "Favor maize", "Undo"] { tab.click(button) }
-      sizes = List.filled_by(length, k => 32 + code / 3.pow(k) % 3)
-      for size in sizes { tab.type("Places", "{size}") }
-      (back, forth): (List<Text>, List<Text>) = if sizes[length - 1] == 33 {
-        (["33 wheat"], ["33 oats", "33 maize"])
-      } else {
-        (["33 oats", "33 wheat"], ["33 oats", "{sizes[length - 1]} oats"])
-      }
-
-      expect (sizes, walk(tab, "Undo")) == (sizes, back)
-      expect (sizes, walk(tab, "Redo")) == (sizes, forth)
-      _ = walk(tab, "Undo")
-    }
-  }
-}
-
 test "in a window 390 pixels wide, Pull it down is well clear of the grain buttons" {
   set_time_limit(8m)
   tab = Stage.open(width: 390, height: 800).tab
@@ -401,16 +350,4 @@ test "a leak takes a place off a mill's label, while its card keeps the size tha
   expect tab.texts(css("aside p")) == [
     "It holds 28 carts, 3 of maize, and has 19 on its waiting list. A leak has closed one place.",
   ]
-}
-
-test "undo keeps the last 200 steps" {
-  set_time_limit(16m)
-  tab = Stage.settled().tab
-  tab.click("Pause")
-  tab.click("Poppy Mill")
-  for step in 0..201 {
-    tab.click(if step % 2 == 0 { "Favor oats" } else { "Favor maize" })
-  }
-
-  expect walk(tab, "Undo").size == 200 and settings(tab) == "33 oats"
 }

@@ -5,6 +5,7 @@ import ../editor
 import ../layout { Site }
 import ../liveries
 import ../reader
+import ../selection
 import ../session
 import ../tastes { Grain, MillId }
 
@@ -39,7 +40,7 @@ view Label(mill: MillId, site: Site, held: Int, places: Int) {
     class="plain label"
     aria-label={liveries.name_of(mill)}
     disabled={session.is_reading}
-    on.click={editor.select(:mill(mill))}
+    on.click={selection.select(:mill(mill))}
     on.pointerdown={editor.press_label(event)}
     on.keyup={if event.key == "Tab" { session.center_on(@door) }}
     style.left="{@at.x}px"

@@ -1,12 +1,8 @@
-import random
 import shading { vec2 }
 import test_tabs { BoundingBox, becomes_true, css, wait }
-import ../liveries
 import ../stage { Stage }
 
 with test_tabs
-
-fn Stage.figures(self) -> List<Text> { @tab.texts(css(".figures dd, .verdict")) }
 
 // The name on the card of the field at this point of the window.
 fn Stage.name_at(self, x: F32, y: F32) -> Text {
@@ -414,96 +410,6 @@ test "a step that's taller than the list can be scrolled through by the page key
   tab.press("pagedown")
   expect becomes_true(5s, () => tab.bounding_box(css("#step-1")).y < step.y)
   expect stage.step_number() == 1
-}
-
-test "a drag of a slider is one story, though offers settle at each notch" {
-  set_time_limit(8m)
-  var stage = Stage.settled()
-  tab = stage.tab
-  tab.click("Pause")
-  tab.click("Mint Mill")
-  var press = stage.press_slider()
-  for places in reverse 25..29 {
-    press.slide_to(places)
-    wait(1s)
-  }
-
-  press.release()
-  expect stage.tally()[0] == "4 moved"
-  stage.open_story()
-  expect stage.figures()[0] == "169 → 165"
-  expect stage.figures()[2..]
-    == ["129.44 km → 109.99 km", "4 moved. 0 ended better off, and 4 worse off."]
-  for farm in ["Dunmead", "Foxton", "Mossacre", "Wrencombe"] {
-    expect tab.has_text(css(".steps"), "{farm} loses its place at Mint Mill.")
-  }
-
-  tab.click("Undo")
-  expect tab.value("Places") == "29" and tab.is_disabled("Undo")
-}
-
-test "separate drags, and presses of buttons or keys, each have their own story" {
-  set_time_limit(8m)
-  stage = Stage.settled()
-  tab = stage.tab
-  tab.click("Pause")
-  tab.click("Mint Mill")
-  for places in reverse 27..29 {
-    var press = stage.press_slider()
-    press.slide_to(places)
-
-    // It's let go far from the slider.
-    tab.point_at("Places", press.x, -300)
-    press.release()
-    expect stage.tally()[0] == "1 moved"
-  }
-
-  for _ in 0..2 {
-    tab.press_in("Places", "left")
-    expect stage.tally()[0] == "1 moved"
-  }
-
-  tab.click("Undo")
-  tab.click("Settle at once")
-  for _ in 0..4 { tab.click("One place fewer") }
-  expect stage.tally()[..2] == ["1 moved", "165 placed"]
-}
-
-// What the labels and the tally say of the growers, apart from how many moved.
-fn Stage.standing(self) -> List<Text> { @tab.texts(css(".label b, .tally li:not(.moved)")) }
-
-test "whatever happens during a drag, its story runs from the press to the release" {
-  set_time_limit(16m)
-  var stage = Stage.settled(), rng = random.new(each(1..=4))
-  tab = stage.tab
-  for drag in 0..3 {
-    tab.click(liveries.name_of(rng.below(6)))
-    (before, start) = (stage.standing(), tab.value("Places").to_int() else 0)
-    var press = stage.press_slider(is_finger: drag == 1)
-    for by in [-3 - rng.below(3), rng.below(5) - 2, 3 + rng.below(3)] {
-      press.slide_to(start + by)
-
-      // The longest wait can bring a load in, so that the next notch begins a year.
-      match rng.below(4) {
-        0 => tab.press("p")
-        1 => wait(1s)
-        2 => tab.press("s")
-        else => {
-          tab.press("s")
-          wait(9s)
-        }
-      }
-    }
-
-    press.release()
-    tab.press("s")
-    after = stage.standing()
-    stage.open_story()
-    expect stage.standing() == after
-    stage.turn_to(0)
-    expect stage.standing() == before
-    stage.close_story()
-  }
 }
 
 test "a mill that's dragged elsewhere has a story, which begins with its move" {
