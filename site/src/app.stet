@@ -10,6 +10,7 @@ import ./draw/scene
 import ./draw/scenery { Scenery }
 import ./editor
 import ./framing
+import ./pointers { Surface }
 import ./reader
 import ./selection
 import ./session
@@ -71,9 +72,9 @@ view Page() {
         reader.press(event)
       }
     }
-    on.pointerdown={editor.press_anywhere(event)}
-    on.pointerup={editor.lift_anywhere(event)}
-    on.pointercancel={editor.lift_anywhere(event)}
+    on.pointerdown={pointers.press(event)}
+    on.pointerup={pointers.lift(event)}
+    on.pointercancel={pointers.cancel(event)}
   >
     <main
       class="tool-{editor.hand.tool.name}"
@@ -99,35 +100,26 @@ view Page() {
   </div>
 }
 
-// A touch sends no click here, since that would land on any card that had opened under the finger.
+// The canvas hears both presses and moves, so it keeps a pointer that strays off it. The page and
+// the labels mustn't hear both, or they would too. A touch sends no click here, since that would
+// land on any card that had opened under the finger.
 view Landscape() {
-  <div class="map" on.wheel={editor.turn_wheel(event)}>
+  <div class="map" on.pointermove={pointers.move(event)} on.wheel={pointers.turn_wheel(event)}>
     <canvas
       role="application"
       tabindex="0"
       aria-label="A valley of fields, each in the color of the mill that will take its harvest"
+      data-surface={Surface.map.name}
       on.mount={@screen = element}
       on.keyup={if event.key == "Tab" { steering.start() }}
       on.keydown={steering.press(event)}
       on.blur={steering.stop()}
-      on.pointerdown={
-        steering.note_click()
-        editor.press(event)
-      }
-      on.pointermove={
-        steering.stop()
-        editor.move(event)
-      }
-      on.pointerup={editor.lift(event)}
-      on.pointercancel={editor.cancel(event)}
-      on.pointerleave={if not steering.is_on { editor.leave() }}
+      on.pointerdown={steering.note_click()}
+      on.pointermove={steering.stop()}
+      on.pointerleave={if not steering.is_on { editor.withdraw() }}
       on.touchend.prevent={}
     ></canvas>
-    // A label that heard moves as well as presses would capture the mouse, and so click after a
-    // drag.
-    <div on.pointermove={editor.move_on_label(event)}>
-      if @has_gpu == true { <Labels/> }
-    </div>
+    if @has_gpu == true { <Labels/> }
     if steering.is_on {
       at = session.camera.to_window(steering.cursor)
       <div class="cursor" style.left="{at.x}px" style.top="{at.y}px"></div>

@@ -83,13 +83,13 @@ pub fn run(order: Order) {
 
 // Any stroke that's under way is given up.
 fn open_story() {
-  editor.leave()
+  editor.withdraw()
   reader.open()
 }
 
 // The map slides back under the pointer, which is then no longer where the hand was.
 fn leave_story() {
-  editor.leave()
+  editor.withdraw()
   reader.close()
   Window.focus("moved")
 }

@@ -2,6 +2,7 @@
 import shading { Vec2, vec2 }
 import extra/gestures { Motion }
 import ./editor
+import ./pointers
 import ./session
 
 // A stride is short enough to land in every field, and within the shears' reach of every road.
@@ -28,7 +29,7 @@ pub fn start() {
 
 // This gives up any stroke that the keys had begun.
 pub fn stop() {
-  if @is_on { editor.leave() }
+  if @is_on { editor.withdraw() }
   @is_on = false
 }
 
@@ -38,7 +39,7 @@ pub fn note_click() {
 }
 
 pub fn press(event: KeyEvent) {
-  if event.ctrl or event.alt or event.meta or editor.is_pointer_down { return }
+  if event.ctrl or event.alt or event.meta or pointers.is_any_on_map { return }
   if session.is_reading and @was_clicked and event.key.starts_with("Arrow") { return }
   match event.key {
     "ArrowLeft" => steer(vec2(-stride, 0))

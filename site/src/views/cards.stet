@@ -1,10 +1,10 @@
 // The card that opens for a mill or a field.
 import icons { Icon }
-import ../editor
 import ../edits
 import ../layout { Site, most_places }
 import ../liveries
 import ../names
+import ../pointers { Surface }
 import ../report
 import ../selection
 import ../session
@@ -48,10 +48,10 @@ view MillCard(mill: MillId, site: Site) {
     <input
       type="range"
       aria-label="Places"
+      data-surface={Surface.slider.name}
       min="1"
       max={most_places}
       value={Int(site.places)}
-      on.pointerdown={editor.press_slider(event)}
       on.input={edits.resize(mill, value)}
     />
     <button

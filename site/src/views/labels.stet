@@ -1,9 +1,9 @@
 // The label under each mill. The camera follows Tab to one, since a zoom may have left it out of
 // sight.
 import shading { vec2 }
-import ../editor
 import ../layout { Site }
 import ../liveries
+import ../pointers { Surface }
 import ../reader
 import ../selection
 import ../session
@@ -39,9 +39,9 @@ view Label(mill: MillId, site: Site, held: Int, places: Int) {
   <button
     class="plain label"
     aria-label={liveries.name_of(mill)}
+    data-surface={Surface.label.name}
     disabled={session.is_reading}
     on.click={selection.select(:mill(mill))}
-    on.pointerdown={editor.press_label(event)}
     on.keyup={if event.key == "Tab" { session.center_on(@door) }}
     style.left="{@at.x}px"
     style.top="{@at.y}px"
