@@ -3,13 +3,13 @@ import browser
 import gpu
 import graphics
 import widgets/dialog { ConfirmDialog }
-import widgets/shortcuts
 import widgets/tooltips { Tooltips }
 import ./commands
 import ./draw/scene
 import ./draw/scenery { Scenery }
 import ./editor
 import ./framing
+import ./keys
 import ./pointers { Surface }
 import ./reader
 import ./selection
@@ -60,18 +60,10 @@ task play {
 }
 
 view Page() {
-  var keys = shortcuts.Listener()
-
   <div
     class="light page"
     class.stacked={framing.has_story_below(session.window)}
-    on.keydown={
-      if @keys.press(event, commands.all) is some(order) {
-        commands.run(order)
-      } else {
-        reader.press(event)
-      }
-    }
+    on.keydown={keys.press(event)}
     on.pointerdown={pointers.press(event)}
     on.pointerup={pointers.lift(event)}
     on.pointercancel={pointers.cancel(event)}
@@ -111,10 +103,10 @@ view Landscape() {
       aria-label="A valley of fields, each in the color of the mill that will take its harvest"
       data-surface={Surface.map.name}
       on.mount={@screen = element}
-      on.keyup={if event.key == "Tab" { steering.start() }}
-      on.keydown={steering.press(event)}
+      on.keyup={keys.lift_on_valley(event)}
+      on.keydown={keys.press_on_valley(event)}
       on.blur={steering.stop()}
-      on.pointerdown={steering.note_click()}
+      on.pointerdown={keys.note_click_on_valley()}
       on.pointermove={steering.stop()}
       on.pointerleave={if not steering.is_on { editor.withdraw() }}
       on.touchend.prevent={}

@@ -8,6 +8,8 @@ import ./edits
 import ./reader
 import ./session
 
+// The help lists these keys. Those of `back` and `next` are two of the story's six, which keys.stet
+// hears first.
 pub table Order | label: Str        | keys: Str     | icon: Drawing {
   look          | "Look"            | "1"           | icons.mouse_pointer_2
   mill          | "Build a mill"    | "2"           | icons.fan
@@ -73,8 +75,8 @@ pub fn run(order: Order) {
     :next_valley => move_on()
     :story | :close if session.is_reading => leave_story()
     :story => open_story()
-    :back => reader.go_to(reader.number - 1)
-    :next => reader.go_to(reader.number + 1)
+    :back => reader.turn(:previous)
+    :next => reader.turn(:next)
     :replay => reader.toggle_replay()
     :help => @shows_help = true
     :close => editor.choose(:look)

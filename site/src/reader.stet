@@ -1,6 +1,6 @@
 // The open story, and the step that the viewer has turned to. Nothing here changes the world.
 import shading { Vec2 }
-import widgets/list_keys
+import widgets/list_keys { Move }
 import ./session
 import ./spotlight { Spotlight }
 import ./story { Story }
@@ -43,14 +43,7 @@ pub fn go_to(wanted: Int) {
   if 0 <= wanted < @lines.size { @number = wanted }
 }
 
-// Up, Down, Home and End turn an open story, wherever the focus is.
-pub fn press(event: KeyEvent) {
-  if not session.is_reading { return }
-  move = list_keys.move_for(event.key, :column) else return
-
-  // The page keys are left to scroll, since one step can be taller than the list.
-  if move is :next_page | :previous_page { return }
-  event.prevent_default()
+pub fn turn(move: Move) {
   go_to(list_keys.item_after(move, @number, @lines.size, :stop, _ => true) else return)
 }
 

@@ -16,14 +16,10 @@ const zoom_step = 1.5
 pub var is_on = false
 pub var cursor = Vec2.zero()
 
-// Whether the valley has been clicked since the cursor last showed. A click gives it the focus, but
-// leaves the arrows to an open story.
-var was_clicked = false
-
 // The cursor comes back where it was left, if that's in sight.
 pub fn start() {
   if not session.camera.shows(@cursor) { @cursor = session.camera.middle() }
-  (@is_on, @was_clicked) = (true, false)
+  @is_on = true
   move_by(Vec2.zero())
 }
 
@@ -33,14 +29,8 @@ pub fn stop() {
   @is_on = false
 }
 
-pub fn note_click() {
-  stop()
-  @was_clicked = true
-}
-
 pub fn press(event: KeyEvent) {
   if event.ctrl or event.alt or event.meta or pointers.is_any_on_map { return }
-  if session.is_reading and @was_clicked and event.key.starts_with("Arrow") { return }
   match event.key {
     "ArrowLeft" => steer(vec2(-stride, 0))
     "ArrowRight" => steer(vec2(stride, 0))
