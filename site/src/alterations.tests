@@ -1,4 +1,4 @@
-import ./trials { first_valley, marigold, poppy }
+import ./trials { marigold, poppy, settled_valley }
 
 fn told(land: Valley, first: Layout, plans: [Layout]) -> List<Text> {
   through(land, first, plans).map(it => it.words(List.filled(land.fields.size, Grain.oats)))
@@ -10,7 +10,7 @@ fn with_places(take plan: Layout, mill: MillId, places: layout.Places) -> Layout
 }
 
 test "a run of resizing is told by where it began, turned back and ended" {
-  world = first_valley()
+  world = settled_valley()
   (land, first) = (world.valley, world.layout)
   run = [32, 30, 1, 2, 40, 33].map(places => with_places(first, poppy, places))
   expect told(land, first, run[..3]) == ["Poppy Mill goes from 33 places to 1."]
@@ -20,7 +20,7 @@ test "a run of resizing is told by where it began, turned back and ended" {
 }
 
 test "each kind of change is told, in the order that they were made" {
-  world = first_valley()
+  world = settled_valley()
   (land, first) = (world.valley, world.layout)
   site = first.sites[poppy] else panic("it's built")
   var plan = copy first, plans = List<Layout>()
@@ -51,7 +51,7 @@ test "each kind of change is told, in the order that they were made" {
 }
 
 test "a choice of crop says what was chosen, and gives both grains if the crop changed" {
-  world = first_valley()
+  world = settled_valley()
   var plan = copy world.layout, plans = List<Layout>()
   for choice in [some(Grain.oats), none, :wheat, :maize, none] {
     plan.chosen_crops[1] = choice

@@ -115,19 +115,8 @@ test "carts of the mills' colors roll, flour fills the places, and windows light
   set_time_limit(8m)
   var stage = Stage.open()
   stage.look_when(world => world.haul.delivered_to(0) > 22)
-  rolling = stage.world.haul.carts.filter(cart => cart.is_out())
-  in_the_clear = rolling.filter(cart => {
-    is_alone = rolling.count(other => (other.position() - cart.position()).length() < 4) == 1
-    is_alone
-      and not cart.has_delivered()
-      and cart.distance() > 7
-      and stage.is_clear_of_mills(cart.position())
-  })
-
-  expect in_the_clear.size >= 3
-  for cart in in_the_clear {
-    expect livery_of(stage.color_at(cart.position() - cart.heading() * 0.3)) == Int(cart.mill)
-  }
+  expect stage.carts_in_the_clear().size >= 3
+  for cart in stage.carts_in_the_clear() { expect stage.shows_cart(cart) }
 
   delivered = stage.world.haul.delivered_to(0)
   expect is_cream(stage.place_color(0, delivered - 1, inset: 0.88))

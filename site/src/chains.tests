@@ -1,6 +1,7 @@
 import random
 import ./trials {
-  demolish, field_at, first_valley, heather, leaking_valley, meddle, poppy, resize, story_of, watch,
+  demolish, field_at, heather, leaking_valley, meddle, poppy, resize, run_until_settled,
+  settled_valley, story_of,
 }
 import ./world { World }
 
@@ -15,7 +16,7 @@ fn links_through(world: World, pixels: [(F32, F32)]) -> List<Link> {
 }
 
 test "a chain of calls runs from each grower that leaves a place to the one that's called to it" {
-  var world = first_valley()
+  var world = settled_valley()
   resize(edit world, poppy, 1)
   world.hurry()
   links = links_through(world, [(933, 410), (656, 368), (1046, 631), (908, 364)])
@@ -24,22 +25,22 @@ test "a chain of calls runs from each grower that leaves a place to the one that
 
 test "a chain of offers runs from each grower to the one that it displaces, and is kept to the end" {
   var world = leaking_valley()
-  watch(edit world)
+  run_until_settled(edit world)
   links = links_through(world, [(481, 481), (506, 454), (964, 564), (1046, 631)])
   expect chains_of(world) == [[], [], links[..1], links[..2], links, links]
 }
 
 test "a grower that's called back to its own place makes no link" {
-  var world = first_valley()
+  var world = settled_valley()
   for by in [-1, 1] { resize(edit world, poppy, by) }
   world.hurry()
   expect chains_of(world) == [[], [], []]
 }
 
 test "where many chains run at once, a step has only its own, which goes back to the change" {
-  var world = first_valley()
+  var world = settled_valley()
   demolish(edit world, poppy)
-  watch(edit world)
+  run_until_settled(edit world)
   story = story_of(world)
   for number, chain in chains_of(world) {
     if chain.first() is some(link) { expect story.fields_of(1).has(link.from) }

@@ -3,6 +3,7 @@ import test_tabs { BoundingBox, BrowserTab, css }
 import ./layout { Site }
 import ./liveries
 import ./stage { Stage, is_cream, is_water, livery_of }
+import ./trials { change }
 
 with test_tabs
 
@@ -49,7 +50,7 @@ test "a new mill calls growers to it, and takes a territory of its own" {
   expect livery_of(stage.color_at(land.network.corners[corner] + vec2(0.5, 3.4))) == 6
 
   stage.drag([land.network.corners[corner]])
-  stage.mirror((edit plan) => {
+  change(edit stage.world, (edit plan) => {
     plan.sites[6] = Site { corner, places: 20, favorite: :wheat }
     plan.connect(land, corner)
   })
@@ -84,7 +85,7 @@ test "a change that's made during a pause still shows who is unplaced" {
     stage.tab.click("Pull it down")
   }
 
-  stage.mirror((edit plan) => plan.sites.fill(none))
+  change(edit stage.world, (edit plan) => plan.sites.fill(none))
   stage.run(5)
   stage.look()
   expect stage.tally()[3] == "{stage.world.crops.size} unplaced"

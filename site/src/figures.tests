@@ -1,7 +1,7 @@
 import ./report { kilometers }
 import ./trials {
-  demolish, draw_shortcut, favor, first_valley, leaking_valley, marigold, poppy, resize, story_of,
-  watch,
+  demolish, draw_shortcut, favor, leaking_valley, marigold, poppy, resize, run_until_settled,
+  settled_valley, story_of,
 }
 import ./world { World }
 
@@ -10,7 +10,7 @@ fn verdict_of(world: World) -> Verdict { compare(story_of(world).first(), story_
 fn Figures.shown(self) -> (Int, Int, Text) { (@placed, @at_nearest, kilometers(@meters)) }
 
 test "each change to the first valley has its figures, and its growers better and worse off" {
-  var world = first_valley()
+  var world = settled_valley()
   (trial, after, better_and_worse) = each(
     ("more", (170, 153, "131.35 km"), (4, 0)),
     ("fewer", (168, 150, "128.74 km"), (0, 2)),
@@ -35,15 +35,15 @@ test "each change to the first valley has its figures, and its growers better an
 }
 
 test "a new taste leaves one grower better off and one worse" {
-  var world = first_valley()
+  var world = settled_valley()
   favor(edit world, marigold, :maize)
-  watch(edit world)
+  run_until_settled(edit world)
   expect (verdict_of(world).better_off, verdict_of(world).worse_off) == (1, 1)
 }
 
 test "a leak shortens the total, and yet helps nobody" {
   var world = leaking_valley()
-  watch(edit world)
+  run_until_settled(edit world)
   verdict = verdict_of(world)
   expect verdict.before.shown() == (169, 152, "126.75 km")
   expect verdict.after.shown() == (168, 151, "122.91 km")
@@ -51,7 +51,7 @@ test "a leak shortens the total, and yet helps nobody" {
 }
 
 test "a grower that moves between two mills that tie is at its nearest, and no worse off" {
-  world = first_valley()
+  world = settled_valley()
   var setting = stills.Setting.new(world.layout, none, world.market)
   setting.farms[0].distances = [70, 70, none, none, none, none, none, none, none]
   before = Still.new(setting, world.market)

@@ -1,18 +1,12 @@
 import random
 import ./draw/ink { distance_to_line }
 import ./founding
+import ./trials { stroke }
 
 fn founded() -> (Valley, Layout) {
   var rng = random.new(1)
   land = Valley.new(1.8, edit rng)
   (land, founding.found(land, edit rng))
-}
-
-fn stroke(tool: Tool, land: Valley, plan: Layout, points: [Vec2]) -> Layout {
-  var hand = Hand.new(tool)
-  hand.press(land, plan, points[0])
-  for point in points[1..] { hand.move(land, plan, point) }
-  hand.release(land, plan)
 }
 
 fn Layout.road_count(self) -> Int { @is_road.count(is_road => is_road) }

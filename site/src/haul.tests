@@ -1,9 +1,10 @@
+import ./trials { run_until }
 import ./world { World }
 
 test "a cart drives from its house to its mill, is counted only there, and drives home" {
   var world = World.new(1, 1.8)
   world.hurry()
-  while world.season != :hauling { world.step(0.5) }
+  run_until(edit world, it => it.season == :hauling)
   var harvest = Haul { carts: [world.haul.carts[each(0, 57, 120)]] }
   start = copy harvest.carts[0]
   (house, mill) = (world.valley.fields[start.field].house, world.position_of(start.mill))

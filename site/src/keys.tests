@@ -1,6 +1,7 @@
 import shading { vec2 }
 import test_tabs { css }
 import ./stage { Stage }
+import ./trials { poppy }
 
 with test_tabs
 
@@ -18,7 +19,7 @@ fn Stage.steps_by_keys(self) -> List<Int> {
 test "the keys turn the story after a click on a marked field, or on Back" {
   set_time_limit(8m)
   var stage = Stage.settled()
-  stage.resize_poppy(1)
+  stage.resize_mill(poppy, 1)
   stage.settle()
   stage.open_story()
   stage.drag([stage.place_of(vec2(464, 381))])
@@ -31,7 +32,7 @@ test "wherever a click or a tap lands, all six keys turn the story, until Tab go
   set_time_limit(16m)
   var stage = Stage.settled()
   (tab, page, is_finger) = (stage.tab, css(".page"), each(false, true))
-  stage.resize_poppy(1)
+  stage.resize_mill(poppy, 1)
   stage.settle()
   stage.open_story()
 
@@ -70,7 +71,7 @@ test "wherever a click or a tap lands, all six keys turn the story, until Tab go
 test "Escape closes the help, and leaves the story under it open" {
   set_time_limit(8m)
   var stage = Stage.settled()
-  stage.resize_poppy(1)
+  stage.resize_mill(poppy, 1)
   stage.settle()
   stage.open_story()
   for key in ["?", "left", "escape"] { stage.tab.press(key) }
@@ -81,7 +82,7 @@ test "a key that's held goes on turning the story, and only Left and Right have 
   set_time_limit(8m)
   var stage = Stage.settled()
   tab = stage.tab
-  stage.resize_poppy(1)
+  stage.resize_mill(poppy, 1)
   stage.settle()
   stage.open_story()
   tab.key_down("left")

@@ -7,9 +7,7 @@ with test_tabs
 // The middle of a lane. A browser gives a touch that's near a label to that label.
 fn far_from_labels(stage: Stage, is_road: Bool) -> Vec2 {
   plan = stage.world.layout
-  List
-      .filled_by(plan.is_road.size, lane => Size(lane))
-      .filter(lane => plan.is_road[lane] == is_road)
+  stage.lanes(is_road)
       .map(lane => stage.middle_of(lane))
       .first_where(
         at => at.y.abs() < 20

@@ -1,20 +1,15 @@
+import ./trials { resize, run_until }
 import ./world { World }
 
 fn Letter.ends(self) -> (Vec2, Vec2) {
   (Letter { ..self, age: 0 }.position(), Letter { ..self, age: @travel_seconds() }.position())
 }
 
-fn World.add_a_place(edit self, mill: MillId) {
-  var plan = copy @layout
-  if edit plan.sites[mill] is some(site) { site.places += 1 }
-  @rebuild(plan)
-}
-
 test "an offer goes from a house to a mill, and a call goes the other way" {
   var world = World.new(1, 1.8)
   offer = copy world.post.letters[0]
   world.hurry()
-  world.add_a_place(0)
+  resize(edit world, 0, 1)
   call = world.post.letters[0]
   expect offer.errand == :offer and call.errand == :call
 
@@ -28,8 +23,8 @@ test "an offer goes from a house to a mill, and a call goes the other way" {
 
 test "no offer is answered while a call is on the road, however long the frame" {
   var world = World.new(1, 1.8)
-  while not world.market.growers.any(grower => grower.waits_for(0)) { world.step(0.1) }
-  world.add_a_place(0)
+  run_until(edit world, it => it.market.growers.any(grower => grower.waits_for(0)))
+  resize(edit world, 0, 1)
 
   // The call is put ahead of the offers, so that they would find the market ready for them.
   var post = Post { letters: world.post.letters.sorted_by(letter => letter.errand == :offer) }

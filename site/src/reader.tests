@@ -20,7 +20,7 @@ fn Stage.liveries_in(self, id: Size) -> List<Int> {
 test "at each step the labels, the tally and the fields are as they then stood" {
   set_time_limit(8m)
   var stage = Stage.settled()
-  stage.resize_poppy(1)
+  stage.resize_mill(poppy, 1)
   stage.settle()
   stage.open_story()
   first = field_at(stage.world, 933, 410)
@@ -66,8 +66,7 @@ test "a new road isn't on the map at Before, which is by day though the story is
   stage.tab.click("Draw roads")
   stage.drag([stage.place_of(vec2(839, 471)), stage.place_of(vec2(770, 458))])
   draw_shortcut(edit stage.world)
-  lanes = List.filled_by(before.is_road.size, lane => Size(lane))
-  laid = lanes.filter(lane => stage.world.layout.is_road[lane] != before.is_road[lane])
+  laid = stage.lanes(true).filter(lane => not before.is_road[lane])
   stage.run_until(world => world.darkness == 1)
   stage.open_story()
   expect not laid.is_empty()
@@ -78,25 +77,6 @@ test "a new road isn't on the map at Before, which is by day though the story is
       expect is_cream(stage.color_at(stage.middle_of(lane))) == (number == 1)
     }
   }
-}
-
-// How many of the loaded carts on the open road are drawn where the test's own world has them, and
-// how many there are.
-fn Stage.carts_seen(self) -> (Int, Int) {
-  rolling = @world.haul.carts.filter(cart => cart.is_out())
-  in_the_clear = rolling.filter(cart => {
-    is_alone = rolling.count(other => (other.position() - cart.position()).length() < 4) == 1
-    is_alone
-      and not cart.has_delivered()
-      and cart.distance() > 7
-      and @is_clear_of_mills(cart.position())
-  })
-
-  seen = in_the_clear.count(
-    cart => livery_of(@color_at(cart.position() - cart.heading() * 0.3)) == Int(cart.mill)
-  )
-
-  (seen, in_the_clear.size)
 }
 
 test "two minutes of reading in the middle of a haul leave the year and each cart where they were" {
@@ -115,12 +95,14 @@ test "two minutes of reading in the middle of a haul leave the year and each car
 
   stage.turn_to(1)
   stage.look_back()
-  expect stage.counts()[cornflower] == "28/28" and stage.carts_seen().0 == 0
+  expect stage.counts()[cornflower] == "28/28"
+  expect not stage.carts_in_the_clear().any(cart => stage.shows_cart(cart))
   wait(2m)
   stage.close_story()
   stage.look()
-  (seen, rolling) = stage.carts_seen()
-  expect seen == rolling >= 3 and tab.texts(css("h1 small")) == ["Year 2"]
+  carts = stage.carts_in_the_clear()
+  expect carts.size >= 3 and carts.all(cart => stage.shows_cart(cart))
+  expect tab.texts(css("h1 small")) == ["Year 2"]
 
   stage.run_until(world => world.year == 3)
   tab.press("m")
@@ -154,7 +136,7 @@ fn Stage.has_beads(self, from: Size, to: Size) -> Bool {
 test "moved fields are marked, a step's own stand out, and its chain's beads don't fade" {
   set_time_limit(8m)
   var stage = Stage.settled()
-  stage.resize_poppy(1)
+  stage.resize_mill(poppy, 1)
   stage.settle()
   stage.open_story()
   moved = [(933, 410), (656, 368), (1046, 631), (908, 364)].map(
@@ -180,7 +162,7 @@ test "a click on a marked field goes to the first step that names it, by mouse o
   set_time_limit(8m)
   var stage = Stage.settled()
   tab = stage.tab
-  stage.resize_poppy(1)
+  stage.resize_mill(poppy, 1)
   stage.settle()
   tab.click("Cut roads")
   stage.open_story()

@@ -1,6 +1,5 @@
-import shading { vec2 }
-import ./framing
 import ./subjects
+import ./trials { change, demolish, leaking_valley, resize }
 
 test "a field's card says when it's unplaced, and why" {
   var world = World.new(1, 1.8)
@@ -13,22 +12,14 @@ test "a field's card says when it's unplaced, and why" {
       == (grower.standing == :unplaced)
   }
 
-  var plan = copy world.layout
-  plan.sites.fill(none)
-  world.rebuild(plan)
+  change(edit world, (edit plan) => plan.sites.fill(none))
   expect about_field(world, 0) == "It's unplaced, since no road leads from it to a mill."
-}
-
-fn World.add_places(edit self, mill: MillId, count: Int) {
-  var plan = copy @layout
-  if edit plan.sites[mill] is some(site) { site.places += count }
-  @rebuild(plan)
 }
 
 test "a field's card doesn't say that a mill with free places chose other carts" {
   var world = World.new(1, 1.8)
   world.hurry()
-  world.add_places(1, 20)
+  resize(edit world, 1, 20)
   waiting = world.market.wanted_by(1)
   unplaced = waiting.first_where(id => world.market.growers[id].standing == :unplaced)
   expect about_field(world, unplaced else panic("all are placed"))
@@ -44,24 +35,16 @@ test "a field's card doesn't say that a mill with free places chose other carts"
 test "a change that settles at once isn't told as new offers, even if time stands still" {
   var world = World.new(1, 1.8)
   world.hurry()
-  world.add_places(0, -1)
+  resize(edit world, 0, -1)
   world.stand_still(1)
   expect tally(world).applying == 0 and headline(world) == settled_words
 }
 
-// Year 2 of the first valley, once its leak has closed a place at Cornflower Mill.
-fn leaking_at_cornflower() -> World {
-  var world = World.new(1, framing.best_aspect(vec2(1280, 800)))
-  while world.leak is none { world.step(0.1) }
-  expect world.year == 2 and world.leak == 1
-  world
-}
-
 test "a field's card says when a leak has closed a mill's only place" {
-  var world = leaking_at_cornflower(), plan = copy world.layout
+  var world = leaking_valley(), plan = copy world.layout
   for mill in [0, 2, 3, 4, 5] { plan.sites[mill] = none }
   world.rebuild(plan)
-  world.add_places(1, -28)
+  resize(edit world, 1, -28)
   world.hurry()
   expect tally(world).unplaced == 171
   for id in 0..171 {
@@ -71,13 +54,13 @@ test "a field's card says when a leak has closed a mill's only place" {
 }
 
 test "whichever mills stand beside one that a leak has shut, each card blames the right ones" {
-  var world = leaking_at_cornflower(), plan = copy world.layout
+  var world = leaking_valley(), plan = copy world.layout
   for mill in [0, 2, 4] {
     if each(true, false) { plan.sites[mill] = none }
   }
 
   world.rebuild(plan)
-  world.add_places(1, each(-28, -27))
+  resize(edit world, 1, each(-28, -27))
   world.hurry()
   for id, grower in world.market.growers {
     choices = subjects.choices_of(world.market, id).filter(it => it.outcome == :waiting)

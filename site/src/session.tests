@@ -1,6 +1,7 @@
 import test_tabs { BrowserTab, becomes_true, css, wait }
 import ./liveries
 import ./stage { Stage }
+import ./trials { cornflower, poppy }
 
 with test_tabs
 
@@ -76,9 +77,7 @@ test "a mill that's resized at night begins a new year, whose harvest is then br
   var stage = Stage.open()
   stage.settle()
   stage.run_until(world => world.season is :night(_))
-  stage.tab.click("Cornflower Mill")
-  stage.tab.click("One place more")
-  stage.mirror((edit plan) => if edit plan.sites[1] is some(site) { site.places += 1 })
+  stage.resize_mill(cornflower, 1)
   expect stage.headline() == "Your change begins a new year, and growers are making new offers."
   stage.run_until(world => world.season == :hauling)
   expect stage.headline() == "The carts roll along the settled routes."
@@ -237,7 +236,7 @@ test "settling at once also ends a pause" {
   var stage = Stage.settled()
   tab = stage.tab
   tab.click("Pause")
-  stage.resize_poppy(1)
+  stage.resize_mill(poppy, 1)
   stage.settle()
   expect tab.attribute("Pause", "aria-pressed") == "false"
   stage.run_until(world => world.season == :hauling)

@@ -1,8 +1,8 @@
 import ./figures
 import ./report { kilometers }
 import ./trials {
-  choose_crop, cornflower, demolish, farm, field_at, first_valley, marigold, meddle_with_map, mint,
-  poppy, story_of, watch,
+  choose_crop, cornflower, demolish, farm, field_at, marigold, meddle_with_map, mint, poppy,
+  run_until, run_until_night, run_until_settled, settled_valley, story_of,
 }
 import ./world { World }
 import ./growers
@@ -19,12 +19,8 @@ fn standing_of(world: World, name: Str) -> growers.Standing {
   world.market.growers[farm(name)].standing
 }
 
-fn run_until(edit world: World, is_ready: fn(World) -> Bool) {
-  while not is_ready(world) { world.step(0.25) }
-}
-
 test "the farms are where they're said to be, and every field starts on Rotate" {
-  world = first_valley()
+  world = settled_valley()
   expect [(908, 364), (1080, 230), (1197, 215), (933, 410), (969, 238)].map(
     ((x, y)) => names.of_farm(field_at(world, F32(x), F32(y)))
   ) == ["Foxholt", "Ivyfold", "Elmstead", "Greenley", "Yewholt"]
@@ -32,14 +28,14 @@ test "the farms are where they're said to be, and every field starts on Rotate" 
 }
 
 test "wheat wins Foxholt a place at Poppy Mill, and undoing it puts every grower back" {
-  var world = first_valley()
+  var world = settled_valley()
   before = copy world
   expect world.crops[farm("Foxholt")] == :oats and standing_of(world, "Foxholt") == :unplaced
   expect report.about_mill(world, poppy).starts_with("It holds 33 carts, 15 of wheat,")
   choose_crop(edit world, farm("Foxholt"), :wheat)
   expect world.crops[farm("Foxholt")] == :wheat
   expect world.market.count_moved_since(before.market.standings()) == 1
-  watch(edit world)
+  run_until_settled(edit world)
   expect world.moved_count() == 3 and outcome(world) == (169, 151, "129.46 km", 1, 2)
   expect report.about_mill(world, poppy).starts_with("It holds 33 carts, 16 of wheat,")
 
@@ -49,7 +45,7 @@ test "wheat wins Foxholt a place at Poppy Mill, and undoing it puts every grower
 }
 
 test "maize wins Foxholt a place at Mint Mill" {
-  var world = first_valley()
+  var world = settled_valley()
   choose_crop(edit world, farm("Foxholt"), :maize)
   world.hurry()
   expect world.moved_count() == 2 and (outcome(world).3, outcome(world).4) == (1, 1)
@@ -57,7 +53,7 @@ test "maize wins Foxholt a place at Mint Mill" {
 }
 
 test "oats cost Elmstead its place, and four others move up" {
-  var world = first_valley()
+  var world = settled_valley()
   expect world.crops[farm("Elmstead")] == :wheat and standing_of(world, "Elmstead") == :held(poppy)
   choose_crop(edit world, farm("Elmstead"), :oats)
   world.hurry()
@@ -68,7 +64,7 @@ test "oats cost Elmstead its place, and four others move up" {
 }
 
 test "a chosen grain stays while the others rotate, and Rotate gives this year's crop at once" {
-  var world = first_valley(), untouched = first_valley()
+  var world = settled_valley(), untouched = settled_valley()
   ivyfold = farm("Ivyfold")
   choose_crop(edit world, ivyfold, :maize)
   run_until(edit world, it => it.year == 2)
@@ -80,8 +76,8 @@ test "a chosen grain stays while the others rotate, and Rotate gives this year's
 }
 
 test "once a load is in, a choice that keeps the crop leaves the haul, and a new crop begins a year" {
-  var world = first_valley()
-  run_until(edit world, it => it.season is :night(_))
+  var world = settled_valley()
+  run_until_night(edit world)
   before = copy world
   choose_crop(edit world, farm("Ivyfold"), :maize)
   expect world.layout != before.layout and world.crops == before.crops
@@ -94,7 +90,7 @@ test "once a load is in, a choice that keeps the crop leaves the haul, and a new
 }
 
 test "a new crop begins the next year once any load is in, though it moves nobody" {
-  var world = first_valley()
+  var world = settled_valley()
   ivyfold = farm("Ivyfold")
   is_night = each(false, true)
   run_until(edit world, it => if is_night {
@@ -112,7 +108,7 @@ test "a new crop begins the next year once any load is in, though it moves nobod
 }
 
 test "a new crop calls the carts back if no load is in, and they roll again that year" {
-  var world = first_valley()
+  var world = settled_valley()
   run_until(edit world, it => it.season == :hauling)
   choose_crop(edit world, farm("Ivyfold"), :wheat)
   expect world.haul.carts.is_empty() and world.moved_count() == 0
@@ -121,9 +117,9 @@ test "a new crop calls the carts back if no load is in, and they roll again that
 }
 
 test "a field that has no cart can change its crop, and leave the night as it was" {
-  var world = first_valley()
+  var world = settled_valley()
   demolish(edit world, mint)
-  run_until(edit world, it => it.season is :night(_))
+  run_until_night(edit world)
   before = copy world
   choose_crop(edit world, farm("Wrencombe"), :maize)
   expect standing_of(before, "Wrencombe") == :unplaced and world.crops != before.crops
@@ -131,7 +127,7 @@ test "a field that has no cart can change its crop, and leave the night as it wa
 }
 
 test "choosing the grain that a field already grows is a change, so that year has no leak" {
-  var world = first_valley()
+  var world = settled_valley()
   run_until(edit world, it => it.year == 2)
   choose_crop(edit world, 0, world.crops[0])
   run_until(edit world, it => it.leak is not none or it.year == 3)

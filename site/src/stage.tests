@@ -4,14 +4,15 @@ import test_tabs { BrowserTab, TestColor, css, open_blank_tab, wait }
 import ./camera { Camera }
 import ./draw/letters { arc }
 import ./framing { best_aspect }
-import ./layout { Layout, most_places }
+import ./haul { Cart }
+import ./layout { most_places }
 import ./liveries
 import ./patchwork { center_of }
 import ./tastes { Grain, MillId }
 import ./trials
 import ./world { World }
 
-// `world` is made from the same seed as the page's.
+// `world` is made from the same seed as the page's. A test makes each change to both.
 pub data Stage { tab: BrowserTab, world: World, window: Vec2, is_reading: Bool = false }
 
 // The software GPU is slow, so it draws only when a test looks.
@@ -138,13 +139,35 @@ pub fn Stage.expect_territories(self) {
   }
 }
 
+// The loaded carts on the open road, where no mill or other cart can hide them.
+pub fn Stage.carts_in_the_clear(self) -> List<Cart> {
+  rolling = @world.haul.carts.filter(cart => cart.is_out())
+  rolling.filter(cart => {
+    is_alone = rolling.count(other => (other.position() - cart.position()).length() < 4) == 1
+    is_alone
+      and not cart.has_delivered()
+      and cart.distance() > 7
+      and @is_clear_of_mills(cart.position())
+  })
+}
+
+// Whether a cart is drawn where the test's own world has it, in its mill's color.
+pub fn Stage.shows_cart(self, cart: Cart) -> Bool {
+  livery_of(@color_at(cart.position() - cart.heading() * 0.3)) == Int(cart.mill)
+}
+
+// The lanes that have a road, or that haven't.
+pub fn Stage.lanes(self, is_road: Bool) -> List<Size> {
+  List
+    .filled_by(@world.layout.is_road.size, lane => Size(lane))
+    .filter(lane => @world.layout.is_road[lane] == is_road)
+}
+
 // A lane in the open country, that has a road or hasn't.
 pub fn Stage.open_lane(self, is_road: Bool) -> Size {
-  lanes = List.filled_by(@world.layout.is_road.size, lane => Size(lane))
-  lanes.first_where(lane => {
+  @lanes(is_road).first_where(lane => {
     at = @middle_of(lane)
-    @world.layout.is_road[lane] == is_road
-      and (at / @world.valley.size).length() < 0.3
+    (at / @world.valley.size).length() < 0.3
       and @world.layout.built().all(((mill, _)) => (@world.position_of(mill) - at).length() > 14)
       and @world.valley.river.all(bend => (@world.valley.network.corners[bend] - at).length() > 10)
   }) else panic("there's no such lane")
@@ -191,13 +214,6 @@ pub fn Stage.tap(self, at: Vec2, slip: Vec2) {
   @tab.finger_up()
 }
 
-// Makes a change to the test's own world, as the page should just have done to its.
-pub fn Stage.mirror(edit self, make_change: fn(edit Layout)) {
-  var plan = copy @world.layout
-  make_change(edit plan)
-  @world.rebuild(plan)
-}
-
 // How much darker a field's furrows are than its crop, as a fraction.
 pub fn Stage.furrow_depth(self, id: Size) -> F32 {
   field = @world.valley.fields[id]
@@ -214,11 +230,11 @@ pub fn Stage.settled() -> Stage {
   stage
 }
 
-// Gives Poppy Mill one place more or fewer, by its card.
-pub fn Stage.resize_poppy(edit self, by: Int) {
-  @tab.click("Poppy Mill")
+// Gives a mill one place more or fewer, by its card, which is left open.
+pub fn Stage.resize_mill(edit self, mill: MillId, by: Int) {
+  @tab.click(liveries.name_of(mill))
   @tab.click(if by > 0 { "One place more" } else { "One place fewer" })
-  @mirror((edit plan) => if edit plan.sites[0] is some(site) { site.places += by })
+  trials.resize(edit @world, mill, by)
 }
 
 // A press on the open card's slider, by the mouse or a finger. `x` is pixels from its left end.

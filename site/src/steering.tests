@@ -1,8 +1,8 @@
 import random
 import test_tabs { BoundingBox, BrowserTab, css }
-import ./hand { Hand }
 import ./layout { Layout }
 import ./stage { Stage }
+import ./trials { stroke }
 import ./valley { Valley }
 
 // The places near a point where the cursor can stop, on its way from the middle of the valley.
@@ -25,11 +25,8 @@ test "the cursor can land in every field, and cut any one road" {
   paved.is_road.fill(true)
   for lane in 0..paved.is_road.size {
     (from, to) = land.network.ends_of(lane)
-    expect stops_near(land, from.mix(to, 0.5)).any(at => {
-      var shears = Hand.new(:shears)
-      shears.press(land, paved, at)
-      not shears.release(land, paved).is_road[lane]
-    })
+    expect stops_near(land, from.mix(to, 0.5))
+      .any(at => not stroke(:shears, land, paved, [at]).is_road[lane])
   }
 }
 

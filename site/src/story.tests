@@ -1,16 +1,16 @@
 import random
 import ./trials {
-  choose_crop, cornflower, demolish, draw_shortcut, farm, favor, field_at, first_valley, heather,
-  leaking_valley, marigold, meddle, mint, poppy, resize, story_of, watch,
+  choose_crop, cornflower, demolish, draw_shortcut, farm, favor, field_at, heather, leaking_valley,
+  marigold, meddle, mint, poppy, resize, run_until, run_until_settled, settled_valley, story_of,
 }
 import ./world { World }
 
 fn let_settle(edit world: World, is_hurried: Bool) {
-  if is_hurried { world.hurry() } else { watch(edit world) }
+  if is_hurried { world.hurry() } else { run_until_settled(edit world) }
 }
 
 test "one place more is a change and four calls, whether it's watched or settled at once" {
-  var world = first_valley()
+  var world = settled_valley()
   expect world.story is none
   resize(edit world, poppy, 1)
   let_settle(edit world, each(false, true))
@@ -32,7 +32,7 @@ test "one place more is a change and four calls, whether it's watched or settled
 }
 
 test "one place fewer turns out a grower, which displaces another, which is then unplaced" {
-  var world = first_valley()
+  var world = settled_valley()
   resize(edit world, poppy, -1)
   let_settle(edit world, each(false, true))
   (story, ousted, rival) = (story_of(world), field_at(world, 1080, 230), field_at(world, 1151, 266))
@@ -44,7 +44,7 @@ test "one place fewer turns out a grower, which displaces another, which is then
 }
 
 test "a new taste has five growers give up their places, and moves two in the end" {
-  var world = first_valley()
+  var world = settled_valley()
   favor(edit world, marigold, :maize)
   let_settle(edit world, each(false, true))
   (story, winner, loser) = (story_of(world), field_at(world, 1041, 216), field_at(world, 1053, 589))
@@ -59,7 +59,7 @@ test "a new taste has five growers give up their places, and moves two in the en
 }
 
 test "a road that moves nobody is a story of one step, which begins without it" {
-  var world = first_valley()
+  var world = settled_valley()
   before = copy world.layout
   draw_shortcut(edit world)
   story = story_of(world)
@@ -68,7 +68,7 @@ test "a road that moves nobody is a story of one step, which begins without it" 
 }
 
 test "a change and its undoing are one step, and then the mill calls its grower back" {
-  var world = first_valley()
+  var world = settled_valley()
   resize(edit world, poppy, -1)
   smaller = copy world.layout
   resize(edit world, poppy, 1)
@@ -79,9 +79,9 @@ test "a change and its undoing are one step, and then the mill calls its grower 
 }
 
 test "a change joins a story whose offers are open, and begins a new one once they've settled" {
-  var world = first_valley()
+  var world = settled_valley()
   resize(edit world, poppy, 1)
-  while story_of(world).steps.size < 2 { world.step(0.1) }
+  run_until(edit world, it => story_of(it).steps.size >= 2)
   resize(edit world, heather, 1)
   expect story_of(world).steps[2..] == [:changed([world.layout], [])]
 
@@ -91,26 +91,19 @@ test "a change joins a story whose offers are open, and begins a new one once th
   expect story_of(world).steps.size == 1 and story_of(world).first() == settled
 }
 
-// Takes a place from Mint Mill, as a later notch of a drag does.
-fn drag_on(edit world: World) {
-  var plan = copy world.layout
-  if edit plan.sites[mint] is some(site) { site.places -= 1 }
-  world.rebuild(plan, is_mid_drag: true)
-}
-
 test "a drag keeps its story through a year that it begins, but not one that begins by itself" {
-  var world = first_valley()
+  var world = settled_valley()
   resize(edit world, mint, -1)
-  while not world.haul.has_a_load_in() { world.step(0.25) }
-  drag_on(edit world)
+  run_until(edit world, it => it.haul.has_a_load_in())
+  resize(edit world, mint, -1, is_mid_drag: true)
   expect world.year == 2 and story_of(world).first().held_at(mint) == 29
   expect world.moved_count() == 2
 
-  while world.leak is none { world.step(0.25) }
-  watch(edit world)
+  run_until(edit world, it => it.leak is not none)
+  run_until_settled(edit world)
   settled = copy story_of(world).last()
   for _ in 0..2 {
-    drag_on(edit world)
+    resize(edit world, mint, -1, is_mid_drag: true)
     world.hurry()
     expect world.year == 3 and story_of(world).first() == settled
   }
@@ -120,7 +113,7 @@ test "a drag that begins during a year's first offers has no story, rather than 
   var world = World.new(1, 1.8)
   resize(edit world, mint, -1)
   world.hurry()
-  drag_on(edit world)
+  resize(edit world, mint, -1, is_mid_drag: true)
   expect world.story is none
   world.hurry()
   resize(edit world, mint, -1)
@@ -128,7 +121,7 @@ test "a drag that begins during a year's first offers has no story, rather than 
 }
 
 test "a mill that's pulled down holds nothing from the first step on" {
-  var world = first_valley()
+  var world = settled_valley()
   demolish(edit world, poppy)
   world.hurry()
   story = story_of(world)
@@ -139,7 +132,7 @@ test "a mill that's pulled down holds nothing from the first step on" {
 
 test "a leak's story follows its chain, and lasts until the next year" {
   var world = leaking_valley()
-  watch(edit world)
+  run_until_settled(edit world)
   chain = [(481, 481), (506, 454), (964, 564), (1046, 631)].map(
     ((x, y)) => field_at(world, F32(x), F32(y))
   )
@@ -178,7 +171,7 @@ test "a grower that's turned out of its last mill is unplaced in the next step" 
 }
 
 test "a choice names its field, though that moves only later, or the choice is taken back" {
-  var world = first_valley()
+  var world = settled_valley()
   (elmstead, yewholt) = (farm("Elmstead"), farm("Yewholt"))
   choose_crop(edit world, elmstead, :oats)
   for choice in [some(world.crops[yewholt]), none] { choose_crop(edit world, yewholt, choice) }

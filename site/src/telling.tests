@@ -3,7 +3,8 @@ import ./figures
 import ./liveries
 import ./trials {
   change, choose_crop, cornflower, cut_at, demolish, draw_shortcut, farm, favor, field_at,
-  first_valley, leaking_valley, marigold, meddle, mint, poppy, resize, story_of, watch,
+  leaking_valley, marigold, meddle, mint, poppy, resize, run_until_settled, settled_valley,
+  story_of,
 }
 import ./world { World }
 
@@ -15,7 +16,7 @@ fn told(world: World) -> List<Text> {
 fn name_at(world: World, x: F32, y: F32) -> Text { names.of_farm(field_at(world, x, y)) }
 
 test "a call says which mill the grower leaves, or that it was unplaced" {
-  var world = first_valley()
+  var world = settled_valley()
   resize(edit world, poppy, 1)
   world.hurry()
   from = "From its waiting list,"
@@ -32,7 +33,7 @@ test "a call says which mill the grower leaves, or that it was unplaced" {
 }
 
 test "an offer that displaces a farther grower gives both distances, and no word of grain" {
-  var world = first_valley()
+  var world = settled_valley()
   resize(edit world, poppy, -1)
   world.hurry()
   (ousted, rival) = (name_at(world, 1080, 230), name_at(world, 1151, 266))
@@ -46,9 +47,9 @@ test "an offer that displaces a farther grower gives both distances, and no word
 }
 
 test "where the winner is no nearer, the favorite grain decided" {
-  var world = first_valley()
+  var world = settled_valley()
   favor(edit world, marigold, :maize)
-  if each(true, false) { world.hurry() } else { watch(edit world) }
+  if each(true, false) { world.hurry() } else { run_until_settled(edit world) }
   steps = told(world)
   expect steps[0].contains(" give up their places at Mint Mill, to try for better ones.")
   contests = steps.filter(words => words.contains("displaces {name_at(world, 1053, 589)},"))
@@ -57,7 +58,7 @@ test "where the winner is no nearer, the favorite grain decided" {
 }
 
 test "a tie goes to the favorite grain, and a near thing is given to the meter" {
-  var world = first_valley()
+  var world = settled_valley()
   resize(edit world, poppy, 1)
   var setting = copy story_of(world).first().setting.value
   (setting.farms[0].grain, setting.farms[0].distances[poppy]) = (:wheat, 1231)
@@ -74,7 +75,7 @@ test "a tie goes to the favorite grain, and a near thing is given to the meter" 
 }
 
 test "a change and its undoing are told together, and so is a road that moves nobody" {
-  var world = first_valley()
+  var world = settled_valley()
   resize(edit world, poppy, -1)
   resize(edit world, poppy, 1)
   world.hurry()
@@ -102,7 +103,7 @@ test "a leak is told, and so is what a later change does to it" {
 }
 
 test "growers with no mill left are unplaced by the change itself" {
-  var world = first_valley()
+  var world = settled_valley()
   change(edit world, (edit plan) => plan.sites.fill(none))
   steps = told(world)
   expect steps.size == 1 and steps[0].ends_with("are cut off from every mill, and are unplaced.")
@@ -112,7 +113,7 @@ test "growers with no mill left are unplaced by the change itself" {
 }
 
 test "a cut is said to cut farms off, unless it's undone in the same step" {
-  var world = first_valley()
+  var world = settled_valley()
   before = copy world
   cut_at(edit world, 1113, 301)
   is_undone = each(false, true)
@@ -136,9 +137,9 @@ test "a cut is said to cut farms off, unless it's undone in the same step" {
 }
 
 test "a new crop is told, and so is the place that it wins" {
-  var world = first_valley()
+  var world = settled_valley()
   choose_crop(edit world, farm("Foxholt"), :wheat)
-  watch(edit world)
+  run_until_settled(edit world)
   expect told(world) == [
     "Foxholt changes from oats to wheat, and is set to grow wheat every year. Nobody loses a place. Foxholt was unplaced, and tries again.",
     "Poppy Mill takes an offer from Foxholt, which was unplaced. Foxholt, at 0.72 km, displaces Ivyfold, at 0.64 km. The favorite grain decided: Foxholt grows wheat.",
@@ -148,7 +149,7 @@ test "a new crop is told, and so is the place that it wins" {
 }
 
 test "a grain can win a place at a far mill, by a few meters" {
-  var world = first_valley()
+  var world = settled_valley()
   choose_crop(edit world, farm("Foxholt"), :maize)
   world.hurry()
   expect told(world)[1..] == [
@@ -158,7 +159,7 @@ test "a grain can win a place at a far mill, by a few meters" {
 }
 
 test "choosing the grain that a field already grows is a story of one step" {
-  var world = first_valley()
+  var world = settled_valley()
   choose_crop(edit world, farm("Ivyfold"), :maize)
   expect world.market.is_settled() and world.moved_count() == 0
   expect told(world)
@@ -266,7 +267,7 @@ test "whatever is changed and whenever, the words alone lead from how it stood t
     }
   }
 
-  if rng.chance(0.5) { world.hurry() } else { watch(edit world) }
+  if rng.chance(0.5) { world.hurry() } else { run_until_settled(edit world) }
   story = world.story else return
   farms = Map.of(List.filled_by(world.crops.size, id => Size(id)), id => (names.of_farm(id), id))
   var places = places_in(before), crops = copy before.crops
@@ -292,7 +293,7 @@ test "whatever is changed and whenever, the words alone lead from how it stood t
 }
 
 test "a grain can be chosen for every field in one step, and each choice is told" {
-  var world = first_valley()
+  var world = settled_valley()
   resize(edit world, poppy, 1)
   for field in 0..world.crops.size { choose_crop(edit world, field, :oats) }
   world.hurry()

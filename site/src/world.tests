@@ -1,24 +1,15 @@
-import shading { vec2 }
-import ./framing { best_aspect }
 import ./report
 import ./tastes { mill_count }
-
-// Returns how many seconds that took.
-fn World.run_until_settled(edit self, seconds: F32 = 0.1) -> F64 {
-  began = @time
-  while not @market.is_settled() {
-    expect @time - began < 120
-    @step(seconds)
-  }
-
-  @time - began
+import ./trials {
+  change, fresh_valley, leaking_valley, resize, run_until, run_until_night, run_until_settled,
 }
 
 test "the letters settle the market within a minute, and then there are none left" {
   var world = World.new(each(1..7), 1.8), at_once = copy world.market
   at_once.settle()
   expect world.post.letters.size == world.crops.size
-  expect 5 < world.run_until_settled() < 60
+  run_until_settled(edit world)
+  expect 5 < world.time < 60
   expect world.post.letters.is_empty()
   for mill in 0..mill_count { expect world.market.held_at(mill) == at_once.held_at(mill) }
 }
@@ -26,7 +17,7 @@ test "the letters settle the market within a minute, and then there are none lef
 test "a real valley has ties, so settling at once can end otherwise than waiting does" {
   var waited = World.new(92, 1.94), hurried = copy waited
   hurried.hurry()
-  _ = waited.run_until_settled()
+  run_until_settled(edit waited)
   expect hurried.market.count_moved_since(waited.market.standings()) == 3
 }
 
@@ -46,7 +37,7 @@ test "carts roll only once offers have settled, one from each placed field to it
     world.step(0.1)
   }
 
-  while world.season is not :night(_) { world.step(0.1) }
+  run_until_night(edit world)
   for id, grower in world.market.growers {
     carts = world.haul.carts.filter(cart => cart.field == id)
     expect carts.map(cart => cart.mill)
@@ -63,41 +54,32 @@ test "carts roll only once offers have settled, one from each placed field to it
 test "after the night comes a new year, with new crops and nobody held" {
   var world = World.new(1, 1.8)
   crops = copy world.crops
-  while world.year == 1 and world.time < 120 { world.step(0.1) }
+  run_until(edit world, it => it.year > 1, most_seconds: 120)
   expect world.year == 2 and world.darkness == 1 and world.crops != crops
   expect world.market.growers.all(grower => grower.standing is :applying(_))
   expect world.market.growers.map(grower => grower.farm.grain) == world.crops
-  _ = world.run_until_settled()
+  run_until_settled(edit world)
   expect world.darkness == 0 and world.traces.mown.all(part => part == 0)
 }
 
-fn settled_world(seed: Int) -> World {
-  var world = World.new(seed, 1.8)
+// A settled valley in which the grower that Poppy Mill likes least has no other choice.
+fn narrower_valley() -> World {
+  var world = World.new(1, 1.8)
   world.hurry()
   world.step(0.1)
   world
 }
 
-fn World.change(edit self, make_change: fn(edit Layout)) {
-  var plan = copy @layout
-  make_change(edit plan)
-  @rebuild(plan)
-}
-
-fn World.resize(edit self, mill: MillId, by: Int) {
-  @change((edit plan) => if edit plan.sites[mill] is some(site) { site.places += by })
-}
-
 test "one place fewer turns out one cart, and leaves one more grower unplaced" {
-  var world = settled_world(1)
-  world.resize(each(0..6), -1)
+  var world = narrower_valley()
+  resize(edit world, each(0..6), -1)
   expect world.traces.slips.size == 1
 
   // If that mill was the grower's last choice, it has nobody to write to.
   ousted = world.traces.slips[0].field
   has_choices = world.market.growers[ousted].standing != :unplaced
   expect world.post.letters.map(letter => letter.field) == (if has_choices { [ousted] } else { [] })
-  _ = world.run_until_settled()
+  run_until_settled(edit world)
   expect world.market.standings().count(it => it == :unplaced) == 3
   expect world.moved_count() == world.traces.threads.size + 1
 }
@@ -106,11 +88,11 @@ test "a thread runs from each grower that moves to the next, through offers or t
   by = each(-1, 1)
   var longest = 0
   for mill in 0..6 {
-    var world = settled_world(1)
-    world.run_until(it => it.traces.threads.is_empty() and it.season == :hauling)
+    var world = narrower_valley()
+    run_until(edit world, it => it.traces.threads.is_empty() and it.season == :hauling)
     before = world.market.standings()
-    world.resize(mill, by)
-    _ = world.run_until_settled()
+    resize(edit world, mill, by)
+    run_until_settled(edit world)
     (after, threads) = (world.market.standings(), world.traces.threads)
     for k in 1..threads.size { expect threads[k].from == threads[k - 1].to }
 
@@ -128,13 +110,13 @@ test "a thread runs from each grower that moves to the next, through offers or t
 
 test "growers that have moved are counted from where they last settled" {
   var world = World.new(1, 1.8)
-  world.resize(0, 1)
+  resize(edit world, 0, 1)
   expect world.moved_count() is none
   world.hurry()
   before = world.market.standings()
-  world.resize(1, -5)
+  resize(edit world, 1, -5)
   expect not world.market.is_settled()
-  world.resize(2, -1)
+  resize(edit world, 2, -1)
   expect world.moved_count() == 6 and world.market.count_moved_since(before) == 6
 }
 
@@ -144,28 +126,18 @@ fn World.pave_a_lonely_lane(edit self) {
     lane => not @layout.has_road_at(@valley, lane.from)
       and not @layout.has_road_at(@valley, lane.to)
   )
-  @change((edit plan) => plan.pave([lonely else panic("every lane meets a road")]))
+  change(edit self, (edit plan) => plan.pave([lonely else panic("every lane meets a road")]))
 }
 
 test "a change stops the carts, unless it makes no difference to them" {
-  var world = settled_world(1)
-  while not world.haul.carts.any(cart => cart.is_out()) { world.step(0.1) }
+  var world = narrower_valley()
+  run_until(edit world, it => it.haul.carts.any(cart => cart.is_out()))
   world.pave_a_lonely_lane()
   expect world.season == :hauling and world.moved_count() == 0
 
-  world.resize(0, 1)
+  resize(edit world, 0, 1)
   expect world.season == :bargaining and world.haul.carts.is_empty()
 }
-
-fn World.run_until(edit self, is_ready: fn(World) -> Bool) {
-  began = @time
-  while not is_ready(self) {
-    expect @time - began < 200
-    @step(0.1)
-  }
-}
-
-fn World.run_until_night(edit self) { @run_until(world => world.season is :night(_)) }
 
 // Whether a route goes from a field's house to one of its gates, and then by road to a mill.
 fn World.keeps_to_roads(self, route: atlas.Route, field: Size, mill: MillId) -> Bool {
@@ -188,67 +160,67 @@ fn World.keeps_to_roads(self, route: atlas.Route, field: Size, mill: MillId) -> 
 // Taking a place from Poppy Mill turns out a grower that has no other choice. So the market is
 // settled at once, and only the carts are out of date.
 test "a mill that loses a place during the haul or the night gets one cart fewer the next year" {
-  var world = settled_world(1)
+  var world = narrower_valley()
   if each(false, true) {
-    world.run_until_night()
+    run_until_night(edit world)
   } else {
-    world.run_until(it => it.haul.delivered_to(0) > 0)
+    run_until(edit world, it => it.haul.delivered_to(0) > 0)
   }
 
-  world.resize(0, -1)
+  resize(edit world, 0, -1)
   expect world.market.is_settled() and world.season == :bargaining and world.haul.carts.is_empty()
-  world.run_until_night()
+  run_until_night(edit world)
   expect world.year == 2 and world.haul.delivered_to(0) == 35
 }
 
 test "a cut that only makes a detour sends the carts out again, by the roads that are left" {
-  var world = settled_world(1)
-  world.run_until(it => it.haul.carts.any(cart => cart.is_out()))
+  var world = narrower_valley()
+  run_until(edit world, it => it.haul.carts.any(cart => cart.is_out()))
   before = copy world
   for lane, is_road in before.layout.is_road {
     if not is_road { continue }
     world = copy before
-    world.change((edit plan) => plan.cut([lane]))
+    change(edit world, (edit plan) => plan.cut([lane]))
     is_in_use = before.haul.carts.any(it => not world.keeps_to_roads(it.route, it.field, it.mill))
     if is_in_use and world.market.is_settled() and world.moved_count() == 0 { break }
   }
 
   expect world.market.is_settled() and world.market.standings() == before.market.standings()
   expect world.season == :bargaining and world.haul.carts.is_empty()
-  world.run_until_night()
+  run_until_night(edit world)
   expect world.haul.carts.size == before.haul.carts.size
   expect world.haul.carts.all(cart => world.keeps_to_roads(cart.route, cart.field, cart.mill))
 }
 
 test "one more place at night begins the next year, in which every cart rolls with the same crop" {
-  var world = settled_world(1)
-  world.run_until_night()
+  var world = narrower_valley()
+  run_until_night(edit world)
   before = copy world
   world.pave_a_lonely_lane()
   expect world.season == before.season and world.haul == before.haul
 
-  world.resize(0, 1)
+  resize(edit world, 0, 1)
   expect world.season == :bargaining and world.haul.carts.is_empty()
-  world.run_until(it => it.season == :hauling)
+  run_until(edit world, it => it.season == :hauling)
   expect world.year == 2 and world.crops == before.crops and world.darkness == 0
   expect world.haul.carts.size == before.haul.carts.size + 1
   expect world.haul.carts.all(cart => cart.age < 0)
-  world.run_until_night()
+  run_until_night(edit world)
   expect world.haul.delivered_to(0) == 37 and world.haul.carts.all(cart => cart.has_delivered())
 }
 
 test "with no mills or no roads, growers are unplaced and the years still turn" {
   var world = World.new(1, 1.8)
   for _ in 0..80 { world.step(0.1) }
-  world.change((edit plan) => plan.is_road.fill(false))
-  _ = world.run_until_settled()
+  change(edit world, (edit plan) => plan.is_road.fill(false))
+  run_until_settled(edit world)
   for id, grower in world.market.growers {
     is_next_door =
       world.layout.built().any(((_, site)) => world.valley.fields[id].gates.has(site.corner))
     expect (grower.standing is :held(_)) == is_next_door
   }
 
-  world.change((edit plan) => plan.sites = [none; mill_count])
+  change(edit world, (edit plan) => plan.sites = [none; mill_count])
   expect world.market.standings().all(it => it == :unplaced)
   for _ in 0..400 { world.step(0.1) }
   expect world.year > 2
@@ -284,7 +256,7 @@ test "however the viewer meddles, letters keep to the roads, and the market catc
   land = copy world.valley
   for _ in 0..12 {
     for _ in 0..rng.below(40) { world.step(0.1) }
-    world.change((edit plan) => meddle(edit plan, land, edit rng))
+    change(edit world, (edit plan) => meddle(edit plan, land, edit rng))
     map = Atlas.new(land, world.layout)
     expect world.market.mills == world.layout.mills()
     expect world.market.growers.map(grower => grower.farm) == map.farms(land, world.crops)
@@ -292,29 +264,29 @@ test "however the viewer meddles, letters keep to the roads, and the market catc
     expect world.traces.slips.all(slip => world.layout.sites[slip.mill] is not none)
   }
 
-  _ = world.run_until_settled()
+  run_until_settled(edit world)
   expect world.post.letters.is_empty()
 }
 
 test "in a quiet year a leak starts a chain before the carts roll, and it's mended by the next" {
   var world = World.new(each(1..4), 1.8)
-  while world.leak is none and world.time < 150 { world.step(0.1) }
+  run_until(edit world, it => it.leak is not none, most_seconds: 150)
   (mill, places) =
     (world.leak else panic("there's no leak"), world.layout.mills().sum(it => it.places))
   expect world.year == 2 and world.haul.carts.is_empty()
   expect world.market.mills[mill].places == world.layout.mills()[mill].places - 1
-  _ = world.run_until_settled()
+  run_until_settled(edit world)
   expect (world.moved_count() else 0) >= 2
-  while world.season is not :hauling { world.step(0.1) }
+  run_until(edit world, it => it.season == :hauling)
   expect world.haul.carts.size == places - 1
-  while world.year == 2 { world.step(0.1) }
+  run_until(edit world, it => it.year > 2)
   expect world.market.mills == world.layout.mills() and world.moved_count() is none
 }
 
 test "there's no leak in a year when the viewer has changed something" {
   var world = World.new(1, 1.8)
-  while world.year == 1 { world.step(0.1) }
-  world.resize(0, 1)
+  run_until(edit world, it => it.year > 1)
+  resize(edit world, 0, 1)
   while world.year == 2 {
     expect world.leak is none
     world.step(0.1)
@@ -369,8 +341,8 @@ test "whatever is done in whatever season, no letter is lost, all keep to the ro
     match rng.below(6) {
       0 => world.hurry()
       1 => world.rebuild(first)
-      2 => world.change((edit plan) => meddle(edit plan, land, edit rng))
-      else => world.change((edit plan) => tinker(edit plan, edit rng))
+      2 => change(edit world, (edit plan) => meddle(edit plan, land, edit rng))
+      else => change(edit world, (edit plan) => tinker(edit plan, edit rng))
     }
 
     world.expect_letters_for_all_that_is_open()
@@ -380,17 +352,12 @@ test "whatever is done in whatever season, no letter is lost, all keep to the ro
   }
 
   year = world.year
-  world.run_until(it => it.year > year)
-}
-
-fn leaking_world() -> World {
-  var world = World.new(1, 1.8)
-  world.run_until(it => it.leak is not none and it.season == :hauling)
-  world
+  run_until(edit world, it => it.year > year)
 }
 
 test "during a leak, a road that's no use to anyone moves nobody, and the haul goes on" {
-  var world = leaking_world()
+  var world = leaking_valley()
+  run_until(edit world, it => it.season == :hauling)
   before = copy world
   world.pave_a_lonely_lane()
   expect world.market.standings() == before.market.standings()
@@ -398,39 +365,38 @@ test "during a leak, a road that's no use to anyone moves nobody, and the haul g
 }
 
 test "one place fewer at a leaking mill turns out one more cart" {
-  var world = leaking_world()
+  var world = leaking_valley()
+  run_until(edit world, it => it.season == :hauling)
   mill = world.leak else panic("there's no leak")
   held = world.market.held_at(mill)
-  world.resize(mill, -1)
+  resize(edit world, mill, -1)
   expect world.market.held_at(mill) == held - 1
 }
 
 test "a leak outlasts other work, can close a mill's only place, and goes with its mill" {
-  var world = leaking_world()
+  var world = leaking_valley()
+  run_until(edit world, it => it.season == :hauling)
   mill = world.leak else panic("there's no leak")
-  world.resize(mill, 1 - world.layout.mills()[mill].places)
+  resize(edit world, mill, 1 - world.layout.mills()[mill].places)
   expect report.headline(world) == "The valley has changed, and growers are making new offers."
-  world.run_until_night()
+  run_until_night(edit world)
   expect world.leak == mill and world.haul.delivered_to(mill) == 0
 
   standing = copy world.layout
-  world.change((edit plan) => plan.sites[mill] = none)
+  change(edit world, (edit plan) => plan.sites[mill] = none)
   world.rebuild(standing)
-  world.run_until_night()
+  run_until_night(edit world)
   expect world.year == 3 and world.leak is none and world.haul.delivered_to(mill) == 1
 }
-
-// What a window of 1280 by 800 opens on. It has 171 growers, and Poppy Mill has 33 places.
-fn first_valley() -> World { World.new(1, best_aspect(vec2(1280, 800))) }
 
 const new_year_words = "Your change begins a new year, and growers are making new offers."
 
 test "a mill that gains a place at night takes its next harvest in the next year" {
-  var world = first_valley()
-  world.run_until_night()
+  var world = fresh_valley()
+  run_until_night(edit world)
   expect (world.year, world.haul.delivered_to(0)) == (1, 33)
   crops = copy world.crops
-  world.resize(0, 1)
+  resize(edit world, 0, 1)
   expect world.year == 2 and world.crops == crops
   while not world.market.is_settled() {
     expect report.headline(world) == new_year_words
@@ -438,72 +404,72 @@ test "a mill that gains a place at night takes its next harvest in the next year
   }
 
   expect report.tally(world) == report.Tally { placed: 170, applying: 0, unplaced: 1, moved: 4 }
-  world.run_until_night()
+  run_until_night(edit world)
   expect (world.year, world.haul.delivered_to(0)) == (2, 34) and world.leak is none
-  world.run_until(it => it.year == 3)
+  run_until(edit world, it => it.year == 3)
   expect world.crops != crops and world.is_quiet()
   expect report.headline(world) == "Offers travel out, and each mill holds its favorites."
 }
 
 test "a mill that loses a place at night starts its chain in the next year" {
-  var world = first_valley()
-  world.run_until_night()
-  world.resize(0, -1)
-  _ = world.run_until_settled()
+  var world = fresh_valley()
+  run_until_night(edit world)
+  resize(edit world, 0, -1)
+  run_until_settled(edit world)
   expect world.year == 2
   expect report.tally(world) == report.Tally { placed: 168, applying: 0, unplaced: 3, moved: 2 }
 }
 
 test "a change begins a new year from the moment that the first load is in, and not before" {
-  var world = first_valley(), just_before = first_valley()
+  var world = fresh_valley(), just_before = fresh_valley()
   while world.haul.carts.all(cart => not cart.has_delivered()) {
     just_before = copy world
     world.step(0.1)
   }
 
   expect just_before.haul.carts.any(cart => cart.is_out())
-  just_before.resize(0, 1)
-  just_before.run_until_night()
+  resize(edit just_before, 0, 1)
+  run_until_night(edit just_before)
   expect (just_before.year, just_before.haul.delivered_to(0)) == (1, 34)
-  world.resize(0, 1)
+  resize(edit world, 0, 1)
   expect world.year == 2
 }
 
 test "a road that's no use to anyone leaves the night as it was, with every load in" {
-  var world = first_valley()
-  world.run_until_night()
+  var world = fresh_valley()
+  run_until_night(edit world)
   world.pave_a_lonely_lane()
   expect world.year == 1 and world.season is :night(_)
   expect world.haul.carts.count(cart => cart.has_delivered()) == 169
 }
 
 test "a year that a change begins keeps the leak, and the one after it doesn't" {
-  var world = first_valley()
-  world.run_until(it => it.leak is not none and it.haul.has_a_load_in())
+  var world = fresh_valley()
+  run_until(edit world, it => it.leak is not none and it.haul.has_a_load_in())
   expect world.year == 2 and world.leak == 1
-  world.resize(0, 1)
+  resize(edit world, 0, 1)
   expect (world.year, world.market.mills[0].places, world.market.mills[1].places) == (3, 34, 28)
   expect report.headline(world) == new_year_words
-  world.run_until_night()
+  run_until_night(edit world)
   expect (world.year, world.haul.delivered_to(0), world.haul.delivered_to(1)) == (3, 34, 28)
-  world.run_until(it => it.year == 4)
+  run_until(edit world, it => it.year == 4)
   expect world.market.mills[1].places == 29
 }
 
 test "the new year is told of through further changes, but only until its offers first settle" {
-  var world = first_valley()
-  world.run_until_night()
-  world.resize(0, 1)
-  world.resize(0, 1)
+  var world = fresh_valley()
+  run_until_night(edit world)
+  resize(edit world, 0, 1)
+  resize(edit world, 0, 1)
   expect report.headline(world) == new_year_words
   match each(0..3) {
     0 => world.hurry()
-    1 => _ = world.run_until_settled()
-    else => world.resize(0, -2)
+    1 => run_until_settled(edit world)
+    else => resize(edit world, 0, -2)
   }
 
   expect world.market.is_settled()
-  world.resize(1, -5)
+  resize(edit world, 1, -5)
   expect world.year == 2
   expect report.headline(world) == "The valley has changed, and growers are making new offers."
 }
@@ -531,8 +497,8 @@ test "whatever is changed and whenever, a year's loads fit the mills, and nobody
     year = world.year
     match rng.below(4) {
       0 => world.rebuild(first)
-      1 => world.change((edit plan) => meddle(edit plan, land, edit rng))
-      else => world.change((edit plan) => tinker(edit plan, edit rng))
+      1 => change(edit world, (edit plan) => meddle(edit plan, land, edit rng))
+      else => change(edit world, (edit plan) => tinker(edit plan, edit rng))
     }
 
     expect year <= world.year <= year + 1

@@ -1,4 +1,4 @@
-import ../trials { choose_crop, farm, first_valley, story_of }
+import ../trials { choose_crop, farm, settled_valley, story_of }
 
 // Whether a walk along the rows, this far across them, is always in a furrow or always out of one.
 fn is_even_along(grain: Grain, across: F32) -> Bool {
@@ -18,7 +18,7 @@ test "each field is drawn with this year's grain" {
 }
 
 test "a field is drawn with its chosen grain at once, and in the story with the one that it had" {
-  var world = first_valley()
+  var world = settled_valley()
   id = farm("Foxholt")
   choose_crop(edit world, id, :wheat)
   expect plot_of(world, id).grain == :wheat

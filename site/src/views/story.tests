@@ -1,6 +1,7 @@
 import shading { vec2 }
 import test_tabs { BoundingBox, becomes_true, css, wait }
 import ../stage { Stage }
+import ../trials { poppy }
 
 with test_tabs
 
@@ -17,7 +18,7 @@ test "once offers settle, moved opens a story that has the figures and the cards
   tab.press("m")
   expect not stage.has_story_open()
   (ousted, rival) = (stage.name_at(1080, 230), stage.name_at(1151, 266))
-  stage.resize_poppy(-1)
+  stage.resize_mill(poppy, -1)
   tab.press("m")
   expect stage.tally()[0] == "1 moved" and tab.count(css(".moved button")) == 0
   expect not stage.has_story_open()
@@ -53,7 +54,7 @@ test "a change that's undone during a pause has its story once offers settle, an
   var stage = Stage.settled()
   tab = stage.tab
   tab.click("Pause")
-  stage.resize_poppy(-1)
+  stage.resize_mill(poppy, -1)
   tab.click("Undo")
   tab.press("m")
   expect not stage.has_story_open()
@@ -121,7 +122,7 @@ test "closing the story brings back the zoom, the card and the pause" {
   set_time_limit(8m)
   var stage = Stage.settled()
   tab = stage.tab
-  stage.resize_poppy(1)
+  stage.resize_mill(poppy, 1)
   stage.settle()
   tab.click("Pause")
   tab.scroll_by(css("canvas"), 0, -300)
@@ -229,7 +230,7 @@ test "the story fits a small, wide window, by touch or by mouse" {
   (width, height, is_touch) = each((568, 320, true), (412, 400, true), (420, 400, false))
   var stage = Stage.open(width: width, height: height, is_touch: is_touch)
   stage.settle()
-  stage.resize_poppy(-1)
+  stage.resize_mill(poppy, -1)
   stage.tab.press("s")
   stage.tab.press("m")
   stage.is_reading = true
@@ -310,7 +311,7 @@ test "a replay stops at its button, at a turn to another step, or when the story
   set_time_limit(8m)
   var stage = Stage.settled()
   tab = stage.tab
-  stage.resize_poppy(1)
+  stage.resize_mill(poppy, 1)
   stage.settle()
   stage.open_story()
   for (keys, number) in [("r", 2), ("left", 1), ("escape m", 5)] {
