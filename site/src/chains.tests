@@ -1,7 +1,8 @@
 import random
+import ./meddling { meddle, of_any_kind, random_valley }
 import ./trials {
-  demolish, field_at, heather, leaking_valley, meddle, poppy, resize, run_until_settled,
-  settled_valley, story_of,
+  demolish, field_at, heather, leaking_valley, poppy, resize, run_until_settled, settled_valley,
+  story_of,
 }
 import ./world { World }
 
@@ -54,11 +55,11 @@ test "whatever is changed, each chain is unbroken, and ends at a grower that its
   seed: u32,
 ) {
   set_time_limit(8m)
-  var rng = random.new(seed), world = World.new(1 + rng.below(1000), 1.8)
+  var rng = random.new(seed), world = random_valley(edit rng)
   world.hurry()
   for _ in 0..3 {
     for _ in 0..rng.below(10) { world.step(0.25) }
-    meddle(edit world, edit rng)
+    meddle(edit world, edit rng, of_any_kind)
   }
 
   world.hurry()

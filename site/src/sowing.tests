@@ -1,8 +1,9 @@
 import ./figures
 import ./report { kilometers }
+import ./meddling { meddle, of_the_map, random_valley }
 import ./trials {
-  choose_crop, cornflower, demolish, farm, field_at, marigold, meddle_with_map, mint, poppy,
-  run_until, run_until_night, run_until_settled, settled_valley, story_of,
+  choose_crop, cornflower, demolish, farm, field_at, marigold, mint, poppy, run_until,
+  run_until_night, run_until_settled, settled_valley, story_of,
 }
 import ./world { World }
 import ./growers
@@ -139,7 +140,7 @@ test "whatever is changed and whenever, a field grows its choice, or else what i
   seed: u32,
 ) {
   set_time_limit(8m)
-  var rng = random.new(seed), world = World.new(1 + rng.below(1000), 0.5 + F32(rng.float()) * 1.7)
+  var rng = random.new(seed), world = random_valley(edit rng)
   var twin = copy world, book = Map<Size, Grain>()
   for _ in 0..10 {
     if rng.chance(0.7) {
@@ -147,7 +148,7 @@ test "whatever is changed and whenever, a field grows its choice, or else what i
       choose_crop(edit world, field, choice)
       if choice is some(grain) { book[field] = grain } else { _ = book.swap_remove(field) }
     } else {
-      meddle_with_map(edit world, edit rng)
+      meddle(edit world, edit rng, of_the_map)
     }
 
     if rng.chance(0.7) { world.hurry() }

@@ -1,7 +1,8 @@
 import random
+import ./meddling { meddle, of_any_kind, random_valley }
 import ./trials {
   choose_crop, cornflower, demolish, draw_shortcut, farm, favor, field_at, heather, leaking_valley,
-  marigold, meddle, mint, poppy, resize, run_until, run_until_settled, settled_valley, story_of,
+  marigold, mint, poppy, resize, run_until, run_until_settled, settled_valley, story_of,
 }
 import ./world { World }
 
@@ -185,9 +186,9 @@ test "a choice names its field, though that moves only later, or the choice is t
 
 test "keeping a story doesn't alter where settling at once ends" (seed: u32) {
   set_time_limit(4m)
-  var rng = random.new(seed), world = World.new(1 + rng.below(1000), 1.8)
+  var rng = random.new(seed), world = random_valley(edit rng)
   world.hurry()
-  for _ in 0..3 { meddle(edit world, edit rng) }
+  for _ in 0..3 { meddle(edit world, edit rng, of_any_kind) }
   var plain = copy world.market
   plain.settle()
   world.hurry()

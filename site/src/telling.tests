@@ -1,10 +1,10 @@
 import random
 import ./figures
 import ./liveries
+import ./meddling { meddle, of_any_kind, random_valley }
 import ./trials {
   change, choose_crop, cornflower, cut_at, demolish, draw_shortcut, farm, favor, field_at,
-  leaking_valley, marigold, meddle, mint, poppy, resize, run_until_settled, settled_valley,
-  story_of,
+  leaking_valley, marigold, mint, poppy, resize, run_until_settled, settled_valley, story_of,
 }
 import ./world { World }
 
@@ -250,12 +250,12 @@ test "whatever is changed and whenever, the words alone lead from how it stood t
   seed: u32,
 ) {
   set_time_limit(8m)
-  var rng = random.new(seed), world = World.new(1 + rng.below(1000), 0.5 + F32(rng.float()) * 1.7)
+  var rng = random.new(seed), world = random_valley(edit rng)
   world.hurry()
   var before = copy world
   for _ in 0..1 + rng.below(5) {
     stood = copy world
-    meddle(edit world, edit rng)
+    meddle(edit world, edit rng, of_any_kind)
     if stood.market.is_settled() and world.layout != stood.layout { before = stood }
     if rng.chance(0.3) {
       if world.market.is_settled() and world.layout != stood.layout { before = copy world }

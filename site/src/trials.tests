@@ -1,15 +1,14 @@
 // What the tests of a World share: the valleys that they start in, ways to wait, and the changes
 // that a viewer can make. Names and pixels are those of the first valley, in a window of 1280
 // by 800.
-import random { Rng }
 import shading { Vec2, vec2 }
 import ./camera { Camera }
 import ./framing { best_aspect }
 import ./hand { Hand, Tool }
-import ./layout { Layout, Site }
+import ./layout { Layout }
 import ./names
 import ./story { Story }
-import ./tastes { Grain, MillId, mill_count }
+import ./tastes { Grain, MillId }
 import ./valley { Valley }
 import ./world { World }
 
@@ -116,36 +115,3 @@ pub fn cut_at(edit world: World, x: F32, y: F32) {
 }
 
 pub fn story_of(world: World) -> Story { world.story else panic("there's no story") }
-
-// Makes any one change that a viewer could.
-pub fn meddle(edit world: World, edit rng: Rng) {
-  if rng.chance(0.7) { return meddle_with_map(edit world, edit rng) }
-  choose_crop(edit world, rng.below(world.crops.size), Grain.all.get(rng.below(4)))
-}
-
-// Makes any one change to the mills or the roads.
-pub fn meddle_with_map(edit world: World, edit rng: Rng) {
-  var plan = copy world.layout
-  land = world.valley
-  (mill, spot) = (MillId(rng.below(mill_count)), land.fields[rng.below(land.fields.size)])
-  match (rng.below(9), plan.sites[mill]) {
-    (0, _) => plan.cut(List.filled_by(12, _ => Size(rng.below(plan.is_road.size))))
-    (1, _) =>
-      plan.pave(plan.plan_road(land, spot.gates[0], land.fields[rng.below(land.fields.size)].gates))
-    (_, none) => {
-      corner = plan.free_corner_near(land, mill, spot.house)
-      plan.sites[mill] = Site { corner, places: 20, favorite: Grain.all[rng.below(3)] }
-      plan.connect(land, corner)
-    }
-    (2, _) => plan.sites[mill] = none
-    (3, _) => plan.move_mill(land, mill, spot.house)
-    (4, some(site)) => plan.sites[mill] = Site { ..site, favorite: Grain.all[rng.below(3)] }
-    (5, some(site)) => plan.sites[mill] = Site { ..site, places: 1 + rng.below(60) }
-    (_, some(site)) => {
-      places = (site.places + rng.below(3) - 1).clamp(1, layout.most_places)
-      plan.sites[mill] = Site { ..site, places }
-    }
-  }
-
-  world.rebuild(plan)
-}

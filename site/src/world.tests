@@ -1,3 +1,4 @@
+import ./meddling { drastic, meddle, random_valley, slight }
 import ./report
 import ./tastes { mill_count }
 import ./trials {
@@ -226,29 +227,6 @@ test "with no mills or no roads, growers are unplaced and the years still turn" 
   expect world.year > 2
 }
 
-fn meddle(edit plan: Layout, land: Valley, edit rng: Rng) {
-  mill = MillId(rng.below(mill_count))
-  spot = land.fields[rng.below(land.fields.size)]
-  match rng.below(5) {
-    0 => plan.sites[mill] = none
-    1 => for _ in 0..12 { plan.is_road[rng.below(plan.is_road.size)] = false }
-    2 => plan.pave(
-      plan.plan_road(land, spot.gates[0], land.fields[rng.below(land.fields.size)].gates)
-    )
-    3 => if edit plan.sites[mill] is some(site) { site.places = 1 + rng.below(60) }
-    else => {
-      corner = plan.free_corner_near(land, mill, spot.house)
-      plan.sites[mill] = layout.Site {
-        corner,
-        places: 1 + rng.below(60),
-        favorite: Grain.all[rng.below(3)],
-      }
-
-      plan.connect(land, corner)
-    }
-  }
-}
-
 test "however the viewer meddles, letters keep to the roads, and the market catches up and settles" {
   set_time_limit(2m)
   seed = each(1..9)
@@ -256,7 +234,7 @@ test "however the viewer meddles, letters keep to the roads, and the market catc
   land = copy world.valley
   for _ in 0..12 {
     for _ in 0..rng.below(40) { world.step(0.1) }
-    change(edit world, (edit plan) => meddle(edit plan, land, edit rng))
+    meddle(edit world, edit rng, drastic)
     map = Atlas.new(land, world.layout)
     expect world.market.mills == world.layout.mills()
     expect world.market.growers.map(grower => grower.farm) == map.farms(land, world.crops)
@@ -307,21 +285,6 @@ fn World.expect_letters_for_all_that_is_open(self) {
   }
 }
 
-// Small changes, which often leave the market settled.
-fn tinker(edit plan: Layout, edit rng: Rng) {
-  lane = rng.below(plan.is_road.size)
-  if rng.chance(0.5) {
-    plan.is_road[lane] = not plan.is_road[lane]
-  } else if edit plan.sites[rng.below(6)] is some(site) {
-    site.places = (site.places + rng.below(3) - 1).clamp(1, layout.most_places)
-    if rng.chance(0.3) { site.favorite = Grain.all[rng.below(3)] }
-  }
-
-  if rng.chance(0.4) {
-    plan.chosen_crops[rng.below(plan.chosen_crops.size)] = Grain.all.get(rng.below(4))
-  }
-}
-
 // The longest frame is a quarter of a second at triple speed.
 const frame_lengths: [F32] = [0.0, 0.05, 0.25, 0.75]
 
@@ -329,8 +292,8 @@ test "whatever is done in whatever season, no letter is lost, all keep to the ro
   seed: u32,
 ) {
   set_time_limit(8m)
-  var rng = random.new(seed), world = World.new(1 + rng.below(1000), 0.5 + F32(rng.float()) * 1.7)
-  (land, first) = (copy world.valley, copy world.layout)
+  var rng = random.new(seed), world = random_valley(edit rng)
+  first = copy world.layout
   for _ in 0..8 {
     for _ in 0..rng.below(150) {
       world.step(frame_lengths[rng.below(frame_lengths.size)])
@@ -341,8 +304,8 @@ test "whatever is done in whatever season, no letter is lost, all keep to the ro
     match rng.below(6) {
       0 => world.hurry()
       1 => world.rebuild(first)
-      2 => change(edit world, (edit plan) => meddle(edit plan, land, edit rng))
-      else => change(edit world, (edit plan) => tinker(edit plan, edit rng))
+      2 => meddle(edit world, edit rng, drastic)
+      else => meddle(edit world, edit rng, slight)
     }
 
     world.expect_letters_for_all_that_is_open()
@@ -479,8 +442,8 @@ test "whatever is changed and whenever, a year's loads fit the mills, and nobody
   seed: u32,
 ) {
   set_time_limit(8m)
-  var rng = random.new(seed), world = World.new(1 + rng.below(1000), 0.5 + F32(rng.float()) * 1.7)
-  (land, first) = (copy world.valley, copy world.layout)
+  var rng = random.new(seed), world = random_valley(edit rng)
+  first = copy world.layout
   var loads = Map<(Int, Size), MillId>()
   for _ in 0..6 {
     world.hurry()
@@ -497,8 +460,8 @@ test "whatever is changed and whenever, a year's loads fit the mills, and nobody
     year = world.year
     match rng.below(4) {
       0 => world.rebuild(first)
-      1 => change(edit world, (edit plan) => meddle(edit plan, land, edit rng))
-      else => change(edit world, (edit plan) => tinker(edit plan, edit rng))
+      1 => meddle(edit world, edit rng, drastic)
+      else => meddle(edit world, edit rng, slight)
     }
 
     expect year <= world.year <= year + 1
