@@ -2,6 +2,7 @@ import shading { vec2 }
 import test_tabs { TestColor, open_tab }
 import ./draw/letters { arc }
 import ./stage { Stage, is_cream, is_gray, livery_of }
+import ./trials { poppy }
 
 with test_tabs
 
@@ -49,7 +50,7 @@ test "roads, bridges and mills are drawn where they stand" {
   }
 
   // The sails turn.
-  above = List.filled_by(8, k => stage.world.position_of(0) + vec2(F32(k) * 0.5 - 1.75, -2.4))
+  above = List.filled_by(8, k => stage.world.position_of(poppy) + vec2(F32(k) * 0.5 - 1.75, -2.4))
   before = above.map(at => is_cream(stage.color_at(at)))
   stage.run(8)
   stage.look()
@@ -114,13 +115,13 @@ test "a refusal flies home, a thread shows who displaced whom, and the unplaced 
 test "carts of the mills' colors roll, flour fills the places, and windows light up at night" {
   set_time_limit(8m)
   var stage = Stage.open()
-  stage.look_when(world => world.haul.delivered_to(0) > 22)
+  stage.look_when(world => world.haul.delivered_to(poppy) > 22)
   expect stage.carts_in_the_clear().size >= 3
   for cart in stage.carts_in_the_clear() { expect stage.shows_cart(cart) }
 
-  delivered = stage.world.haul.delivered_to(0)
-  expect is_cream(stage.place_color(0, delivered - 1, inset: 0.88))
-  expect livery_of(stage.place_color(0, delivered, inset: 0.88)) == 0
+  delivered = stage.world.haul.delivered_to(poppy)
+  expect is_cream(stage.place_color(poppy, delivered - 1, inset: 0.88))
+  expect livery_of(stage.place_color(poppy, delivered, inset: 0.88)) == poppy
 
   stage.look_when(world => world.darkness == 1)
   house = stage.world.valley.fields[40].house

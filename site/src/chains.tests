@@ -1,7 +1,7 @@
 import random
 import ./meddling { meddle, of_any_kind, random_valley }
 import ./trials {
-  demolish, field_at, heather, leaking_valley, poppy, resize, run_until_settled, settled_valley,
+  demolish, farm, heather, leaking_valley, poppy, resize, run_until_settled, settled_valley,
   story_of,
 }
 import ./world { World }
@@ -11,8 +11,8 @@ fn chains_of(world: World) -> List<List<Link>> {
   List.filled_by(story.stills.size, number => leading_to(story, number))
 }
 
-fn links_through(world: World, pixels: [(F32, F32)]) -> List<Link> {
-  fields = pixels.map(((x, y)) => field_at(world, x, y))
+fn links_through(names: [Str]) -> List<Link> {
+  fields = names.map(name => farm(name))
   List.filled_by(fields.size - 1, k => Link { from: fields[k], to: fields[k + 1] })
 }
 
@@ -20,14 +20,14 @@ test "a chain of calls runs from each grower that leaves a place to the one that
   var world = settled_valley()
   resize(edit world, poppy, 1)
   world.hurry()
-  links = links_through(world, [(933, 410), (656, 368), (1046, 631), (908, 364)])
+  links = links_through(["Greenley", "Mossby", "Mossacre", "Foxholt"])
   expect chains_of(world) == [[], [], [], links[..1], links[..2], links]
 }
 
 test "a chain of offers runs from each grower to the one that it displaces, and is kept to the end" {
   var world = leaking_valley()
   run_until_settled(edit world)
-  links = links_through(world, [(481, 481), (506, 454), (964, 564), (1046, 631)])
+  links = links_through(["Claywick", "Ivybank", "Crowacre", "Mossacre"])
   expect chains_of(world) == [[], [], links[..1], links[..2], links, links]
 }
 

@@ -3,7 +3,7 @@ import test_tabs { BoundingBox, BrowserTab, css }
 import ./layout { Site }
 import ./liveries
 import ./stage { Stage, is_cream, is_water, livery_of }
-import ./trials { change }
+import ./trials { change, mint, sorrel }
 
 with test_tabs
 
@@ -43,32 +43,33 @@ test "a new mill calls growers to it, and takes a territory of its own" {
   var stage = Stage.open()
   stage.settle()
   land = copy stage.world.valley
-  corner = stage.world.layout.free_corner_near(land, 6, vec2(-15, 0))
+  corner = stage.world.layout.free_corner_near(land, sorrel, vec2(-15, 0))
   stage.tab.click("Build a mill")
   stage.point_at(land.network.corners[corner])
   stage.look()
-  expect livery_of(stage.color_at(land.network.corners[corner] + vec2(0.5, 3.4))) == 6
+  expect livery_of(stage.color_at(land.network.corners[corner] + vec2(0.5, 3.4))) == sorrel
 
   stage.drag([land.network.corners[corner]])
   change(edit stage.world, (edit plan) => {
-    plan.sites[6] = Site { corner, places: 20, favorite: :wheat }
+    plan.sites[sorrel] = Site { corner, places: 20, favorite: :wheat }
     plan.connect(land, corner)
   })
 
   expect stage.headline() == "Mills with room are calling growers from their waiting lists."
   stage.look_when(
     world => world.post.letters.any(
-      it => it.mill == 6 and (it.position() - world.position_of(6)).length() > 9
+      it => it.mill == sorrel and (it.position() - world.position_of(sorrel)).length() > 9
     )
   )
   call = stage.world.post.letters.last_where(
-    it => it.mill == 6 and (it.position() - land.network.corners[corner]).length() > 9
+    it => it.mill == sorrel and (it.position() - land.network.corners[corner]).length() > 9
   )
-  expect livery_of(stage.color_at((call else panic("no call")).position() + vec2(0, 0.85))) == 6
+  expect livery_of(stage.color_at((call else panic("no call")).position() + vec2(0, 0.85)))
+    == sorrel
 
   stage.look_once_settled()
   stage.expect_territories()
-  expect stage.world.market.held_at(6) == 7
+  expect stage.world.market.held_at(sorrel) == 7
     and stage.tab.texts(css(".label")).last() == "Sorrel 7/20"
   expect stage.tally()[0] == "{stage.world.moved_count() else 0} moved"
   expect stage.tally()[3] == "0 unplaced"
@@ -111,7 +112,7 @@ test "a click on the middle of a bridge cuts all of it in one step, and so does 
   stage.drag([second])
   tab.press("s")
   expect stage.tally()[1..] == ["165 placed", "0 applying", "6 unplaced"]
-  expect tab.texts(css(".label"))[4] == "Mint 25/29"
+  expect tab.texts(css(".label"))[mint] == "Mint 25/29"
   stage.look()
   for side in [vec2(-0.7, 0), vec2(0, 0), vec2(0.7, 0)] {
     expect is_water(stage.color_at(first + side)) and is_water(stage.color_at(second + side))

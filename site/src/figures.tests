@@ -1,7 +1,7 @@
 import ./report { kilometers }
 import ./trials {
-  demolish, draw_shortcut, favor, leaking_valley, marigold, poppy, resize, run_until_settled,
-  settled_valley, story_of,
+  cornflower, demolish, draw_shortcut, favor, leaking_valley, marigold, poppy, resize,
+  run_until_settled, settled_valley, story_of,
 }
 import ./world { World }
 
@@ -56,7 +56,7 @@ test "a grower that moves between two mills that tie is at its nearest, and no w
   setting.farms[0].distances = [70, 70, none, none, none, none, none, none, none]
   before = Still.new(setting, world.market)
   var (first, second) = (copy before, copy before)
-  (first.places[0], second.places[0]) = (:held(0), :held(1))
+  (first.places[0], second.places[0]) = (:held(poppy), :held(cornflower))
   verdict = compare(first, second)
   expect verdict.before == verdict.after and (verdict.better_off, verdict.worse_off) == (0, 0)
 }

@@ -1,7 +1,7 @@
 import random
 import ./draw/ink { distance_to_line }
 import ./founding
-import ./trials { stroke }
+import ./trials { cornflower, poppy, stroke }
 
 fn founded() -> (Valley, Layout) {
   var rng = random.new(1)
@@ -48,26 +48,26 @@ test "mills go on dry land, apart from each other and on a road, until the color
 
 test "a mill can be dragged by its edge, and a click leaves it where it is" {
   (land, plan) = founded()
-  site = plan.sites[0] else panic("there's a first mill")
+  site = plan.sites[poppy] else panic("it's built")
   edge = land.network.corners[site.corner] + shading.vec2(4, 0)
   expect stroke(:look, land, plan, [edge]) == plan
 
-  goal = plan.free_corner_near(land, 0, Vec2.zero())
+  goal = plan.free_corner_near(land, poppy, Vec2.zero())
   moved = stroke(:look, land, plan, [edge, land.network.corners[goal] + shading.vec2(4, 0)])
-  expect moved.sites[0] == Site { ..site, corner: goal }
+  expect moved.sites[poppy] == Site { ..site, corner: goal }
 }
 
 test "a mill that's moved gets a road, and keeps its distance from another however large they grow" {
   (land, plan) = founded()
-  (site, other) = (plan.built()[0].1, plan.built()[1].1)
+  (site, other) = (plan.built()[poppy].1, plan.built()[cornflower].1)
   from = land.network.corners[site.corner]
   lonely = land.dry_corners().first_where(corner => not plan.has_road_at(land, corner))
     else panic("every corner has a road")
   moved = stroke(:look, land, plan, [from, land.network.corners[lonely]])
-  expect moved.built()[0].1.corner == lonely and moved.has_road_at(land, lonely)
+  expect moved.built()[poppy].1.corner == lonely and moved.has_road_at(land, lonely)
 
   taken = land.network.corners[other.corner]
-  beside = stroke(:look, land, plan, [from, taken]).built()[0].1
+  beside = stroke(:look, land, plan, [from, taken]).built()[poppy].1
   widest = Site { ..site, places: layout.most_places }.radius()
   expect widest * 2 < (land.network.corners[beside.corner] - taken).length() < 20
 }

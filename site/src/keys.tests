@@ -22,7 +22,7 @@ test "the keys turn the story after a click on a marked field, or on Back" {
   stage.resize_mill(poppy, 1)
   stage.settle()
   stage.open_story()
-  stage.drag([stage.place_of(vec2(464, 381))])
+  stage.visit("Mossby")
   expect stage.step_number() == 3 and stage.steps_by_keys() == [4, 3, 4, 3, 0, 5]
   for _ in 0..2 { stage.tab.click("Back") }
   expect stage.step_number() == 3 and stage.steps_by_keys() == [4, 3, 4, 3, 0, 5]

@@ -1,6 +1,7 @@
 import shading { direction }
 import test_tabs { BoundingBox, BrowserTab, css }
 import ./stage { Stage }
+import ./trials { marigold, poppy }
 
 with test_tabs
 
@@ -98,7 +99,7 @@ test "with any tool, wherever two fingers land, they change nothing, and on the 
   (labels, before) = (tab.bounding_boxes(css(".label")), spread(tab))
   on_map = [
     stage.pixel_of(far_from_labels(stage, true)),
-    stage.pixel_of(stage.world.position_of(2)),
+    stage.pixel_of(stage.world.position_of(marigold)),
     center_of(labels[0]),
     center_of(labels[1]),
   ]
@@ -162,7 +163,7 @@ test "on a phone, a tap that slips a little opens a mill's card and leaves the m
   set_time_limit(8m)
   var stage = Stage.open()
   stage.resize(740, 340)
-  stage.tap(stage.world.position_of(0), vec2(0, -9))
+  stage.tap(stage.world.position_of(poppy), vec2(0, -9))
   expect stage.tab.texts(css("aside h2")) == ["Poppy Mill"]
   expect stage.tab.is_disabled("Undo")
 }
@@ -188,7 +189,7 @@ test "with any tool, a tap that slips does what a still one would" {
   stage.resize(740, 340)
   tool = each("1", "2", "3", "4")
   for at in [
-    stage.world.position_of(0),
+    stage.world.position_of(poppy),
     far_from_labels(stage, true),
     far_from_labels(stage, false),
   ] {

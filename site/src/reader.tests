@@ -3,7 +3,7 @@ import test_tabs { TestColor, css, wait }
 import ./draw/letters { arc }
 import ./patchwork { center_of }
 import ./stage { Stage, is_cream, livery_of }
-import ./trials { cornflower, draw_shortcut, field_at, marigold, poppy }
+import ./trials { cornflower, draw_shortcut, farm, marigold, poppy }
 import ./subjects
 import ./tastes
 
@@ -23,7 +23,6 @@ test "at each step the labels, the tally and the fields are as they then stood" 
   stage.resize_mill(poppy, 1)
   stage.settle()
   stage.open_story()
-  first = field_at(stage.world, 933, 410)
   for (number, counts, tally, mill) in [
     (0, ["33/33", "29/29"], ["0 moved", "169 placed", "0 applying", "2 unplaced"], cornflower),
     (1, ["33/34", "29/29"], ["0 moved", "169 placed", "0 applying", "2 unplaced"], cornflower),
@@ -34,7 +33,7 @@ test "at each step the labels, the tally and the fields are as they then stood" 
     stage.look_back()
     expect stage.counts()[..2] == counts.map(it => Text(it))
       and stage.tally() == tally.map(it => Text(it))
-    expect stage.liveries_in(first).count(it => it == mill) >= 2
+    expect stage.liveries_in(farm("Greenley")).count(it => it == mill) >= 2
   }
 }
 
@@ -139,12 +138,10 @@ test "moved fields are marked, a step's own stand out, and its chain's beads don
   stage.resize_mill(poppy, 1)
   stage.settle()
   stage.open_story()
-  moved = [(933, 410), (656, 368), (1046, 631), (908, 364)].map(
-    ((x, y)) => field_at(stage.world, F32(x), F32(y))
-  )
+  moved = ["Greenley", "Mossby", "Mossacre", "Foxholt"].map(name => farm(name))
   stage.look_back()
   expect moved.map(id => stage.border_of(id)) == [white, white, white, yellow]
-  expect stage.border_of(0) is none and stage.has_beads(moved[2], moved[3])
+  expect stage.border_of(farm("Ashby")) is none and stage.has_beads(moved[2], moved[3])
 
   stage.turn_to(4)
   wait(20s)
@@ -167,13 +164,13 @@ test "a click on a marked field goes to the first step that names it, by mouse o
   tab.click("Cut roads")
   stage.open_story()
   houses = stage.world.valley.fields.map(field => field.house)
-  stage.drag([houses[field_at(stage.world, 1046, 631)]])
+  stage.visit("Mossacre")
   expect stage.step_number() == 4
-  stage.drag([houses[0]])
-  stage.drag([houses[0], houses[field_at(stage.world, 933, 410)]])
+  stage.visit("Ashby")
+  stage.drag([houses[farm("Ashby")], houses[farm("Greenley")]])
   expect stage.step_number() == 4
 
-  // The cursor begins in the middle of the valley, and the field that Cornflower took is just
+  // The cursor begins in the middle of the valley, and Mossby is just
   // above.
   for key in ["tab", "shift+tab", "up", "up", "right"] { tab.press(key) }
   expect stage.step_number() == 4

@@ -1,5 +1,7 @@
 import ./subjects
-import ./trials { change, demolish, leaking_valley, resize }
+import ./trials {
+  change, clover, cornflower, heather, leaking_valley, marigold, mint, poppy, resize,
+}
 
 test "a field's card says when it's unplaced, and why" {
   var world = World.new(1, 1.8)
@@ -19,8 +21,8 @@ test "a field's card says when it's unplaced, and why" {
 test "a field's card doesn't say that a mill with free places chose other carts" {
   var world = World.new(1, 1.8)
   world.hurry()
-  resize(edit world, 1, 20)
-  waiting = world.market.wanted_by(1)
+  resize(edit world, cornflower, 20)
+  waiting = world.market.wanted_by(cornflower)
   unplaced = waiting.first_where(id => world.market.growers[id].standing == :unplaced)
   expect about_field(world, unplaced else panic("all are placed"))
     == "It's unplaced for now, but Cornflower Mill has room."
@@ -35,16 +37,16 @@ test "a field's card doesn't say that a mill with free places chose other carts"
 test "a change that settles at once isn't told as new offers, even if time stands still" {
   var world = World.new(1, 1.8)
   world.hurry()
-  resize(edit world, 0, -1)
+  resize(edit world, poppy, -1)
   world.stand_still(1)
   expect tally(world).applying == 0 and headline(world) == settled_words
 }
 
 test "a field's card says when a leak has closed a mill's only place" {
   var world = leaking_valley(), plan = copy world.layout
-  for mill in [0, 2, 3, 4, 5] { plan.sites[mill] = none }
+  for mill in [poppy, marigold, heather, mint, clover] { plan.sites[mill] = none }
   world.rebuild(plan)
-  resize(edit world, 1, -28)
+  resize(edit world, cornflower, -28)
   world.hurry()
   expect tally(world).unplaced == 171
   for id in 0..171 {
@@ -55,12 +57,12 @@ test "a field's card says when a leak has closed a mill's only place" {
 
 test "whichever mills stand beside one that a leak has shut, each card blames the right ones" {
   var world = leaking_valley(), plan = copy world.layout
-  for mill in [0, 2, 4] {
+  for mill in [poppy, marigold, mint] {
     if each(true, false) { plan.sites[mill] = none }
   }
 
   world.rebuild(plan)
-  resize(edit world, 1, each(-28, -27))
+  resize(edit world, cornflower, each(-28, -27))
   world.hurry()
   for id, grower in world.market.growers {
     choices = subjects.choices_of(world.market, id).filter(it => it.outcome == :waiting)

@@ -82,7 +82,7 @@ test "a mill that's resized at night begins a new year, whose harvest is then br
   stage.run_until(world => world.season == :hauling)
   expect stage.headline() == "The carts roll along the settled routes."
   expect stage.tab.texts(css("h1 small")) == ["Year 2"]
-  expect stage.tab.texts(css(".label"))[1] == "Cornflower 26/26"
+  expect stage.tab.texts(css(".label"))[cornflower] == "Cornflower 26/26"
     and stage.tally()[3] == "1 unplaced"
 }
 
@@ -97,7 +97,7 @@ test "a change begins a new year during a pause too, and undo and redo don't tur
   for (button, label) in [("One place fewer", "32/32"), ("Undo", "32/33"), ("Redo", "32/32")] {
     tab.click(button)
     wait(1s)
-    expect tab.texts(css("h1 small")) == ["Year 2"] and tab.texts(css(".label b"))[0] == label
+    expect tab.texts(css("h1 small")) == ["Year 2"] and tab.texts(css(".label b"))[poppy] == label
     expect stage.headline() == "Your change begins a new year, and growers are making new offers."
   }
 

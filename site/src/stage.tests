@@ -268,7 +268,7 @@ pub fn SliderPress.release(self) {
   if @is_finger { @tab.finger_up() } else { @tab.pointer_up() }
 }
 
-// Opens the card of the farm that has this name.
+// Clicks the farm that has this name, which opens its card unless the story is open.
 pub fn Stage.visit(self, name: Str) { @drag([@world.valley.fields[trials.farm(name)].house]) }
 
 // Chooses a farm's crop by its card, which is left open.

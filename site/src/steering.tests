@@ -2,7 +2,7 @@ import random
 import test_tabs { BoundingBox, BrowserTab, css }
 import ./layout { Layout }
 import ./stage { Stage }
-import ./trials { stroke }
+import ./trials { poppy, stroke }
 import ./valley { Valley }
 
 // The places near a point where the cursor can stop, on its way from the middle of the valley.
@@ -58,7 +58,7 @@ fn settled_outcome(tab: BrowserTab) -> (List<Text>, List<BoundingBox>) {
 test "with each tool, the keyboard's clicks and strokes do what the mouse's do" with test_tabs {
   set_time_limit(8m)
   (by_mouse, by_keys) = (Stage.open(), Stage.open().tab)
-  mill = (by_mouse.world.position_of(0) / 2).map(part => part.round()) * 2
+  mill = (by_mouse.world.position_of(poppy) / 2).map(part => part.round()) * 2
   trials: List<(Str, List<Vec2>)> = [
     ("1", [vec2(-20, 10)]),
     ("1", [mill]),

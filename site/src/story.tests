@@ -1,8 +1,8 @@
 import random
 import ./meddling { meddle, of_any_kind, random_valley }
 import ./trials {
-  choose_crop, cornflower, demolish, draw_shortcut, farm, favor, field_at, heather, leaking_valley,
-  marigold, mint, poppy, resize, run_until, run_until_settled, settled_valley, story_of,
+  choose_crop, cornflower, demolish, draw_shortcut, farm, favor, heather, leaking_valley, marigold,
+  mint, poppy, resize, run_until, run_until_settled, settled_valley, story_of,
 }
 import ./world { World }
 
@@ -18,25 +18,25 @@ test "one place more is a change and four calls, whether it's watched or settled
   story = story_of(world)
   expect story.steps == [
     :changed([world.layout], []),
-    :called(field_at(world, 933, 410), poppy),
-    :called(field_at(world, 656, 368), cornflower),
-    :called(field_at(world, 1046, 631), marigold),
-    :called(field_at(world, 908, 364), mint),
+    :called(farm("Greenley"), poppy),
+    :called(farm("Mossby"), cornflower),
+    :called(farm("Mossacre"), marigold),
+    :called(farm("Foxholt"), mint),
   ]
 
   expect story.fields_of(1).is_empty() and story.moved().size == 4
   expect story.stills[..3].map(it => (it.held_at(poppy), Int(it.setting.mills[poppy].places)))
     == [(33, 33), (33, 34), (34, 34)]
   expect story.stills[2].held_at(cornflower) == 28
-  expect story.first_to_mention(field_at(world, 1046, 631)) == 4
-    and story.first_to_mention(0) is none
+  expect story.first_to_mention(farm("Mossacre")) == 4
+    and story.first_to_mention(farm("Ashby")) is none
 }
 
 test "one place fewer turns out a grower, which displaces another, which is then unplaced" {
   var world = settled_valley()
   resize(edit world, poppy, -1)
   let_settle(edit world, each(false, true))
-  (story, ousted, rival) = (story_of(world), field_at(world, 1080, 230), field_at(world, 1151, 266))
+  (story, ousted, rival) = (story_of(world), farm("Ivyfold"), farm("Wrencombe"))
   expect story.steps
     == [:changed([world.layout], []), :offer_taken(ousted, mint, rival), :unplaced(rival)]
   expect story.fields_of(1) == [ousted]
@@ -48,7 +48,7 @@ test "a new taste has five growers give up their places, and moves two in the en
   var world = settled_valley()
   favor(edit world, marigold, :maize)
   let_settle(edit world, each(false, true))
-  (story, winner, loser) = (story_of(world), field_at(world, 1041, 216), field_at(world, 1053, 589))
+  (story, winner, loser) = (story_of(world), farm("Kingridge"), farm("Netherbrook"))
   :changed(_, quitters) = story.steps[0] else panic("it begins with the change")
   expect quitters.size == 5 and quitters.has(winner)
   expect quitters.all(id => world.crops[id] == :maize and story.stills[1].places[id] == :applying)
@@ -74,7 +74,7 @@ test "a change and its undoing are one step, and then the mill calls its grower 
   smaller = copy world.layout
   resize(edit world, poppy, 1)
   let_settle(edit world, each(false, true))
-  (story, ousted) = (story_of(world), field_at(world, 1080, 230))
+  (story, ousted) = (story_of(world), farm("Ivyfold"))
   expect story.steps == [:changed([smaller, world.layout], []), :called(ousted, poppy)]
   expect story.fields_of(1) == [ousted] and story.last() == story.first()
 }
@@ -134,9 +134,7 @@ test "a mill that's pulled down holds nothing from the first step on" {
 test "a leak's story follows its chain, and lasts until the next year" {
   var world = leaking_valley()
   run_until_settled(edit world)
-  chain = [(481, 481), (506, 454), (964, 564), (1046, 631)].map(
-    ((x, y)) => field_at(world, F32(x), F32(y))
-  )
+  chain = ["Claywick", "Ivybank", "Crowacre", "Mossacre"].map(name => farm(name))
   story = story_of(world)
   expect story.fields_of(1) == [chain[0]]
   expect story.steps == [

@@ -3,8 +3,8 @@ import ./figures
 import ./liveries
 import ./meddling { meddle, of_any_kind, random_valley }
 import ./trials {
-  change, choose_crop, cornflower, cut_at, demolish, draw_shortcut, farm, favor, field_at,
-  leaking_valley, marigold, mint, poppy, resize, run_until_settled, settled_valley, story_of,
+  change, choose_crop, cornflower, cut_at, demolish, draw_shortcut, farm, favor, leaking_valley,
+  marigold, mint, poppy, resize, run_until_settled, settled_valley, story_of,
 }
 import ./world { World }
 
@@ -13,8 +13,6 @@ fn told(world: World) -> List<Text> {
   List.filled_by(story.steps.size, k => words_for(story, world.valley, world.sown, k + 1))
 }
 
-fn name_at(world: World, x: F32, y: F32) -> Text { names.of_farm(field_at(world, x, y)) }
-
 test "a call says which mill the grower leaves, or that it was unplaced" {
   var world = settled_valley()
   resize(edit world, poppy, 1)
@@ -22,10 +20,10 @@ test "a call says which mill the grower leaves, or that it was unplaced" {
   from = "From its waiting list,"
   expect told(world) == [
     "Poppy Mill goes from 33 places to 34. Nobody loses a place.",
-    "{from} Poppy Mill calls {name_at(world, 933, 410)}, which leaves Cornflower Mill.",
-    "{from} Cornflower Mill calls {name_at(world, 656, 368)}, which leaves Marigold Mill.",
-    "{from} Marigold Mill calls {name_at(world, 1046, 631)}, which leaves Mint Mill.",
-    "{from} Mint Mill calls {name_at(world, 908, 364)}, which was unplaced.",
+    "{from} Poppy Mill calls Greenley, which leaves Cornflower Mill.",
+    "{from} Cornflower Mill calls Mossby, which leaves Marigold Mill.",
+    "{from} Marigold Mill calls Mossacre, which leaves Mint Mill.",
+    "{from} Mint Mill calls Foxholt, which was unplaced.",
   ]
 
   expect List.filled_by(6, number => mills_of(story_of(world), world.valley, number))
@@ -36,14 +34,13 @@ test "an offer that displaces a farther grower gives both distances, and no word
   var world = settled_valley()
   resize(edit world, poppy, -1)
   world.hurry()
-  (ousted, rival) = (name_at(world, 1080, 230), name_at(world, 1151, 266))
   expect told(world)[..2] == [
-    "Poppy Mill goes from 33 places to 32. {ousted} loses its place at Poppy Mill.",
-    "Mint Mill takes an offer from {ousted}, which had left Poppy Mill. {ousted}, at 4.71 km, displaces {rival}, at 4.77 km.",
+    "Poppy Mill goes from 33 places to 32. Ivyfold loses its place at Poppy Mill.",
+    "Mint Mill takes an offer from Ivyfold, which had left Poppy Mill. Ivyfold, at 4.71 km, displaces Wrencombe, at 4.77 km.",
   ]
 
   expect told(world)[2..]
-    == ["{rival} is unplaced, since its last choice, Mint Mill, has turned it away."]
+    == ["Wrencombe is unplaced, since its last choice, Mint Mill, has turned it away."]
 }
 
 test "where the winner is no nearer, the favorite grain decided" {
@@ -52,7 +49,7 @@ test "where the winner is no nearer, the favorite grain decided" {
   if each(true, false) { world.hurry() } else { run_until_settled(edit world) }
   steps = told(world)
   expect steps[0].contains(" give up their places at Mint Mill, to try for better ones.")
-  contests = steps.filter(words => words.contains("displaces {name_at(world, 1053, 589)},"))
+  contests = steps.filter(words => words.contains("displaces Netherbrook,"))
   expect contests.size == 1 and contests[0].starts_with("Marigold Mill takes an offer")
   expect contests[0].contains("The favorite grain decided") and contests[0].ends_with("maize.")
 }
@@ -79,10 +76,9 @@ test "a change and its undoing are told together, and so is a road that moves no
   resize(edit world, poppy, -1)
   resize(edit world, poppy, 1)
   world.hurry()
-  ousted = name_at(world, 1080, 230)
   expect told(world) == [
-    "Poppy Mill goes from 33 places to 32, then to 33. {ousted} loses its place at Poppy Mill.",
-    "From its waiting list, Poppy Mill calls {ousted}, which had left Poppy Mill.",
+    "Poppy Mill goes from 33 places to 32, then to 33. Ivyfold loses its place at Poppy Mill.",
+    "From its waiting list, Poppy Mill calls Ivyfold, which had left Poppy Mill.",
   ]
 
   draw_shortcut(edit world)
@@ -91,9 +87,8 @@ test "a change and its undoing are told together, and so is a road that moves no
 
 test "a leak is told, and so is what a later change does to it" {
   var world = leaking_valley()
-  ousted = name_at(world, 481, 481)
   expect told(world)
-    == ["A leak closes one place at Cornflower Mill. {ousted} loses its place at Cornflower Mill."]
+    == ["A leak closes one place at Cornflower Mill. Claywick loses its place at Cornflower Mill."]
   resize(edit world, cornflower, 1)
   expect told(world)[1]
     == "Cornflower Mill goes from 29 places to 30. The leak still closes one place at Cornflower Mill. Nobody loses a place."

@@ -17,6 +17,8 @@ pub const cornflower = 1
 pub const marigold = 2
 pub const heather = 3
 pub const mint = 4
+pub const clover = 5
+pub const sorrel = 6
 
 const window = vec2(1280, 800)
 
@@ -54,12 +56,9 @@ pub fn run_until_settled(edit world: World) {
 
 pub fn run_until_night(edit world: World) { run_until(edit world, it => it.season is :night(_)) }
 
-fn under(world: World, pixel: Vec2) -> Vec2 {
+// The place in the valley that's at this point of the window.
+pub fn under(world: World, pixel: Vec2) -> Vec2 {
   Camera.new(framing.whole(window), world.valley.size).to_valley(pixel)
-}
-
-pub fn field_at(world: World, x: F32, y: F32) -> Size {
-  world.valley.field_at(under(world, vec2(x, y))) else panic("there's no field there")
 }
 
 pub fn change(edit world: World, make_change: fn(edit Layout), is_mid_drag: Bool = false) {

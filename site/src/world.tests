@@ -2,7 +2,8 @@ import ./meddling { drastic, meddle, random_valley, slight }
 import ./report
 import ./tastes { mill_count }
 import ./trials {
-  change, fresh_valley, leaking_valley, resize, run_until, run_until_night, run_until_settled,
+  change, cornflower, fresh_valley, leaking_valley, marigold, poppy, resize, run_until,
+  run_until_night, run_until_settled,
 }
 
 test "the letters settle the market within a minute, and then there are none left" {
@@ -111,13 +112,13 @@ test "a thread runs from each grower that moves to the next, through offers or t
 
 test "growers that have moved are counted from where they last settled" {
   var world = World.new(1, 1.8)
-  resize(edit world, 0, 1)
+  resize(edit world, poppy, 1)
   expect world.moved_count() is none
   world.hurry()
   before = world.market.standings()
-  resize(edit world, 1, -5)
+  resize(edit world, cornflower, -5)
   expect not world.market.is_settled()
-  resize(edit world, 2, -1)
+  resize(edit world, marigold, -1)
   expect world.moved_count() == 6 and world.market.count_moved_since(before) == 6
 }
 
@@ -136,7 +137,7 @@ test "a change stops the carts, unless it makes no difference to them" {
   world.pave_a_lonely_lane()
   expect world.season == :hauling and world.moved_count() == 0
 
-  resize(edit world, 0, 1)
+  resize(edit world, poppy, 1)
   expect world.season == :bargaining and world.haul.carts.is_empty()
 }
 
@@ -165,13 +166,13 @@ test "a mill that loses a place during the haul or the night gets one cart fewer
   if each(false, true) {
     run_until_night(edit world)
   } else {
-    run_until(edit world, it => it.haul.delivered_to(0) > 0)
+    run_until(edit world, it => it.haul.delivered_to(poppy) > 0)
   }
 
-  resize(edit world, 0, -1)
+  resize(edit world, poppy, -1)
   expect world.market.is_settled() and world.season == :bargaining and world.haul.carts.is_empty()
   run_until_night(edit world)
-  expect world.year == 2 and world.haul.delivered_to(0) == 35
+  expect world.year == 2 and world.haul.delivered_to(poppy) == 35
 }
 
 test "a cut that only makes a detour sends the carts out again, by the roads that are left" {
@@ -200,14 +201,14 @@ test "one more place at night begins the next year, in which every cart rolls wi
   world.pave_a_lonely_lane()
   expect world.season == before.season and world.haul == before.haul
 
-  resize(edit world, 0, 1)
+  resize(edit world, poppy, 1)
   expect world.season == :bargaining and world.haul.carts.is_empty()
   run_until(edit world, it => it.season == :hauling)
   expect world.year == 2 and world.crops == before.crops and world.darkness == 0
   expect world.haul.carts.size == before.haul.carts.size + 1
   expect world.haul.carts.all(cart => cart.age < 0)
   run_until_night(edit world)
-  expect world.haul.delivered_to(0) == 37 and world.haul.carts.all(cart => cart.has_delivered())
+  expect world.haul.delivered_to(poppy) == 37 and world.haul.carts.all(cart => cart.has_delivered())
 }
 
 test "with no mills or no roads, growers are unplaced and the years still turn" {
@@ -264,7 +265,7 @@ test "in a quiet year a leak starts a chain before the carts roll, and it's mend
 test "there's no leak in a year when the viewer has changed something" {
   var world = World.new(1, 1.8)
   run_until(edit world, it => it.year > 1)
-  resize(edit world, 0, 1)
+  resize(edit world, poppy, 1)
   while world.year == 2 {
     expect world.leak is none
     world.step(0.1)
@@ -357,9 +358,9 @@ const new_year_words = "Your change begins a new year, and growers are making ne
 test "a mill that gains a place at night takes its next harvest in the next year" {
   var world = fresh_valley()
   run_until_night(edit world)
-  expect (world.year, world.haul.delivered_to(0)) == (1, 33)
+  expect (world.year, world.haul.delivered_to(poppy)) == (1, 33)
   crops = copy world.crops
-  resize(edit world, 0, 1)
+  resize(edit world, poppy, 1)
   expect world.year == 2 and world.crops == crops
   while not world.market.is_settled() {
     expect report.headline(world) == new_year_words
@@ -368,7 +369,7 @@ test "a mill that gains a place at night takes its next harvest in the next year
 
   expect report.tally(world) == report.Tally { placed: 170, applying: 0, unplaced: 1, moved: 4 }
   run_until_night(edit world)
-  expect (world.year, world.haul.delivered_to(0)) == (2, 34) and world.leak is none
+  expect (world.year, world.haul.delivered_to(poppy)) == (2, 34) and world.leak is none
   run_until(edit world, it => it.year == 3)
   expect world.crops != crops and world.is_quiet()
   expect report.headline(world) == "Offers travel out, and each mill holds its favorites."
@@ -377,7 +378,7 @@ test "a mill that gains a place at night takes its next harvest in the next year
 test "a mill that loses a place at night starts its chain in the next year" {
   var world = fresh_valley()
   run_until_night(edit world)
-  resize(edit world, 0, -1)
+  resize(edit world, poppy, -1)
   run_until_settled(edit world)
   expect world.year == 2
   expect report.tally(world) == report.Tally { placed: 168, applying: 0, unplaced: 3, moved: 2 }
@@ -391,10 +392,10 @@ test "a change begins a new year from the moment that the first load is in, and 
   }
 
   expect just_before.haul.carts.any(cart => cart.is_out())
-  resize(edit just_before, 0, 1)
+  resize(edit just_before, poppy, 1)
   run_until_night(edit just_before)
-  expect (just_before.year, just_before.haul.delivered_to(0)) == (1, 34)
-  resize(edit world, 0, 1)
+  expect (just_before.year, just_before.haul.delivered_to(poppy)) == (1, 34)
+  resize(edit world, poppy, 1)
   expect world.year == 2
 }
 
@@ -409,30 +410,32 @@ test "a road that's no use to anyone leaves the night as it was, with every load
 test "a year that a change begins keeps the leak, and the one after it doesn't" {
   var world = fresh_valley()
   run_until(edit world, it => it.leak is not none and it.haul.has_a_load_in())
-  expect world.year == 2 and world.leak == 1
-  resize(edit world, 0, 1)
-  expect (world.year, world.market.mills[0].places, world.market.mills[1].places) == (3, 34, 28)
+  expect world.year == 2 and world.leak == cornflower
+  resize(edit world, poppy, 1)
+  expect (world.year, world.market.mills[poppy].places, world.market.mills[cornflower].places)
+    == (3, 34, 28)
   expect report.headline(world) == new_year_words
   run_until_night(edit world)
-  expect (world.year, world.haul.delivered_to(0), world.haul.delivered_to(1)) == (3, 34, 28)
+  expect (world.year, world.haul.delivered_to(poppy), world.haul.delivered_to(cornflower))
+    == (3, 34, 28)
   run_until(edit world, it => it.year == 4)
-  expect world.market.mills[1].places == 29
+  expect world.market.mills[cornflower].places == 29
 }
 
 test "the new year is told of through further changes, but only until its offers first settle" {
   var world = fresh_valley()
   run_until_night(edit world)
-  resize(edit world, 0, 1)
-  resize(edit world, 0, 1)
+  resize(edit world, poppy, 1)
+  resize(edit world, poppy, 1)
   expect report.headline(world) == new_year_words
   match each(0..3) {
     0 => world.hurry()
     1 => run_until_settled(edit world)
-    else => resize(edit world, 0, -2)
+    else => resize(edit world, poppy, -2)
   }
 
   expect world.market.is_settled()
-  resize(edit world, 1, -5)
+  resize(edit world, cornflower, -5)
   expect world.year == 2
   expect report.headline(world) == "The valley has changed, and growers are making new offers."
 }

@@ -3,6 +3,7 @@ import test_tabs { BrowserTab, css, wait }
 import ../framing { best_aspect }
 import ../growers { Grower }
 import ../stage { Stage, livery_of }
+import ../trials { cornflower, poppy }
 import ../world { World }
 
 with test_tabs
@@ -12,19 +13,20 @@ test "a mill's card resizes it, changes its taste and pulls it down, and each ca
   var stage = Stage.open()
   tab = stage.tab
   stage.settle()
-  stage.drag([stage.world.position_of(1)])
+  stage.drag([stage.world.position_of(cornflower)])
   expect tab.texts(css("aside h2")) == ["Cornflower Mill"]
-  held = stage.world.market.growers.filter(grower => grower.standing == :held(1))
+  held = stage.world.market.growers.filter(grower => grower.standing == :held(cornflower))
   maize = held.count(grower => grower.farm.grain == :maize)
-  waiting = stage.world.market.growers.count(grower => grower.waits_for(1))
+  waiting = stage.world.market.growers.count(grower => grower.waits_for(cornflower))
   expect tab.texts(css("aside p"))
     == ["It holds 25 carts, {maize} of maize, and has {waiting} on its waiting list."]
 
   tab.click("One place fewer")
-  expect tab.texts(css(".label"))[1] == "Cornflower 24/24" and stage.tally()[0] == "1 moved"
+  expect tab.texts(css(".label"))[cornflower] == "Cornflower 24/24"
+    and stage.tally()[0] == "1 moved"
   tab.type("Places", "10")
   tab.click("One place more")
-  expect tab.texts(css(".label"))[1] == "Cornflower 10/11"
+  expect tab.texts(css(".label"))[cornflower] == "Cornflower 10/11"
   tab.click("Favor oats")
   expect tab.attribute("Favor oats", "aria-pressed") == "true"
   tab.click("Pull it down")
@@ -33,9 +35,9 @@ test "a mill's card resizes it, changes its taste and pulls it down, and each ca
 
   for _ in 0..3 { tab.click("Undo") }
   tab.click("Settle at once")
-  expect tab.texts(css(".label"))[1] == "Cornflower 25/25" and tab.is_disabled("Undo")
+  expect tab.texts(css(".label"))[cornflower] == "Cornflower 25/25" and tab.is_disabled("Undo")
   tab.click("Redo")
-  expect tab.texts(css(".label"))[1] == "Cornflower 11/11"
+  expect tab.texts(css(".label"))[cornflower] == "Cornflower 11/11"
 }
 
 test "an island's card tells which mills turned it away, and its route is drawn" {
@@ -90,7 +92,7 @@ test "in a window of any shape, the longest cards stay inside it and clear of th
   }
 
   tab.press("escape")
-  stage.drag([each(stage.world.valley.fields[40].house, stage.world.position_of(0))])
+  stage.drag([each(stage.world.valley.fields[40].house, stage.world.position_of(poppy))])
   for (width, height) in [
     (320, 480), (568, 220), (740, 300), (844, 340), (1400, 240), (1280, 720),
   ] {
@@ -327,7 +329,7 @@ test "a mill has from 1 place to 60, and its card says what each end leaves it" 
   expect tab.is_disabled("One place more") == is_largest
   expect tab.is_disabled("One place fewer") == not is_largest
   if is_largest {
-    expect tab.texts(css(".label"))[0] == "Poppy 46/60"
+    expect tab.texts(css(".label"))[poppy] == "Poppy 46/60"
     expect stage.tally() == ["17 moved", "171 placed", "0 applying", "0 unplaced"]
   } else {
     expect stage.tally() == ["43 moved", "137 placed", "0 applying", "34 unplaced"]
@@ -345,7 +347,7 @@ test "a leak takes a place off a mill's label, while its card keeps the size tha
   stage.settle()
   tab.click("Cornflower Mill")
   expect tab.texts(css("h1 small")) == ["Year 2"]
-  expect tab.texts(css(".label"))[1] == "Cornflower 28/28"
+  expect tab.texts(css(".label"))[cornflower] == "Cornflower 28/28"
   expect tab.texts(css("aside h3"))[0] == "29 places"
   expect tab.texts(css("aside p")) == [
     "It holds 28 carts, 3 of maize, and has 19 on its waiting list. A leak has closed one place.",

@@ -1,15 +1,9 @@
 import shading { vec2 }
 import test_tabs { BoundingBox, becomes_true, css, wait }
 import ../stage { Stage }
-import ../trials { poppy }
+import ../trials { cornflower, poppy }
 
 with test_tabs
-
-// The name on the card of the field at this point of the window.
-fn Stage.name_at(self, x: F32, y: F32) -> Text {
-  @drag([@place_of(vec2(x, y))])
-  @tab.texts(css("aside h2")).join("")
-}
 
 test "once offers settle, moved opens a story that has the figures and the cards' names" {
   set_time_limit(8m)
@@ -17,7 +11,11 @@ test "once offers settle, moved opens a story that has the figures and the cards
   tab = stage.tab
   tab.press("m")
   expect not stage.has_story_open()
-  (ousted, rival) = (stage.name_at(1080, 230), stage.name_at(1151, 266))
+  for name in ["Ivyfold", "Wrencombe"] {
+    stage.visit(name)
+    expect tab.texts(css("aside h2")) == [name]
+  }
+
   stage.resize_mill(poppy, -1)
   tab.press("m")
   expect stage.tally()[0] == "1 moved" and tab.count(css(".moved button")) == 0
@@ -34,9 +32,9 @@ test "once offers settle, moved opens a story that has the figures and the cards
 
   expect tab.texts(css(".steps li")) == [
     "Before",
-    "1 Poppy Mill goes from 33 places to 32. {ousted} loses its place at Poppy Mill.",
-    "2 Mint Mill takes an offer from {ousted}, which had left Poppy Mill. {ousted}, at 4.71 km, displaces {rival}, at 4.77 km.",
-    "3 {rival} is unplaced, since its last choice, Mint Mill, has turned it away.",
+    "1 Poppy Mill goes from 33 places to 32. Ivyfold loses its place at Poppy Mill.",
+    "2 Mint Mill takes an offer from Ivyfold, which had left Poppy Mill. Ivyfold, at 4.71 km, displaces Wrencombe, at 4.77 km.",
+    "3 Wrencombe is unplaced, since its last choice, Mint Mill, has turned it away.",
   ]
 
   var visited: List<Int> = [stage.step_number()]
@@ -79,8 +77,8 @@ test "while the story is open, no tool edits the map, and no card opens" {
   for tool in ["Look", "Build a mill", "Cut roads", "Draw roads"] {
     tab.click(tool)
     stage.open_story()
-    stage.drag([stage.world.position_of(0), vec2(0, 0), vec2(-30, 20)])
-    stage.drag([stage.world.position_of(1)])
+    stage.drag([stage.world.position_of(poppy), vec2(0, 0), vec2(-30, 20)])
+    stage.drag([stage.world.position_of(cornflower)])
     stage.drag([stage.middle_of(stage.open_lane(true))])
     for key in ["enter", "space", "left", "left", "left", "left", "space"] {
       tab.press_in(css("canvas"), key)

@@ -1,13 +1,15 @@
+// Choosing a field's crop, and what that does to the market, the haul and the years to come.
+import random
 import ./figures
-import ./report { kilometers }
+import ./growers
 import ./meddling { meddle, of_the_map, random_valley }
+import ./report { kilometers }
+import ./tastes { Grain }
 import ./trials {
-  choose_crop, cornflower, demolish, farm, field_at, marigold, mint, poppy, run_until,
-  run_until_night, run_until_settled, settled_valley, story_of,
+  choose_crop, cornflower, demolish, farm, marigold, mint, poppy, run_until, run_until_night,
+  run_until_settled, settled_valley, story_of,
 }
 import ./world { World }
-import ./growers
-import ./names
 
 // The growers placed and at their nearest, their trips, and how many are better and worse off.
 fn outcome(world: World) -> (Int, Int, Text, Int, Int) {
@@ -20,11 +22,8 @@ fn standing_of(world: World, name: Str) -> growers.Standing {
   world.market.growers[farm(name)].standing
 }
 
-test "the farms are where they're said to be, and every field starts on Rotate" {
+test "every field starts on Rotate" {
   world = settled_valley()
-  expect [(908, 364), (1080, 230), (1197, 215), (933, 410), (969, 238)].map(
-    ((x, y)) => names.of_farm(field_at(world, F32(x), F32(y)))
-  ) == ["Foxholt", "Ivyfold", "Elmstead", "Greenley", "Yewholt"]
   expect world.layout.chosen_crops.all(choice => choice is none) and world.crops == world.sown
 }
 
@@ -130,7 +129,7 @@ test "a field that has no cart can change its crop, and leave the night as it wa
 test "choosing the grain that a field already grows is a change, so that year has no leak" {
   var world = settled_valley()
   run_until(edit world, it => it.year == 2)
-  choose_crop(edit world, 0, world.crops[0])
+  choose_crop(edit world, farm("Ashby"), world.crops[farm("Ashby")])
   run_until(edit world, it => it.leak is not none or it.year == 3)
   expect world.year == 3
 }
