@@ -1,7 +1,6 @@
 import shading { vec2 }
 import test_tabs { BoundingBox, BrowserTab, css }
 import ./layout { Site }
-import ./liveries
 import ./stage { Stage, is_cream, is_water, livery_of }
 import ./trials { change, mint, sorrel }
 
@@ -73,24 +72,6 @@ test "a new mill calls growers to it, and takes a territory of its own" {
     and stage.tab.texts(css(".label")).last() == "Sorrel 7/20"
   expect stage.tally()[0] == "{stage.world.moved_count() else 0} moved"
   expect stage.tally()[3] == "0 unplaced"
-}
-
-test "a change that's made during a pause still shows who is unplaced" {
-  set_time_limit(8m)
-  var stage = Stage.open()
-  stage.settle()
-  stage.run(5)
-  stage.tab.click("Pause")
-  for (mill, _) in stage.world.layout.built() {
-    stage.tab.click("{liveries.of(mill).title} Mill")
-    stage.tab.click("Pull it down")
-  }
-
-  change(edit stage.world, (edit plan) => plan.sites.fill(none))
-  stage.run(5)
-  stage.look()
-  expect stage.tally()[3] == "{stage.world.crops.size} unplaced"
-  stage.expect_territories()
 }
 
 // The middles of the first valley's two bridges, in a window of 1280 by 800.

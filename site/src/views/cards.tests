@@ -353,3 +353,16 @@ test "a leak takes a place off a mill's label, while its card keeps the size tha
     "It holds 28 carts, 3 of maize, and has 19 on its waiting list. A leak has closed one place.",
   ]
 }
+
+test "on a phone, the bars and a card fit the screen" {
+  set_time_limit(8m)
+  tab = Stage.open().tab
+  tab.resize(360, 740)
+  tab.click("Poppy Mill")
+  card = tab.bounding_box(css("aside"))
+  expect card.x >= 0 and card.x + card.width <= 360
+  for label in ["Look", "Undo", "How it works"] {
+    button = tab.bounding_box(label)
+    expect button.x >= 0 and button.x + button.width <= 360 and button.y >= card.y + card.height
+  }
+}
