@@ -98,7 +98,7 @@ pub type World {
   // of the haul on show holds for the whole year. `step` claims as much for time that runs forward.
   claim every pub method { old @year <= @year <= old @year + 1 }
   claim every pub method except [step] { @year > old @year or @haul.keeps_loads_of(old @haul) }
-  // Only a change counts as one, so any year since the last has begun by itself.
+  // Only `rebuild` makes a change, so any year since the last change has begun by itself.
   claim every pub method except [rebuild] { @year_of_last_change == old @year_of_last_change }
   claim @year_of_last_change <= @year
 

@@ -358,3 +358,23 @@ test "a mill that's dragged elsewhere has a story, which begins with its move" {
     "7 moved. 9 ended better off, and 29 worse off.",
   ]
 }
+
+test "the README's example runs as it's shown" {
+  set_time_limit(8m)
+  stage = Stage.open(width: 1280, height: 800)
+  tab = stage.tab
+  for key in ["s", "p"] { tab.press(key) }
+  wait(5s)
+  expect stage.tally() == ["169 placed", "0 applying", "2 unplaced"]
+  for button in ["Poppy Mill", "One place fewer"] { tab.click(button) }
+  for key in ["s", "m"] { tab.press(key) }
+  expect stage.step_number() == 3
+    and stage.figures() == [
+      "169 → 168",
+      "151 → 150",
+      "129.44 km → 128.74 km",
+      "2 moved. 0 ended better off, and 2 worse off.",
+    ]
+
+  expect tab.has_text(css("#step-2"), "Ivyfold, at 4.71 km, displaces Wrencombe, at 4.77 km.")
+}
