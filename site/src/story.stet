@@ -96,6 +96,7 @@ pub fn Story.note_revision(edit self, take setting: Setting, market: Market) {
   (plan, quitters) = (copy setting.layout, quitters_of(@last(), market))
   leak = if plan == @last().setting.layout { setting.leak } else { none }
   after = Still { setting: Frozen.of(setting), places: places_after(@last(), market) }
+  prove after.fits()
   if leak is some(mill) {
     @add(:leaked(mill), after)
   } else if @steps.last() is some(:changed(plans, earlier)) {
